@@ -1,0 +1,46 @@
+# Notes
+
+## Open questions for the owner
+The brief is silent on these. Each line says what the app does today.
+
+1. **May a newer request go ahead of an older one that doesn't fit?** Yes. Requests are placed oldest first, each in the first load with room, so a small tank can top up a load that an older, larger one didn't fit. Fuller loads are cheaper for everyone, and nobody is ever displaced by a newer request.
+2. **What happens when one household can't afford its share?** Its load waits, and the household is told why. It can raise its limit, wait for more neighbors or withdraw. So that it can't hold up the others for good, the operator can set it aside.
+3. **May the operator see the limits?** No, since the operator sets the price. They see only whether each household can afford its share. An operator who tried many prices could still narrow a limit down.
+4. **What is a neighborhood?** One of the communes of the Dakar region, chosen from a list, so that a different spelling can't keep two neighbors apart.
+5. **What if a tank turns out to hold more than was estimated?** Shares go by the estimates, and don't change after confirmation. A tank that's larger than the truck can't be requested.
+6. **Is there more than one truck?** No. Several operators can sign in, and they share one capacity and one price.
+
+## Rules that must always hold
+**Who may see and do what**
+- A visitor can only join, sign in or reset a password.
+- A household makes, changes and withdraws its own request, and nobody else's. It sees its own share, and the volumes and shares of the others in its load, without their names.
+- An operator sets the truck's capacity and price, confirms loads and runs the trips. They see each household's name, address and phone number.
+- An admin is an operator who also gives out roles.
+
+**Loads and shares**
+- A load never holds more than the truck does.
+- Everyone in a load is from the same neighborhood, and the oldest request is placed first.
+- The shares of a load add up to exactly the trip's price, and each is within a franc of its part by volume.
+- No confirmed share is more than its household's limit.
+- A confirmed share never changes, and nobody is on two trips for one request.
+- The operator confirms only the shares that they were shown.
+- After a household withdraws, nothing in its neighborhood is confirmed until the operator has reviewed the new shares.
+
+**Privacy**
+- Nobody is shown another household's limit, and a household isn't told whether a neighbor can afford its share.
+- Only a household and the operators see its address and phone number.
+
+## Other rules that a user would notice
+- Volumes are whole liters, from 100 to 100,000. Money is whole CFA francs, from 1 to 10,000,000.
+- A household has one request at a time. It can ask again once its tank has been emptied.
+- Changing a request keeps its place in line. Its neighborhood can't be changed: withdraw and ask again.
+- Withdrawing erases the request, with its limit, address and phone number.
+- A confirmed request can't be changed or withdrawn. The household calls the operator, who can cancel the trip.
+- The operator may confirm a load that isn't full, and may confirm a neighborhood's loads in any order.
+- A new capacity or price applies at once to waiting requests, and never to confirmed trips. A request that no longer fits the truck stays in line, in no load.
+- A request that's set aside is in no load. Its household sees the reason, and gets its old place back by sending the request again.
+- Disabling an account sets its waiting request aside.
+- A trip's day is today or later, in Dakar's time, and at most 90 days away. It can't be marked as done before that day.
+- Canceling a trip puts its households back in their old places. A trip that's done, or has a payment recorded, can't be canceled.
+- The app takes no payments. The operator ticks off who has paid.
+- An operator's account can't make a request.
