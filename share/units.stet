@@ -1,0 +1,21 @@
+// The amounts that people enter. A form shows the message that follows each `where`.
+
+// The least volume catches someone who types cubic meters.
+pub type Liters = Int
+  where 100 <= it <= 100_000, "Enter a volume from 100 to 100,000 liters. 1 m³ is 1,000 liters."
+
+// CFA francs, which have no smaller unit.
+pub type Francs = Int where 1 <= it <= 10_000_000, "Enter an amount from 1 to 10,000,000 francs."
+
+pub type Phone = Text where is_phone(it), "Enter a phone number, such as 77 123 45 67."
+
+const phone_characters = ascii_set("0123456789+-.() ")
+
+pub fn is_phone(text: Str) -> Bool {
+  text.size <= 30
+    and text.bytes.all(byte => phone_characters.has(byte))
+    and text.bytes.count(byte => byte.is_digit()) >= 7
+}
+
+expect is_phone("77 123 45 67") and is_phone("+221 33-820-00-00")
+expect not is_phone(each("", "77 12", "call 77 123 45 67"))

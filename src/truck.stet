@@ -1,0 +1,21 @@
+// The truck's capacity and trip price, which everyone may see and an operator sets.
+import calls { Edit }
+import server/backend { Staff, User }
+import ../share/units { Francs, Liters, Phone }
+import ./state { State, Truck }
+
+pub data Terms { capacity: Liters, price: Francs, phone: Phone }
+
+pub fn terms(db: State) -> Terms? {
+  Truck { capacity, price, phone } = try db.truck
+  Terms { capacity, price, phone }
+}
+
+export query current(_: User, db: State) -> Terms? { terms(db) }
+
+export mutation save(_: Staff, edit db: State, change: Edit<Terms?>) -> Terms? {
+  Terms { capacity, price, phone } =
+    change.over(terms(db)) else fail calls.invalid("Enter the truck's capacity and price.")
+  db.truck = Truck { capacity, price, phone }
+  terms(db)
+}

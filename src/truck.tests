@@ -1,0 +1,48 @@
+import test_tabs { css }
+import server/scenarios { TestClient }
+import ./account { joined, signed_in }
+import ./main { play }
+
+pub fn set_truck(operator: TestClient, capacity: Int, price: Int) {
+  saved = operator.send(Server.truck.current())
+  truck = Terms { capacity, price, phone: "77 000 00 00" }
+  _ = operator.send(Server.truck.save(Edit.of(saved, some(truck))))
+}
+
+// Signs the operator in, with a truck that takes 10,000 liters for 30,000 francs.
+pub fn operator_with_truck() -> TestClient {
+  operator = signed_in("admin")
+  set_truck(operator, 10_000, 30_000)
+  operator
+}
+
+test "the operator enters the truck, and is told of a capacity in the wrong unit"
+    with scenarios, test_tabs {
+  play(() => {
+    operator = signed_in("admin")
+    tab = operator.open_tab("/truck")
+    tab.type("Capacity in liters", "8")
+    tab.type("Trip price in francs", "28000")
+    tab.type("Your phone number", "77 123 45 67")
+    tab.click("Save")
+    expect tab.has_text(css("form"), "1 m³ is 1,000 liters")
+    expect operator.send(Server.truck.current()) is none
+
+    tab.type("Capacity in liters", "8000")
+    tab.click("Save")
+    expect operator.send(Server.truck.current())
+      == Terms { capacity: 8_000, price: 28_000, phone: "77 123 45 67" }
+    expect tab.has_text(css("output"), "1,000\u{a0}L costs 3,500\u{a0}F")
+  })
+}
+
+test "a household can't set the truck, and an old form can't overwrite it" with scenarios {
+  play(() => {
+    operator = operator_with_truck()
+    expect set_truck(joined("awa"), 10_000, 1) fails e and e.kind is :forbidden
+
+    late = Edit.of(none, some(Terms { capacity: 5_000, price: 1, phone: "77 000 00 00" }))
+    expect operator.send(Server.truck.save(late)) fails _
+    expect operator.send(Server.truck.current())?.price == 30_000
+  })
+}
