@@ -1,0 +1,41 @@
+// Divides the price of a trip among the households in a load.
+import ../share/units { Francs, Liters }
+
+// One household's septic tank, as its request describes it.
+pub data Tank { request_id: Text, liters: Liters }
+
+// A tank in a load, and what its household pays.
+pub data Part { tank: Tank, share: Int }
+
+pub fn volume_of(tanks: [Tank]) -> Int { tanks.sum(tank => tank.liters) }
+
+// Divides the price by volume, in whole francs. Each part's fraction of a franc is carried on to
+// the next, so the rounding loses nothing, and a spare franc falls to a newer request.
+pub fn divide(price: Francs, tanks: [Tank]) -> List<Part> {
+  require not tanks.is_empty()
+
+  claim result.map(part => part.tank) == tanks
+  claim result.sum(part => part.share) == price
+
+  // Each share is less than a franc away from the exact one, price * liters / volume.
+  claim every part in result {
+    -volume_of(tanks) < part.share * volume_of(tanks) - price * part.tank.liters < volume_of(tanks)
+  }
+
+  // Nobody is paid to take part, and nobody pays more than a truck of their own would cost.
+  claim every part in result { 0 <= part.share <= price }
+
+  volume = volume_of(tanks)
+  var parts = List<Part>(), carried = 0
+  for at, tank in tanks {
+    invariant 0 <= carried < volume
+    invariant parts.sum(part => part.share) * volume + carried
+      == price * tanks[..at].sum(done => done.liters)
+
+    due = price * tank.liters + carried
+    parts.push(Part { tank, share: due / volume })
+    carried = due % volume
+  }
+
+  parts
+}
