@@ -1,4 +1,4 @@
-// The amounts that people enter. A form shows the message that follows each `where`.
+// The values that people enter. A form shows the message that follows each `where`.
 
 // The least volume catches someone who types cubic meters.
 pub type Liters = Int
@@ -6,6 +6,9 @@ pub type Liters = Int
 
 // CFA francs, which have no smaller unit.
 pub type Francs = Int where 1 <= it <= 10_000_000, "Enter an amount from 1 to 10,000,000 francs."
+
+pub type Address = Text
+  where not it.is_blank() and it.char_count() <= 200, "Enter an address of up to 200 characters."
 
 pub type Phone = Text where is_phone(it), "Enter a phone number, such as 77 123 45 67."
 

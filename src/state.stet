@@ -1,10 +1,13 @@
 // What the server saves, and the rules that it follows. Rows are held in memory, and each change is
 // synced to a log on disk before the reply is sent.
 import server/members
+import server/private_rows { Private }
 import server/saved_state
 import server/store
-import ../share/units { Francs, Liters, Phone }
+import ../share/neighborhoods { Neighborhood }
+import ../share/units { Address, Francs, Liters, Phone }
 import ./roles { Role }
+import ./rules
 
 // A form shows the message that follows each `where`.
 pub type UserName = Text
@@ -13,9 +16,43 @@ pub type UserName = Text
 // `price` is for one whole trip, and `phone` is the number that households call.
 pub data Truck { capacity: Liters, price: Francs, phone: Phone }
 
+pub type Stage = waiting
+
+// A household's request to have its tank emptied. What's secret about it is in other tables.
+pub data Request {
+  household_id: Text,
+  neighborhood: Neighborhood,
+  liters: Liters,
+  asked_at: Moment,
+  stage: Stage = :waiting,
+}
+
+pub data RequestIndexes {
+  // A household's one unfinished request.
+  open: store.Index<Text>,
+  // The waiting requests, by the name of their neighborhood.
+  line: store.Index<Text>,
+}
+
+pub RequestIndexes is store.Indexes<Text, Request> {
+  fn add_keys(edit self, _id: Text, request: Request) {
+    @open.add_unique(request.household_id)
+    @line.add(request.neighborhood.name)
+  }
+}
+
+pub data Contact { address: Address, phone: Phone }
+
 pub type State {
   pub names: store.Table<Text, UserName> = store.Table(),  // by account id
   pub truck: Truck? = none,                                // until the operator enters it
+
+  // By id. An id sorts after all earlier ones, so the oldest request comes first.
+  pub requests: store.Table<Text, Request, store.InMemory, RequestIndexes> = store.Table(),
+
+  // These are by request id, and each row's owner is its household. Only access.stet reads them.
+  pub limits: store.Table<Text, Private<Francs>> = store.Table(),
+  pub contacts: store.Table<Text, Private<Contact>> = store.Table(),
 }
 
 pub State is store.Tables
@@ -41,7 +78,7 @@ pub State is saved_state.Stored {
   // This runs after every change, and nothing is saved if a rule is broken. `stet prove` shows that
   // no mutation breaks a rule that's followed by `proved require`.
   fn rules(before: State, after: State, edit tx: saved_state.Tx) {
-    State { names, truck } = after
+    State { names, truck, requests: _, limits, contacts } = after
     is_operator = tx.role >= Role.operator.rank()
 
     only_own_name = names.all_changes(before.names, (member_id, _, _) => member_id == tx.user_id)
@@ -50,5 +87,23 @@ pub State is saved_state.Stored {
     kept_truck =
       tx.keeps_rule("only an operator sets the truck", truck == before.truck or is_operator)
     proved require kept_truck
+
+    kept_requests = tx.keeps_rule(
+      "only its household makes, changes or withdraws a request",
+      rules.requests_are_own(before, after, tx.user_id),
+    )
+    proved require kept_requests
+
+    kept_places = tx.keeps_rule(
+      "a request keeps its household, neighborhood and date",
+      rules.places_are_fixed(before, after),
+    )
+    proved require kept_places
+
+    secrets_are_own = rules.rows_are_own(before.limits, limits, tx.user_id)
+      and rules.rows_are_own(before.contacts, contacts, tx.user_id)
+    kept_secrets =
+      tx.keeps_rule("only its household changes a limit or an address", secrets_are_own)
+    proved require kept_secrets
   }
 }

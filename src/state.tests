@@ -12,6 +12,30 @@ fn broken_rule(before: State, user_id: Str, make_edit: fn(edit State)) -> Text? 
   tx.broken_rule.map(error => "{error.text()}")
 }
 
+// Awa and Binta are waiting in Yoff. Each request's id is its household's.
+fn two_waiting() -> State {
+  var db = State { truck: sample_truck }
+  ask(edit db, "awa", 4_000, limit: 20_000)
+  ask(edit db, "binta", 6_000, limit: 18_000)
+  db
+}
+
+fn ask(edit db: State, id: Str, liters: Liters, limit: Francs = 30_000) {
+  db.requests.put(id, Request {
+    household_id: id,
+    neighborhood: :yoff,
+    liters,
+    asked_at: Moment.epoch(),
+  })
+
+  db.limits.put(id, Private(id, limit))
+  db.contacts.put(id, Private(id, Contact { address: "By the mosque", phone: "77 111 11 11" }))
+}
+
+fn change_request(edit db: State, id: Str, make_edit: fn(edit Request)) {
+  expect db.requests.update(id, make_edit)
+}
+
 test "only an operator can set someone else's name" {
   expect broken_rule(State {}, each("awa", "moussa"), db => db.names.put("awa", "Awa")) is none
   expect broken_rule(State {}, "binta", db => db.names.put("awa", "Awa"))
@@ -22,4 +46,31 @@ test "only an operator sets the truck" {
   expect broken_rule(State {}, "moussa", db => { db.truck = sample_truck }) is none
   expect broken_rule(State {}, "awa", db => { db.truck = sample_truck })
     == "only an operator sets the truck"
+}
+
+test "only its household makes, changes or withdraws a request" {
+  (before, other) = (two_waiting(), each("binta", "moussa"))
+  rule = "only its household makes, changes or withdraws a request"
+  expect broken_rule(before, "coumba", db => ask(edit db, "coumba", 500)) is none
+  expect broken_rule(before, "awa", db => ask(edit db, "awa", 500)) is none
+  expect broken_rule(before, other, db => ask(edit db, each("awa", "coumba"), 500)) == rule
+  expect broken_rule(before, other, db => db.requests.remove("awa")) == rule
+}
+
+test "a request keeps its household, neighborhood and date" {
+  expect broken_rule(two_waiting(), "awa", db => change_request(edit db, "awa", request => {
+    match each(1, 2, 3) {
+      1 => request.household_id = "coumba"
+      2 => request.neighborhood = :ngor
+      else => request.asked_at = Moment.epoch() + 1h
+    }
+  })) == "a request keeps its household, neighborhood and date"
+}
+
+test "only its household changes a limit or an address" {
+  (before, other) = (two_waiting(), each("binta", "moussa"))
+  rule = "only its household changes a limit or an address"
+  raised = Private(each("awa", other), Francs(99_000))
+  expect broken_rule(before, other, db => db.limits.put("awa", raised)) == rule
+  expect broken_rule(before, other, db => db.contacts.remove("awa")) == rule
 }

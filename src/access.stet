@@ -1,0 +1,32 @@
+// Who may see and do what. Queries and mutations get private rows from these functions, and don't
+// test the user themselves. An export that takes `Staff` is for operators.
+import calls
+import server/backend { User }
+import server/private_rows { Private }
+import ./roles { Role }
+import ./state { Request, State }
+
+pub fn check_is_household(user: User) {
+  if user.role >= Role.operator.rank() {
+    fail calls.forbidden("An operator's account can't make a request.")
+  }
+}
+
+// The user's unfinished request, with its id.
+pub fn open_request(db: State, user: User) -> (Text, Request)? {
+  db.requests.find(it => it.open, user.id)
+}
+
+// Someone else's request gets the same answer as one that doesn't exist.
+pub fn own_request(db: State, user: User, id: Str) -> Request {
+  if db.requests.get(id) is some(request) and request.household_id == user.id { return request }
+  fail calls.not_found("That request has been withdrawn.")
+}
+
+// Opens a limit or a contact for the household that it belongs to.
+pub fn own<T: Copy + Owned>(user: User, stored: Private<T>?) -> T {
+  claim if succeeds { stored?.owner == user.id }
+
+  row = stored else fail calls.not_found()
+  row.read(private_rows.read_as(user.id)) else fail calls.not_found()
+}

@@ -1,0 +1,56 @@
+// Decides which load each of a neighborhood's tanks goes in. Limits play no part in this, so the
+// loads can't give one away.
+import ../share/units { Francs, Liters }
+import ./shares { Part, Tank }
+
+// One truckload. No load can exist, in memory or on disk, that breaks this `where`.
+pub data Load { capacity: Liters, price: Francs, parts: List<Part> }
+  where parts.sum(part => part.tank.liters) <= capacity and parts.sum(part => part.share) == price
+
+pub fn Load.liters(self) -> Int { @parts.sum(part => part.tank.liters) }
+
+pub fn Load.part_for(self, request_id: Str) -> Part? {
+  @parts.first_where(part => part.tank.request_id == request_id)
+}
+
+// `line` is oldest first. A tank that's larger than the truck is in no load.
+pub fn fill(line: [Tank], capacity: Liters, price: Francs) -> List<Load> {
+  placed = place(line.filter(tank => tank.liters <= capacity), capacity)
+  load_count = placed.map(it => it.load + 1).max() else 0
+  List.filled_by(load_count, number => {
+    tanks = placed.filter(it => it.load == number).map(it => it.tank)
+    Load { capacity, price, parts: shares.divide(price, tanks) }
+  })
+}
+
+// Loads are numbered from 0.
+data Placed { tank: Tank, load: Size }
+
+spec fn volume_in(placed: [Placed], load: Int) -> Int {
+  placed.sum(it => if it.load == load { it.tank.liters } else { 0 })
+}
+
+// Takes the tanks oldest first, and puts each in the first load that has room for it.
+fn place(line: [Tank], capacity: Liters) -> List<Placed> {
+  require every tank in line { tank.liters <= capacity }
+
+  claim result.map(it => it.tank) == line
+  claim every load: Size { volume_in(result, load) <= capacity }
+
+  // A tank only misses a load if older ones have left it no room there.
+  claim every at, it in result {
+    every missed in 0..it.load { volume_in(result[..at], missed) + it.tank.liters > capacity }
+  }
+
+  var placed = List<Placed>(), volumes = List<Int>()
+  for tank in line {
+    invariant every load: Size { volume_in(placed, load) == (volumes.get(load) else 0) }
+
+    load = volumes.find_where(volume => volume + tank.liters <= capacity) else volumes.size
+    if load == volumes.size { volumes.push(0) }
+    volumes[load] += tank.liters
+    placed.push(Placed { tank, load })
+  }
+
+  placed
+}

@@ -1,0 +1,79 @@
+// A household makes, changes and withdraws its request.
+import calls { Edit }
+import server/backend { Tx, User }
+import server/private_rows { Private }
+import ../share/neighborhoods { Neighborhood }
+import ../share/units { Address, Francs, Liters, Phone }
+import ./access
+import ./state { Contact, Request, State }
+
+// What a household may change about its request.
+pub data Details { liters: Liters, limit: Francs, address: Address, phone: Phone }
+
+fn Details.contact(self) -> Contact { Contact { address: @address, phone: @phone } }
+
+pub data OwnRequest { id: Text, neighborhood: Neighborhood, asked_at: Moment, details: Details }
+
+export query mine(user: User, db: State) -> OwnRequest? {
+  (id, request) = try access.open_request(db, user)
+  details = saved_details(db, user, id, request)
+  OwnRequest { id, neighborhood: request.neighborhood, asked_at: request.asked_at, details }
+}
+
+export mutation add(
+  user: User,
+  edit db: State,
+  edit tx: Tx,
+  neighborhood: Neighborhood,
+  details: Details,
+) {
+  access.check_is_household(user)
+  if access.open_request(db, user) is not none {
+    fail calls.invalid("You already have a request. You can change it or withdraw it.")
+  }
+
+  check_fits(db, details.liters)
+  id = tx.new_id()
+  request = Request {
+    household_id: user.id,
+    neighborhood,
+    liters: details.liters,
+    asked_at: tx.now,
+  }
+
+  db.requests.insert(id, request)
+  db.limits.insert(id, Private(user.id, details.limit))
+  db.contacts.insert(id, Private(user.id, details.contact()))
+}
+
+export mutation change(user: User, edit db: State, id: Text, change: Edit<Details>) -> Details {
+  request = access.own_request(db, user, id)
+  details = change.over(saved_details(db, user, id, request))
+  if details.liters != request.liters { check_fits(db, details.liters) }
+  db.requests.put(id, Request { ..request, liters: details.liters })
+  db.limits.put(id, Private(user.id, details.limit))
+  db.contacts.put(id, Private(user.id, details.contact()))
+  details
+}
+
+export mutation withdraw(user: User, edit db: State, id: Text) {
+  request = access.own_request(db, user, id)
+
+  // Reading the secret rows shows that they're this household's to erase.
+  _ = saved_details(db, user, id, request)
+  db.requests.remove(id)
+  db.limits.remove(id)
+  db.contacts.remove(id)
+}
+
+fn check_fits(db: State, liters: Liters) {
+  if db.truck is some(truck) and liters > truck.capacity {
+    fail calls.invalid("The truck holds only \{capacity} liters.", field: "liters")
+      .with_value("capacity", "{truck.capacity}")
+  }
+}
+
+fn saved_details(db: State, user: User, id: Str, request: Request) -> Details {
+  Contact { address, phone } = access.own(user, db.contacts.get(id))
+  Details { liters: request.liters, limit: access.own(user, db.limits.get(id)), address, phone }
+}

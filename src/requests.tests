@@ -1,0 +1,120 @@
+import tasks
+import server/scenarios { TestClient, anonymous, kill, start }
+import ./account { joined }
+import ./main { play }
+import ./truck { operator_with_truck, set_truck }
+
+pub fn details_for(name: Str, liters: Int, limit: Int = 30_000) -> Details {
+  Details { liters, limit, address: "Villa {name}", phone: "77 111 11 11" }
+}
+
+pub fn ask(
+  household: TestClient,
+  name: Str,
+  liters: Int,
+  limit: Int = 30_000,
+  neighborhood: Neighborhood = :yoff,
+) {
+  household.send(Server.requests.add(neighborhood, details_for(name, liters, limit: limit)))
+}
+
+// Has a new household join and make a request.
+pub fn asking(
+  name: Str,
+  liters: Int,
+  limit: Int = 30_000,
+  neighborhood: Neighborhood = :yoff,
+) -> TestClient {
+  household = joined(name)
+  ask(household, name, liters, limit: limit, neighborhood: neighborhood)
+  household
+}
+
+pub fn request_of(household: TestClient) -> OwnRequest {
+  household.send(Server.requests.mine()) else panic("they have no request")
+}
+
+pub fn change_request(household: TestClient, liters: Int? = none, limit: Int? = none) {
+  OwnRequest { id, details, .. } = request_of(household)
+  changed = Details {
+    ..details,
+    liters: liters else details.liters,
+    limit: limit else details.limit,
+  }
+
+  _ = household.send(Server.requests.change(id, Edit.of(details, changed)))
+}
+
+pub fn withdraw_request(household: TestClient) {
+  household.send(Server.requests.withdraw(request_of(household).id))
+}
+
+test "a household makes, changes and withdraws a request, and can then ask again" with scenarios {
+  play(() => {
+    awa = asking("awa", 2_000, limit: 9_000)
+    first = request_of(awa)
+    expect first.details == details_for("awa", 2_000, limit: 9_000)
+
+    change_request(awa, liters: 2_500, limit: 12_000)
+    expect request_of(awa).details == details_for("awa", 2_500, limit: 12_000)
+    expect request_of(awa).asked_at == first.asked_at
+
+    withdraw_request(awa)
+    expect awa.send(Server.requests.mine()) is none
+    ask(awa, "awa", 1_000, neighborhood: :ngor)
+    expect request_of(awa).neighborhood is :ngor
+  })
+}
+
+test "a household that asks from several phones at once has one request" with scenarios {
+  play(() => {
+    awa = joined("awa")
+    simulate(only: [], () => {
+      asking_once = Server.requests.add(:yoff, details_for("awa", 2_000))
+      replies = tasks.map_index(3, _ => awa.post_call(asking_once))
+      expect replies.count(reply => reply.contains("You already have a request")) == 2
+    })
+  })
+}
+
+test "a request that's sent again after a crash is saved once" with scenarios {
+  play(() => {
+    awa = joined("awa")
+    same_call = awa.with_header("idempotency-key", "first")
+    ask(same_call, "awa", 2_000)
+    first = request_of(awa)
+    kill()
+    start([])
+    ask(same_call, "awa", 2_000)
+    expect request_of(awa) == first
+  })
+}
+
+test "a tank that's larger than the truck is refused, with the truck's size" with scenarios {
+  play(() => {
+    (operator, awa) = (operator_with_truck(), joined("awa"))
+    expect ask(awa, "awa", 10_001) fails e and e.message == "The truck holds only 10000 liters."
+    ask(awa, "awa", 10_000)
+    expect change_request(awa, liters: 10_001) fails e and e.field == "liters"
+
+    // If it's the truck that has shrunk, they can still change the rest.
+    set_truck(operator, 8_000, 30_000)
+    change_request(awa, limit: 25_000)
+  })
+}
+
+test "nobody else can change or withdraw a request, and an operator can't make one" with scenarios {
+  play(() => {
+    (operator, awa) = (operator_with_truck(), asking("awa", 2_000))
+    request = request_of(awa)
+    raised = Edit.of(request.details, details_for("awa", 2_000, limit: 99_000))
+    for other in [joined("binta"), copy operator] {
+      expect other.send(Server.requests.change(request.id, raised)) fails e and e.kind is :not_found
+      expect other.send(Server.requests.withdraw(request.id)) fails e and e.kind is :not_found
+    }
+
+    expect anonymous().send(Server.requests.withdraw(request.id)) fails e and e.kind is :signed_out
+    expect ask(operator, "admin", 2_000) fails e and e.kind is :forbidden
+    expect request_of(awa) == request
+  })
+}
