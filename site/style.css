@@ -14,3 +14,13 @@
 .sign-in-again > .row { order: -1 }
 .sign-in-again::backdrop { background: var(--background) }
 fieldset[name=code] { display: contents }
+
+/* A household's request */
+.measurer { border: 0; padding: 0; margin-top: -0.5rem }
+.measurer summary { color: var(--primary-text); font-size: 0.9rem; padding-block: 0.25rem }
+.measurer .sides { display: grid; grid-template-columns: repeat(3, 1fr); gap: 0.5rem; margin-block: 0.5rem; align-items: end }
+
+.facts { display: grid; gap: 0.6rem }
+.facts > div { display: flex; justify-content: space-between; gap: 1rem }
+.facts dt { color: var(--muted-foreground); flex: none }
+.facts dd { font-weight: 550; text-align: end; overflow-wrap: anywhere }

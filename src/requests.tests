@@ -1,7 +1,8 @@
 import tasks
+import test_tabs { BrowserTab, css, wait }
 import server/scenarios { TestClient, anonymous, kill, start }
 import ./account { joined }
-import ./main { play }
+import ./main { play, shown }
 import ./truck { operator_with_truck, set_truck }
 
 pub fn details_for(name: Str, liters: Int, limit: Int = 30_000) -> Details {
@@ -116,5 +117,76 @@ test "nobody else can change or withdraw a request, and an operator can't make o
     expect anonymous().send(Server.requests.withdraw(request.id)) fails e and e.kind is :signed_out
     expect ask(operator, "admin", 2_000) fails e and e.kind is :forbidden
     expect request_of(awa) == request
+  })
+}
+
+// ## Through the page
+
+fn fill_in(tab: BrowserTab, liters: Str, limit: Str) {
+  tab.type("Volume in liters", liters)
+  tab.type("The most you can pay, in francs", limit)
+  tab.type("Address or landmark", "Behind the bakery")
+  tab.type("Phone number", "77 555 01 02")
+}
+
+test "a household asks, changes its limit and withdraws" with scenarios, test_tabs {
+  play(() => {
+    awa = joined("awa")
+    tab = awa.open_tab("/")
+    tab.type("Neighborhood", "grand_yoff")
+    fill_in(tab, "2500", "9000")
+    tab.click("Join the line")
+    expect request_of(awa).neighborhood is :grand_yoff
+    expect shown(tab, ".facts dd")
+      == ["2,500 L", "9,000 F", "Behind the bakery", "77 555 01 02", "Mar 1, 2027"]
+
+    tab.click("Change")
+    tab.type("The most you can pay, in francs", "11000")
+    tab.click("Save")
+    expect shown(tab, ".facts dd")[1] == "11,000 F"
+
+    tab.click("Withdraw")
+    tab.click("Keep it")
+    expect awa.send(Server.requests.mine()) is not none
+    tab.click("Withdraw")
+    tab.click("Withdraw it")
+    expect tab.is_visible("Join the line") and tab.value("Volume in liters") == ""
+  })
+}
+
+test "a mistake is explained, and what was typed stays" with scenarios, test_tabs {
+  play(() => {
+    _ = operator_with_truck()
+    tab = joined("awa").open_tab("/?neighborhood=ngor")
+    fill_in(tab, "12000", "0")
+    tab.click("Join the line")
+    expect tab.is_visible("Enter an amount from 1 to 10,000,000 francs.")
+    tab.type("The most you can pay, in francs", "9000")
+    tab.click("Join the line")
+    expect tab.has_text(css("form"), "The truck holds only 10000 liters.")
+    expect tab.value("Neighborhood") == "ngor" and tab.value("Volume in liters") == "12000"
+  })
+}
+
+test "a volume can be worked out from the tank's sides" with scenarios, test_tabs {
+  play(() => {
+    tab = joined("awa").open_tab("/")
+    tab.click("Not sure? Work it out from the tank's size")
+    tab.type("Length in cm", "200")
+    tab.type("Width in cm", "120")
+    tab.type("Depth in cm", "150")
+    tab.click(css(".measurer button"))
+    expect tab.value("Volume in liters") == "3600"
+  })
+}
+
+test "a request is made once, whatever the network does" with scenarios, test_tabs {
+  play(() => {
+    tab = joined("awa").open_tab("/?neighborhood=yoff")
+    fill_in(tab, "2500", "9000")
+    tab.set_network(each(:lost_request(1), :lost_reply(1), :repeat(5s)))
+    tab.click("Join the line")
+    wait(45s)
+    expect tab.is_visible("Your request") and not tab.screen().contains("already")
   })
 }

@@ -1,7 +1,7 @@
 import test_tabs { css }
 import server/scenarios { TestClient }
 import ./account { joined, signed_in }
-import ./main { play }
+import ./main { play, shown }
 
 pub fn set_truck(operator: TestClient, capacity: Int, price: Int) {
   saved = operator.send(Server.truck.current())
@@ -32,7 +32,7 @@ test "the operator enters the truck, and is told of a capacity in the wrong unit
     tab.click("Save")
     expect operator.send(Server.truck.current())
       == Terms { capacity: 8_000, price: 28_000, phone: "77 123 45 67" }
-    expect tab.has_text(css("output"), "1,000\u{a0}L costs 3,500\u{a0}F")
+    expect shown(tab, "output") == ["In a full truck, 1,000 L costs 3,500 F."]
   })
 }
 

@@ -1,9 +1,37 @@
-// The first screen.
+// A household's screen: its request, or else the form that makes one.
+import messages
+import router
+import ../../share/neighborhoods { Neighborhood }
 import ../../src/account
+import ../../src/requests
 import ./layout { Shell }
+import ./own_request { RequestCard }
+import ./request_forms { NewRequestForm }
 
-view Home() at "/" in Shell {
+table Say   | text: Literal? {
+  ask_title | `Have your septic tank emptied`
+  ask_intro | `Share the truck with your neighbors, and pay only for your part of the load.`
+}
+
+Say is translated
+
+// A link from a neighbor has their neighborhood in it.
+view Home(edit neighborhood: Neighborhood? = none) at "/" in Shell {
   live me = await Server.account.me()
+  live request = await Server.requests.mine()
 
-  <main class="flow"><h1>{@me.name}</h1></main>
+  task send_operator_on {
+    run while @me.role is not :household and @request is none
+
+    router.replace("/truck")
+  }
+
+  if @request is some(request) {
+    <main class="flow"><RequestCard request={request} key={request.id}/></main>
+  } else if @me.role is :household {
+    <main class="flow narrow">
+      <hgroup><h1>{say(:ask_title)}</h1><p>{say(:ask_intro)}</p></hgroup>
+      <NewRequestForm neighborhood={edit @neighborhood}/>
+    </main>
+  }
 }

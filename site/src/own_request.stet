@@ -1,0 +1,63 @@
+// What a household entered, with the buttons that change it and withdraw it.
+import locale
+import messages
+import widgets/dialog
+import ../../src/requests { OwnRequest }
+import ./amounts { francs, liters }
+import ./request_forms { RequestEditor }
+
+table Say           | text: Literal? {
+  title             | `Your request`
+  volume            | `Volume`
+  limit             | `Your limit`
+  address           | `Address`
+  phone             | `Phone`
+  since             | `In line since`
+  change            | `Change`
+  change_title      | `Change your request`
+  keeps_place       | `You keep your place in line.`
+  withdraw          | `Withdraw`
+  withdraw_question | `Withdraw your request?`
+  withdraw_detail   | `You'll lose your place in line, and your neighbors' shares may go up.`
+  withdraw_accept   | `Withdraw it`
+  withdraw_decline  | `Keep it`
+}
+
+Say is translated
+
+pub view RequestCard(request: OwnRequest) {
+  var is_editing = false
+
+  <div class="card stack">
+    <h2>{say(:title)}</h2>
+    <dl class="facts">
+      <div><dt>{say(:volume)}</dt><dd>{liters(request.details.liters)}</dd></div>
+      <div><dt>{say(:limit)}</dt><dd>{francs(request.details.limit)}</dd></div>
+      <div><dt>{say(:address)}</dt><dd>{request.details.address}</dd></div>
+      <div><dt>{say(:phone)}</dt><dd>{request.details.phone}</dd></div>
+      <div><dt>{say(:since)}</dt><dd>{locale.moment_date(request.asked_at)}</dd></div>
+    </dl>
+    <div class="row">
+      <button on.click={@is_editing = true}>{say(:change)}</button>
+      <button class="ghost" on.click={await withdraw(request.id)}>{say(:withdraw)}</button>
+    </div>
+  </div>
+  if @is_editing {
+    <dialog.Dialog aria-label={say(:change_title)} on.close={@is_editing = false}>
+      <hgroup><h2>{say(:change_title)}</h2><p>{say(:keeps_place)}</p></hgroup>
+      <RequestEditor request={request} on.close={@is_editing = false}/>
+    </dialog.Dialog>
+  }
+}
+
+fn withdraw(id: Text) {
+  is_sure = await dialog.confirm(
+    say(:withdraw_question),
+    detail: say(:withdraw_detail),
+    accept: say(:withdraw_accept),
+    decline: say(:withdraw_decline),
+    is_destructive: true,
+  )
+
+  if is_sure { await Server.requests.withdraw(id) }
+}

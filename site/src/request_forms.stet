@@ -1,0 +1,109 @@
+// The forms that make a request and change one.
+import editing { Draft }
+import messages
+import ../../share/neighborhoods { Department, Neighborhood }
+import ../../src/requests { Details, OwnRequest }
+import ./layout { Field }
+import ./tank_measurer { TankMeasurer }
+
+table Say      | text: Literal? {
+  neighborhood | `Neighborhood`
+  choose       | `Choose yours`
+  liters       | `Volume in liters`
+  liters_hint  | `Your best estimate. 1 m³ is 1,000 liters.`
+  limit        | `The most you can pay, in francs`
+  limit_hint   | `Only you are shown this. You pay your share, and never more than this.`
+  address      | `Address or landmark`
+  address_hint | `Only the operator sees your address and phone number.`
+  phone        | `Phone number`
+  join         | `Join the line`
+  save         | `Save`
+  cancel       | `Cancel`
+}
+
+Say is translated
+
+pub view NewRequestForm(edit neighborhood: Neighborhood?) {
+  var draft = Draft<Details>.blank()
+
+  <form
+    class="card"
+    edits={edit @draft}
+    key={1}
+    on.submit={
+      await Server.requests.add(form)
+      form.reset()
+    }
+  >
+    <div class="field">
+      <label>
+        {say(:neighborhood)}
+        <select name="neighborhood" value={edit @neighborhood} required>
+          <option value="">{say(:choose)}</option>
+          <NeighborhoodOptions/>
+        </select>
+      </label>
+    </div>
+    <DetailFields details={edit @draft}/>
+    <footer><button class="primary">{say(:join)}</button></footer>
+  </form>
+}
+
+view NeighborhoodOptions() {
+  for department in Department.all {
+    <optgroup label={department.label}>
+      for place in Neighborhood.all if place.department == department {
+        <option value={place.name}>{place.label}</option>
+      }
+    </optgroup>
+  }
+}
+
+pub view RequestEditor(request: OwnRequest, on.close) {
+  var draft = Draft.of(request.details)
+
+  <form
+    edits={edit @draft}
+    key={request.id}
+    on.submit={
+      await Server.requests.change(request.id, form)
+      on.close()
+    }
+  >
+    <DetailFields details={edit @draft}/>
+    <footer>
+      <button type="button" on.click={on.close()}>{say(:cancel)}</button>
+      <button class="primary">{say(:save)}</button>
+    </footer>
+  </form>
+}
+
+view DetailFields(edit details: Draft<Details>) {
+  <Field
+    label={say(:liters)}
+    hint={say(:liters_hint)}
+    inputmode="numeric"
+    value={edit @details.liters}
+    required
+  />
+  <TankMeasurer on.measure={@details.liters.set(value)}/>
+
+  // Neighbors may share a phone, so the limit isn't left on it.
+  <Field
+    label={say(:limit)}
+    hint={say(:limit_hint)}
+    inputmode="numeric"
+    value={edit @details.limit}
+    required
+    autocomplete="off"
+    data-never-store=""
+  />
+  <Field
+    label={say(:address)}
+    hint={say(:address_hint)}
+    autocomplete="street-address"
+    value={edit @details.address}
+    required
+  />
+  <Field label={say(:phone)} type="tel" autocomplete="tel" value={edit @details.phone} required/>
+}
