@@ -3,7 +3,13 @@
 /* The blue and the yellow of Dakar's cars rapides, on sandy grays. */
 @palette { color: #14569b; gray: warm }
 
-:root { --radius: 0.75rem; --font-size: 16px }
+:root {
+  --radius: 0.75rem;
+  --font-size: 16px;
+  --blue: light-dark(#14569b, #1b5a9c);
+  --yellow: #fbc531;
+  --metal: light-dark(#39424e, #8793a3);
+}
 
 .field { display: grid; gap: 0.3rem; align-content: start }
 
@@ -24,3 +30,17 @@ fieldset[name=code] { display: contents }
 .facts > div { display: flex; justify-content: space-between; gap: 1rem }
 .facts dt { color: var(--muted-foreground); flex: none }
 .facts dd { font-weight: 550; text-align: end; overflow-wrap: anywhere }
+
+/* A household's share */
+.hero { display: grid; gap: 0.4rem; padding: clamp(1.25rem, 4vw, 2rem); border: 0; border-radius: 1.25rem; color: white; background: var(--blue) }
+.hero h1 { font-size: 1.35rem; color: inherit }
+.hero .place { display: flex; align-items: center; gap: 0.35rem; font-weight: 600; color: #cfe2f7 }
+.hero .amount { font-size: clamp(2.75rem, 11vw, 4rem); font-weight: 750; line-height: 1.1; letter-spacing: -0.02em; color: var(--yellow) }
+.hero .verdict { display: flex; gap: 0.6rem; margin-top: 0.75rem; padding: 0.75rem 1rem; border-radius: var(--radius); background: #ffffff1f }
+.hero .verdict svg { flex: none; margin-top: 0.2em }
+.hero .verdict.over { color: #5c2208; background: #ffe4cc; font-weight: 550 }
+
+.portions .own, .portions .total { font-weight: 650 }
+.portions > li:not(.total)::before { content: ""; flex: none; width: 0.8rem; height: 0.8rem; border-radius: 0.25rem; background: var(--blue) }
+.portions > li.own:not(.total)::before { background: var(--yellow) }
+.columns.top { align-items: start }

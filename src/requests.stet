@@ -5,6 +5,7 @@ import server/private_rows { Private }
 import ../share/neighborhoods { Neighborhood }
 import ../share/units { Address, Francs, Liters, Phone }
 import ./access
+import ./standing { Standing, standing_of }
 import ./state { Contact, Request, State }
 
 // What a household may change about its request.
@@ -12,12 +13,24 @@ pub data Details { liters: Liters, limit: Francs, address: Address, phone: Phone
 
 fn Details.contact(self) -> Contact { Contact { address: @address, phone: @phone } }
 
-pub data OwnRequest { id: Text, neighborhood: Neighborhood, asked_at: Moment, details: Details }
+pub data OwnRequest {
+  id: Text,
+  neighborhood: Neighborhood,
+  asked_at: Moment,
+  details: Details,
+  standing: Standing,
+}
 
 export query mine(user: User, db: State) -> OwnRequest? {
   (id, request) = try access.open_request(db, user)
   details = saved_details(db, user, id, request)
-  OwnRequest { id, neighborhood: request.neighborhood, asked_at: request.asked_at, details }
+  OwnRequest {
+    id,
+    neighborhood: request.neighborhood,
+    asked_at: request.asked_at,
+    details,
+    standing: standing_of(db, id, request),
+  }
 }
 
 export mutation add(

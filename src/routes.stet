@@ -6,6 +6,7 @@ import ./account_mail
 import ./people
 import ./requests
 import ./reset
+import ./standing
 import ./state { database }
 import ./truck
 
@@ -22,6 +23,7 @@ pub fn add(edit router: backend.Router) {
   people.add_routes(edit router)
   requests.add_routes(edit router)
   reset.add_routes(edit router)
+  standing.add_routes(edit router)
   truck.add_routes(edit router)
   backend.add_sign_out(edit router, database)
   router.background(() => account_mail.send_codes(database))

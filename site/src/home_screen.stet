@@ -3,10 +3,13 @@ import messages
 import router
 import ../../share/neighborhoods { Neighborhood }
 import ../../src/account
-import ../../src/requests
+import ../../src/requests { OwnRequest }
+import ./invitation { InvitationCard }
 import ./layout { Shell }
 import ./own_request { RequestCard }
 import ./request_forms { NewRequestForm }
+import ./shared_load { LoadCard }
+import ./standing_card { StandingCard }
 
 table Say   | text: Literal? {
   ask_title | `Have your septic tank emptied`
@@ -27,11 +30,24 @@ view Home(edit neighborhood: Neighborhood? = none) at "/" in Shell {
   }
 
   if @request is some(request) {
-    <main class="flow"><RequestCard request={request} key={request.id}/></main>
+    <OpenRequest request={request} key={request.id}/>
   } else if @me.role is :household {
     <main class="flow narrow">
       <hgroup><h1>{say(:ask_title)}</h1><p>{say(:ask_intro)}</p></hgroup>
       <NewRequestForm neighborhood={edit @neighborhood}/>
     </main>
   }
+}
+
+view OpenRequest(request: OwnRequest) {
+  <main class="flow">
+    <StandingCard request={request}/>
+    <div class="columns top">
+      if request.standing is :waiting(load) { <LoadCard load={load}/> }
+      <div class="stack">
+        <RequestCard request={request}/>
+        <InvitationCard neighborhood={request.neighborhood}/>
+      </div>
+    </div>
+  </main>
 }

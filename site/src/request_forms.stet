@@ -2,7 +2,10 @@
 import editing { Draft }
 import messages
 import ../../share/neighborhoods { Department, Neighborhood }
+import ../../share/units { Liters }
 import ../../src/requests { Details, OwnRequest }
+import ../../src/standing
+import ./amounts { francs }
 import ./layout { Field }
 import ./tank_measurer { TankMeasurer }
 
@@ -16,6 +19,7 @@ table Say      | text: Literal? {
   address      | `Address or landmark`
   address_hint | `Only the operator sees your address and phone number.`
   phone        | `Phone number`
+  preview(neighbors: Int, share: Text, if_full: Text) | `{neighbors, plural, =0 {You'd start a new load} one {You'd join # neighbor} other {You'd join # neighbors}}, with a share of {share} so far. In a full truck, it's about {if_full}.`
   join         | `Join the line`
   save         | `Save`
   cancel       | `Cancel`
@@ -44,7 +48,11 @@ pub view NewRequestForm(edit neighborhood: Neighborhood?) {
         </select>
       </label>
     </div>
-    <DetailFields details={edit @draft}/>
+    <DetailFields details={edit @draft}>
+      if @neighborhood is some(place) and @draft.liters.value() is some(volume) {
+        <SharePreview neighborhood={place} volume={volume}/>
+      }
+    </DetailFields>
     <footer><button class="primary">{say(:join)}</button></footer>
   </form>
 }
@@ -78,7 +86,18 @@ pub view RequestEditor(request: OwnRequest, on.close) {
   </form>
 }
 
-view DetailFields(edit details: Draft<Details>) {
+view SharePreview(neighborhood: Neighborhood, volume: Liters) {
+  live preview = Server.standing.preview(neighborhood, volume)
+
+  if @preview is some(:waiting(load)) {
+    <output class="alert">
+      {say(:preview(load.portions.size - 1, francs(load.own_share), francs(load.share_if_full)))}
+    </output>
+  }
+}
+
+// `children` goes between the volume and the limit.
+view DetailFields(edit details: Draft<Details>, children: view()) {
   <Field
     label={say(:liters)}
     hint={say(:liters_hint)}
@@ -87,6 +106,8 @@ view DetailFields(edit details: Draft<Details>) {
     required
   />
   <TankMeasurer on.measure={@details.liters.set(value)}/>
+
+  children()
 
   // Neighbors may share a phone, so the limit isn't left on it.
   <Field

@@ -1,0 +1,63 @@
+// The first thing that a household reads: its share, and what happens next.
+import icons { Icon }
+import messages
+import ../../src/requests { OwnRequest }
+import ../../src/standing { SharedLoad }
+import ./amounts { francs, liters }
+
+table Say                   | text: Literal? {
+  in_line                   | `You're in line`
+  no_truck                  | `Your share will appear here once the operator has entered the truck's price.`
+  too_large_title           | `Your tank doesn't fit the truck`
+  too_large(capacity: Text) | `The truck now holds {capacity}. Lower your volume, and you keep your place in line.`
+  share_so_far              | `Your share so far`
+  saving(amount: Text)      | `That's {amount} less than a truck of your own.`
+  alone                     | `You're the only one in this load so far.`
+  if_full(amount: Text)     | `If the truck fills up, you'll pay about {amount}.`
+  within_limit              | `That's within your limit. Nothing is owed until the operator confirms the load.`
+  over_limit(amount: Text)  | `That's {amount} over your limit, so this load can't be confirmed yet.`
+}
+
+Say is translated
+
+pub view StandingCard(request: OwnRequest) {
+  <section class="hero">
+    <p class="place"><Icon name={icons.map_pin}/>{request.neighborhood.label}</p>
+    match request.standing {
+      :no_truck => {
+        <h1>{say(:in_line)}</h1>
+        <p>{say(:no_truck)}</p>
+      }
+      :too_large(capacity) => {
+        <h1>{say(:too_large_title)}</h1>
+        <p>{say(:too_large(liters(capacity)))}</p>
+      }
+      :waiting(load) => <WaitingShare load={load} limit={request.details.limit}/>
+    }
+  </section>
+}
+
+view WaitingShare(load: SharedLoad, limit: Int) {
+  <h1>{say(:share_so_far)}</h1>
+  <Share load={load}/>
+  if load.share_if_full < load.own_share {
+    <p>{say(:if_full(francs(load.share_if_full)))}</p>
+  }
+  if load.own_share <= limit {
+    <p class="verdict"><Icon name={icons.circle_check}/>{say(:within_limit)}</p>
+  } else {
+    <p class="verdict over">
+      <Icon name={icons.triangle_alert}/>
+      {say(:over_limit(francs(load.own_share - limit)))}
+    </p>
+  }
+}
+
+view Share(load: SharedLoad) {
+  <p class="amount">{francs(load.own_share)}</p>
+  if load.portions.size == 1 {
+    <p>{say(:alone)}</p>
+  } else {
+    <p>{say(:saving(francs(load.price - load.own_share)))}</p>
+  }
+}

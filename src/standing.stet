@@ -1,0 +1,57 @@
+// Where a request stands, as its household is told. Neighbors have no names here, and nothing reads
+// a limit.
+import server/backend { User }
+import ../share/neighborhoods { Neighborhood }
+import ../share/units { Liters }
+import ./filling { Load }
+import ./lines
+import ./shares { Tank }
+import ./state { Request, State }
+
+pub data Portion { liters: Int, share: Int, is_own: Bool }
+
+// A load as one of its households sees it. The portions are oldest first.
+pub data SharedLoad {
+  capacity: Int,
+  price: Int,
+  own_share: Int,
+  share_if_full: Int,
+  portions: List<Portion>,
+}
+
+pub type Standing = no_truck | too_large(capacity: Int) | waiting(SharedLoad)
+
+pub fn standing_of(db: State, id: Str, request: Request) -> Standing {
+  standing_in(db, lines.line_in(db, request.neighborhood), id)
+}
+
+// Where a request would stand if it were made now, which helps a household to choose its limit.
+export query preview(_: User, db: State, neighborhood: Neighborhood, liters: Liters) -> Standing {
+  newcomer = Tank { request_id: "", liters }
+  standing_in(db, lines.line_in(db, neighborhood) + [newcomer], newcomer.request_id)
+}
+
+fn standing_in(db: State, line: [Tank], id: Str) -> Standing {
+  truck = db.truck else return :no_truck
+  for load in lines.loads_of(db, line) {
+    if seen_by(load, id) is some(shared) { return :waiting(shared) }
+  }
+
+  :too_large(truck.capacity)
+}
+
+// Returns none if the request isn't in this load.
+fn seen_by(load: Load, id: Str) -> SharedLoad? {
+  own = try load.part_for(id)
+  SharedLoad {
+    capacity: load.capacity,
+    price: load.price,
+    own_share: own.share,
+    share_if_full: (load.price * own.tank.liters).ceil_div(load.capacity),
+    portions: load.parts.map(part => Portion {
+      liters: part.tank.liters,
+      share: part.share,
+      is_own: part.tank.request_id == id,
+    }),
+  }
+}
