@@ -6,6 +6,7 @@
 :root {
   --radius: 0.75rem;
   --font-size: 16px;
+  --spacing: 4.5px;
   --blue: light-dark(#14569b, #1b5a9c);
   --yellow: #fbc531;
   --metal: light-dark(#39424e, #8793a3);
@@ -27,9 +28,9 @@ fieldset[name=code] { display: contents }
 .measurer .sides { display: grid; grid-template-columns: repeat(3, 1fr); gap: 0.5rem; margin-block: 0.5rem; align-items: end }
 
 .facts { display: grid; gap: 0.6rem }
-.facts > div { display: flex; justify-content: space-between; gap: 1rem }
+.facts > div { display: flex; align-items: baseline; justify-content: space-between; gap: 1rem }
 .facts dt { color: var(--muted-foreground); flex: none }
-.facts dd { font-weight: 550; text-align: end; overflow-wrap: anywhere }
+.facts dd { margin: 0; font-weight: 550; text-align: end; overflow-wrap: anywhere }
 
 /* A household's share */
 .hero { display: grid; gap: 0.4rem; padding: clamp(1.25rem, 4vw, 2rem); border: 0; border-radius: 1.25rem; color: white; background: var(--blue) }
@@ -41,6 +42,22 @@ fieldset[name=code] { display: contents }
 .hero .verdict.over { color: #5c2208; background: #ffe4cc; font-weight: 550 }
 
 .portions .own, .portions .total { font-weight: 650 }
-.portions > li:not(.total)::before { content: ""; flex: none; width: 0.8rem; height: 0.8rem; border-radius: 0.25rem; background: var(--blue) }
+.portions > li:not(.total)::before { content: ""; flex: none; align-self: center; width: 0.8rem; height: 0.8rem; border-radius: 0.25rem; background: var(--blue) }
 .portions > li.own:not(.total)::before { background: var(--yellow) }
 .columns.top { align-items: start }
+
+/* The operator's screens */
+.back { display: inline-flex; align-items: center; gap: 0.35rem; width: fit-content; text-decoration: none }
+.back + * { margin-top: 0.5rem }
+.tiles { display: grid; grid-template-columns: repeat(auto-fill, minmax(min(100%, 19rem), 1fr)); gap: 1rem }
+.tile { align-content: start; color: inherit; text-decoration: none }
+.tile:hover { border-color: var(--primary) }
+.tile .row { flex-wrap: nowrap }
+.load-state { justify-content: space-between }
+
+.load-body { display: grid; gap: 1.25rem 2rem; align-items: start; grid-template-columns: minmax(0, 1fr) }
+@media (min-width: 62rem) { .load-body { grid-template-columns: 17rem minmax(0, 1fr) } }
+
+.household { display: grid; overflow-wrap: anywhere }
+.household small { color: var(--muted-foreground); font-weight: 400 }
+.phone { white-space: nowrap }

@@ -1,10 +1,11 @@
 // Who may see and do what. Queries and mutations get private rows from these functions, and don't
 // test the user themselves. An export that takes `Staff` is for operators.
 import calls
-import server/backend { User }
+import server/backend { Staff, User }
 import server/private_rows { Private }
 import ./roles { Role }
-import ./state { Request, State }
+import ./shares { Part }
+import ./state { Contact, Request, State }
 
 pub fn check_is_household(user: User) {
   if user.role >= Role.operator.rank() {
@@ -29,4 +30,16 @@ pub fn own<T: Copy + Owned>(user: User, stored: Private<T>?) -> T {
 
   row = stored else fail calls.not_found()
   row.read(private_rows.read_as(user.id)) else fail calls.not_found()
+}
+
+// This is all that an operator learns of a limit.
+pub fn can_afford(db: State, _: Staff, part: Part) -> Bool {
+  stored = db.limits.get(part.tank.request_id) else return false
+  stored.read(private_rows.read_as(stored.owner)) is some(limit) and part.share <= limit
+}
+
+// An operator has to be able to find each house, and to call ahead.
+pub fn contact_for(db: State, _: Staff, request_id: Str) -> Contact {
+  stored = db.contacts.get(request_id) else panic("every request has a contact")
+  stored.read(private_rows.read_as(stored.owner)) else panic("that's its owner's reader")
 }

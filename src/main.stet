@@ -18,7 +18,7 @@ import ./routes
 import ./state { database }
 
 // Only these can look inside a saved limit or address.
-claim never uses private_rows.read_as except [access.own]
+claim never uses private_rows.read_as except [access.own, access.can_afford, access.contact_for]
 
 fn main() {
   system.private_file_modes()  // so that this machine's other users can't read what it saves

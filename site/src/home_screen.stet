@@ -26,7 +26,7 @@ view Home(edit neighborhood: Neighborhood? = none) at "/" in Shell {
   task send_operator_on {
     run while @me.role is not :household and @request is none
 
-    router.replace("/truck")
+    router.replace("/loads")
   }
 
   if @request is some(request) {
@@ -41,9 +41,11 @@ view Home(edit neighborhood: Neighborhood? = none) at "/" in Shell {
 
 view OpenRequest(request: OwnRequest) {
   <main class="flow">
-    <StandingCard request={request}/>
     <div class="columns top">
-      if request.standing is :waiting(load) { <LoadCard load={load}/> }
+      <div class="stack wide">
+        <StandingCard request={request}/>
+        if request.standing is :waiting(load) { <LoadCard load={load}/> }
+      </div>
       <div class="stack">
         <RequestCard request={request}/>
         <InvitationCard neighborhood={request.neighborhood}/>

@@ -14,6 +14,7 @@ table Say       | text: Literal? {
   sign_in_again | `Sign in again`
   sign_out      | `Sign out`
   your_account  | `Your account`
+  loads         | `Loads`
   truck         | `Truck`
   people        | `People`
 }
@@ -48,6 +49,10 @@ pub view Shell(children: view()) in Layout {
       <a class="brand" href="/"><Icon name={icons.droplets}/>{say(:short_name)}</a>
       if @me.role is not :household {
         <nav>
+          <a href="/loads" aria-current={current_in("loads")}>
+            <Icon name={icons.layers}/>
+            {say(:loads)}
+          </a>
           <a href="/truck" aria-current={current_in("truck")}>
             <Icon name={icons.truck}/>
             {say(:truck)}

@@ -21,7 +21,7 @@ table Say                   | text: Literal? {
 Say is translated
 
 pub view StandingCard(request: OwnRequest) {
-  <section class="hero">
+  <div class="hero">
     <p class="place"><Icon name={icons.map_pin}/>{request.neighborhood.label}</p>
     match request.standing {
       :no_truck => {
@@ -34,7 +34,7 @@ pub view StandingCard(request: OwnRequest) {
       }
       :waiting(load) => <WaitingShare load={load} limit={request.details.limit}/>
     }
-  </section>
+  </div>
 }
 
 view WaitingShare(load: SharedLoad, limit: Int) {

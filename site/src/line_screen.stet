@@ -1,0 +1,49 @@
+// One neighborhood's loads, for the operator.
+import icons { Icon }
+import messages
+import ../../share/neighborhoods { Neighborhood }
+import ../../src/board { Household }
+import ./amounts { liters }
+import ./household_label { HouseholdLabel }
+import ./layout { Shell }
+import ./proposal_card { ProposalCard }
+
+table Say         | text: Literal? {
+  back            | `All loads`
+  nobody          | `Nobody is waiting in this neighborhood.`
+  unplaced        | `In no load`
+  unplaced_reason | `These tanks need a truck that can hold them.`
+}
+
+Say is translated
+
+view LineScreen(neighborhood: Neighborhood) at "/loads/{neighborhood}" in Shell {
+  live line = await Server.board.one(neighborhood)
+
+  <title>{neighborhood.label}</title>
+  <main class="flow">
+    <a class="back" href="/loads"><Icon name={icons.arrow_left}/>{say(:back)}</a>
+    <h1>{neighborhood.label}</h1>
+    if @line.loads.is_empty() and @line.unplaced.is_empty() { <p class="empty">{say(:nobody)}</p> }
+
+    // A card stays with its oldest household, so that another load can't slide in under a press.
+    for i, load in @line.loads key load.members[0].household.request_id {
+      <ProposalCard load={load} number={i + 1}/>
+    }
+    if not @line.unplaced.is_empty() { <Unplaced households={@line.unplaced}/> }
+  </main>
+}
+
+view Unplaced(households: List<Household>) {
+  <section class="unplaced">
+    <hgroup><h2>{say(:unplaced)}</h2><p>{say(:unplaced_reason)}</p></hgroup>
+    <ul class="list">
+      for household in households {
+        <li>
+          <HouseholdLabel household={household}/>
+          <span class="number">{liters(household.liters)}</span>
+        </li>
+      }
+    </ul>
+  </section>
+}

@@ -1,0 +1,64 @@
+// A load that hasn't been confirmed, with each household's share.
+import locale
+import messages
+import extra/data_table
+import ../../src/board { Member, Proposal }
+import ./amounts { francs, liters }
+import ./household_label { HouseholdLabel }
+import ./load_status { LoadBadge, LoadDrawing }
+
+table Say           | text: Literal? {
+  load(number: Int) | `Load {number}`
+  price             | `Trip price`
+  household         | `Household`
+  asked             | `Asked`
+  volume            | `Volume`
+  share             | `Share`
+  limit             | `Limit`
+  within            | `Within`
+  over              | `Over`
+}
+
+Say is translated
+
+pub view ProposalCard(load: Proposal, number: Int) {
+  <article class="card stack proposal" aria-label={say(:load(number))}>
+    <div class="row"><h2>{say(:load(number))}</h2><LoadBadge load={load}/></div>
+    <div class="load-body">
+      <div class="stack">
+        <LoadDrawing load={load}/>
+        <dl class="facts"><div><dt>{say(:price)}</dt><dd>{francs(load.price)}</dd></div></dl>
+      </div>
+      <Members members={load.members} label={say(:load(number))}/>
+    </div>
+  </article>
+}
+
+view Members(members: List<Member>, label: Str) {
+  live columns = [
+    data_table.column("household.name", say(:household), sortable: false, cell_class: "wrap"),
+    data_table.column("household.asked_at", say(:asked), sortable: false),
+    data_table.column("household.liters", say(:volume), sortable: false),
+    data_table.column("share", say(:share), sortable: false),
+    data_table.column("can_afford", say(:limit), sortable: false),
+  ]
+  live table = data_table.table(members, it => it.household.request_id, @columns, is_paged: false)
+
+  <data_table.Table table={@table} label={label} class="in-pane">
+    view cell(member, field) {
+      match field {
+        "household.name" => <HouseholdLabel household={member.household}/>
+        "household.asked_at" => "{locale.moment_date(member.household.asked_at, :month_and_day)}"
+        "household.liters" => "{liters(member.household.liters)}"
+        "share" => <strong class="share">{francs(member.share)}</strong>
+        else => {
+          if member.can_afford {
+            <span class="status success">{say(:within)}</span>
+          } else {
+            <span class="status warning">{say(:over)}</span>
+          }
+        }
+      }
+    }
+  </data_table.Table>
+}

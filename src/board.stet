@@ -1,0 +1,81 @@
+// The waiting requests and their loads, as the operator sees them.
+import fields
+import server/backend { Staff }
+import ../share/neighborhoods { Neighborhood }
+import ./access
+import ./account
+import ./filling { Load }
+import ./lines
+import ./state { State }
+
+pub data Household {
+  key request_id: Text,
+  name: Text,
+  address: Text,
+  phone: Text,
+  liters: Int,
+  asked_at: Moment,
+}
+
+pub Household is fields.Fields
+
+// The operator is told whether a household can afford its share, and not what its limit is.
+pub data Member { household: Household, share: Int, can_afford: Bool }
+
+pub Member is fields.Fields
+
+// A load that hasn't been confirmed. It has at least one member, and the oldest is first.
+pub data Proposal { capacity: Int, price: Int, members: List<Member> }
+
+pub data Line {
+  key neighborhood: Neighborhood,
+  loads: List<Proposal>,
+  // Those who are waiting but in no load, since there's no truck or their tank doesn't fit it.
+  unplaced: List<Household>,
+}
+
+// The neighborhoods that have a request, with the one that has waited longest first.
+export query all(staff: Staff, db: State) -> List<Line> {
+  busy = Neighborhood.all.filter_map(place => (try lines.line_in(db, place).first(), place))
+  busy.sorted_by(((oldest, _)) => oldest.request_id).map(((_, place)) => line_for(db, staff, place))
+}
+
+export query one(staff: Staff, db: State, neighborhood: Neighborhood) -> Line {
+  line_for(db, staff, neighborhood)
+}
+
+fn line_for(db: State, staff: Staff, neighborhood: Neighborhood) -> Line {
+  tanks = lines.line_in(db, neighborhood)
+  loads = lines.loads_of(db, tanks)
+  placed = Set.of(loads.flat_map(load => load.parts.map(part => part.tank.request_id)))
+  Line {
+    neighborhood,
+    loads: loads.map(load => proposal_for(db, staff, load)),
+    unplaced: tanks
+      .filter(tank => not placed.has(tank.request_id))
+      .map(tank => household_for(db, staff, tank.request_id)),
+  }
+}
+
+fn proposal_for(db: State, staff: Staff, load: Load) -> Proposal {
+  members = load.parts.map(part => Member {
+    household: household_for(db, staff, part.tank.request_id),
+    share: part.share,
+    can_afford: access.can_afford(db, staff, part),
+  })
+
+  Proposal { capacity: load.capacity, price: load.price, members }
+}
+
+pub fn household_for(db: State, staff: Staff, request_id: Str) -> Household {
+  request = db.requests.get(request_id) else panic("the id is a saved request's")
+  contact = access.contact_for(db, staff, request_id)
+  Household {
+    request_id,
+    name: account.name_of(db, request.household_id),
+    address: contact.address,
+    phone: contact.phone,
+    liters: request.liters,
+    asked_at: request.asked_at,
+  }
+}
