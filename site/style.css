@@ -61,3 +61,7 @@ fieldset[name=code] { display: contents }
 .household { display: grid; overflow-wrap: anywhere }
 .household small { color: var(--muted-foreground); font-weight: 400 }
 .phone { white-space: nowrap }
+
+.decision { align-items: end; justify-content: end; padding-top: 1rem; border-top: 1px solid var(--border) }
+.decision > div { flex: 0 1 13rem }
+.hero .button { justify-self: start; margin-top: 0.5rem; color: #14569b; background: white }

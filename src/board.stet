@@ -4,6 +4,7 @@ import server/backend { Staff }
 import ../share/neighborhoods { Neighborhood }
 import ./access
 import ./account
+import ./confirming { Quote }
 import ./filling { Load }
 import ./lines
 import ./state { State }
@@ -25,7 +26,7 @@ pub data Member { household: Household, share: Int, can_afford: Bool }
 pub Member is fields.Fields
 
 // A load that hasn't been confirmed. It has at least one member, and the oldest is first.
-pub data Proposal { capacity: Int, price: Int, members: List<Member> }
+pub data Proposal { quote: Quote, price: Int, members: List<Member> }
 
 pub data Line {
   key neighborhood: Neighborhood,
@@ -50,21 +51,21 @@ fn line_for(db: State, staff: Staff, neighborhood: Neighborhood) -> Line {
   placed = Set.of(loads.flat_map(load => load.parts.map(part => part.tank.request_id)))
   Line {
     neighborhood,
-    loads: loads.map(load => proposal_for(db, staff, load)),
+    loads: loads.map(load => proposal_for(db, staff, neighborhood, load)),
     unplaced: tanks
       .filter(tank => not placed.has(tank.request_id))
       .map(tank => household_for(db, staff, tank.request_id)),
   }
 }
 
-fn proposal_for(db: State, staff: Staff, load: Load) -> Proposal {
+fn proposal_for(db: State, staff: Staff, neighborhood: Neighborhood, load: Load) -> Proposal {
   members = load.parts.map(part => Member {
     household: household_for(db, staff, part.tank.request_id),
     share: part.share,
     can_afford: access.can_afford(db, staff, part),
   })
 
-  Proposal { capacity: load.capacity, price: load.price, members }
+  Proposal { quote: Quote(neighborhood, load), price: load.price, members }
 }
 
 pub fn household_for(db: State, staff: Staff, request_id: Str) -> Household {

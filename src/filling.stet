@@ -15,6 +15,10 @@ pub fn Load.part_for(self, request_id: Str) -> Part? {
 
 // `line` is oldest first. A tank that's larger than the truck is in no load.
 pub fn fill(line: [Tank], capacity: Liters, price: Francs) -> List<Load> {
+  claim every load in result {
+    every part in load.parts { line.has(part.tank) }
+  }
+
   placed = place(line.filter(tank => tank.liters <= capacity), capacity)
   load_count = placed.map(it => it.load + 1).max() else 0
   List.filled_by(load_count, number => {

@@ -6,8 +6,21 @@ import ./filling { Load }
 import ./shares { Tank }
 import ./state { State }
 
+pub spec fn is_waiting(db: State, neighborhood: Neighborhood, tank: Tank) -> Bool {
+  db.requests.row(tank.request_id) is some(request)
+    and request.stage is :waiting
+    and request.neighborhood == neighborhood
+    and request.liters == tank.liters
+}
+
 // The waiting requests' tanks, oldest first.
 pub fn line_in(db: State, neighborhood: Neighborhood) -> List<Tank> {
+  claim every tank in result { is_waiting(db, neighborhood, tank) }
+
+  prove every other: Neighborhood {
+    if other.name == neighborhood.name { other == neighborhood }
+  }
+
   waiting = db.requests.all_with_key(it => it.line, neighborhood.name)
   waiting.map(row => Tank { request_id: row.key(), liters: row.value().liters })
 }
@@ -19,5 +32,9 @@ pub fn loads_of(db: State, line: [Tank]) -> List<Load> {
 }
 
 pub fn loads_in(db: State, neighborhood: Neighborhood) -> List<Load> {
+  claim every load in result {
+    every part in load.parts { is_waiting(db, neighborhood, part.tank) }
+  }
+
   loads_of(db, line_in(db, neighborhood))
 }

@@ -15,10 +15,16 @@ import server/saved_state
 import ./access
 import ./people
 import ./routes
+import ./state
 import ./state { database }
 
 // Only these can look inside a saved limit or address.
-claim never uses private_rows.read_as except [access.own, access.can_afford, access.contact_for]
+claim never uses private_rows.read_as except [
+  access.own,
+  access.can_afford,
+  access.contact_for,
+  state.State.rules,
+]
 
 fn main() {
   system.private_file_modes()  // so that this machine's other users can't read what it saves

@@ -41,9 +41,7 @@ export mutation add(
   details: Details,
 ) {
   access.check_is_household(user)
-  if access.open_request(db, user) is not none {
-    fail calls.invalid("You already have a request. You can change it or withdraw it.")
-  }
+  if access.open_request(db, user) is not none { fail calls.invalid("You already have a request.") }
 
   check_fits(db, details.liters)
   id = tx.new_id()
@@ -61,6 +59,7 @@ export mutation add(
 
 export mutation change(user: User, edit db: State, id: Text, change: Edit<Details>) -> Details {
   request = access.own_request(db, user, id)
+  check_is_unconfirmed(request)
   details = change.over(saved_details(db, user, id, request))
   if details.liters != request.liters { check_fits(db, details.liters) }
   db.requests.put(id, Request { ..request, liters: details.liters })
@@ -71,12 +70,19 @@ export mutation change(user: User, edit db: State, id: Text, change: Edit<Detail
 
 export mutation withdraw(user: User, edit db: State, id: Text) {
   request = access.own_request(db, user, id)
+  check_is_unconfirmed(request)
 
   // Reading the secret rows shows that they're this household's to erase.
   _ = saved_details(db, user, id, request)
   db.requests.remove(id)
   db.limits.remove(id)
   db.contacts.remove(id)
+}
+
+fn check_is_unconfirmed(request: Request) {
+  if request.trip_id() is not none {
+    fail calls.invalid("Your trip has been confirmed. To change anything, call the operator.")
+  }
 }
 
 fn check_fits(db: State, liters: Liters) {

@@ -2,7 +2,7 @@
 // a change with the State after it, and reads only the rows that changed.
 import server/private_rows { Private }
 import server/store
-import ./state { State }
+import ./state { Stage, State }
 
 pub fn requests_are_own(before: State, after: State, user_id: Str) -> Bool {
   after.requests.all_changes(before.requests, (_, old_request, new_request) => {
@@ -27,4 +27,60 @@ pub fn rows_are_own<T: store.Row + Equal + Copy + Owned>(
 ) -> Bool {
   after.all_old_rows(before, row => row.owner == user_id)
     and after.all_new_values(before, row => row.owner, owner => owner == user_id)
+}
+
+// ## Confirming
+
+pub fn shares_are_within_limits(before: State, after: State) -> Bool {
+  after.trips.all_new_values(
+    before.trips,
+    trip => trip.load,
+    load => {
+      load.parts.all(part => {
+        stored = after.limits.get(part.tank.request_id) else return false
+        stored.read(private_rows.read_as(stored.owner)) is some(limit) and part.share <= limit
+      })
+    },
+  )
+}
+
+// Load's own `where` keeps its volume within its capacity, and its shares adding up to its price.
+pub fn trips_match_the_truck(before: State, after: State) -> Bool {
+  after.trips.all_new_values(
+    before.trips,
+    trip => trip.load,
+    load => {
+      before.truck is some(truck) and load.capacity == truck.capacity and load.price == truck.price
+    },
+  )
+}
+
+pub fn trips_take_waiting_neighbors(before: State, after: State) -> Bool {
+  after.trips.all_changes(before.trips, (trip_id, old_trip, new_trip) => {
+    (none, some(trip)) = (old_trip, new_trip) else return true
+    trip.load.parts.all(part => {
+      before.requests.get(part.tank.request_id) is some(was)
+        and was.stage is :waiting
+        and was.neighborhood == trip.neighborhood
+        and was.liters == part.tank.liters
+        and after.requests.get(part.tank.request_id)?.stage == Stage.confirmed(trip_id)
+    })
+  })
+}
+
+// ## After confirming
+
+pub fn loads_are_fixed(before: State, after: State) -> Bool {
+  after.trips.all_changes(before.trips, (_, old_trip, new_trip) => {
+    (some(was), some(now)) = (old_trip, new_trip) else return true
+    was.load == now.load and was.neighborhood == now.neighborhood
+  })
+}
+
+pub fn confirmed_requests_are_fixed(before: State, after: State) -> Bool {
+  after.requests.all_changes(before.requests, (_, old_request, _) => old_request?.trip_id() is none)
+}
+
+pub fn confirmed_limits_are_fixed(before: State, after: State) -> Bool {
+  after.limits.all_changes(before.limits, (id, _, _) => before.requests.get(id)?.trip_id() is none)
 }

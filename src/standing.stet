@@ -1,5 +1,6 @@
 // Where a request stands, as its household is told. Neighbors have no names here, and nothing reads
 // a limit.
+import time
 import server/backend { User }
 import ../share/neighborhoods { Neighborhood }
 import ../share/units { Liters }
@@ -19,10 +20,21 @@ pub data SharedLoad {
   portions: List<Portion>,
 }
 
-pub type Standing = no_truck | too_large(capacity: Int) | waiting(SharedLoad)
+pub data Booking { day: time.Date, load: SharedLoad, operator_phone: Text }
+
+pub type Standing = no_truck | too_large(capacity: Int) | waiting(SharedLoad) | confirmed(Booking)
 
 pub fn standing_of(db: State, id: Str, request: Request) -> Standing {
-  standing_in(db, lines.line_in(db, request.neighborhood), id)
+  match request.stage {
+    :waiting => standing_in(db, lines.line_in(db, request.neighborhood), id)
+    :confirmed(trip_id) => :confirmed(booking_on(db, trip_id, id))
+  }
+}
+
+fn booking_on(db: State, trip_id: Str, id: Str) -> Booking {
+  trip = db.trips.get(trip_id) else panic("a confirmed request has a trip")
+  load = seen_by(trip.load, id) else panic("a confirmed request is in its trip's load")
+  Booking { day: trip.day, load, operator_phone: db.truck?.phone else "" }
 }
 
 // Where a request would stand if it were made now, which helps a household to choose its limit.

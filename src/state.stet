@@ -1,11 +1,13 @@
 // What the server saves, and the rules that it follows. Rows are held in memory, and each change is
 // synced to a log on disk before the reply is sent.
+import time
 import server/members
 import server/private_rows { Private }
 import server/saved_state
 import server/store
 import ../share/neighborhoods { Neighborhood }
 import ../share/units { Address, Francs, Liters, Phone }
+import ./filling { Load }
 import ./roles { Role }
 import ./rules
 
@@ -16,7 +18,7 @@ pub type UserName = Text
 // `price` is for one whole trip, and `phone` is the number that households call.
 pub data Truck { capacity: Liters, price: Francs, phone: Phone }
 
-pub type Stage = waiting
+pub type Stage = waiting | confirmed(trip_id: Text)
 
 // A household's request to have its tank emptied. What's secret about it is in other tables.
 pub data Request {
@@ -25,6 +27,10 @@ pub data Request {
   liters: Liters,
   asked_at: Moment,
   stage: Stage = :waiting,
+}
+
+pub fn Request.trip_id(self) -> Text? {
+  if @stage is :confirmed(id) { id } else { none }
 }
 
 pub data RequestIndexes {
@@ -37,11 +43,14 @@ pub data RequestIndexes {
 pub RequestIndexes is store.Indexes<Text, Request> {
   fn add_keys(edit self, _id: Text, request: Request) {
     @open.add_unique(request.household_id)
-    @line.add(request.neighborhood.name)
+    if request.stage is :waiting { @line.add(request.neighborhood.name) }
   }
 }
 
 pub data Contact { address: Address, phone: Phone }
+
+// A load that the operator has confirmed.
+pub data Trip { neighborhood: Neighborhood, day: time.Date, load: Load }
 
 pub type State {
   pub names: store.Table<Text, UserName> = store.Table(),  // by account id
@@ -53,9 +62,23 @@ pub type State {
   // These are by request id, and each row's owner is its household. Only access.stet reads them.
   pub limits: store.Table<Text, Private<Francs>> = store.Table(),
   pub contacts: store.Table<Text, Private<Contact>> = store.Table(),
+
+  pub trips: store.Table<Text, Trip> = store.Table(),  // by id
 }
 
 pub State is store.Tables
+
+// Moves every request in a load to a new stage.
+pub fn State.set_stages(edit self, load: Load, stage: Stage) {
+  require every part in load.parts { @requests.has(part.tank.request_id) }
+
+  for done, part in load.parts {
+    invariant every other in load.parts { @requests.row(other.tank.request_id) is not none }
+    invariant every i in 0..done { @requests.row(load.parts[i].tank.request_id)?.stage == stage }
+
+    _ = @requests.update(part.tank.request_id, request => { request.stage = stage })
+  }
+}
 
 pub const database = saved_state.Database<State>.new()
 
@@ -78,7 +101,7 @@ pub State is saved_state.Stored {
   // This runs after every change, and nothing is saved if a rule is broken. `stet prove` shows that
   // no mutation breaks a rule that's followed by `proved require`.
   fn rules(before: State, after: State, edit tx: saved_state.Tx) {
-    State { names, truck, requests: _, limits, contacts } = after
+    State { names, truck, requests: _, limits, contacts, trips } = after
     is_operator = tx.role >= Role.operator.rank()
 
     only_own_name = names.all_changes(before.names, (member_id, _, _) => member_id == tx.user_id)
@@ -105,5 +128,38 @@ pub State is saved_state.Stored {
     kept_secrets =
       tx.keeps_rule("only its household changes a limit or an address", secrets_are_own)
     proved require kept_secrets
+
+    kept_trips = tx.keeps_rule(
+      "only an operator changes a trip",
+      trips.all_changes(before.trips, (_, _, _) => is_operator),
+    )
+    proved require kept_trips
+
+    kept_limits = tx.keeps_rule(
+      "no confirmed share is over its household's limit",
+      rules.shares_are_within_limits(before, after),
+    )
+    proved require kept_limits
+
+    kept_terms = tx.keeps_rule(
+      "a trip has the truck's capacity and price",
+      rules.trips_match_the_truck(before, after),
+    )
+    proved require kept_terms
+
+    kept_neighbors = tx.keeps_rule(
+      "a trip takes waiting requests from one neighborhood",
+      rules.trips_take_waiting_neighbors(before, after),
+    )
+    proved require kept_neighbors
+
+    kept_loads =
+      tx.keeps_rule("a confirmed share never changes", rules.loads_are_fixed(before, after))
+    proved require kept_loads
+
+    is_fixed = rules.confirmed_requests_are_fixed(before, after)
+      and rules.confirmed_limits_are_fixed(before, after)
+    kept_confirmed = tx.keeps_rule("a confirmed request and its limit stay as they are", is_fixed)
+    proved require kept_confirmed
   }
 }

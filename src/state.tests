@@ -1,6 +1,9 @@
 // These tests break each rule in `State.rules` on purpose. The mutations never do, so nothing else
 // would notice if a rule were weakened or removed.
 
+import ./filling
+import ./shares { Tank }
+
 const sample_truck = Truck { capacity: 10_000, price: 30_000, phone: "77 000 00 00" }
 
 // Returns the name of the rule that stops this edit, if any does. "moussa" is the operator.
@@ -73,4 +76,72 @@ test "only its household changes a limit or an address" {
   raised = Private(each("awa", other), Francs(99_000))
   expect broken_rule(before, other, db => db.limits.put("awa", raised)) == rule
   expect broken_rule(before, other, db => db.contacts.remove("awa")) == rule
+}
+
+// Saves a trip for Awa and Binta, with none of the checks that confirming makes. Their shares of
+// 30,000 francs are 12,000 and 18,000.
+fn force_trip(edit db: State, id: Str = "trip", capacity: Liters = 10_000, price: Francs = 30_000) {
+  line = [Tank { request_id: "awa", liters: 4_000 }, Tank { request_id: "binta", liters: 6_000 }]
+  load = filling.fill(line, capacity, price)[0]
+  db.trips.put(id, Trip { neighborhood: :yoff, day: time.date(Moment.epoch()), load })
+  for tank in line {
+    change_request(edit db, tank.request_id, request => { request.stage = :confirmed(id) })
+  }
+}
+
+fn one_trip() -> State {
+  var db = two_waiting()
+  force_trip(edit db)
+  db
+}
+
+test "only an operator changes a trip" {
+  expect broken_rule(two_waiting(), "moussa", db => force_trip(edit db)) is none
+  expect broken_rule(two_waiting(), "awa", db => force_trip(edit db))
+    == "only an operator changes a trip"
+}
+
+test "no confirmed share is over its household's limit" {
+  var before = two_waiting()
+  ask(edit before, "binta", 6_000, limit: 17_999)
+  expect broken_rule(before, "moussa", db => force_trip(edit db))
+    == "no confirmed share is over its household's limit"
+}
+
+test "a trip has the truck's capacity and price" {
+  rule = "a trip has the truck's capacity and price"
+  expect broken_rule(two_waiting(), "moussa", db => force_trip(edit db, capacity: 10_001)) == rule
+  expect broken_rule(two_waiting(), "moussa", db => force_trip(edit db, price: 29_000)) == rule
+}
+
+test "a trip takes waiting requests from one neighborhood" {
+  var before = two_waiting()
+  change_request(edit before, "binta", request => {
+    match each(1, 2, 3) {
+      1 => request.neighborhood = :ngor
+      2 => request.liters = 7_000
+      else => request.stage = :confirmed("another trip")
+    }
+  })
+
+  expect broken_rule(before, "moussa", db => force_trip(edit db))
+    == "a trip takes waiting requests from one neighborhood"
+}
+
+test "a confirmed share never changes" {
+  var before = one_trip()
+  before.truck = Truck { ..sample_truck, price: 20_000 }
+  expect broken_rule(before, "moussa", db => force_trip(edit db, price: 20_000))
+    == "a confirmed share never changes"
+}
+
+test "a confirmed request and its limit stay as they are" {
+  expect broken_rule(one_trip(), "awa", db => {
+    match each(1, 2, 3, 4) {
+      1 => db.requests.remove("awa")
+      2 => change_request(edit db, "awa", request => { request.liters = 9_000 })
+      3 => change_request(edit db, "awa", request => { request.stage = :waiting })
+      else => db.limits.put("awa", Private("awa", Francs(1)))
+    }
+  }) == "a confirmed request and its limit stay as they are"
 }

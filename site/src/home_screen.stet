@@ -45,10 +45,13 @@ view OpenRequest(request: OwnRequest) {
       <div class="stack wide">
         <StandingCard request={request}/>
         if request.standing is :waiting(load) { <LoadCard load={load}/> }
+        if request.standing is :confirmed(booking) { <LoadCard load={booking.load}/> }
       </div>
       <div class="stack">
         <RequestCard request={request}/>
-        <InvitationCard neighborhood={request.neighborhood}/>
+        if request.standing is not :confirmed(_) {
+          <InvitationCard neighborhood={request.neighborhood}/>
+        }
       </div>
     </div>
   </main>

@@ -4,10 +4,10 @@ import ../../src/board { Household }
 pub view HouseholdLabel(household: Household) {
   <div class="household">
     <strong>{household.name}</strong>
-    <small>{household.address} " · " <PhoneLink phone={household.phone}/></small>
+    <small>
+      {household.address} " · " <a class="phone" href={dial(household.phone)}>{household.phone}</a>
+    </small>
   </div>
 }
 
-pub view PhoneLink(phone: Str) {
-  <a class="phone" href="tel:{phone.replace(" ", "")}">{phone}</a>
-}
+pub fn dial(phone: Str) -> Href { "tel:{phone.replace(" ", "")}" }

@@ -14,7 +14,11 @@ table Say                          | text: Literal? {
 Say is translated
 
 pub view InvitationCard(neighborhood: Neighborhood) {
-  var link = "{window.origin}/?neighborhood={neighborhood.name}"
+  var origin = ""
+  live link = "{@origin}/?neighborhood={neighborhood.name}"
+
+  // The server draws this screen too, and only a browser knows its own address.
+  task find_origin { @origin = window.origin }
 
   <div class="card stack">
     <hgroup><h2>{say(:title)}</h2><p>{say(:reason)}</p></hgroup>

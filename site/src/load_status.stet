@@ -27,7 +27,7 @@ pub view LoadDrawing(load: Proposal) {
     tone: if member.can_afford { :plain } else { :warning },
   })
 
-  <Tanker capacity={load.capacity} bands={@bands}/>
+  <Tanker capacity={load.quote.capacity} bands={@bands}/>
 }
 
 pub fn initials(name: Str) -> Text {

@@ -37,10 +37,12 @@ pub view RequestCard(request: OwnRequest) {
       <div><dt>{say(:phone)}</dt><dd>{request.details.phone}</dd></div>
       <div><dt>{say(:since)}</dt><dd>{locale.moment_date(request.asked_at)}</dd></div>
     </dl>
-    <div class="row">
-      <button on.click={@is_editing = true}>{say(:change)}</button>
-      <button class="ghost" on.click={await withdraw(request.id)}>{say(:withdraw)}</button>
-    </div>
+    if request.standing is not :confirmed(_) {
+      <div class="row">
+        <button on.click={@is_editing = true}>{say(:change)}</button>
+        <button class="ghost" on.click={await withdraw(request.id)}>{say(:withdraw)}</button>
+      </div>
+    }
   </div>
   if @is_editing {
     <dialog.Dialog aria-label={say(:change_title)} on.close={@is_editing = false}>

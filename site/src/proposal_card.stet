@@ -1,22 +1,28 @@
 // A load that hasn't been confirmed, with each household's share.
+import calls
 import locale
 import messages
 import extra/data_table
+import widgets/toasts
 import ../../src/board { Member, Proposal }
 import ./amounts { francs, liters }
+import ./day_field { DayField }
 import ./household_label { HouseholdLabel }
-import ./load_status { LoadBadge, LoadDrawing }
+import ./load_status { LoadBadge, LoadDrawing, is_affordable }
+import ../../src/confirming
 
-table Say           | text: Literal? {
-  load(number: Int) | `Load {number}`
-  price             | `Trip price`
-  household         | `Household`
-  asked             | `Asked`
-  volume            | `Volume`
-  share             | `Share`
-  limit             | `Limit`
-  within            | `Within`
-  over              | `Over`
+table Say              | text: Literal? {
+  load(number: Int)    | `Load {number}`
+  confirm(number: Int) | `Confirm load {number}`
+  confirmed            | `The trip is confirmed. Its households can now see the day.`
+  price                | `Trip price`
+  household            | `Household`
+  asked                | `Asked`
+  volume               | `Volume`
+  share                | `Share`
+  limit                | `Limit`
+  within               | `Within`
+  over                 | `Over`
 }
 
 Say is translated
@@ -31,7 +37,23 @@ pub view ProposalCard(load: Proposal, number: Int) {
       </div>
       <Members members={load.members} label={say(:load(number))}/>
     </div>
+    <ConfirmForm load={load} number={number}/>
   </article>
+}
+
+view ConfirmForm(load: Proposal, number: Int) {
+  live decision = calls.deciding_on(load.quote)
+
+  <form
+    class="row decision"
+    on.submit={
+      _ = await Server.confirming.confirm(@decision.seen, form)
+      toasts.show(say(:confirmed), kind: :success)
+    }
+  >
+    <DayField/>
+    <button class="primary" disabled={not is_affordable(load)}>{say(:confirm(number))}</button>
+  </form>
 }
 
 view Members(members: List<Member>, label: Str) {

@@ -1,11 +1,16 @@
 // The first thing that a household reads: its share, and what happens next.
 import icons { Icon }
+import locale
 import messages
 import ../../src/requests { OwnRequest }
-import ../../src/standing { SharedLoad }
+import ../../src/standing { Booking, SharedLoad }
 import ./amounts { francs, liters }
+import ./household_label { dial }
 
 table Say                   | text: Literal? {
+  coming(day: Text)         | `The truck comes on {day}`
+  fixed                     | `Your share is confirmed, and won't change. Pay the operator directly.`
+  call(phone: Text)         | `Call the operator: {phone}`
   in_line                   | `You're in line`
   no_truck                  | `Your share will appear here once the operator has entered the truck's price.`
   too_large_title           | `Your tank doesn't fit the truck`
@@ -32,6 +37,7 @@ pub view StandingCard(request: OwnRequest) {
         <h1>{say(:too_large_title)}</h1>
         <p>{say(:too_large(liters(capacity)))}</p>
       }
+      :confirmed(booking) => <ConfirmedShare booking={booking}/>
       :waiting(load) => <WaitingShare load={load} limit={request.details.limit}/>
     }
   </div>
@@ -40,6 +46,7 @@ pub view StandingCard(request: OwnRequest) {
 view WaitingShare(load: SharedLoad, limit: Int) {
   <h1>{say(:share_so_far)}</h1>
   <Share load={load}/>
+  if load.portions.size == 1 { <p>{say(:alone)}</p> }
   if load.share_if_full < load.own_share {
     <p>{say(:if_full(francs(load.share_if_full)))}</p>
   }
@@ -53,11 +60,19 @@ view WaitingShare(load: SharedLoad, limit: Int) {
   }
 }
 
+view ConfirmedShare(booking: Booking) {
+  <h1>{say(:coming(locale.date(booking.day, :full)))}</h1>
+  <Share load={booking.load}/>
+  <p class="verdict"><Icon name={icons.circle_check}/>{say(:fixed)}</p>
+  <a class="button" href={dial(booking.operator_phone)}>
+    <Icon name={icons.phone}/>
+    {say(:call(booking.operator_phone))}
+  </a>
+}
+
 view Share(load: SharedLoad) {
   <p class="amount">{francs(load.own_share)}</p>
-  if load.portions.size == 1 {
-    <p>{say(:alone)}</p>
-  } else {
+  if load.own_share < load.price {
     <p>{say(:saving(francs(load.price - load.own_share)))}</p>
   }
 }

@@ -1,0 +1,75 @@
+// The operator confirms a load, which makes it a trip and fixes its shares.
+import calls { Seen }
+import time
+import server/backend { Staff, Tx }
+import ../share/days
+import ../share/neighborhoods { Neighborhood }
+import ./access
+import ./filling { Load }
+import ./lines
+import ./state { State, Trip }
+
+pub data QuotedShare { request_id: Text, liters: Int, share: Int }
+
+// What the operator agrees to by confirming a load.
+pub data Quote { neighborhood: Neighborhood, capacity: Int, shares: List<QuotedShare> }
+
+pub fn Quote.new(neighborhood: Neighborhood, load: Load) -> Quote {
+  shares = load.parts.map(part => QuotedShare {
+    request_id: part.tank.request_id,
+    liters: part.tank.liters,
+    share: part.share,
+  })
+
+  Quote { neighborhood, capacity: load.capacity, shares }
+}
+
+// Returns the trip's id.
+export mutation confirm(
+  staff: Staff,
+  edit db: State,
+  edit tx: Tx,
+  seen: Seen<Quote>,
+  day: time.Date,
+) -> Text {
+  neighborhood = seen.value.neighborhood
+  load = load_as_seen(db, seen)
+  if not load.parts.all(part => access.can_afford(db, staff, part)) {
+    fail calls.invalid("A household in this load can't afford its share.")
+  }
+
+  check_day(day, tx.now)
+  trip_id = tx.new_id()
+  db.set_stages(load, :confirmed(trip_id))
+  prove every part in load.parts {
+    db.requests.row(part.tank.request_id)?.stage == state.Stage.confirmed(trip_id)
+  }
+
+  db.trips.insert(trip_id, Trip { neighborhood, day, load })
+  trip_id
+}
+
+// The quote comes from the browser, so it only picks among the loads that the server has filled.
+fn load_as_seen(db: State, seen: Seen<Quote>) -> Load {
+  claim if succeeds { Quote(seen.value.neighborhood, result) == seen.value }
+  claim if succeeds {
+    every part in result.parts { lines.is_waiting(db, seen.value.neighborhood, part.tank) }
+  }
+
+  neighborhood = seen.value.neighborhood
+  lines.loads_in(db, neighborhood).first_where(load => Quote(neighborhood, load) == seen.value)
+    else fail calls.invalid(
+      "This load has changed since you saw it. Look at it again before you confirm."
+    )
+}
+
+pub fn check_day(day: time.Date, now: Moment) {
+  today = days.today_in_dakar(now)
+  if day < today {
+    fail calls.invalid("That day has already passed.", field: "day")
+  }
+
+  if day > days.last_day_to_book(today) {
+    fail calls.invalid("Choose a day in the next 90 days.", field: "day")
+  }
+}

@@ -1,0 +1,173 @@
+import tasks
+import test_tabs { css }
+import server/scenarios { TestClient, becomes_true, wait }
+import ./main { play, shown }
+import ./requests { asking, change_request, request_of, withdraw_request }
+import ./truck { operator_with_truck, set_truck }
+import ./board
+
+// Scenes begin on March 1.
+pub fn march(day: Int) -> time.Date { time.Date.of(2027, 3, day) else panic("no such day") }
+
+pub fn first_quote(operator: TestClient) -> Quote {
+  operator.send(Server.board.one(:yoff)).loads[0].quote
+}
+
+pub fn confirm_quote(operator: TestClient, quote: Quote, day: time.Date = march(2)) -> Text {
+  operator.send(Server.confirming.confirm(Seen.of(quote), day))
+}
+
+// Confirms Yoff's first load for March 2, and returns the trip's id.
+pub fn confirm_first(operator: TestClient) -> Text {
+  confirm_quote(operator, first_quote(operator))
+}
+
+pub fn confirmed_share(household: TestClient) -> Int? {
+  if request_of(household).standing is :confirmed(booking) { booking.load.own_share } else { none }
+}
+
+test "a load is confirmed when a share equals its limit, and not when it's a franc over"
+    with scenarios {
+  play(() => {
+    operator = operator_with_truck()
+    (awa, binta) = (asking("awa", 6_000), asking("binta", 2_000, limit: 7_499))
+    expect confirm_first(operator) fails e and e.message.contains("can't afford its share")
+    expect confirmed_share(awa) is none
+
+    change_request(binta, limit: 7_500)
+    _ = confirm_first(operator)
+    expect confirmed_share(awa) == 22_500 and confirmed_share(binta) == 7_500
+  })
+}
+
+test "a load isn't confirmed if it has changed since the operator saw it" with scenarios {
+  play(() => {
+    operator = operator_with_truck()
+    (awa, binta) = (asking("awa", 6_000), asking("binta", 2_000))
+    seen = first_quote(operator)
+    match each("withdraws", "joins", "volume", "price", "capacity") {
+      "withdraws" => withdraw_request(binta)
+      "joins" => _ = asking("coumba", 1_000)
+      "volume" => change_request(binta, liters: 2_001)
+      "price" => set_truck(operator, 10_000, 29_000)
+      else => set_truck(operator, 9_000, 30_000)
+    }
+
+    expect confirm_quote(operator, seen) fails e
+      and e.message.contains("has changed since you saw it")
+    expect confirmed_share(awa) is none
+  })
+}
+
+test "a limit that's lowered after the operator looked still counts" with scenarios {
+  play(() => {
+    (operator, awa) = (operator_with_truck(), asking("awa", 6_000))
+    seen = first_quote(operator)
+    change_request(awa, limit: 29_999)
+    expect confirm_quote(operator, seen) fails e and e.message.contains("can't afford")
+  })
+}
+
+test "nobody confirms shares of their own making, and a household confirms nothing" with scenarios {
+  play(() => {
+    (operator, awa, _) = (operator_with_truck(), asking("awa", 6_000), asking("binta", 2_000))
+    var quote = first_quote(operator)
+    expect confirm_quote(awa, quote) fails e and e.kind is :forbidden
+    quote.shares[0].share -= 1_000
+    quote.shares[1].share += 1_000
+    expect confirm_quote(operator, quote) fails e and e.kind is :invalid
+    expect confirm_quote(operator, Quote { ..quote, shares: [] }) fails e and e.kind is :invalid
+  })
+}
+
+test "a trip's day is from today to 90 days ahead" with scenarios {
+  play(() => {
+    (operator, _) = (operator_with_truck(), asking("awa", 6_000))
+    wait(24h)
+    quote = first_quote(operator)
+    expect confirm_quote(operator, quote, day: march(1)) fails e
+      and e.message == "That day has already passed."
+    expect confirm_quote(operator, quote, day: march(2).plus_days(91) else never) fails e
+      and e.field == "day"
+    _ = confirm_quote(operator, quote, day: march(2).plus_days(each(0, 90)) else never)
+  })
+}
+
+test "nothing that happens later changes a confirmed share" with scenarios {
+  play(() => {
+    (operator, awa, binta) = (operator_with_truck(), asking("awa", 6_000), asking("binta", 2_000))
+    _ = confirm_first(operator)
+    expect withdraw_request(binta) fails e and e.message.contains("call the operator")
+    expect change_request(binta, limit: 1) fails e and e.message.contains("call the operator")
+    set_truck(operator, 5_000, 90_000)
+    coumba = asking("coumba", 1_000)
+    expect confirmed_share(awa) == 22_500 and confirmed_share(coumba) is none
+  })
+}
+
+test "of two confirmations and a withdrawal at the same moment, exactly one succeeds"
+    with scenarios {
+  play(() => {
+    (operator, awa, binta) = (operator_with_truck(), asking("awa", 6_000), asking("binta", 2_000))
+    confirming = Server.confirming.confirm(Seen.of(first_quote(operator)), march(2))
+    withdrawing = Server.requests.withdraw(request_of(binta).id)
+    simulate(only: [], () => {
+      replies = tasks.map_index(3, i => if i == 0 {
+        binta.post_call(withdrawing)
+      } else {
+        operator.post_call(confirming)
+      })
+
+      expect replies.count(reply => reply.status() < 300) == 1
+      expect confirmed_share(awa) == if replies[0].status() < 300 { none } else { some(22_500) }
+    })
+  })
+}
+
+test "a load is confirmed whole and once, even if the server crashes or its disk fails"
+    with scenarios {
+  play(() => {
+    (operator, awa, binta) = (operator_with_truck(), asking("awa", 6_000), asking("binta", 2_000))
+    confirming = Server.confirming.confirm(Seen.of(first_quote(operator)), march(2))
+    same_call = operator.with_header("idempotency-key", "first")
+    _ = simulate(() => same_call.post_call(confirming))
+    expect (confirmed_share(awa) is none) == (confirmed_share(binta) is none)
+    _ = same_call.send(confirming)
+    expect confirmed_share(awa) == 22_500 and confirmed_share(binta) == 7_500
+  })
+}
+
+// ## Through the page
+
+test "the operator confirms once everyone can afford it, and a household sees the day"
+    with scenarios, test_tabs {
+  play(() => {
+    operator = operator_with_truck()
+    (_, binta) = (asking("awa", 6_000), asking("binta", 2_000, limit: 7_000))
+    (office, home) = (operator.open_tab("/loads/yoff"), binta.open_tab("/"))
+    expect office.is_disabled("Confirm load 1") and office.value("Day of the trip") == "2027-03-02"
+
+    change_request(binta, limit: 8_000)
+    expect becomes_true(15s, () => office.is_enabled("Confirm load 1"))
+    office.type("Day of the trip", "2027-03-04")
+    office.click("Confirm load 1")
+    expect office.is_visible("Nobody is waiting in this neighborhood.")
+
+    expect becomes_true(15s, () => home.is_visible("The truck comes on Thursday, March 4, 2027"))
+    expect shown(home, ".amount") == ["7,500 F"] and not home.is_visible("Withdraw")
+    expect home.attribute("Call the operator: 77 000 00 00", "href") == "tel:770000000"
+  })
+}
+
+test "Confirm is stopped once if the shares changed on the screen" with scenarios, test_tabs {
+  play(() => {
+    (operator, awa, binta) = (operator_with_truck(), asking("awa", 6_000), asking("binta", 2_000))
+    office = operator.open_tab("/loads/yoff")
+    change_request(binta, liters: 4_000)
+    expect becomes_true(15s, () => shown(office, ".share") == ["18,000 F", "12,000 F"])
+    office.click("Confirm load 1")
+    expect office.has_text(css("form"), "has changed since") and confirmed_share(awa) is none
+    office.click("Confirm load 1")
+    expect confirmed_share(awa) == 18_000
+  })
+}
