@@ -65,3 +65,6 @@ fieldset[name=code] { display: contents }
 .decision { align-items: end; justify-content: end; padding-top: 1rem; border-top: 1px solid var(--border) }
 .decision > div { flex: 0 1 13rem }
 .hero .button { justify-self: start; margin-top: 0.5rem; color: #14569b; background: white }
+.review { padding: 1rem 1.25rem }
+.review p { flex: 1 1 18rem }
+.earlier { display: block; color: var(--muted-foreground) }

@@ -7,6 +7,7 @@ import ./account
 import ./confirming { Quote }
 import ./filling { Load }
 import ./lines
+import ./reviews { NewShares }
 import ./state { State }
 
 pub data Household {
@@ -21,7 +22,8 @@ pub data Household {
 pub Household is fields.Fields
 
 // The operator is told whether a household can afford its share, and not what its limit is.
-pub data Member { household: Household, share: Int, can_afford: Bool }
+// `earlier_share` is what it was before a withdrawal that they have yet to review.
+pub data Member { household: Household, share: Int, earlier_share: Int?, can_afford: Bool }
 
 pub Member is fields.Fields
 
@@ -31,6 +33,7 @@ pub data Proposal { quote: Quote, price: Int, members: List<Member> }
 pub data Line {
   key neighborhood: Neighborhood,
   loads: List<Proposal>,
+  review: NewShares?,
   // Those who are waiting but in no load, since there's no truck or their tank doesn't fit it.
   unplaced: List<Household>,
 }
@@ -52,6 +55,7 @@ fn line_for(db: State, staff: Staff, neighborhood: Neighborhood) -> Line {
   Line {
     neighborhood,
     loads: loads.map(load => proposal_for(db, staff, neighborhood, load)),
+    review: reviews.pending(db, staff, neighborhood),
     unplaced: tanks
       .filter(tank => not placed.has(tank.request_id))
       .map(tank => household_for(db, staff, tank.request_id)),
@@ -59,9 +63,11 @@ fn line_for(db: State, staff: Staff, neighborhood: Neighborhood) -> Line {
 }
 
 fn proposal_for(db: State, staff: Staff, neighborhood: Neighborhood, load: Load) -> Proposal {
+  review = db.reviews.get(neighborhood.name)
   members = load.parts.map(part => Member {
     household: household_for(db, staff, part.tank.request_id),
     share: part.share,
+    earlier_share: review?.earlier_shares.get(part.tank.request_id),
     can_afford: access.can_afford(db, staff, part),
   })
 

@@ -34,6 +34,10 @@ export mutation confirm(
 ) -> Text {
   neighborhood = seen.value.neighborhood
   load = load_as_seen(db, seen)
+  if db.reviews.has(neighborhood.name) {
+    fail calls.invalid("A household has withdrawn. Review the new shares before you confirm.")
+  }
+
   if not load.parts.all(part => access.can_afford(db, staff, part)) {
     fail calls.invalid("A household in this load can't afford its share.")
   }

@@ -5,6 +5,7 @@ import server/private_rows { Private }
 import ../share/neighborhoods { Neighborhood }
 import ../share/units { Address, Francs, Liters, Phone }
 import ./access
+import ./reviews
 import ./standing { Standing, standing_of }
 import ./state { Contact, Request, State }
 
@@ -74,7 +75,7 @@ export mutation withdraw(user: User, edit db: State, id: Text) {
 
   // Reading the secret rows shows that they're this household's to erase.
   _ = saved_details(db, user, id, request)
-  db.requests.remove(id)
+  reviews.leave_line(edit db, id, request)
   db.limits.remove(id)
   db.contacts.remove(id)
 }

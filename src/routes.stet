@@ -8,6 +8,7 @@ import ./confirming
 import ./people
 import ./requests
 import ./reset
+import ./reviews
 import ./standing
 import ./state { database }
 import ./truck
@@ -27,6 +28,7 @@ pub fn add(edit router: backend.Router) {
   people.add_routes(edit router)
   requests.add_routes(edit router)
   reset.add_routes(edit router)
+  reviews.add_routes(edit router)
   standing.add_routes(edit router)
   truck.add_routes(edit router)
   backend.add_sign_out(edit router, database)

@@ -68,6 +68,31 @@ pub fn trips_take_waiting_neighbors(before: State, after: State) -> Bool {
   })
 }
 
+// ## Reviews
+
+pub fn withdrawals_call_for_review(before: State, after: State) -> Bool {
+  after.requests.all_changes(before.requests, (_, old_request, new_request) => {
+    if new_request is not none { return true }
+    was = old_request else return true
+    place = was.neighborhood.name
+    was.stage is not :waiting or after.reviews.has(place) or after.waiting_count(place) == 0
+  })
+}
+
+pub fn only_operators_review(before: State, after: State, is_operator: Bool) -> Bool {
+  after.reviews.all_changes(before.reviews, (place, _, review) => {
+    review is not none or is_operator or after.waiting_count(place) == 0
+  })
+}
+
+pub fn trips_wait_for_review(before: State, after: State) -> Bool {
+  after.trips.all_new_values(
+    before.trips,
+    trip => trip.neighborhood,
+    neighborhood => { not before.reviews.has(neighborhood.name) },
+  )
+}
+
 // ## After confirming
 
 pub fn loads_are_fixed(before: State, after: State) -> Bool {

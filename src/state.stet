@@ -52,6 +52,10 @@ pub data Contact { address: Address, phone: Phone }
 // A load that the operator has confirmed.
 pub data Trip { neighborhood: Neighborhood, day: time.Date, load: Load }
 
+// Withdrawals that the operator hasn't reviewed. `earlier_shares` is what each request's share was
+// before the first of them.
+pub data Review { withdrawn_ids: List<Text> = [], earlier_shares: Map<Text, Int> }
+
 pub type State {
   pub names: store.Table<Text, UserName> = store.Table(),  // by account id
   pub truck: Truck? = none,                                // until the operator enters it
@@ -63,17 +67,25 @@ pub type State {
   pub limits: store.Table<Text, Private<Francs>> = store.Table(),
   pub contacts: store.Table<Text, Private<Contact>> = store.Table(),
 
-  pub trips: store.Table<Text, Trip> = store.Table(),  // by id
+  pub reviews: store.Table<Text, Review> = store.Table(),  // by the neighborhood's name
+  pub trips: store.Table<Text, Trip> = store.Table(),      // by id
 }
 
 pub State is store.Tables
+
+pub fn State.waiting_count(self, neighborhood_name: Str) -> Int {
+  @requests.count_by(it => it.line, neighborhood_name)
+}
 
 // Moves every request in a load to a new stage.
 pub fn State.set_stages(edit self, load: Load, stage: Stage) {
   require every part in load.parts { @requests.has(part.tank.request_id) }
 
   for done, part in load.parts {
-    invariant every other in load.parts { @requests.row(other.tank.request_id) is not none }
+    invariant every id: Text {
+      (@requests.row(id) is none) == ((old @requests).row(id) is none)
+    }
+
     invariant every i in 0..done { @requests.row(load.parts[i].tank.request_id)?.stage == stage }
 
     _ = @requests.update(part.tank.request_id, request => { request.stage = stage })
@@ -101,7 +113,7 @@ pub State is saved_state.Stored {
   // This runs after every change, and nothing is saved if a rule is broken. `stet prove` shows that
   // no mutation breaks a rule that's followed by `proved require`.
   fn rules(before: State, after: State, edit tx: saved_state.Tx) {
-    State { names, truck, requests: _, limits, contacts, trips } = after
+    State { names, truck, requests: _, limits, contacts, reviews: _, trips } = after
     is_operator = tx.role >= Role.operator.rank()
 
     only_own_name = names.all_changes(before.names, (member_id, _, _) => member_id == tx.user_id)
@@ -152,6 +164,15 @@ pub State is saved_state.Stored {
       rules.trips_take_waiting_neighbors(before, after),
     )
     proved require kept_neighbors
+
+    is_reviewed = rules.withdrawals_call_for_review(before, after)
+      and rules.only_operators_review(before, after, is_operator)
+      and rules.trips_wait_for_review(before, after)
+    kept_reviews = tx.keeps_rule(
+      "after a withdrawal, an operator reviews the shares before confirming",
+      is_reviewed,
+    )
+    proved require kept_reviews
 
     kept_loads =
       tx.keeps_rule("a confirmed share never changes", rules.loads_are_fixed(before, after))

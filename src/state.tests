@@ -145,3 +145,18 @@ test "a confirmed request and its limit stay as they are" {
     }
   }) == "a confirmed request and its limit stay as they are"
 }
+
+test "after a withdrawal, an operator reviews the shares before confirming" {
+  rule = "after a withdrawal, an operator reviews the shares before confirming"
+  expect broken_rule(two_waiting(), "awa", db => db.requests.remove("awa")) == rule
+
+  var flagged = two_waiting()
+  flagged.reviews.put("yoff", Review { earlier_shares: Map() })
+  expect broken_rule(flagged, "awa", db => db.requests.remove("awa")) is none
+  expect broken_rule(flagged, "moussa", db => db.reviews.remove("yoff")) is none
+  expect broken_rule(flagged, "awa", db => db.reviews.remove("yoff")) == rule
+  expect broken_rule(flagged, "moussa", db => {
+    db.reviews.remove("yoff")
+    force_trip(edit db)
+  }) == rule
+}

@@ -5,7 +5,7 @@ import ../../src/board { Household, Line }
 import ../../src/truck
 import ./amounts { liters }
 import ./layout { Shell }
-import ./load_status { LoadBadge, LoadDrawing, is_affordable }
+import ./load_status { LoadBadge, LoadDrawing, is_ready }
 
 table Say                              | text: Literal? {
   title                                | `Loads`
@@ -40,7 +40,7 @@ view BoardScreen() at "/loads" in Shell {
       <div><dt>{say(:households)}</dt><dd>{@households.size}</dd></div>
       <div><dt>{say(:volume)}</dt><dd>{liters(@households.sum(it => it.liters))}</dd></div>
       <div>
-        <dt>{say(:ready)}</dt><dd>{@lines.sum(line => line.loads.count(is_affordable))}</dd>
+        <dt>{say(:ready)}</dt><dd>{@lines.sum(ready_count)}</dd>
       </div>
     </dl>
     if @lines.is_empty() { <p class="empty">{say(:nobody)}</p> }
@@ -54,6 +54,10 @@ fn waiting_in(line: Line) -> List<Household> {
   line.loads.flat_map(load => load.members.map(member => member.household)) + line.unplaced
 }
 
+fn ready_count(line: Line) -> Int {
+  line.loads.count(load => is_ready(load, line.review is not none))
+}
+
 view LineCard(line: Line) {
   <a class="card stack tile" href="/loads/{line.neighborhood}" aria-label={line.neighborhood.label}>
     <div class="row">
@@ -65,7 +69,10 @@ view LineCard(line: Line) {
     </div>
     if line.loads.first() is some(first) { <LoadDrawing load={first}/> }
     for i, load in line.loads key i {
-      <div class="row load-state"><span>{say(:load(i + 1))}</span><LoadBadge load={load}/></div>
+      <div class="row load-state">
+        <span>{say(:load(i + 1))}</span>
+        <LoadBadge load={load} needs_review={line.review is not none}/>
+      </div>
     }
   </a>
 }

@@ -7,6 +7,7 @@ import ./amounts { liters }
 import ./household_label { HouseholdLabel }
 import ./layout { Shell }
 import ./proposal_card { ProposalCard }
+import ./review_banner { ReviewBanner }
 
 table Say         | text: Literal? {
   back            | `All loads`
@@ -24,11 +25,12 @@ view LineScreen(neighborhood: Neighborhood) at "/loads/{neighborhood}" in Shell 
   <main class="flow">
     <a class="back" href="/loads"><Icon name={icons.arrow_left}/>{say(:back)}</a>
     <h1>{neighborhood.label}</h1>
+    if @line.review is some(shares) { <ReviewBanner shares={shares}/> }
     if @line.loads.is_empty() and @line.unplaced.is_empty() { <p class="empty">{say(:nobody)}</p> }
 
     // A card stays with its oldest household, so that another load can't slide in under a press.
     for i, load in @line.loads key load.members[0].household.request_id {
-      <ProposalCard load={load} number={i + 1}/>
+      <ProposalCard load={load} number={i + 1} needs_review={@line.review is not none}/>
     }
     if not @line.unplaced.is_empty() { <Unplaced households={@line.unplaced}/> }
   </main>

@@ -4,16 +4,21 @@ import ../../src/board { Proposal }
 import ./tanker { Band, Tanker }
 
 table Say             | text: Literal? {
+  review              | `Shares to review`
   ready               | `Ready to confirm`
   blocked(count: Int) | `{count, plural, one {# household can't afford it} other {# households can't afford it}}`
 }
 
 Say is translated
 
-pub fn is_affordable(load: Proposal) -> Bool { load.members.all(member => member.can_afford) }
+pub fn is_ready(load: Proposal, needs_review: Bool) -> Bool {
+  not needs_review and load.members.all(member => member.can_afford)
+}
 
-pub view LoadBadge(load: Proposal) {
-  if is_affordable(load) {
+pub view LoadBadge(load: Proposal, needs_review: Bool) {
+  if needs_review {
+    <span class="badge primary">{say(:review)}</span>
+  } else if is_ready(load, needs_review) {
     <span class="badge success">{say(:ready)}</span>
   } else {
     <span class="badge warning">{say(:blocked(load.members.count(it => not it.can_afford)))}</span>

@@ -8,7 +8,7 @@ import ../../src/board { Member, Proposal }
 import ./amounts { francs, liters }
 import ./day_field { DayField }
 import ./household_label { HouseholdLabel }
-import ./load_status { LoadBadge, LoadDrawing, is_affordable }
+import ./load_status { LoadBadge, LoadDrawing, is_ready }
 import ../../src/confirming
 
 table Say              | text: Literal? {
@@ -20,6 +20,7 @@ table Say              | text: Literal? {
   asked                | `Asked`
   volume               | `Volume`
   share                | `Share`
+  was(amount: Text)    | `was {amount}`
   limit                | `Limit`
   within               | `Within`
   over                 | `Over`
@@ -27,9 +28,11 @@ table Say              | text: Literal? {
 
 Say is translated
 
-pub view ProposalCard(load: Proposal, number: Int) {
+pub view ProposalCard(load: Proposal, number: Int, needs_review: Bool) {
   <article class="card stack proposal" aria-label={say(:load(number))}>
-    <div class="row"><h2>{say(:load(number))}</h2><LoadBadge load={load}/></div>
+    <div class="row">
+      <h2>{say(:load(number))}</h2><LoadBadge load={load} needs_review={needs_review}/>
+    </div>
     <div class="load-body">
       <div class="stack">
         <LoadDrawing load={load}/>
@@ -37,11 +40,11 @@ pub view ProposalCard(load: Proposal, number: Int) {
       </div>
       <Members members={load.members} label={say(:load(number))}/>
     </div>
-    <ConfirmForm load={load} number={number}/>
+    <ConfirmForm load={load} number={number} is_enabled={is_ready(load, needs_review)}/>
   </article>
 }
 
-view ConfirmForm(load: Proposal, number: Int) {
+view ConfirmForm(load: Proposal, number: Int, is_enabled: Bool) {
   live decision = calls.deciding_on(load.quote)
 
   <form
@@ -52,7 +55,7 @@ view ConfirmForm(load: Proposal, number: Int) {
     }
   >
     <DayField/>
-    <button class="primary" disabled={not is_affordable(load)}>{say(:confirm(number))}</button>
+    <button class="primary" disabled={not is_enabled}>{say(:confirm(number))}</button>
   </form>
 }
 
@@ -72,7 +75,12 @@ view Members(members: List<Member>, label: Str) {
         "household.name" => <HouseholdLabel household={member.household}/>
         "household.asked_at" => "{locale.moment_date(member.household.asked_at, :month_and_day)}"
         "household.liters" => "{liters(member.household.liters)}"
-        "share" => <strong class="share">{francs(member.share)}</strong>
+        "share" => {
+          <strong class="share">{francs(member.share)}</strong>
+          if member.earlier_share is some(earlier) and earlier != member.share {
+            <small class="earlier">{say(:was(francs(earlier)))}</small>
+          }
+        }
         else => {
           if member.can_afford {
             <span class="status success">{say(:within)}</span>
