@@ -68,3 +68,4 @@ fieldset[name=code] { display: contents }
 .review { padding: 1rem 1.25rem }
 .review p { flex: 1 1 18rem }
 .earlier { display: block; color: var(--muted-foreground) }
+.asking { white-space: normal; text-align: start; font-weight: 400 }

@@ -2,6 +2,7 @@
 import fields
 import server/backend { Staff }
 import ../share/neighborhoods { Neighborhood }
+import ../share/reasons { Reason }
 import ./access
 import ./account
 import ./confirming { Quote }
@@ -30,18 +31,26 @@ pub Member is fields.Fields
 // A load that hasn't been confirmed. It has at least one member, and the oldest is first.
 pub data Proposal { quote: Quote, price: Int, members: List<Member> }
 
+pub data SetAside { household: Household, reason: Reason }
+
 pub data Line {
   key neighborhood: Neighborhood,
   loads: List<Proposal>,
   review: NewShares?,
   // Those who are waiting but in no load, since there's no truck or their tank doesn't fit it.
   unplaced: List<Household>,
+  set_aside: List<SetAside>,
 }
 
-// The neighborhoods that have a request, with the one that has waited longest first.
+// The neighborhoods where someone is waiting, with the one that has waited longest first.
 export query all(staff: Staff, db: State) -> List<Line> {
   busy = Neighborhood.all.filter_map(place => (try lines.line_in(db, place).first(), place))
   busy.sorted_by(((oldest, _)) => oldest.request_id).map(((_, place)) => line_for(db, staff, place))
+}
+
+// The neighborhoods that have a request set aside.
+export query with_set_aside(_: Staff, db: State) -> List<Neighborhood> {
+  Neighborhood.all.filter(place => db.requests.count_by(it => it.aside, place.name) > 0)
 }
 
 export query one(staff: Staff, db: State, neighborhood: Neighborhood) -> Line {
@@ -59,7 +68,15 @@ fn line_for(db: State, staff: Staff, neighborhood: Neighborhood) -> Line {
     unplaced: tanks
       .filter(tank => not placed.has(tank.request_id))
       .map(tank => household_for(db, staff, tank.request_id)),
+    set_aside: set_aside_in(db, staff, neighborhood),
   }
+}
+
+fn set_aside_in(db: State, staff: Staff, neighborhood: Neighborhood) -> List<SetAside> {
+  db.requests.all_with_key(it => it.aside, neighborhood.name).map(row => {
+    :set_aside(reason) = row.value().stage else panic("only those are in this index")
+    SetAside { household: household_for(db, staff, row.key()), reason }
+  })
 }
 
 fn proposal_for(db: State, staff: Staff, neighborhood: Neighborhood, load: Load) -> Proposal {

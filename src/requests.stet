@@ -58,12 +58,13 @@ export mutation add(
   db.contacts.insert(id, Private(user.id, details.contact()))
 }
 
+// This also brings back a request that was set aside.
 export mutation change(user: User, edit db: State, id: Text, change: Edit<Details>) -> Details {
   request = access.own_request(db, user, id)
   check_is_unconfirmed(request)
   details = change.over(saved_details(db, user, id, request))
   if details.liters != request.liters { check_fits(db, details.liters) }
-  db.requests.put(id, Request { ..request, liters: details.liters })
+  db.requests.put(id, Request { ..request, liters: details.liters, stage: :waiting })
   db.limits.put(id, Private(user.id, details.limit))
   db.contacts.put(id, Private(user.id, details.contact()))
   details
@@ -75,7 +76,12 @@ export mutation withdraw(user: User, edit db: State, id: Text) {
 
   // Reading the secret rows shows that they're this household's to erase.
   _ = saved_details(db, user, id, request)
-  reviews.leave_line(edit db, id, request)
+  if request.stage is :waiting {
+    reviews.leave_line(edit db, id, request)
+  } else {
+    db.requests.remove(id)
+  }
+
   db.limits.remove(id)
   db.contacts.remove(id)
 }

@@ -9,6 +9,7 @@ import ./people
 import ./requests
 import ./reset
 import ./reviews
+import ./setting_aside
 import ./standing
 import ./state { database }
 import ./truck
@@ -29,6 +30,7 @@ pub fn add(edit router: backend.Router) {
   requests.add_routes(edit router)
   reset.add_routes(edit router)
   reviews.add_routes(edit router)
+  setting_aside.add_routes(edit router)
   standing.add_routes(edit router)
   truck.add_routes(edit router)
   backend.add_sign_out(edit router, database)

@@ -20,6 +20,14 @@ pub fn places_are_fixed(before: State, after: State) -> Bool {
   })
 }
 
+// A household can't move a request to any stage but the first, or move anyone else's.
+pub fn only_rejoins(before: State, after: State, user_id: Str) -> Bool {
+  after.requests.all_changes(before.requests, (_, old_request, new_request) => {
+    now = new_request else return true
+    old_request?.stage == now.stage or (now.stage is :waiting and now.household_id == user_id)
+  })
+}
+
 pub fn rows_are_own<T: store.Row + Equal + Copy + Owned>(
   before: store.Table<Text, Private<T>>,
   after: store.Table<Text, Private<T>>,

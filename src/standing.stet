@@ -3,7 +3,9 @@
 import time
 import server/backend { User }
 import ../share/neighborhoods { Neighborhood }
+import ../share/reasons { Reason }
 import ../share/units { Liters }
+import ./access
 import ./filling { Load }
 import ./lines
 import ./shares { Tank }
@@ -22,11 +24,17 @@ pub data SharedLoad {
 
 pub data Booking { day: time.Date, load: SharedLoad, operator_phone: Text }
 
-pub type Standing = no_truck | too_large(capacity: Int) | waiting(SharedLoad) | confirmed(Booking)
+pub type Standing =
+  | no_truck
+  | too_large(capacity: Int)
+  | waiting(SharedLoad)
+  | set_aside(Reason)
+  | confirmed(Booking)
 
 pub fn standing_of(db: State, id: Str, request: Request) -> Standing {
   match request.stage {
     :waiting => standing_in(db, lines.line_in(db, request.neighborhood), id)
+    :set_aside(reason) => :set_aside(reason)
     :confirmed(trip_id) => :confirmed(booking_on(db, trip_id, id))
   }
 }
@@ -37,10 +45,19 @@ fn booking_on(db: State, trip_id: Str, id: Str) -> Booking {
   Booking { day: trip.day, load, operator_phone: db.truck?.phone else "" }
 }
 
-// Where a request would stand if it were made now, which helps a household to choose its limit.
-export query preview(_: User, db: State, neighborhood: Neighborhood, liters: Liters) -> Standing {
-  newcomer = Tank { request_id: "", liters }
-  standing_in(db, lines.line_in(db, neighborhood) + [newcomer], newcomer.request_id)
+// Where the user would stand with this volume, which helps them to choose their limit. A request
+// that they've already made keeps its place, and a new one goes last.
+export query preview(
+  user: User,
+  db: State,
+  neighborhood: Neighborhood,
+  liters: Liters,
+) -> Standing {
+  id = access.open_request(db, user)?.0 else ""
+  var line = lines.line_in(db, neighborhood).filter(tank => tank.request_id != id)
+  place = if id.is_empty() { line.size } else { line.count(tank => tank.request_id < id) }
+  line.insert(place, Tank { request_id: id, liters })
+  standing_in(db, line, id)
 }
 
 fn standing_in(db: State, line: [Tank], id: Str) -> Standing {

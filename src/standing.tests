@@ -71,10 +71,11 @@ test "the form shows what the share would be, before the limit is chosen"
     tab = joined("binta").open_tab("/?neighborhood=yoff")
     tab.type("Volume in liters", "2000")
     expect shown(tab, "output") == [
-      "You'd join 2 neighbors, with a share of 7,500 F so far. In a full truck, it's about 6,000 F.",
+      "With 2 neighbors, your share so far would be 7,500 F. In a full truck, it's about 6,000 F.",
     ]
     tab.type("Neighborhood", "ngor")
-    expect shown(tab, "output")[0].starts_with("You'd start a new load, with a share of 30,000 F")
+    expect shown(tab, "output")[0]
+      .starts_with("Alone in a load, your share so far would be 30,000 F")
   })
 }
 

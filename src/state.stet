@@ -6,6 +6,7 @@ import server/private_rows { Private }
 import server/saved_state
 import server/store
 import ../share/neighborhoods { Neighborhood }
+import ../share/reasons { Reason }
 import ../share/units { Address, Francs, Liters, Phone }
 import ./filling { Load }
 import ./roles { Role }
@@ -18,7 +19,7 @@ pub type UserName = Text
 // `price` is for one whole trip, and `phone` is the number that households call.
 pub data Truck { capacity: Liters, price: Francs, phone: Phone }
 
-pub type Stage = waiting | confirmed(trip_id: Text)
+pub type Stage = waiting | set_aside(Reason) | confirmed(trip_id: Text)
 
 // A household's request to have its tank emptied. What's secret about it is in other tables.
 pub data Request {
@@ -38,12 +39,15 @@ pub data RequestIndexes {
   open: store.Index<Text>,
   // The waiting requests, by the name of their neighborhood.
   line: store.Index<Text>,
+  // Those that are set aside, in the same way.
+  aside: store.Index<Text>,
 }
 
 pub RequestIndexes is store.Indexes<Text, Request> {
   fn add_keys(edit self, _id: Text, request: Request) {
     @open.add_unique(request.household_id)
     if request.stage is :waiting { @line.add(request.neighborhood.name) }
+    if request.stage is :set_aside(_) { @aside.add(request.neighborhood.name) }
   }
 }
 
@@ -134,6 +138,12 @@ pub State is saved_state.Stored {
       rules.places_are_fixed(before, after),
     )
     proved require kept_places
+
+    kept_stages = tx.keeps_rule(
+      "only an operator takes a request out of the line",
+      is_operator or rules.only_rejoins(before, after, tx.user_id),
+    )
+    proved require kept_stages
 
     secrets_are_own = rules.rows_are_own(before.limits, limits, tx.user_id)
       and rules.rows_are_own(before.contacts, contacts, tx.user_id)

@@ -39,6 +39,10 @@ fn change_request(edit db: State, id: Str, make_edit: fn(edit Request)) {
   expect db.requests.update(id, make_edit)
 }
 
+fn set_stage(edit db: State, id: Str, stage: Stage) {
+  change_request(edit db, id, request => { request.stage = stage })
+}
+
 test "only an operator can set someone else's name" {
   expect broken_rule(State {}, each("awa", "moussa"), db => db.names.put("awa", "Awa")) is none
   expect broken_rule(State {}, "binta", db => db.names.put("awa", "Awa"))
@@ -70,6 +74,19 @@ test "a request keeps its household, neighborhood and date" {
   })) == "a request keeps its household, neighborhood and date"
 }
 
+test "only an operator takes a request out of the line" {
+  rule = "only an operator takes a request out of the line"
+  aside = Stage.set_aside(:unreachable)
+  expect broken_rule(two_waiting(), "moussa", db => set_stage(edit db, "awa", aside)) is none
+  expect broken_rule(two_waiting(), each("awa", "binta"), db => set_stage(edit db, "awa", aside))
+    == rule
+
+  var before = two_waiting()
+  set_stage(edit before, "awa", aside)
+  expect broken_rule(before, "awa", db => set_stage(edit db, "awa", :waiting)) is none
+  expect broken_rule(before, "binta", db => set_stage(edit db, "awa", :waiting)) == rule
+}
+
 test "only its household changes a limit or an address" {
   (before, other) = (two_waiting(), each("binta", "moussa"))
   rule = "only its household changes a limit or an address"
@@ -84,9 +101,7 @@ fn force_trip(edit db: State, id: Str = "trip", capacity: Liters = 10_000, price
   line = [Tank { request_id: "awa", liters: 4_000 }, Tank { request_id: "binta", liters: 6_000 }]
   load = filling.fill(line, capacity, price)[0]
   db.trips.put(id, Trip { neighborhood: :yoff, day: time.date(Moment.epoch()), load })
-  for tank in line {
-    change_request(edit db, tank.request_id, request => { request.stage = :confirmed(id) })
-  }
+  for tank in line { set_stage(edit db, tank.request_id, :confirmed(id)) }
 }
 
 fn one_trip() -> State {
@@ -97,7 +112,8 @@ fn one_trip() -> State {
 
 test "only an operator changes a trip" {
   expect broken_rule(two_waiting(), "moussa", db => force_trip(edit db)) is none
-  expect broken_rule(two_waiting(), "awa", db => force_trip(edit db))
+  expect broken_rule(two_waiting(), "awa", db => force_trip(edit db)) is not none
+  expect broken_rule(one_trip(), "awa", db => db.trips.remove("trip"))
     == "only an operator changes a trip"
 }
 
@@ -140,7 +156,7 @@ test "a confirmed request and its limit stay as they are" {
     match each(1, 2, 3, 4) {
       1 => db.requests.remove("awa")
       2 => change_request(edit db, "awa", request => { request.liters = 9_000 })
-      3 => change_request(edit db, "awa", request => { request.stage = :waiting })
+      3 => set_stage(edit db, "awa", :waiting)
       else => db.limits.put("awa", Private("awa", Francs(1)))
     }
   }) == "a confirmed request and its limit stay as they are"

@@ -17,6 +17,7 @@ table Say                              | text: Literal? {
   enter_truck                          | `Enter the truck`
   nobody                               | `Nobody is waiting. Requests appear here as households make them.`
   summary(households: Int, loads: Int) | `{households, plural, one {# household} other {# households}} · {loads, plural, =0 {no loads} one {# load} other {# loads}}`
+  set_aside_in                         | `Requests are set aside in:`
   load(number: Int)                    | `Load {number}`
 }
 
@@ -25,6 +26,7 @@ Say is translated
 view BoardScreen() at "/loads" in Shell {
   live lines = await Server.board.all()
   live terms = await Server.truck.current()
+  live with_set_aside = await Server.board.with_set_aside()
   live households = @lines.flat_map(waiting_in)
 
   <title>{say(:title)}</title>
@@ -47,6 +49,12 @@ view BoardScreen() at "/loads" in Shell {
     <div class="tiles">
       for line in @lines { <LineCard line={line}/> }
     </div>
+    if not @with_set_aside.is_empty() {
+      <p class="row">
+        <span class="muted">{say(:set_aside_in)}</span>
+        for place in @with_set_aside { <a href="/loads/{place}">{place.label}</a> }
+      </p>
+    }
   </main>
 }
 

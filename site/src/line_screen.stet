@@ -8,6 +8,7 @@ import ./household_label { HouseholdLabel }
 import ./layout { Shell }
 import ./proposal_card { ProposalCard }
 import ./review_banner { ReviewBanner }
+import ./set_aside { SetAsideButton, SetAsideList }
 
 table Say         | text: Literal? {
   back            | `All loads`
@@ -33,6 +34,7 @@ view LineScreen(neighborhood: Neighborhood) at "/loads/{neighborhood}" in Shell 
       <ProposalCard load={load} number={i + 1} needs_review={@line.review is not none}/>
     }
     if not @line.unplaced.is_empty() { <Unplaced households={@line.unplaced}/> }
+    if not @line.set_aside.is_empty() { <SetAsideList requests={@line.set_aside}/> }
   </main>
 }
 
@@ -44,6 +46,7 @@ view Unplaced(households: List<Household>) {
         <li>
           <HouseholdLabel household={household}/>
           <span class="number">{liters(household.liters)}</span>
+          <SetAsideButton household={household}/>
         </li>
       }
     </ul>

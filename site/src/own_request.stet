@@ -14,6 +14,7 @@ table Say           | text: Literal? {
   phone             | `Phone`
   since             | `In line since`
   change            | `Change`
+  rejoin            | `Rejoin the line`
   change_title      | `Change your request`
   keeps_place       | `You keep your place in line.`
   withdraw          | `Withdraw`
@@ -39,7 +40,11 @@ pub view RequestCard(request: OwnRequest) {
     </dl>
     if request.standing is not :confirmed(_) {
       <div class="row">
-        <button on.click={@is_editing = true}>{say(:change)}</button>
+        if request.standing is :set_aside(_) {
+          <button class="primary" on.click={@is_editing = true}>{say(:rejoin)}</button>
+        } else {
+          <button on.click={@is_editing = true}>{say(:change)}</button>
+        }
         <button class="ghost" on.click={await withdraw(request.id)}>{say(:withdraw)}</button>
       </div>
     }

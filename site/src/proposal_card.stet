@@ -9,6 +9,7 @@ import ./amounts { francs, liters }
 import ./day_field { DayField }
 import ./household_label { HouseholdLabel }
 import ./load_status { LoadBadge, LoadDrawing, is_ready }
+import ./set_aside { SetAsideButton }
 import ../../src/confirming
 
 table Say              | text: Literal? {
@@ -22,6 +23,7 @@ table Say              | text: Literal? {
   share                | `Share`
   was(amount: Text)    | `was {amount}`
   limit                | `Limit`
+  actions              | `Actions`
   within               | `Within`
   over                 | `Over`
 }
@@ -66,6 +68,7 @@ view Members(members: List<Member>, label: Str) {
     data_table.column("household.liters", say(:volume), sortable: false),
     data_table.column("share", say(:share), sortable: false),
     data_table.column("can_afford", say(:limit), sortable: false),
+    data_table.actions_column(say(:actions)),
   ]
   live table = data_table.table(members, it => it.household.request_id, @columns, is_paged: false)
 
@@ -81,6 +84,10 @@ view Members(members: List<Member>, label: Str) {
             <small class="earlier">{say(:was(francs(earlier)))}</small>
           }
         }
+        "actions" => <SetAsideButton
+          household={member.household}
+          is_over_limit={not member.can_afford}
+        />
         else => {
           if member.can_afford {
             <span class="status success">{say(:within)}</span>

@@ -19,7 +19,7 @@ table Say      | text: Literal? {
   address      | `Address or landmark`
   address_hint | `Only the operator sees your address and phone number.`
   phone        | `Phone number`
-  preview(neighbors: Int, share: Text, if_full: Text) | `{neighbors, plural, =0 {You'd start a new load} one {You'd join # neighbor} other {You'd join # neighbors}}, with a share of {share} so far. In a full truck, it's about {if_full}.`
+  preview(neighbors: Int, share: Text, if_full: Text) | `{neighbors, plural, =0 {Alone in a load} one {With # neighbor} other {With # neighbors}}, your share so far would be {share}. In a full truck, it's about {if_full}.`
   join         | `Join the line`
   save         | `Save`
   cancel       | `Cancel`
@@ -48,11 +48,7 @@ pub view NewRequestForm(edit neighborhood: Neighborhood?) {
         </select>
       </label>
     </div>
-    <DetailFields details={edit @draft}>
-      if @neighborhood is some(place) and @draft.liters.value() is some(volume) {
-        <SharePreview neighborhood={place} volume={volume}/>
-      }
-    </DetailFields>
+    <DetailFields details={edit @draft} neighborhood={@neighborhood}/>
     <footer><button class="primary">{say(:join)}</button></footer>
   </form>
 }
@@ -78,7 +74,7 @@ pub view RequestEditor(request: OwnRequest, on.close) {
       on.close()
     }
   >
-    <DetailFields details={edit @draft}/>
+    <DetailFields details={edit @draft} neighborhood={request.neighborhood}/>
     <footer>
       <button type="button" on.click={on.close()}>{say(:cancel)}</button>
       <button class="primary">{say(:save)}</button>
@@ -96,8 +92,7 @@ view SharePreview(neighborhood: Neighborhood, volume: Liters) {
   }
 }
 
-// `children` goes between the volume and the limit.
-view DetailFields(edit details: Draft<Details>, children: view()) {
+view DetailFields(edit details: Draft<Details>, neighborhood: Neighborhood?) {
   <Field
     label={say(:liters)}
     hint={say(:liters_hint)}
@@ -107,7 +102,9 @@ view DetailFields(edit details: Draft<Details>, children: view()) {
   />
   <TankMeasurer on.measure={@details.liters.set(value)}/>
 
-  children()
+  if neighborhood is some(place) and @details.liters.value() is some(volume) {
+    <SharePreview neighborhood={place} volume={volume}/>
+  }
 
   // Neighbors may share a phone, so the limit isn't left on it.
   <Field

@@ -2,6 +2,7 @@
 import icons { Icon }
 import locale
 import messages
+import ../../share/reasons { Reason }
 import ../../src/requests { OwnRequest }
 import ../../src/standing { Booking, SharedLoad }
 import ./amounts { francs, liters }
@@ -15,6 +16,11 @@ table Say                   | text: Literal? {
   no_truck                  | `Your share will appear here once the operator has entered the truck's price.`
   too_large_title           | `Your tank doesn't fit the truck`
   too_large(capacity: Text) | `The truck now holds {capacity}. Lower your volume, and you keep your place in line.`
+  set_aside                 | `The operator has set your request aside`
+  was_over_limit            | `Your share was over your limit, which held up your neighbors.`
+  was_unreachable           | `They couldn't reach you. Check your phone number.`
+  was_out_of_area           | `The truck can't get to your address.`
+  may_rejoin                | `If you rejoin the line, you get your old place back.`
   share_so_far              | `Your share so far`
   saving(amount: Text)      | `That's {amount} less than a truck of your own.`
   alone                     | `You're the only one in this load so far.`
@@ -24,6 +30,12 @@ table Say                   | text: Literal? {
 }
 
 Say is translated
+
+table explanation(reason: Reason) -> Say {
+  :over_limit  => :was_over_limit
+  :unreachable => :was_unreachable
+  :out_of_area => :was_out_of_area
+}
 
 pub view StandingCard(request: OwnRequest) {
   <div class="hero">
@@ -36,6 +48,11 @@ pub view StandingCard(request: OwnRequest) {
       :too_large(capacity) => {
         <h1>{say(:too_large_title)}</h1>
         <p>{say(:too_large(liters(capacity)))}</p>
+      }
+      :set_aside(reason) => {
+        <h1>{say(:set_aside)}</h1>
+        <p>{say(explanation(reason))}</p>
+        <p>{say(:may_rejoin)}</p>
       }
       :confirmed(booking) => <ConfirmedShare booking={booking}/>
       :waiting(load) => <WaitingShare load={load} limit={request.details.limit}/>

@@ -1,0 +1,41 @@
+// The operator takes a request out of the loads, so that it can't hold up its neighbors. It keeps
+// its place in line for when it comes back.
+import calls
+import server/backend { Staff }
+import ../share/reasons { Reason }
+import ./access
+import ./lines
+import ./state { Request, State }
+
+export mutation set_aside(staff: Staff, edit db: State, id: Text, reason: Reason) {
+  request = unconfirmed_request(db, id)
+  if reason is :over_limit and not is_over_limit(db, staff, id, request) {
+    fail calls.invalid("This household's share isn't over its limit.")
+  }
+
+  db.requests.put(id, Request { ..request, stage: :set_aside(reason) })
+}
+
+export mutation put_back(_: Staff, edit db: State, id: Text) {
+  db.requests.put(id, Request { ..unconfirmed_request(db, id), stage: :waiting })
+}
+
+// Someone who can't sign in can't withdraw either, and would be booked on a trip unawares.
+pub fn set_aside_disabled(_: Staff, edit db: State, household_id: Str) {
+  (id, request) = db.requests.find(it => it.open, household_id) else return
+  if request.stage is :waiting {
+    db.requests.put(id, Request { ..request, stage: :set_aside(:unreachable) })
+  }
+}
+
+fn unconfirmed_request(db: State, id: Str) -> Request {
+  request = db.requests.get(id) else fail calls.not_found("That request has been withdrawn.")
+  if request.trip_id() is not none { fail calls.invalid("That request has been confirmed.") }
+  request
+}
+
+fn is_over_limit(db: State, staff: Staff, id: Str, request: Request) -> Bool {
+  lines.loads_in(db, request.neighborhood).any(load => {
+    load.part_for(id) is some(part) and not access.can_afford(db, staff, part)
+  })
+}

@@ -1,0 +1,80 @@
+import test_tabs { css }
+import server/scenarios { becomes_true }
+import ./confirming { confirm_first, confirmed_share, first_quote }
+import ./main { play, shown }
+import ./people { invited }
+import ./requests { ask, asking, request_of, withdraw_request }
+import ./truck { operator_with_truck }
+
+test "a household that's set aside makes room, is told why, and gets its place back"
+    with scenarios, test_tabs {
+  play(() => {
+    (operator, _) = (operator_with_truck(), asking("Awa", 6_000))
+    (binta, _) = (asking("Binta", 4_000, limit: 9_000), asking("Coumba", 2_000))
+    (office, home) = (operator.open_tab("/loads/yoff"), binta.open_tab("/"))
+    office.click("Set Binta aside")
+    office.click("Their share is over their limit")
+    office.click("Set aside")
+    expect shown(office, ".proposal .household strong") == ["Awa", "Coumba"]
+    expect shown(office, ".share") == ["22,500 F", "7,500 F"]
+    expect shown(office, ".set-aside .badge") == ["Their share is over their limit"]
+
+    expect becomes_true(15s, () => home.has_text(css(".hero"), "Your share was over your limit"))
+    home.click("Rejoin the line")
+    expect shown(home, "dialog output")[0].contains("12,000 F")
+    home.type("The most you can pay, in francs", "12000")
+    home.click("Save")
+    expect shown(home, ".amount") == ["12,000 F"]
+  })
+}
+
+test "the operator can find a request that's set aside, and put it back" with scenarios, test_tabs {
+  play(() => {
+    (operator, awa) = (operator_with_truck(), asking("Awa", 6_000))
+    operator.send(Server.setting_aside.set_aside(request_of(awa).id, :out_of_area))
+    office = operator.open_tab("/loads")
+    expect shown(office, ".stats dd") == ["0", "0 L", "0"] and office.count(css(".tile")) == 0
+    office.click("Yoff")
+    office.click("Put Awa back")
+    expect shown(office, ".share") == ["30,000 F"]
+  })
+}
+
+test "nobody is told that they're over their limit when they aren't" with scenarios {
+  play(() => {
+    (operator, awa) = (operator_with_truck(), asking("awa", 6_000, limit: 30_000))
+    expect operator.send(Server.setting_aside.set_aside(request_of(awa).id, :over_limit)) fails e
+      and e.message.contains("isn't over its limit")
+  })
+}
+
+test "a household can't set a neighbor aside, and nobody can once it's confirmed" with scenarios {
+  play(() => {
+    (operator, awa, binta) = (operator_with_truck(), asking("awa", 6_000), asking("binta", 2_000))
+    id = request_of(awa).id
+    call = each(Server.setting_aside.set_aside(id, :unreachable), Server.setting_aside.put_back(id))
+    expect binta.send(call) fails e and e.kind is :forbidden
+    _ = confirm_first(operator)
+    expect operator.send(call) fails e and e.message == "That request has been confirmed."
+  })
+}
+
+test "withdrawing a request that's set aside changes no share, so needs no review" with scenarios {
+  play(() => {
+    (operator, awa, binta) = (operator_with_truck(), asking("awa", 6_000), asking("binta", 2_000))
+    operator.send(Server.setting_aside.set_aside(request_of(binta).id, :unreachable))
+    withdraw_request(binta)
+    _ = confirm_first(operator)
+    expect confirmed_share(awa) == 30_000
+  })
+}
+
+test "disabling an account takes its request out of the loads" with scenarios {
+  play(() => {
+    (operator, _, (binta, binta_id)) =
+      (operator_with_truck(), asking("awa", 6_000), invited("binta"))
+    ask(binta, "binta", 2_000)
+    operator.send(Server.people.set_disabled(binta_id, true))
+    expect first_quote(operator).shares.map(it => it.liters) == [6_000]
+  })
+}
