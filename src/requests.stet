@@ -1,5 +1,6 @@
 // A household makes, changes and withdraws its request.
 import calls { Edit }
+import time
 import server/backend { Tx, User }
 import server/private_rows { Private }
 import ../share/neighborhoods { Neighborhood }
@@ -20,6 +21,7 @@ pub data OwnRequest {
   asked_at: Moment,
   details: Details,
   standing: Standing,
+  canceled_day: time.Date?,
 }
 
 export query mine(user: User, db: State) -> OwnRequest? {
@@ -31,6 +33,7 @@ export query mine(user: User, db: State) -> OwnRequest? {
     asked_at: request.asked_at,
     details,
     standing: standing_of(db, id, request),
+    canceled_day: request.canceled_day,
   }
 }
 

@@ -12,6 +12,7 @@ import ./reviews
 import ./setting_aside
 import ./standing
 import ./state { database }
+import ./trips
 import ./truck
 
 // To keep one user from filling the server, add `calls_per_tenant` (`stet doc OVERLOAD`).
@@ -32,6 +33,7 @@ pub fn add(edit router: backend.Router) {
   reviews.add_routes(edit router)
   setting_aside.add_routes(edit router)
   standing.add_routes(edit router)
+  trips.add_routes(edit router)
   truck.add_routes(edit router)
   backend.add_sign_out(edit router, database)
   router.background(() => account_mail.send_codes(database))

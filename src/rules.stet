@@ -110,8 +110,24 @@ pub fn loads_are_fixed(before: State, after: State) -> Bool {
   })
 }
 
+pub fn only_unused_trips_go(before: State, after: State) -> Bool {
+  after.trips.all_changes(before.trips, (_, old_trip, new_trip) => {
+    was = old_trip else return true
+    if was.is_done {
+      new_trip?.is_done == true
+    } else {
+      new_trip is not none or was.paid_ids.is_empty()
+    }
+  })
+}
+
+// A request only leaves its trip if that's canceled.
 pub fn confirmed_requests_are_fixed(before: State, after: State) -> Bool {
-  after.requests.all_changes(before.requests, (_, old_request, _) => old_request?.trip_id() is none)
+  after.requests.all_changes(before.requests, (_, old_request, new_request) => {
+    trip_id = old_request?.trip_id() else return true
+    new_request?.liters == old_request?.liters
+      and (new_request?.trip_id() == trip_id or not after.trips.has(trip_id))
+  })
 }
 
 pub fn confirmed_limits_are_fixed(before: State, after: State) -> Bool {

@@ -22,7 +22,7 @@ pub data SharedLoad {
   portions: List<Portion>,
 }
 
-pub data Booking { day: time.Date, load: SharedLoad, operator_phone: Text }
+pub data Booking { day: time.Date, load: SharedLoad, is_paid: Bool, operator_phone: Text }
 
 pub type Standing =
   | no_truck
@@ -35,14 +35,19 @@ pub fn standing_of(db: State, id: Str, request: Request) -> Standing {
   match request.stage {
     :waiting => standing_in(db, lines.line_in(db, request.neighborhood), id)
     :set_aside(reason) => :set_aside(reason)
-    :confirmed(trip_id) => :confirmed(booking_on(db, trip_id, id))
+    :confirmed(trip_id) | :emptied(trip_id) => :confirmed(booking_on(db, trip_id, id))
   }
 }
 
 fn booking_on(db: State, trip_id: Str, id: Str) -> Booking {
   trip = db.trips.get(trip_id) else panic("a confirmed request has a trip")
   load = seen_by(trip.load, id) else panic("a confirmed request is in its trip's load")
-  Booking { day: trip.day, load, operator_phone: db.truck?.phone else "" }
+  Booking {
+    day: trip.day,
+    load,
+    is_paid: trip.paid_ids.has(id),
+    operator_phone: db.truck?.phone else "",
+  }
 }
 
 // Where the user would stand with this volume, which helps them to choose their limit. A request

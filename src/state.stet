@@ -19,7 +19,7 @@ pub type UserName = Text
 // `price` is for one whole trip, and `phone` is the number that households call.
 pub data Truck { capacity: Liters, price: Francs, phone: Phone }
 
-pub type Stage = waiting | set_aside(Reason) | confirmed(trip_id: Text)
+pub type Stage = waiting | set_aside(Reason) | confirmed(trip_id: Text) | emptied(trip_id: Text)
 
 // A household's request to have its tank emptied. What's secret about it is in other tables.
 pub data Request {
@@ -28,10 +28,11 @@ pub data Request {
   liters: Liters,
   asked_at: Moment,
   stage: Stage = :waiting,
+  canceled_day: time.Date? = none,  // of the last trip that it was on and that was canceled
 }
 
 pub fn Request.trip_id(self) -> Text? {
-  if @stage is :confirmed(id) { id } else { none }
+  if @stage is :confirmed(id) | :emptied(id) { id } else { none }
 }
 
 pub data RequestIndexes {
@@ -45,7 +46,7 @@ pub data RequestIndexes {
 
 pub RequestIndexes is store.Indexes<Text, Request> {
   fn add_keys(edit self, _id: Text, request: Request) {
-    @open.add_unique(request.household_id)
+    if request.stage is not :emptied(_) { @open.add_unique(request.household_id) }
     if request.stage is :waiting { @line.add(request.neighborhood.name) }
     if request.stage is :set_aside(_) { @aside.add(request.neighborhood.name) }
   }
@@ -53,8 +54,14 @@ pub RequestIndexes is store.Indexes<Text, Request> {
 
 pub data Contact { address: Address, phone: Phone }
 
-// A load that the operator has confirmed.
-pub data Trip { neighborhood: Neighborhood, day: time.Date, load: Load }
+// A load that the operator has confirmed. `paid_ids` are the requests whose shares have been paid.
+pub data Trip {
+  neighborhood: Neighborhood,
+  day: time.Date,
+  load: Load,
+  paid_ids: List<Text> = [],
+  is_done: Bool = false,
+}
 
 // Withdrawals that the operator hasn't reviewed. `earlier_shares` is what each request's share was
 // before the first of them.
@@ -88,6 +95,10 @@ pub fn State.set_stages(edit self, load: Load, stage: Stage) {
   for done, part in load.parts {
     invariant every id: Text {
       (@requests.row(id) is none) == ((old @requests).row(id) is none)
+    }
+
+    invariant every id: Text {
+      @requests.row(id) == (old @requests).row(id) or load.parts.any(it => it.tank.request_id == id)
     }
 
     invariant every i in 0..done { @requests.row(load.parts[i].tank.request_id)?.stage == stage }
@@ -187,6 +198,12 @@ pub State is saved_state.Stored {
     kept_loads =
       tx.keeps_rule("a confirmed share never changes", rules.loads_are_fixed(before, after))
     proved require kept_loads
+
+    kept_done = tx.keeps_rule(
+      "a trip that's done or paid for isn't canceled",
+      rules.only_unused_trips_go(before, after),
+    )
+    proved require kept_done
 
     is_fixed = rules.confirmed_requests_are_fixed(before, after)
       and rules.confirmed_limits_are_fixed(before, after)

@@ -151,6 +151,17 @@ test "a confirmed share never changes" {
     == "a confirmed share never changes"
 }
 
+test "a trip that's done or paid for isn't canceled" {
+  var before = one_trip()
+  expect broken_rule(before, "moussa", db => db.trips.remove("trip")) is none
+  _ = before.trips.update("trip", trip => {
+    if each(true, false) { trip.is_done = true } else { trip.paid_ids.push("awa") }
+  })
+
+  expect broken_rule(before, "moussa", db => db.trips.remove("trip"))
+    == "a trip that's done or paid for isn't canceled"
+}
+
 test "a confirmed request and its limit stay as they are" {
   expect broken_rule(one_trip(), "awa", db => {
     match each(1, 2, 3, 4) {

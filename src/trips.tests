@@ -1,0 +1,108 @@
+import server/scenarios { TestClient, wait }
+import ./confirming { confirm_first, confirmed_share, first_quote, march }
+import ./main { play }
+import ./people { invited }
+import ./requests { ask, asking, request_of }
+import ./truck { operator_with_truck }
+
+pub fn seen_plan(operator: TestClient, id: Str) -> Seen<Plan> {
+  Seen.of(operator.send(Server.trips.sheet(id)).plan)
+}
+
+// Moves a trip to today, which is March 1, and marks it as done.
+pub fn finish_today(operator: TestClient, id: Str) {
+  operator.send(Server.trips.move_to(seen_plan(operator, id), march(1)))
+  operator.send(Server.trips.finish(seen_plan(operator, id)))
+}
+
+test "a trip can't be done before its day, and then its households can ask again" with scenarios {
+  play(() => {
+    (operator, awa) = (operator_with_truck(), asking("awa", 6_000))
+    seen = seen_plan(operator, confirm_first(operator))
+    expect operator.send(Server.trips.finish(seen)) fails e
+      and e.message.contains("hasn't come yet")
+    expect ask(awa, "awa", 1_000) fails e and e.message == "You already have a request."
+
+    wait(each(15h, 72h))
+    operator.send(Server.trips.finish(seen))
+    expect awa.send(Server.requests.mine()) is none
+    ask(awa, "awa", 1_000)
+    expect first_quote(operator).shares.map(it => it.liters) == [1_000]
+  })
+}
+
+test "a trip that's done can't be moved, canceled or done again" with scenarios {
+  play(() => {
+    (operator, _) = (operator_with_truck(), asking("awa", 6_000))
+    id = confirm_first(operator)
+    finish_today(operator, id)
+    seen = seen_plan(operator, id)
+    call = each(
+      Server.trips.move_to(seen, march(5)),
+      Server.trips.cancel(seen),
+      Server.trips.finish(seen),
+    )
+    expect operator.send(call) fails e and e.message == "That trip is already done."
+  })
+}
+
+test "a moved trip keeps its shares, and can't be canceled from an old screen" with scenarios {
+  play(() => {
+    (operator, awa) = (operator_with_truck(), asking("awa", 6_000))
+    seen = seen_plan(operator, confirm_first(operator))
+    last_year = time.Date.of(2026, 3, 5) else never
+    expect operator.send(Server.trips.move_to(seen, last_year)) fails e and e.field == "day"
+    operator.send(Server.trips.move_to(seen, march(5)))
+    expect request_of(awa).standing is :confirmed(booking) and booking.day == march(5)
+    expect operator.send(Server.trips.cancel(seen)) fails e and e.code == "changed_elsewhere"
+    expect confirmed_share(awa) == 30_000
+  })
+}
+
+test "canceling puts households back ahead of newer ones, once they've been paid back"
+    with scenarios {
+  play(() => {
+    (operator, awa) = (operator_with_truck(), asking("awa", 6_000))
+    id = confirm_first(operator)
+    (_, seen) = (asking("binta", 7_000), seen_plan(operator, id))
+    operator.send(Server.trips.set_paid(id, request_of(awa).id, true))
+    expect operator.send(Server.trips.cancel(seen)) fails e and e.message.contains("has paid")
+
+    operator.send(Server.trips.set_paid(id, request_of(awa).id, false))
+    operator.send(Server.trips.cancel(seen))
+    expect first_quote(operator).shares.map(it => it.liters) == [6_000]
+    expect request_of(awa).canceled_day == march(2)
+    expect operator.send(Server.trips.sheet(id)) fails e and e.kind is :not_found
+  })
+}
+
+test "canceling doesn't put a disabled account back in the loads" with scenarios {
+  play(() => {
+    (operator, _, (binta, binta_id)) =
+      (operator_with_truck(), asking("awa", 6_000), invited("binta"))
+    ask(binta, "binta", 2_000)
+    id = confirm_first(operator)
+    operator.send(Server.people.set_disabled(binta_id, true))
+    operator.send(Server.trips.cancel(seen_plan(operator, id)))
+    expect first_quote(operator).shares.map(it => it.liters) == [6_000]
+  })
+}
+
+test "a household can't read or change a trip, even its own" with scenarios {
+  play(() => {
+    (operator, awa) = (operator_with_truck(), asking("awa", 6_000))
+    id = confirm_first(operator)
+    seen = seen_plan(operator, id)
+    expect awa.send(Server.trips.sheet(id)) fails e and e.kind is :forbidden
+    expect awa.send(
+      each(
+        Server.trips.set_paid(id, request_of(awa).id, true),
+        Server.trips.move_to(seen, march(5)),
+        Server.trips.finish(seen),
+        Server.trips.cancel(seen),
+      )
+    ) fails e and e.kind is :forbidden
+    expect operator.send(Server.trips.set_paid(id, "a stranger", true)) fails e
+      and e.kind is :not_found
+  })
+}
