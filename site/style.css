@@ -69,3 +69,9 @@ fieldset[name=code] { display: contents }
 .review p { flex: 1 1 18rem }
 .earlier { display: block; color: var(--muted-foreground) }
 .asking { white-space: normal; text-align: start; font-weight: 400 }
+
+.trip { flex-wrap: nowrap; gap: 1rem }
+.calendar { flex: none; display: grid; justify-items: center; min-width: 3.75rem; padding: 0.4rem; border-radius: var(--radius); line-height: 1.2; color: white; background: var(--blue) }
+.calendar strong { font-size: 1.5rem; color: var(--yellow) }
+.calendar small { color: inherit }
+@media print { .back, main header .row { display: none } }

@@ -52,7 +52,7 @@ fn set_up_users(name: Str) -> Customer {
     staff: [copy admin, copy clerk],  // They may see every user's data.
     staff_only: [
       "/_calls/people/*", "/_calls/truck/save", "/_calls/board/*", "/_calls/confirming/*",
-      "/_calls/reviews/*", "/_calls/trips/*", "/_calls/setting_aside/*",
+      "/_calls/reviews/*", "/_calls/schedule/*", "/_calls/trips/*", "/_calls/setting_aside/*",
     ],
     refused: [(signed_out, "/_calls/account/me"), (clerk, only_for_admins)],
     leavers: [(leaver, admin.new_call(Server.people.set_disabled(leaver_id, true)))],

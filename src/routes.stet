@@ -9,6 +9,7 @@ import ./people
 import ./requests
 import ./reset
 import ./reviews
+import ./schedule
 import ./setting_aside
 import ./standing
 import ./state { database }
@@ -31,6 +32,7 @@ pub fn add(edit router: backend.Router) {
   requests.add_routes(edit router)
   reset.add_routes(edit router)
   reviews.add_routes(edit router)
+  schedule.add_routes(edit router)
   setting_aside.add_routes(edit router)
   standing.add_routes(edit router)
   trips.add_routes(edit router)

@@ -63,6 +63,12 @@ pub data Trip {
   is_done: Bool = false,
 }
 
+pub data TripIndexes { is_done: store.Index<Bool> }
+
+pub TripIndexes is store.Indexes<Text, Trip> {
+  fn add_keys(edit self, _id: Text, trip: Trip) { @is_done.add(trip.is_done) }
+}
+
 // Withdrawals that the operator hasn't reviewed. `earlier_shares` is what each request's share was
 // before the first of them.
 pub data Review { withdrawn_ids: List<Text> = [], earlier_shares: Map<Text, Int> }
@@ -79,7 +85,7 @@ pub type State {
   pub contacts: store.Table<Text, Private<Contact>> = store.Table(),
 
   pub reviews: store.Table<Text, Review> = store.Table(),  // by the neighborhood's name
-  pub trips: store.Table<Text, Trip> = store.Table(),      // by id
+  pub trips: store.Table<Text, Trip, store.InMemory, TripIndexes> = store.Table(),  // by id
 }
 
 pub State is store.Tables

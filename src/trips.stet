@@ -41,7 +41,7 @@ export query sheet(staff: Staff, db: State, id: Text) -> TripSheet {
   }
 }
 
-export mutation set_paid(_: Staff, edit db: State, id: Text, request_id: Text, is_paid: Bool) {
+export mutation set_paid(_: Staff, edit db: State, request_id: Text, id: Text, is_paid: Bool) {
   var trip = saved_trip(db, id)
   if trip.load.part_for(request_id) is none {
     fail calls.not_found("That household isn't on this trip.")

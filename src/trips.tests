@@ -1,6 +1,7 @@
+import test_tabs { css }
 import server/scenarios { TestClient, wait }
 import ./confirming { confirm_first, confirmed_share, first_quote, march }
-import ./main { play }
+import ./main { play, shown }
 import ./people { invited }
 import ./requests { ask, asking, request_of }
 import ./truck { operator_with_truck }
@@ -65,10 +66,10 @@ test "canceling puts households back ahead of newer ones, once they've been paid
     (operator, awa) = (operator_with_truck(), asking("awa", 6_000))
     id = confirm_first(operator)
     (_, seen) = (asking("binta", 7_000), seen_plan(operator, id))
-    operator.send(Server.trips.set_paid(id, request_of(awa).id, true))
+    operator.send(Server.trips.set_paid(request_of(awa).id, id, true))
     expect operator.send(Server.trips.cancel(seen)) fails e and e.message.contains("has paid")
 
-    operator.send(Server.trips.set_paid(id, request_of(awa).id, false))
+    operator.send(Server.trips.set_paid(request_of(awa).id, id, false))
     operator.send(Server.trips.cancel(seen))
     expect first_quote(operator).shares.map(it => it.liters) == [6_000]
     expect request_of(awa).canceled_day == march(2)
@@ -96,13 +97,53 @@ test "a household can't read or change a trip, even its own" with scenarios {
     expect awa.send(Server.trips.sheet(id)) fails e and e.kind is :forbidden
     expect awa.send(
       each(
-        Server.trips.set_paid(id, request_of(awa).id, true),
+        Server.trips.set_paid(request_of(awa).id, id, true),
         Server.trips.move_to(seen, march(5)),
         Server.trips.finish(seen),
         Server.trips.cancel(seen),
       )
     ) fails e and e.kind is :forbidden
-    expect operator.send(Server.trips.set_paid(id, "a stranger", true)) fails e
+    expect operator.send(Server.trips.set_paid("a stranger", id, true)) fails e
       and e.kind is :not_found
+  })
+}
+
+// ## Through the page
+
+test "the operator collects a share, moves the trip to today and finishes it"
+    with scenarios, test_tabs {
+  play(() => {
+    (operator, _, _) = (operator_with_truck(), asking("Awa", 6_000), asking("Binta", 2_000))
+    tab = operator.open_tab("/trips/{confirm_first(operator)}")
+    expect shown(tab, ".household strong") == ["Awa", "Binta"]
+    expect shown(tab, ".share") == ["22,500 F", "7,500 F"]
+    tab.click("Binta has paid")
+    expect shown(tab, ".stats dd") == ["8,000 L", "of 10,000 L", "7,500 F", "22,500 F"]
+
+    tab.click("Change the day")
+    tab.type("Day of the trip", "2027-02-28")
+    tab.click("Save")
+    expect tab.is_visible("That day has already passed.")
+    tab.type("Day of the trip", "2027-03-01")
+    tab.click("Save")
+    expect tab.is_visible("Monday, March 1, 2027")
+
+    tab.click("Mark as done")
+    tab.click("Yes, it's done")
+    expect shown(tab, ".badge") == ["Done"] and not tab.is_visible("Cancel the trip")
+    tab.click("Awa has paid")
+    expect shown(tab, ".stats dd")[3] == "0 F"
+  })
+}
+
+test "the operator cancels a trip, and its load is back on the board" with scenarios, test_tabs {
+  play(() => {
+    (operator, _) = (operator_with_truck(), asking("Awa", 6_000))
+    tab = operator.open_tab("/trips/{confirm_first(operator)}")
+    tab.click("Cancel the trip")
+    tab.click("Cancel it")
+    expect tab.address() == "/trips" and tab.has_text(css("p.empty"), "No trips are planned")
+    tab.click("Loads")
+    expect shown(tab, ".tile h2") == ["Yoff"]
   })
 }

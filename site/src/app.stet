@@ -10,6 +10,8 @@ import ./line_screen
 import ./people_screen
 import ./reset_screens
 import ./sign_in { SignInForm }
+import ./trip_screen
+import ./trips_screen
 import ./truck_screen
 
 // The page's settings, which an ordinary app leaves as they are.

@@ -15,6 +15,7 @@ table Say       | text: Literal? {
   sign_out      | `Sign out`
   your_account  | `Your account`
   loads         | `Loads`
+  trips         | `Trips`
   truck         | `Truck`
   people        | `People`
 }
@@ -52,6 +53,10 @@ pub view Shell(children: view()) in Layout {
           <a href="/loads" aria-current={current_in("loads")}>
             <Icon name={icons.layers}/>
             {say(:loads)}
+          </a>
+          <a href="/trips" aria-current={current_in("trips")}>
+            <Icon name={icons.calendar_days}/>
+            {say(:trips)}
           </a>
           <a href="/truck" aria-current={current_in("truck")}>
             <Icon name={icons.truck}/>
