@@ -18,6 +18,11 @@ pub fn open_request(db: State, user: User) -> (Text, Request)? {
   db.requests.find(it => it.open, user.id)
 }
 
+// All of the user's requests, oldest first, with their ids.
+pub fn own_requests(db: State, user: User) -> List<(Text, Request)> {
+  db.requests.all_with_key(it => it.household, user.id).to_list()
+}
+
 // Someone else's request gets the same answer as one that doesn't exist.
 pub fn own_request(db: State, user: User, id: Str) -> Request {
   if db.requests.get(id) is some(request) and request.household_id == user.id { return request }

@@ -102,7 +102,7 @@ fn check_fits(db: State, liters: Liters) {
   }
 }
 
-fn saved_details(db: State, user: User, id: Str, request: Request) -> Details {
+pub fn saved_details(db: State, user: User, id: Str, request: Request) -> Details {
   Contact { address, phone } = access.own(user, db.contacts.get(id))
   Details { liters: request.liters, limit: access.own(user, db.limits.get(id)), address, phone }
 }

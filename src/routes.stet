@@ -5,6 +5,7 @@ import ./account
 import ./account_mail
 import ./board
 import ./confirming
+import ./history
 import ./people
 import ./requests
 import ./reset
@@ -28,6 +29,7 @@ pub fn add(edit router: backend.Router) {
   account.add_routes(edit router)
   board.add_routes(edit router)
   confirming.add_routes(edit router)
+  history.add_routes(edit router)
   people.add_routes(edit router)
   requests.add_routes(edit router)
   reset.add_routes(edit router)

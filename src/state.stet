@@ -36,6 +36,7 @@ pub fn Request.trip_id(self) -> Text? {
 }
 
 pub data RequestIndexes {
+  household: store.Index<Text>,
   // A household's one unfinished request.
   open: store.Index<Text>,
   // The waiting requests, by the name of their neighborhood.
@@ -46,6 +47,7 @@ pub data RequestIndexes {
 
 pub RequestIndexes is store.Indexes<Text, Request> {
   fn add_keys(edit self, _id: Text, request: Request) {
+    @household.add(request.household_id)
     if request.stage is not :emptied(_) { @open.add_unique(request.household_id) }
     if request.stage is :waiting { @line.add(request.neighborhood.name) }
     if request.stage is :set_aside(_) { @aside.add(request.neighborhood.name) }

@@ -1,9 +1,12 @@
 // A household's screen: its request, or else the form that makes one.
+import locale
 import messages
 import router
 import ../../share/neighborhoods { Neighborhood }
 import ../../src/account
+import ../../src/history { Emptying }
 import ../../src/requests { OwnRequest }
+import ./history_card { HistoryCard }
 import ./invitation { InvitationCard }
 import ./layout { Shell }
 import ./own_request { RequestCard }
@@ -11,17 +14,19 @@ import ./request_forms { NewRequestForm }
 import ./shared_load { LoadCard }
 import ./standing_card { StandingCard }
 
-table Say   | text: Literal? {
-  ask_title | `Have your septic tank emptied`
-  ask_intro | `Share the truck with your neighbors, and pay only for your part of the load.`
+table Say             | text: Literal? {
+  ask_title           | `Have your septic tank emptied`
+  canceled(day: Text) | `The trip of {day} was canceled. You kept your place in line.`
+  ask_intro           | `Share the truck with your neighbors, and pay only for your part of the load.`
 }
 
 Say is translated
 
 // A link from a neighbor has their neighborhood in it.
-view Home(edit neighborhood: Neighborhood? = none) at "/" in Shell {
+view Home(neighborhood: Neighborhood? = none) at "/" in Shell {
   live me = await Server.account.me()
   live request = await Server.requests.mine()
+  live emptyings = await Server.history.mine()
 
   task send_operator_on {
     run while @me.role is not :household and @request is none
@@ -30,17 +35,29 @@ view Home(edit neighborhood: Neighborhood? = none) at "/" in Shell {
   }
 
   if @request is some(request) {
-    <OpenRequest request={request} key={request.id}/>
+    <OpenRequest request={request} emptyings={@emptyings} key={request.id}/>
   } else if @me.role is :household {
-    <main class="flow narrow">
-      <hgroup><h1>{say(:ask_title)}</h1><p>{say(:ask_intro)}</p></hgroup>
-      <NewRequestForm neighborhood={edit @neighborhood}/>
-    </main>
+    <NoRequest neighborhood={neighborhood} emptyings={@emptyings}/>
   }
 }
 
-view OpenRequest(request: OwnRequest) {
+view NoRequest(neighborhood: Neighborhood?, emptyings: List<Emptying>) {
+  live last = emptyings.first()
+
+  <main class="flow narrow">
+    if not emptyings.is_empty() { <HistoryCard emptyings={emptyings}/> }
+    <hgroup><h1>{say(:ask_title)}</h1><p>{say(:ask_intro)}</p></hgroup>
+    <NewRequestForm first_choice={neighborhood else @last?.neighborhood} last={@last?.details}/>
+  </main>
+}
+
+view OpenRequest(request: OwnRequest, emptyings: List<Emptying>) {
+  live is_confirmed = request.standing is :confirmed(_)
+
   <main class="flow">
+    if request.canceled_day is some(day) and not @is_confirmed {
+      <p class="alert warning">{say(:canceled(locale.date(day)))}</p>
+    }
     <div class="columns top">
       <div class="stack wide">
         <StandingCard request={request}/>
@@ -49,9 +66,8 @@ view OpenRequest(request: OwnRequest) {
       </div>
       <div class="stack">
         <RequestCard request={request}/>
-        if request.standing is not :confirmed(_) {
-          <InvitationCard neighborhood={request.neighborhood}/>
-        }
+        if not @is_confirmed { <InvitationCard neighborhood={request.neighborhood}/> }
+        if not emptyings.is_empty() { <HistoryCard emptyings={emptyings}/> }
       </div>
     </div>
   </main>

@@ -27,8 +27,16 @@ table Say      | text: Literal? {
 
 Say is translated
 
-pub view NewRequestForm(edit neighborhood: Neighborhood?) {
-  var draft = Draft<Details>.blank()
+// It starts from the household's last request, if it has made one, apart from the limit.
+pub view NewRequestForm(first_choice: Neighborhood?, last: Details?) {
+  var neighborhood = first_choice
+  var draft = Draft<Details>.blank().preset((edit new) => {
+    if last is some(details) {
+      new.liters.set(details.liters)
+      new.address.set(details.address)
+      new.phone.set(details.phone)
+    }
+  })
 
   <form
     class="card"

@@ -11,6 +11,7 @@ import ./household_label { dial }
 table Say                   | text: Literal? {
   coming(day: Text)         | `The truck comes on {day}`
   fixed                     | `Your share is confirmed, and won't change. Pay the operator directly.`
+  paid                      | `The operator has recorded your payment.`
   call(phone: Text)         | `Call the operator: {phone}`
   in_line                   | `You're in line`
   no_truck                  | `Your share will appear here once the operator has entered the truck's price.`
@@ -80,7 +81,9 @@ view WaitingShare(load: SharedLoad, limit: Int) {
 view ConfirmedShare(booking: Booking) {
   <h1>{say(:coming(locale.date(booking.day, :full)))}</h1>
   <Share load={booking.load}/>
-  <p class="verdict"><Icon name={icons.circle_check}/>{say(:fixed)}</p>
+  <p class="verdict">
+    <Icon name={icons.circle_check}/>{say(if booking.is_paid { :paid } else { :fixed })}
+  </p>
   <a class="button" href={dial(booking.operator_phone)}>
     <Icon name={icons.phone}/>
     {say(:call(booking.operator_phone))}
