@@ -1,10 +1,15 @@
+import calls { Edit, Seen }
 import server/access_test { Customer }
-import server/scenarios { anonymous }
+import server/scenarios { TestClient, anonymous }
 import server/two_worlds
 import ./account { joined, signed_in }
+import ./confirming { Quote, confirm_first, first_quote, march }
 import ./main { play }
 import ./people { invited }
-import ./requests { ask }
+import ./requests { ask, asking, change_request, details_for }
+import ./trips { finish_today }
+import ./truck { operator_with_truck }
+import ./standing
 
 // This fails if a user can see or change what's another's, or use what's only for staff. It finds
 // each export by itself.
@@ -30,7 +35,59 @@ test "only staff can tell what a member's email address is" with scenarios {
       () => admin.post_call(Server.people.invite("Ann", "ann@example.com", :household)),
       () => admin.post_call(Server.people.invite("Ann", "amy@example.com", :household)),
     )
+
+    try_unguessable_calls(bo)
   })
+}
+
+// Bo shares a load with Awa, and has been on a trip with her. In one world she can afford her share
+// of the new load, and in the other she can't.
+test "nothing that a neighbor reads or does tells them a limit, or whether it's enough"
+    with scenarios {
+  set_time_limit(5m)
+  two_worlds.run(play, worlds => {
+    (operator, awa, bo) = (operator_with_truck(), asking("awa", 6_000), asking("bo", 2_000))
+    finish_today(operator, confirm_first(operator))
+    ask(bo, "bo", 2_000)
+    _ = worlds.secretly_either(
+      owner: awa,
+      outsiders: [copy bo, anonymous()],
+      () => awa.post_call(Server.requests.add(:yoff, details_for("awa", 6_000, limit: 22_500))),
+      () => awa.post_call(Server.requests.add(:yoff, details_for("awa", 6_000, limit: 22_499))),
+    )
+
+    try_unguessable_calls(bo)
+    change_request(bo, liters: 1_999)
+    change_request(bo, liters: 2_000)
+    expect bo.send(Server.confirming.confirm(Seen.of(first_quote(operator)), march(2))) fails _
+  })
+}
+
+test "an operator can't tell apart two limits that both cover the share" with scenarios {
+  set_time_limit(5m)
+  two_worlds.run(play, worlds => {
+    (operator, awa) = (operator_with_truck(), joined("awa"))
+    _ = worlds.secretly_either(
+      owner: awa,
+      outsiders: [copy operator],
+      () => awa.post_call(Server.requests.add(:yoff, details_for("awa", 6_000, limit: 41_000))),
+      () => awa.post_call(Server.requests.add(:yoff, details_for("awa", 6_000, limit: 52_000))),
+    )
+
+    try_unguessable_calls(operator)
+    id = first_quote(operator).shares[0].request_id
+    guess = details_for("awa", 6_000, limit: 41_000)
+    _ = operator.post_call(Server.requests.change(id, Edit.of(guess, guess)))
+    _ = operator.post_call(Server.requests.withdraw(id))
+    finish_today(operator, confirm_first(operator))
+  })
+}
+
+// `two_worlds` can't make up arguments for these.
+fn try_unguessable_calls(outsider: TestClient) {
+  quote = Quote { neighborhood: :yoff, capacity: 10_000, shares: [] }
+  _ = outsider.post_call(Server.standing.preview(:yoff, 3_000))
+  _ = outsider.post_call(Server.confirming.confirm(Seen.of(quote), march(2)))
 }
 
 // List what a lower role may use after `except`, so that a route that's added later is refused too.
@@ -42,11 +99,15 @@ const only_for_admins = """
 // This is called for each of two users, on one server. If the test can't make an export work, it
 // prints a line to add here, and a release waits for that.
 fn set_up_users(name: Str) -> Customer {
-  (user, signed_out, admin) = (joined(name), joined("old-{name}"), signed_in("admin"))
+  (user, signed_out, admin) = (joined(name), joined("old-{name}"), operator_with_truck())
   expect signed_out.post("/_calls/sign_out", "").status() == 204
   ((clerk, _), (leaver, leaver_id)) =
     (invited("clerk-{name}", :operator), invited("left-{name}", :operator))
+
+  // They have one request that's been emptied, and another that's waiting.
   ask(user, name, 2_000)
+  finish_today(admin, confirm_first(admin))
+  ask(user, name, 2_000, neighborhood: if name == access_test.names[0] { :ngor } else { :ouakam })
   Customer {
     people: [user],
     staff: [copy admin, copy clerk],  // They may see every user's data.

@@ -15,17 +15,31 @@ pub fn Load.part_for(self, request_id: Str) -> Part? {
 
 // `line` is oldest first. A tank that's larger than the truck is in no load.
 pub fn fill(line: [Tank], capacity: Liters, price: Francs) -> List<Load> {
+  claim every tank in line {
+    tank.liters > capacity or result.any(load => load.holds(tank))
+  }
+
   claim every load in result {
     every part in load.parts { line.has(part.tank) }
   }
 
   placed = place(line.filter(tank => tank.liters <= capacity), capacity)
   load_count = placed.map(it => it.load + 1).max() else 0
-  List.filled_by(load_count, number => {
-    tanks = placed.filter(it => it.load == number).map(it => it.tank)
-    Load { capacity, price, parts: shares.divide(price, tanks) }
-  })
+  loads = List.filled_by(load_count, number => gather(placed, number, capacity, price))
+  prove every it in placed { it.load < loads.size and loads[it.load].holds(it.tank) }
+  prove every tank in line { tank.liters > capacity or placed.any(it => it.tank == tank) }
+  loads
 }
+
+fn gather(placed: [Placed], number: Size, capacity: Liters, price: Francs) -> Load {
+  claim every it in placed { it.load != number or result.holds(it.tank) }
+  claim every part in result.parts { placed.has(Placed { tank: part.tank, load: number }) }
+
+  tanks = placed.filter(it => it.load == number).map(it => it.tank)
+  Load { capacity, price, parts: shares.divide(price, tanks) }
+}
+
+spec fn Load.holds(self, tank: Tank) -> Bool { @parts.map(part => part.tank).has(tank) }
 
 // Loads are numbered from 0.
 data Placed { tank: Tank, load: Size }

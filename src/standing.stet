@@ -39,7 +39,7 @@ pub fn standing_of(db: State, id: Str, request: Request) -> Standing {
   }
 }
 
-pub fn booking_on(db: State, trip_id: Str, id: Str) -> Booking {
+fn booking_on(db: State, trip_id: Str, id: Str) -> Booking {
   trip = db.trips.get(trip_id) else panic("a confirmed request has a trip")
   load = seen_by(trip.load, id) else panic("a confirmed request is in its trip's load")
   Booking {

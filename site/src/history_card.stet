@@ -24,7 +24,7 @@ pub view HistoryCard(emptyings: List<Emptying>) {
     <ul class="list">
       for emptying in emptyings {
         <li>
-          <div>{locale.date(emptying.day)} <small>{liters(emptying.details.liters)}</small></div>
+          <div>{locale.date(emptying.day)} <small>{liters(emptying.liters)}</small></div>
           if emptying.is_paid {
             <span class="badge success">{say(:paid)}</span>
           } else {

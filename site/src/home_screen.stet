@@ -4,7 +4,7 @@ import messages
 import router
 import ../../share/neighborhoods { Neighborhood }
 import ../../src/account
-import ../../src/history { Emptying }
+import ../../src/history { Emptying, LastRequest }
 import ../../src/requests { OwnRequest }
 import ./history_card { HistoryCard }
 import ./invitation { InvitationCard }
@@ -27,6 +27,7 @@ view Home(neighborhood: Neighborhood? = none) at "/" in Shell {
   live me = await Server.account.me()
   live request = await Server.requests.mine()
   live emptyings = await Server.history.mine()
+  live last = await Server.history.last_request()
 
   task send_operator_on {
     run while @me.role is not :household and @request is none
@@ -37,17 +38,15 @@ view Home(neighborhood: Neighborhood? = none) at "/" in Shell {
   if @request is some(request) {
     <OpenRequest request={request} emptyings={@emptyings} key={request.id}/>
   } else if @me.role is :household {
-    <NoRequest neighborhood={neighborhood} emptyings={@emptyings}/>
+    <NoRequest neighborhood={neighborhood} last={@last} emptyings={@emptyings}/>
   }
 }
 
-view NoRequest(neighborhood: Neighborhood?, emptyings: List<Emptying>) {
-  live last = emptyings.first()
-
+view NoRequest(neighborhood: Neighborhood?, last: LastRequest?, emptyings: List<Emptying>) {
   <main class="flow narrow">
     if not emptyings.is_empty() { <HistoryCard emptyings={emptyings}/> }
     <hgroup><h1>{say(:ask_title)}</h1><p>{say(:ask_intro)}</p></hgroup>
-    <NewRequestForm first_choice={neighborhood else @last?.neighborhood} last={@last?.details}/>
+    <NewRequestForm first_choice={neighborhood else last?.neighborhood} last={last?.details}/>
   </main>
 }
 
