@@ -1,0 +1,146 @@
+// Four neighbors and the operator act in a generated order, often on what they saw earlier. After
+// each step, this looks for what would hurt them, using only what they're shown.
+import calls { ExportCall, Seen }
+import server/scenarios { TestClient }
+import ./board
+import ./confirming { Quote, march }
+import ./main { play }
+import ./requests { asking, change_request, details_for }
+import ./reviews { finish_review }
+import ./schedule
+import ./setting_aside
+import ./trips { finish_today, seen_plan }
+import ./truck { operator_with_truck, set_truck }
+
+type Who = Int where 0 <= it <= 3
+type Units = Int where 1 <= it <= 8
+
+type Step =
+  | ask(who: Who, liters: Units, limit: Units)
+  | withdraw(Who)
+  | set_aside(Who)
+  | set_truck(capacity: Units, price: Units)
+  | review
+  | look
+  | confirm
+  | look_and_confirm
+  | cancel
+  | finish
+
+type Street {
+  operator: TestClient,
+  households: List<TestClient>,
+  capacity: Int = 10_000,
+  price: Int = 30_000,
+  last_seen: Quote? = none,
+  is_review_due: Bool = false,
+}
+
+test "in any order of events, nobody is overcharged and no truck is overfilled" (steps: List<Step>)
+    with scenarios {
+  set_time_limit(3m)
+  play(() => {
+    operator = operator_with_truck()
+    var street = Street {
+      operator,
+      households: ["a", "b", "c", "d"].map(name => asking(name, 3_000)),
+    }
+
+    for step in steps[..min(steps.size, 25)] {
+      street.act(step)
+      street.check_what_households_see()
+    }
+  })
+}
+
+// A refusal is fine, but a broken rule or a panic isn't.
+fn is_accepted<T: Owned>(client: TestClient, call: ExportCall<T>) -> Bool {
+  status = client.post_call(call).status()
+  expect status < 500
+  status < 300
+}
+
+fn Street.act(edit self, step: Step) {
+  match step {
+    :ask(who, liters, limit) => @ask(who, liters * 1_000, limit * 4_000)
+    :withdraw(who) => @withdraw(who)
+    :set_aside(who) =>
+      _ = is_accepted(@operator, Server.setting_aside.set_aside(@id_of(who), :unreachable))
+    :set_truck(capacity, price) => {
+      (@capacity, @price) = (capacity * 1_500, price * 5_001)
+      set_truck(@operator, @capacity, @price)
+    }
+    :review => @review()
+    :look => @look()
+    :confirm => @confirm()
+    :look_and_confirm => {
+      @look()
+      @confirm()
+    }
+    :cancel => if @next_trip() is some(id) {
+      @operator.send(Server.trips.cancel(seen_plan(@operator, id)))
+    }
+    :finish => if @next_trip() is some(id) { finish_today(@operator, id) }
+  }
+}
+
+fn Street.line(self) -> board.Line { @operator.send(Server.board.one(:yoff)) }
+
+fn Street.next_trip(self) -> Text? { @operator.send(Server.schedule.upcoming()).first()?.id }
+
+fn Street.id_of(self, who: Who) -> Text {
+  @households[who].send(Server.requests.mine())?.id else ""
+}
+
+fn Street.ask(self, who: Who, liters: Int, limit: Int) {
+  household = @households[who]
+  if @id_of(who).is_empty() {
+    _ = is_accepted(household, Server.requests.add(:yoff, details_for("x", liters, limit: limit)))
+  } else {
+    change_request(household, liters: liters, limit: limit) catch e { expect e.kind is :invalid }
+  }
+}
+
+fn Street.withdraw(edit self, who: Who) {
+  standing = @households[who].send(Server.requests.mine())?.standing
+  was_in_a_load = standing is some(:waiting(_))
+  if not is_accepted(@households[who], Server.requests.withdraw(@id_of(who))) { return }
+
+  line = @line()
+  is_anyone_left = not line.loads.is_empty() or not line.unplaced.is_empty()
+  @is_review_due = is_anyone_left and (was_in_a_load or @is_review_due)
+}
+
+fn Street.review(edit self) {
+  if @line().review is some(seen) { finish_review(@operator, seen) }
+  @is_review_due = false
+}
+
+fn Street.look(edit self) { @last_seen = @line().loads.first()?.quote }
+
+fn Street.confirm(self) {
+  quote = @last_seen else return
+  if not is_accepted(@operator, Server.confirming.confirm(Seen.of(quote), march(2))) { return }
+
+  expect not @is_review_due
+  expect quote.shares.sum(it => it.liters) <= @capacity
+  expect quote.shares.sum(it => it.share) == @price
+}
+
+// Every share that the operator will collect is one that its household sees and can afford.
+fn Street.check_what_households_see(self) {
+  stops = @operator.send(Server.schedule.upcoming())
+    .flat_map(trip => @operator.send(Server.trips.sheet(trip.id)).stops)
+
+  var confirmed_count = 0
+  for household in @households {
+    request = household.send(Server.requests.mine()) else continue
+    :confirmed(booking) = request.standing else continue
+    own_stops = stops.filter(stop => stop.household.request_id == request.id)
+    expect own_stops.map(stop => stop.share) == [booking.load.own_share]
+    expect booking.load.own_share <= request.details.limit
+    confirmed_count += 1
+  }
+
+  expect confirmed_count == stops.size
+}
