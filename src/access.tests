@@ -18,7 +18,6 @@ test "each route keeps users apart" with scenarios {
   access_test.run(play, set_up_users, [
     :shared("/_calls/account/join"),
     :shared("/_calls/reset/*"),
-    :shared_reply("/_calls/truck/current"),
     :shared_reply("/_calls/standing/preview"),
   ])
 }
@@ -112,7 +111,7 @@ fn set_up_users(name: Str) -> Customer {
     people: [user],
     staff: [copy admin, copy clerk],  // They may see every user's data.
     staff_only: [
-      "/_calls/people/*", "/_calls/truck/save", "/_calls/board/*", "/_calls/confirming/*",
+      "/_calls/people/*", "/_calls/truck/*", "/_calls/board/*", "/_calls/confirming/*",
       "/_calls/reviews/*", "/_calls/schedule/*", "/_calls/trips/*", "/_calls/setting_aside/*",
     ],
     refused: [(signed_out, "/_calls/account/me"), (clerk, only_for_admins)],

@@ -1,17 +1,17 @@
-// The truck's capacity and trip price, which everyone may see and an operator sets.
+// The truck's capacity and trip price, which an operator sets.
 import calls { Edit }
-import server/backend { Staff, User }
+import server/backend { Staff }
 import ../share/units { Francs, Liters, Phone }
 import ./state { State, Truck }
 
 pub data Terms { capacity: Liters, price: Francs, phone: Phone }
 
-pub fn terms(db: State) -> Terms? {
+fn terms(db: State) -> Terms? {
   Truck { capacity, price, phone } = try db.truck
   Terms { capacity, price, phone }
 }
 
-export query current(_: User, db: State) -> Terms? { terms(db) }
+export query current(_: Staff, db: State) -> Terms? { terms(db) }
 
 export mutation save(_: Staff, edit db: State, change: Edit<Terms?>) -> Terms? {
   Terms { capacity, price, phone } =

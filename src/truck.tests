@@ -39,7 +39,9 @@ test "the operator enters the truck, and is told of a capacity in the wrong unit
 test "a household can't set the truck, and an old form can't overwrite it" with scenarios {
   play(() => {
     operator = operator_with_truck()
-    expect set_truck(joined("awa"), 10_000, 1) fails e and e.kind is :forbidden
+    saved = operator.send(Server.truck.current())
+    cheap = Edit.of(saved, some(Terms { capacity: 10_000, price: 1, phone: "77 000 00 00" }))
+    expect joined("awa").send(Server.truck.save(cheap)) fails e and e.kind is :forbidden
 
     late = Edit.of(none, some(Terms { capacity: 5_000, price: 1, phone: "77 000 00 00" }))
     expect operator.send(Server.truck.save(late)) fails _

@@ -1,6 +1,6 @@
-// The page. Each screen is a view with an address. To add one, write it in a file of its own and
-// import that file here.
+// The page. Each screen is a view with an address, in one of the files that are imported here.
 import calls { CallError }
+import messages
 import site
 import ./layout { Layout }
 import ./account_screen
@@ -9,12 +9,17 @@ import ./home_screen
 import ./line_screen
 import ./people_screen
 import ./reset_screens
-import ./sign_in { SignInForm }
 import ./trip_screen
 import ./trips_screen
 import ./truck_screen
+import ./welcome { Welcome }
 
-// The page's settings, which an ordinary app leaves as they are.
+table Say | text: Literal? {
+  home    | `Go to the first screen`
+}
+
+Say is translated
+
 const config = site.Config {}
 
 // This takes a screen's place if there's no such address, or if a query that the screen awaits is
@@ -22,11 +27,11 @@ const config = site.Config {}
 view ErrorPage(error: CallError) at else in Layout {
   // If a session has just ended, the layout is already offering a sign-in.
   if error.kind is :signed_out and not Server.session_ended {
-    <SignInForm/>
+    <Welcome/>
   } else {
     <main class="flow narrow">
       <h1>{error.message}</h1>
-      <a href="/">"Go to the first screen"</a>
+      <a href="/">{say(:home)}</a>
     </main>
   }
 }

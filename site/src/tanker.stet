@@ -13,7 +13,7 @@ pub type Tone = plain | highlighted | warning
 
 pub data Band { liters: Int, label: Text = "", tone: Tone = :plain }
 
-pub view Tanker(capacity: Int, bands: List<Band>) {
+pub view Tanker(capacity: Int, bands: List<Band>, has_caption: Bool = true) {
   live volume = bands.sum(band => band.liters)
 
   <figure class="tanker">
@@ -36,10 +36,13 @@ pub view Tanker(capacity: Int, bands: List<Band>) {
         }
       </svg>
     </div>
-    <figcaption>
-      <strong>{say(:filled(liters(@volume), liters(capacity)))}</strong>
-      " · {locale.percent(F64(@volume * 100 / capacity) / 100.0)}"
-    </figcaption>
+    if has_caption {
+      <figcaption>
+        <strong>{say(:filled(liters(@volume), liters(capacity)))}</strong>
+        // This rounds down, so that only a full truck says 100%.
+        " · {locale.percent(F64(@volume * 100 / capacity) / 100.0)}"
+      </figcaption>
+    }
   </figure>
 }
 
