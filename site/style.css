@@ -21,6 +21,20 @@
 .sign-in-again > .row { order: -1 }
 .sign-in-again::backdrop { background: var(--background) }
 fieldset[name=code] { display: contents }
+.sign-in button { width: 100% }
+.sign-in form a { text-align: center }
+
+/* A main column with a narrower one beside it, if there's room. */
+.with-side { display: grid; grid-template-columns: minmax(0, 1fr); gap: 1.25rem; align-items: start }
+@media (min-width: 52rem) { .with-side { grid-template-columns: minmax(0, 3fr) minmax(0, 2fr) } }
+
+/* Three figures fit across a phone. */
+@media (max-width: 40rem) {
+  .stats { display: grid; grid-template-columns: repeat(3, 1fr); gap: 0.75rem }
+  .stats > div { display: grid; grid-template-rows: subgrid; grid-row: span 3; gap: 0.1rem }
+  .stats dt { font-size: 0.85rem }
+  .stats dt + dd { font-size: 1.3rem }
+}
 
 /* A household's request */
 .measurer { border: 0; padding: 0; margin-top: -0.5rem }
@@ -34,17 +48,19 @@ fieldset[name=code] { display: contents }
 
 /* A household's share */
 .hero { display: grid; gap: 0.4rem; padding: clamp(1.25rem, 4vw, 2rem); border: 0; border-radius: 1.25rem; color: white; background: var(--blue) }
+.hero > * { margin: 0; max-width: none }
 .hero h1 { font-size: 1.35rem; color: inherit }
 .hero .place { display: flex; align-items: center; gap: 0.35rem; font-weight: 600; color: #cfe2f7 }
 .hero .amount { font-size: clamp(2.75rem, 11vw, 4rem); font-weight: 750; line-height: 1.1; letter-spacing: -0.02em; color: var(--yellow) }
 .hero .verdict { display: flex; gap: 0.6rem; margin-top: 0.75rem; padding: 0.75rem 1rem; border-radius: var(--radius); background: #ffffff1f }
 .hero .verdict svg { flex: none; margin-top: 0.2em }
+.hero .button { justify-self: start; margin-top: 0.5rem; color: #14569b; background: white }
 .hero .verdict.over { color: #5c2208; background: #ffe4cc; font-weight: 550 }
 
 .portions .own, .portions .total { font-weight: 650 }
 .portions > li:not(.total)::before { content: ""; flex: none; align-self: center; width: 0.8rem; height: 0.8rem; border-radius: 0.25rem; background: var(--blue) }
 .portions > li.own:not(.total)::before { background: var(--yellow) }
-.columns.top { align-items: start }
+.history .list > li { align-items: center }
 
 /* The operator's screens */
 .back { display: inline-flex; align-items: center; gap: 0.35rem; width: fit-content; text-decoration: none }
@@ -59,17 +75,23 @@ fieldset[name=code] { display: contents }
 @media (min-width: 62rem) { .load-body { grid-template-columns: 17rem minmax(0, 1fr) } }
 
 .household { display: grid; overflow-wrap: anywhere }
-.household small { color: var(--muted-foreground); font-weight: 400 }
+.household small { white-space: normal; color: var(--muted-foreground); font-weight: 400 }
 .phone { white-space: nowrap }
 
-.decision { align-items: end; justify-content: end; padding-top: 1rem; border-top: 1px solid var(--border) }
-.decision > div { flex: 0 1 13rem }
-.hero .button { justify-self: start; margin-top: 0.5rem; color: #14569b; background: white }
+.decision { display: flex; flex-flow: row wrap; align-items: end; justify-content: end; gap: 0.75rem }
+.decision > div { flex: 1 1 9rem; max-width: 13rem }
+.decision > button { align-self: end; margin: 0 }
+.decision > .form-error { flex: 1 0 100% }
 .review { padding: 1rem 1.25rem }
 .review p { flex: 1 1 18rem }
 .earlier { display: block; color: var(--muted-foreground) }
+.set-aside li { flex-wrap: wrap }
+.set-aside .household { flex: 1 1 14rem }
 .asking { white-space: normal; text-align: start; font-weight: 400 }
 
+/* Trips */
+.trip-buttons { flex-direction: row-reverse }
+@media (max-width: 40rem) { .trip-buttons { flex-direction: row; width: 100% } .trip-buttons > * { flex: 1 } }
 .trip { flex-wrap: nowrap; gap: 1rem }
 .calendar { flex: none; display: grid; justify-items: center; min-width: 3.75rem; padding: 0.4rem; border-radius: var(--radius); line-height: 1.2; color: white; background: var(--blue) }
 .calendar strong { font-size: 1.5rem; color: var(--yellow) }
@@ -86,6 +108,6 @@ fieldset[name=code] { display: contents }
 .steps li::before { content: counter(step); flex: none; display: grid; place-content: center; width: 2rem; height: 2rem; border-radius: 50%; font-weight: 700; color: #2b1d00; background: var(--yellow) }
 
 @media (min-width: 52rem) {
-  .welcome { grid-template-columns: 1fr 24rem; padding: 3rem 2rem }
+  .welcome { grid-template-columns: 1fr 24rem; gap: 3rem 4rem; padding: 3rem 2rem; min-height: 100dvh; align-content: center }
   .steps { grid-column: 1 / -1; grid-template-columns: repeat(3, 1fr) }
 }

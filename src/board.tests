@@ -41,7 +41,7 @@ test "a load shows who can afford their share, and no limit reaches the page"
     expect shown(tab, "{first} .household small")[1] == "Villa Binta · 77 111 11 11"
     expect shown(tab, "{first} td:nth-child(3)") == ["6,000 L", "2,000 L"]
     expect shown(tab, ".share") == ["22,500 F", "7,500 F", "30,000 F"]
-    expect shown(tab, ".status") == ["Within", "Over", "Within"]
+    expect shown(tab, ".verdict") == ["Within", "Over", "Within"]
     expect has_bands(tab, first, [60, 20]) and shown(tab, ".band.warning") == ["B"]
     expect not tab.received_text().contains(each("7499", "41234"))
   })

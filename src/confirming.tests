@@ -171,3 +171,13 @@ test "Confirm is stopped once if the shares changed on the screen" with scenario
     expect confirmed_share(awa) == 18_000
   })
 }
+
+test "a household isn't told that the truck is coming on a day that has passed"
+    with scenarios, test_tabs {
+  play(() => {
+    (operator, awa) = (operator_with_truck(), asking("awa", 6_000))
+    _ = confirm_first(operator)
+    wait(48h)
+    expect shown(awa.open_tab("/"), "h1") == ["The truck was due on Tuesday, March 2, 2027"]
+  })
+}

@@ -27,7 +27,7 @@ test "a household sees its share of its own neighborhood's load" with scenarios,
       "10,000 F",
       "That's 20,000 F less than a truck of your own.",
       "If the truck fills up, you'll pay about 6,000 F.",
-      "That's within your limit. Nothing is owed until the operator confirms the load.",
+      "That's within your limit. It can change as neighbors come and go, until the operator confirms.",
     ]
     expect shown(tab, ".portions small") == ["4,000 L", "2,000 L"]
     expect shown(tab, ".portions .number") == ["20,000 F", "10,000 F", "30,000 F"]

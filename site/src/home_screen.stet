@@ -57,8 +57,8 @@ view OpenRequest(request: OwnRequest, emptyings: List<Emptying>) {
     if request.canceled_day is some(day) and not @is_confirmed {
       <p class="alert warning">{say(:canceled(locale.date(day)))}</p>
     }
-    <div class="columns top">
-      <div class="stack wide">
+    <div class="with-side">
+      <div class="stack">
         <StandingCard request={request}/>
         if request.standing is :waiting(load) { <LoadCard load={load}/> }
         if request.standing is :confirmed(booking) { <LoadCard load={booking.load}/> }

@@ -53,8 +53,8 @@ view PeopleScreen() at "/people" in Shell {
   <title>{say(:title)}</title>
   <main class="flow">
     <h1>{say(:title)}</h1>
-    <div class="columns top">
-      <div class="wide stack">
+    <div class="with-side">
+      <div class="stack">
         <DataTable table={@table} label={say(:title)}>
           view cell(person, field) {
             <PersonCell person={person} field={field} is_admin={@is_admin}/>

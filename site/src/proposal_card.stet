@@ -50,7 +50,7 @@ view ConfirmForm(load: Proposal, number: Int, is_enabled: Bool) {
   live decision = calls.deciding_on(load.quote)
 
   <form
-    class="row decision"
+    class="decision"
     on.submit={
       _ = await Server.confirming.confirm(@decision.seen, form)
       toasts.show(say(:confirmed), kind: :success)
@@ -63,8 +63,14 @@ view ConfirmForm(load: Proposal, number: Int, is_enabled: Bool) {
 
 view Members(members: List<Member>, label: Str) {
   live columns = [
-    data_table.column("household.name", say(:household), sortable: false, cell_class: "wrap"),
-    data_table.column("household.asked_at", say(:asked), sortable: false),
+    data_table.column(
+      "household.name",
+      say(:household),
+      sortable: false,
+      width: 260,
+      cell_class: "wrap",
+    ),
+    data_table.column("household.asked_at", say(:asked), sortable: false, cell_class: "wide-only"),
     data_table.column("household.liters", say(:volume), sortable: false),
     data_table.column("share", say(:share), sortable: false),
     data_table.column("can_afford", say(:limit), sortable: false),
@@ -90,9 +96,9 @@ view Members(members: List<Member>, label: Str) {
         />
         else => {
           if member.can_afford {
-            <span class="status success">{say(:within)}</span>
+            <span class="verdict status success">{say(:within)}</span>
           } else {
-            <span class="status warning">{say(:over)}</span>
+            <span class="verdict badge danger">{say(:over)}</span>
           }
         }
       }

@@ -38,7 +38,7 @@ pub view SetAsideButton(household: Household, is_over_limit: Bool = false) {
     <Icon name={icons.user_round_minus}/>
   </button>
   if @is_asking {
-    <dialog.Dialog class="asking" aria-label={say(:why)} on.close={@is_asking = false}>
+    <dialog.Dialog class="asking" aria-label={@label} on.close={@is_asking = false}>
       <hgroup><h2>{@label}</h2><p>{say(:explanation)}</p></hgroup>
       <form on.submit={await Server.setting_aside.set_aside(household.request_id, form)}>
         <fieldset name="reason">

@@ -2,6 +2,7 @@
 import icons { Icon }
 import locale
 import messages
+import ../../share/days
 import ../../share/reasons { Reason }
 import ../../src/requests { OwnRequest }
 import ../../src/standing { Booking, SharedLoad }
@@ -10,13 +11,14 @@ import ./household_label { dial }
 
 table Say                   | text: Literal? {
   coming(day: Text)         | `The truck comes on {day}`
+  was_due(day: Text)        | `The truck was due on {day}`
   fixed                     | `Your share is confirmed, and won't change. Pay the operator directly.`
   paid                      | `The operator has recorded your payment.`
   call(phone: Text)         | `Call the operator: {phone}`
   in_line                   | `You're in line`
   no_truck                  | `Your share will appear here once the operator has entered the truck's price.`
   too_large_title           | `Your tank doesn't fit the truck`
-  too_large(capacity: Text) | `The truck now holds {capacity}. Lower your volume, and you keep your place in line.`
+  too_large(capacity: Text) | `The truck now holds {capacity}. To have part of your tank emptied, lower your volume.`
   set_aside                 | `The operator has set your request aside`
   was_over_limit            | `Your share was over your limit, which held up your neighbors.`
   was_unreachable           | `They couldn't reach you. Check your phone number.`
@@ -26,7 +28,7 @@ table Say                   | text: Literal? {
   saving(amount: Text)      | `That's {amount} less than a truck of your own.`
   alone                     | `You're the only one in this load so far.`
   if_full(amount: Text)     | `If the truck fills up, you'll pay about {amount}.`
-  within_limit              | `That's within your limit. Nothing is owed until the operator confirms the load.`
+  within_limit              | `That's within your limit. It can change as neighbors come and go, until the operator confirms.`
   over_limit(amount: Text)  | `That's {amount} over your limit, so this load can't be confirmed yet.`
 }
 
@@ -79,7 +81,12 @@ view WaitingShare(load: SharedLoad, limit: Int) {
 }
 
 view ConfirmedShare(booking: Booking) {
-  <h1>{say(:coming(locale.date(booking.day, :full)))}</h1>
+  var today = days.today_in_dakar(Clock.now())
+  live day = locale.date(booking.day, :full)
+
+  <h1>
+    {say(if booking.day < @today { :was_due(@day) } else { :coming(@day) })}
+  </h1>
   <Share load={booking.load}/>
   <p class="verdict">
     <Icon name={icons.circle_check}/>{say(if booking.is_paid { :paid } else { :fixed })}

@@ -15,6 +15,7 @@ svg { display: block; width: 100%; height: auto }
   font-size: max(0.75rem, 3.4cqw); font-weight: 650; white-space: nowrap;
   color: white; background: var(--blue); box-shadow: inset -2px 0 var(--card);
 }
+.band:last-child { box-shadow: none }
 .band.highlighted { color: #2b1d00; background: var(--yellow) }
 .band.warning { color: white; background: #b4451f }
 

@@ -28,7 +28,14 @@ pub view TripButtons(plan: Plan) {
   live decision = calls.deciding_on(plan)
   var is_moving = false
 
-  <div class="row">
+  <div class="row trip-buttons">
+    <button
+      class="primary"
+      on.click={if await agrees_to_finish() { await Server.trips.finish(@decision.seen) }}
+    >
+      {say(:finish)}
+    </button>
+    <button on.click={@is_moving = true}>{say(:move)}</button>
     <button
       class="ghost"
       on.click={
@@ -40,16 +47,9 @@ pub view TripButtons(plan: Plan) {
     >
       {say(:cancel)}
     </button>
-    <button on.click={@is_moving = true}>{say(:move)}</button>
-    <button
-      class="primary"
-      on.click={if await agrees_to_finish() { await Server.trips.finish(@decision.seen) }}
-    >
-      {say(:finish)}
-    </button>
   </div>
   if @is_moving {
-    <dialog.Dialog aria-label={say(:move_hint)} on.close={@is_moving = false}>
+    <dialog.Dialog aria-label={say(:move)} on.close={@is_moving = false}>
       <hgroup><h2>{say(:move)}</h2><p>{say(:move_hint)}</p></hgroup>
       <form
         on.submit={

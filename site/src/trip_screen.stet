@@ -58,9 +58,9 @@ view TripScreen(id: Text) at "/trips/{id}" in Shell {
 
 view Stops(trip_id: Text, stops: List<Stop>) {
   live columns = [
-    data_table.column("household.name", say(:household), cell_class: "wrap"),
-    data_table.column("household.liters", say(:volume)),
-    data_table.column("share", say(:share)),
+    data_table.column("household.name", say(:household), sortable: false, cell_class: "wrap"),
+    data_table.column("household.liters", say(:volume), sortable: false),
+    data_table.column("share", say(:share), sortable: false),
     data_table.column("is_paid", say(:paid), sortable: false),
   ]
   live table = data_table.table(stops, stop => stop.household.request_id, @columns, is_paged: false)

@@ -1,18 +1,18 @@
 // What a visitor sees: what the app is for, and the form that signs them in.
 import icons { Icon }
 import messages
-import ./amounts { francs, liters }
+import ./amounts { francs }
 import ./sign_in { SignInForm }
 import ./tanker { Band, Tanker }
 
-table Say      | text: Literal? {
-  place        | `Septic tank emptying in Dakar`
-  title        | `One truck. Several neighbors. A smaller bill.`
-  example(price: Text, volume: Text, share: Text) | `For example, if a trip costs {price} and {volume} of it is yours, you pay {share}.`
-  you          | `You`
-  step_ask     | `Enter your neighborhood, your tank's volume and the most you can pay.`
-  step_share   | `Your request fills a truck with your neighbors', and you see your share.`
-  step_confirm | `The operator confirms once everyone can afford it. Your limit stays private.`
+table Say                           | text: Literal? {
+  place                             | `Septic tank emptying in Dakar`
+  title                             | `One truck. Several neighbors. A smaller bill.`
+  example(price: Text, share: Text) | `For example, if a trip costs {price} and a fifth of the load is yours, you pay {share}.`
+  you                               | `You`
+  step_ask                          | `Enter your neighborhood, your tank's volume and the most you can pay.`
+  step_share                        | `Your request fills a truck with your neighbors', and you see your share.`
+  step_confirm                      | `The operator confirms once everyone can afford it. Your limit stays private.`
 }
 
 Say is translated
@@ -29,7 +29,7 @@ pub view Welcome() {
       <p class="eyebrow"><Icon name={icons.droplets}/>{say(:place)}</p>
       <h1>{say(:title)}</h1>
       <Tanker capacity={10_000} bands={@bands} has_caption={false}/>
-      <p class="muted">{say(:example(francs(30_000), liters(2_000), francs(6_000)))}</p>
+      <p class="muted">{say(:example(francs(30_000), francs(6_000)))}</p>
     </div>
     <SignInForm/>
     <ol class="steps">
