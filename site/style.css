@@ -102,7 +102,8 @@ fieldset[name=code] { display: contents }
 .welcome { display: grid; gap: 2rem 4rem; max-width: 66rem; margin-inline: auto; padding: 1.5rem 1rem 3rem; align-items: center }
 .welcome > .stack h1 { font-size: clamp(1.9rem, 5vw, 2.9rem); line-height: 1.1 }
 .welcome .tanker { margin-inline: 0 }
-.eyebrow { display: flex; align-items: center; gap: 0.4rem; font-weight: 650; color: var(--primary-text) }
+.eyebrow p { flex: 1 }
+.eyebrow { flex-wrap: nowrap; font-weight: 650; color: var(--primary-text) }
 .steps { display: grid; gap: 1.25rem 2rem; margin: 0; padding: 0; list-style: none; counter-reset: step }
 .steps li { display: flex; gap: 0.75rem; margin: 0; counter-increment: step }
 .steps li::before { content: counter(step); flex: none; display: grid; place-content: center; width: 2rem; height: 2rem; border-radius: 50%; font-weight: 700; color: #2b1d00; background: var(--yellow) }

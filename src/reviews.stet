@@ -42,6 +42,9 @@ pub fn pending(db: State, _: Staff, neighborhood: Neighborhood) -> NewShares? {
 export mutation finish(staff: Staff, edit db: State, seen: Seen<NewShares>) {
   neighborhood = seen.value.neighborhood
   current = pending(db, staff, neighborhood) else return
-  seen.check_unchanged(current, message: "The shares have changed again. Look at them once more.")
+  if seen.value != current {
+    fail calls.invalid("The shares have changed again. Look at them once more.")
+  }
+
   db.reviews.remove(neighborhood.name)
 }

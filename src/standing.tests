@@ -97,3 +97,23 @@ test "changing a request keeps its place ahead of newer ones" with scenarios {
     expect request_of(coumba).standing is :waiting(second) and second.own_share == 30_000
   })
 }
+
+test "a household can switch to French, and write numbers as the French do"
+    with scenarios, test_tabs {
+  play(() => {
+    _ = (operator_with_truck(), asking("awa", 4_000))
+    tab = asking("binta", 2_000).open_tab("/")
+    tab.click("Français")
+    expect shown(tab, "h1") == ["Votre part pour l’instant"]
+      and shown(tab, ".amount") == ["10 000 F"]
+
+    tab.click("Modifier")
+    tab.type("Volume en litres", "12 000")
+    tab.click("Enregistrer")
+    expect tab.is_visible("Le camion ne contient que 10000 litres.")
+    tab.type("Volume en litres", "4 000")
+    tab.click("Enregistrer")
+    tab.click("English")
+    expect shown(tab, ".amount") == ["15,000 F"]
+  })
+}

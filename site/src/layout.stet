@@ -6,6 +6,7 @@ import router
 import widgets/dialog
 import widgets/toasts
 import ../../src/account
+import ./language_link { LanguageLink }
 import ./sign_in { SignInAgain }
 
 table Say       | text: Literal? {
@@ -69,6 +70,7 @@ pub view Shell(children: view()) in Layout {
         </nav>
       }
       <div class="row end">
+        <LanguageLink/>
         <a href="/account" aria-label={say(:your_account)}><Avatar name={@me.name}/></a>
         <button class="ghost icon" aria-label={say(:sign_out)} on.click={Server.sign_out("/")}>
           <Icon name={icons.log_out}/>

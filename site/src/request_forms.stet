@@ -5,7 +5,7 @@ import ../../share/neighborhoods { Department, Neighborhood }
 import ../../share/units { Liters }
 import ../../src/requests { Details, OwnRequest }
 import ../../src/standing
-import ./amounts { francs }
+import ./amounts { francs, ungrouped }
 import ./layout { Field }
 import ./tank_measurer { TankMeasurer }
 
@@ -106,6 +106,7 @@ view DetailFields(edit details: Draft<Details>, neighborhood: Neighborhood?) {
     hint={say(:liters_hint)}
     inputmode="numeric"
     value={edit @details.liters}
+    on.input={editing.enter(edit @details.liters, ungrouped(@details.liters.text()))}
     required
   />
   <TankMeasurer on.measure={@details.liters.set(value)}/>
@@ -120,6 +121,7 @@ view DetailFields(edit details: Draft<Details>, neighborhood: Neighborhood?) {
     hint={say(:limit_hint)}
     inputmode="numeric"
     value={edit @details.limit}
+    on.input={editing.enter(edit @details.limit, ungrouped(@details.limit.text()))}
     required
     autocomplete="off"
     data-never-store=""

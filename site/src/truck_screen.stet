@@ -3,7 +3,7 @@ import editing { Draft }
 import messages
 import widgets/toasts
 import ../../src/truck
-import ./amounts { francs, liters }
+import ./amounts { francs, liters, ungrouped }
 import ./layout { Field, Shell }
 
 table Say                          | text: Literal? {
@@ -43,6 +43,7 @@ view TruckScreen() at "/truck" in Shell {
         hint={say(:capacity_hint)}
         inputmode="numeric"
         value={edit @draft.capacity}
+        on.input={editing.enter(edit @draft.capacity, ungrouped(@draft.capacity.text()))}
         required
       />
       <Field
@@ -50,6 +51,7 @@ view TruckScreen() at "/truck" in Shell {
         hint={say(:price_hint)}
         inputmode="numeric"
         value={edit @draft.price}
+        on.input={editing.enter(edit @draft.price, ungrouped(@draft.price.text()))}
         required
       />
       if @draft.capacity.value() is some(capacity) and @draft.price.value() is some(price) {

@@ -2,6 +2,7 @@
 import icons { Icon }
 import messages
 import ./amounts { francs }
+import ./language_link { LanguageLink }
 import ./sign_in { SignInForm }
 import ./tanker { Band, Tanker }
 
@@ -26,7 +27,9 @@ pub view Welcome() {
 
   <main class="welcome">
     <div class="stack">
-      <p class="eyebrow"><Icon name={icons.droplets}/>{say(:place)}</p>
+      <div class="row eyebrow">
+        <Icon name={icons.droplets}/><p>{say(:place)}</p><LanguageLink/>
+      </div>
       <h1>{say(:title)}</h1>
       <Tanker capacity={10_000} bands={@bands} has_caption={false}/>
       <p class="muted">{say(:example(francs(30_000), francs(6_000)))}</p>
