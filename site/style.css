@@ -12,6 +12,9 @@
   --metal: light-dark(#39424e, #8793a3);
 }
 
+.brand { line-height: 1.1 }
+form.card { max-width: none }
+main.narrow { max-width: 40rem }
 .field { display: grid; gap: 0.3rem; align-content: start }
 
 .sign-in { width: 100%; max-width: 24rem; margin-inline: auto }
@@ -78,7 +81,7 @@ fieldset[name=code] { display: contents }
 .household small { white-space: normal; color: var(--muted-foreground); font-weight: 400 }
 .phone { white-space: nowrap }
 
-.decision { display: flex; flex-flow: row wrap; align-items: end; justify-content: end; gap: 0.75rem }
+.decision { max-width: none; display: flex; flex-flow: row wrap; align-items: end; justify-content: end; gap: 0.75rem }
 .decision > div { flex: 1 1 9rem; max-width: 13rem }
 .decision > button { align-self: end; margin: 0 }
 .decision > .form-error { flex: 1 0 100% }

@@ -68,3 +68,13 @@ test "only an operator can see the board" with scenarios {
     expect anonymous().send(Server.board.all()) fails e and e.kind is :signed_out
   })
 }
+
+test "a load of many households is listed whole" with scenarios, test_tabs {
+  set_time_limit(2m)
+  play(() => {
+    operator = operator_with_truck()
+    for number in 1..=30 { _ = asking("house{number}", 100) }
+
+    expect shown(operator.open_tab("/loads/yoff"), ".share") == List.filled(30, "1,000 F")
+  })
+}

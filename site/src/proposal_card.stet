@@ -7,7 +7,7 @@ import widgets/toasts
 import ../../src/board { Member, Proposal }
 import ./amounts { francs, liters }
 import ./day_field { DayField }
-import ./household_label { HouseholdLabel }
+import ./household_label { HouseholdLabel, whole_load }
 import ./load_status { LoadBadge, LoadDrawing, is_ready }
 import ./set_aside { SetAsideButton }
 import ../../src/confirming
@@ -63,20 +63,14 @@ view ConfirmForm(load: Proposal, number: Int, is_enabled: Bool) {
 
 view Members(members: List<Member>, label: Str) {
   live columns = [
-    data_table.column(
-      "household.name",
-      say(:household),
-      sortable: false,
-      width: 260,
-      cell_class: "wrap",
-    ),
+    data_table.column("household.name", say(:household), sortable: false, cell_class: "wrap"),
     data_table.column("household.asked_at", say(:asked), sortable: false, cell_class: "wide-only"),
     data_table.column("household.liters", say(:volume), sortable: false),
     data_table.column("share", say(:share), sortable: false),
     data_table.column("can_afford", say(:limit), sortable: false),
     data_table.actions_column(say(:actions)),
   ]
-  live table = data_table.table(members, it => it.household.request_id, @columns, is_paged: false)
+  live table = data_table.table(members, it => it.household.request_id, @columns, whole_load)
 
   <data_table.Table table={@table} label={label} class="in-pane">
     view cell(member, field) {

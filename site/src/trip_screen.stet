@@ -5,7 +5,7 @@ import messages
 import extra/data_table
 import ../../src/trips { Stop }
 import ./amounts { francs, liters }
-import ./household_label { HouseholdLabel }
+import ./household_label { HouseholdLabel, whole_load }
 import ./layout { Shell }
 import ./trip_buttons { TripButtons }
 
@@ -63,7 +63,7 @@ view Stops(trip_id: Text, stops: List<Stop>) {
     data_table.column("share", say(:share), sortable: false),
     data_table.column("is_paid", say(:paid), sortable: false),
   ]
-  live table = data_table.table(stops, stop => stop.household.request_id, @columns, is_paged: false)
+  live table = data_table.table(stops, stop => stop.household.request_id, @columns, whole_load)
 
   <data_table.Table table={@table} label={say(:stops)}>
     view cell(stop, field) {
