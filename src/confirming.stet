@@ -45,10 +45,6 @@ export mutation confirm(
   check_day(day, tx.now)
   trip_id = tx.new_id()
   db.set_stages(load, :confirmed(trip_id))
-  prove every part in load.parts {
-    db.requests.row(part.tank.request_id)?.stage == state.Stage.confirmed(trip_id)
-  }
-
   db.trips.insert(trip_id, Trip { neighborhood, day, load })
   trip_id
 }

@@ -15,6 +15,7 @@ pub fn Load.part_for(self, request_id: Str) -> Part? {
 
 // `line` is oldest first. A tank that's larger than the truck is in no load.
 pub fn fill(line: [Tank], capacity: Liters, price: Francs) -> List<Load> {
+  claim every load in result { load.capacity == capacity and load.price == price }
   claim every tank in line {
     tank.liters > capacity or result.any(load => load.holds(tank))
   }
@@ -32,6 +33,7 @@ pub fn fill(line: [Tank], capacity: Liters, price: Francs) -> List<Load> {
 }
 
 fn gather(placed: [Placed], number: Size, capacity: Liters, price: Francs) -> Load {
+  claim result.capacity == capacity and result.price == price
   claim every it in placed { it.load != number or result.holds(it.tank) }
   claim every part in result.parts { placed.has(Placed { tank: part.tank, load: number }) }
 

@@ -17,6 +17,7 @@ pub spec fn is_waiting(db: State, neighborhood: Neighborhood, tank: Tank) -> Boo
 pub fn line_in(db: State, neighborhood: Neighborhood) -> List<Tank> {
   claim every tank in result { is_waiting(db, neighborhood, tank) }
 
+  // The index goes by name, and no two neighborhoods share one.
   prove every other: Neighborhood {
     if other.name == neighborhood.name { other == neighborhood }
   }

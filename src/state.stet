@@ -101,6 +101,7 @@ pub fn State.set_stages(edit self, load: Load, stage: Stage) {
   require every part in load.parts { @requests.has(part.tank.request_id) }
 
   for done, part in load.parts {
+    // These tell the rules' proofs that no request comes or goes, and which ones have moved.
     invariant every id: Text {
       (@requests.row(id) is none) == ((old @requests).row(id) is none)
     }
