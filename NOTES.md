@@ -24,17 +24,18 @@ The brief is silent on these. Each line says what the app does today.
 - No confirmed share is more than its household's limit.
 - A confirmed share never changes, and nobody is on two trips for one request.
 - The operator confirms only the shares that they were shown.
-- After a household withdraws, nothing in its neighborhood is confirmed until the operator has reviewed the new shares.
+- After a household withdraws, nothing in its neighborhood is confirmed until the operator has reviewed the new shares. No review is needed if it was set aside, or if nobody is left waiting there.
 
 **Privacy**
 - Nobody is shown another household's limit, and a household isn't told whether a neighbor can afford its share.
 - Only a household and the operators see its address and phone number.
 
 ## Other rules that a user would notice
+- A franc that can't be divided falls to the newer request, so two equal tanks may pay a franc apart.
 - Volumes are whole liters, from 100 to 100,000. Money is whole CFA francs, from 1 to 10,000,000.
 - A household has one request at a time. It can ask again once its tank has been emptied.
 - Changing a request keeps its place in line. Its neighborhood can't be changed: withdraw and ask again.
-- Withdrawing erases the request, with its limit, address and phone number.
+- Withdrawing removes the request, with its limit, address and phone number. The operator is shown who withdrew until they have reviewed it.
 - A confirmed request can't be changed or withdrawn. The household calls the operator, who can cancel the trip.
 - The operator may confirm a load that isn't full, and may confirm a neighborhood's loads in any order.
 - A new capacity or price applies at once to waiting requests, and never to confirmed trips. A request that no longer fits the truck stays in line, in no load.
@@ -43,4 +44,5 @@ The brief is silent on these. Each line says what the app does today.
 - A trip's day is today or later, in Dakar's time, and at most 90 days away. It can't be marked as done before that day.
 - Canceling a trip puts its households back in their old places. A trip that's done, or has a payment recorded, can't be canceled.
 - The app takes no payments. The operator ticks off who has paid.
+- Nobody is sent a message about a trip. A household sees it on its page, and the operator has its phone number.
 - An operator's account can't make a request.

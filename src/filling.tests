@@ -91,3 +91,8 @@ test "a load can't be over capacity, or have shares that miss the price" {
   expect tasks.isolated(() => load_of_one(599, 900)) fails _
   for price in [899, 901] { expect tasks.isolated(() => load_of_one(600, price)) fails _ }
 }
+
+test "a line of 3,000 households is filled" {
+  loads = fill(line_of(List.filled(3_000, Liters(3_000))), 10_000, 30_000)
+  expect loads.size == 1_000 and loads[999].part_for("2999")?.share == 10_000
+}

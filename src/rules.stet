@@ -4,6 +4,9 @@ import server/private_rows { Private }
 import server/store
 import ./state { Stage, State }
 
+// ## Requests
+
+// A request that comes or goes has no volume on one side, so that counts as a change too.
 pub fn requests_are_own(before: State, after: State, user_id: Str) -> Bool {
   after.requests.all_changes(before.requests, (_, old_request, new_request) => {
     is_same_volume = old_request?.liters == new_request?.liters
@@ -35,6 +38,12 @@ pub fn rows_are_own<T: store.Row + Equal + Copy + Owned>(
 ) -> Bool {
   after.all_old_rows(before, row => row.owner == user_id)
     and after.all_new_values(before, row => row.owner, owner => owner == user_id)
+}
+
+pub fn secrets_go_too(before: State, after: State) -> Bool {
+  after.requests.all_changes(before.requests, (id, _, request) => {
+    request is not none or not (after.limits.has(id) or after.contacts.has(id))
+  })
 }
 
 // ## Confirming

@@ -78,3 +78,14 @@ test "disabling an account takes its request out of the loads" with scenarios {
     expect first_quote(operator).shares.map(it => it.liters) == [6_000]
   })
 }
+
+test "a household can rejoin without changing anything" with scenarios, test_tabs {
+  play(() => {
+    (operator, awa) = (operator_with_truck(), asking("awa", 6_000))
+    operator.send(Server.setting_aside.set_aside(request_of(awa).id, :unreachable))
+    home = awa.open_tab("/")
+    home.click("Rejoin the line")
+    home.click("Save")
+    expect shown(home, ".amount") == ["30,000 F"]
+  })
+}

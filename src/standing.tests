@@ -117,3 +117,14 @@ test "a household can switch to French, and write numbers as the French do"
     expect shown(tab, ".amount") == ["15,000 F"]
   })
 }
+
+test "a preview keeps the household's place, and tells it from an equal neighbor" with scenarios {
+  play(() => {
+    _ = operator_with_truck()
+    (_, binta, _) = (asking("awa", 5_000), asking("binta", 3_000), asking("coumba", 2_000))
+
+    // At the end of the line, 5,000 liters wouldn't fit beside the other two.
+    :waiting(load) = binta.send(Server.standing.preview(:yoff, 5_000)) else panic("it fits")
+    expect load.own_share == 15_000 and load.portions.map(it => it.is_own) == [false, true]
+  })
+}

@@ -82,7 +82,7 @@ pub type State {
   // By id. An id sorts after all earlier ones, so the oldest request comes first.
   pub requests: store.Table<Text, Request, store.InMemory, RequestIndexes> = store.Table(),
 
-  // These are by request id, and each row's owner is its household. Only access.stet reads them.
+  // These are by request id, and each row's owner is its household. main.stet says who reads them.
   pub limits: store.Table<Text, Private<Francs>> = store.Table(),
   pub contacts: store.Table<Text, Private<Contact>> = store.Table(),
 
@@ -123,8 +123,7 @@ pub const store_options: saved_state.Options = saved_state.Options {
   members: members.Options {
     token_transport: :cookie,
     names: :confirmed_emails,
-    // So that an admin who leaves can be removed by another. Any admin can then demote or disable
-    // the rest, so say that in your README.
+    // So that an admin who leaves can be removed by another.
     top_role: Role.admin.rank(),
   },
 }
@@ -170,6 +169,12 @@ pub State is saved_state.Stored {
     kept_secrets =
       tx.keeps_rule("only its household changes a limit or an address", secrets_are_own)
     proved require kept_secrets
+
+    kept_erased = tx.keeps_rule(
+      "a limit and an address go with their request",
+      rules.secrets_go_too(before, after),
+    )
+    proved require kept_erased
 
     kept_trips = tx.keeps_rule(
       "only an operator changes a trip",

@@ -35,6 +35,12 @@ fn ask(edit db: State, id: Str, liters: Liters, limit: Francs = 30_000) {
   db.contacts.put(id, Private(id, Contact { address: "By the mosque", phone: "77 111 11 11" }))
 }
 
+fn erase(edit db: State, id: Str) {
+  db.requests.remove(id)
+  db.limits.remove(id)
+  db.contacts.remove(id)
+}
+
 fn change_request(edit db: State, id: Str, make_edit: fn(edit Request)) {
   expect db.requests.update(id, make_edit)
 }
@@ -93,6 +99,13 @@ test "only its household changes a limit or an address" {
   raised = Private(each("awa", other), Francs(99_000))
   expect broken_rule(before, other, db => db.limits.put("awa", raised)) == rule
   expect broken_rule(before, other, db => db.contacts.remove("awa")) == rule
+}
+
+test "a limit and an address go with their request" {
+  expect broken_rule(two_waiting(), "awa", db => {
+    db.requests.remove("awa")
+    if each(true, false) { db.limits.remove("awa") } else { db.contacts.remove("awa") }
+  }) == "a limit and an address go with their request"
 }
 
 // Saves a trip for Awa and Binta, with none of the checks that confirming makes. Their shares of
@@ -165,7 +178,7 @@ test "a trip that's done or paid for isn't canceled" {
 test "a confirmed request and its limit stay as they are" {
   expect broken_rule(one_trip(), "awa", db => {
     match each(1, 2, 3, 4) {
-      1 => db.requests.remove("awa")
+      1 => erase(edit db, "awa")
       2 => change_request(edit db, "awa", request => { request.liters = 9_000 })
       3 => set_stage(edit db, "awa", :waiting)
       else => db.limits.put("awa", Private("awa", Francs(1)))
@@ -175,11 +188,11 @@ test "a confirmed request and its limit stay as they are" {
 
 test "after a withdrawal, an operator reviews the shares before confirming" {
   rule = "after a withdrawal, an operator reviews the shares before confirming"
-  expect broken_rule(two_waiting(), "awa", db => db.requests.remove("awa")) == rule
+  expect broken_rule(two_waiting(), "awa", db => erase(edit db, "awa")) == rule
 
   var flagged = two_waiting()
   flagged.reviews.put("yoff", Review { earlier_shares: Map() })
-  expect broken_rule(flagged, "awa", db => db.requests.remove("awa")) is none
+  expect broken_rule(flagged, "awa", db => erase(edit db, "awa")) is none
   expect broken_rule(flagged, "moussa", db => db.reviews.remove("yoff")) is none
   expect broken_rule(flagged, "awa", db => db.reviews.remove("yoff")) == rule
   expect broken_rule(flagged, "moussa", db => {
