@@ -1,5 +1,5 @@
-// The tests behind `State.rules`, which gives each of them its name. Each compares the State before
-// a change with the State after it, and reads only the rows that changed.
+// The conditions behind `State.rules`, which gives each of them its name. Each compares the State
+// before a change with the State after it, and reads only the rows that changed.
 import server/private_rows { Private }
 import server/store
 import ./state { Stage, State }
