@@ -23,6 +23,7 @@ The brief is silent on these. Each line says what the app does today.
 - The shares of a load add up to exactly the trip's price, and each is within a franc of its part by volume.
 - No confirmed share is more than its household's limit.
 - A confirmed share never changes, and nobody is on two trips for one request.
+- A disabled account isn't put in line or on a trip, since it couldn't see that or withdraw.
 - The operator confirms only the shares that they were shown.
 - After a household withdraws, nothing in its neighborhood is confirmed until the operator has reviewed the new shares. No review is needed if it was set aside, or if nobody is left waiting there.
 
@@ -40,7 +41,7 @@ The brief is silent on these. Each line says what the app does today.
 - The operator may confirm a load that isn't full, and may confirm a neighborhood's loads in any order.
 - A new capacity or price applies at once to waiting requests, and never to confirmed trips. A request that no longer fits the truck stays in line, in no load.
 - A request that's set aside is in no load. Its household sees the reason, and gets its old place back by sending the request again.
-- Disabling an account sets its waiting request aside.
+- Disabling an account sets its waiting request aside, and it can't be put back until the account is enabled. A trip that was already confirmed stands.
 - A trip's day is today or later, in Dakar's time, and at most 90 days away. It can't be marked as done before that day.
 - Canceling a trip puts its households back in their old places. A trip that's done, or has a payment recorded, can't be canceled.
 - The app takes no payments. The operator ticks off who has paid.

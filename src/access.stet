@@ -1,7 +1,7 @@
 // Who may see and do what. Queries and mutations get private rows from these functions, and don't
 // test the user themselves. An export that takes `Staff` is for operators.
 import calls
-import server/backend { Staff, User }
+import server/backend { Staff, Tx, User }
 import server/private_rows { Private }
 import ./roles { Role }
 import ./shares { Part }
@@ -11,6 +11,11 @@ pub fn check_is_household(user: User) {
   if user.role >= Role.operator.rank() {
     fail calls.forbidden("An operator's account can't make a request.")
   }
+}
+
+// Someone who can't sign in can't withdraw either, and would be booked on a trip unawares.
+pub fn is_disabled(tx: Tx, request: Request) -> Bool {
+  tx.members.get(request.household_id)?.disabled == true
 }
 
 // The user's unfinished request, with its id.

@@ -42,6 +42,7 @@ export mutation confirm(
     fail calls.invalid("A household in this load can't afford its share.")
   }
 
+  check_nobody_is_disabled(db, tx, load)
   check_day(day, tx.now)
   trip_id = tx.new_id()
   db.set_stages(load, :confirmed(trip_id))
@@ -61,6 +62,17 @@ fn load_as_seen(db: State, seen: Seen<Quote>) -> Load {
     else fail calls.invalid(
       "This load has changed since you saw it. Look at it again before you confirm."
     )
+}
+
+// An earlier release let the operator put such a request back, so one may still be in line.
+fn check_nobody_is_disabled(db: State, tx: Tx, load: Load) {
+  has_disabled = load.parts.any(part => {
+    db.requests.get(part.tank.request_id) is some(request) and access.is_disabled(tx, request)
+  })
+
+  if has_disabled {
+    fail calls.invalid("A household in this load has a disabled account. Set it aside first.")
+  }
 }
 
 pub fn check_day(day: time.Date, now: Moment) {

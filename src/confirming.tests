@@ -3,6 +3,7 @@ import test_tabs { css }
 import server/scenarios { TestClient, becomes_true, wait }
 import ./main { play, shown }
 import ./requests { asking, change_request, request_of, withdraw_request }
+import ./state { disable_binta, two_waiting }
 import ./truck { operator_with_truck, set_truck }
 import ./board
 
@@ -78,6 +79,13 @@ test "nobody confirms shares of their own making, and a household confirms nothi
     expect confirm_quote(operator, quote) fails e and e.kind is :invalid
     expect confirm_quote(operator, Quote { ..quote, shares: [] }) fails e and e.kind is :invalid
   })
+}
+
+test "a disabled account that an earlier release left in line isn't booked" {
+  var db = two_waiting()
+  tx = disable_binta(edit db)
+  expect check_nobody_is_disabled(db, tx, lines.loads_in(db, :yoff)[0]) fails e
+    and e.message.contains("has a disabled account")
 }
 
 test "a trip's day is from today to 90 days ahead" with scenarios {

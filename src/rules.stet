@@ -1,5 +1,6 @@
 // The conditions behind `State.rules`, which gives each of them its name. Each compares the State
 // before a change with the State after it, and reads only the rows that changed.
+import server/members { Members }
 import server/private_rows { Private }
 import server/store
 import ./state { Stage, State }
@@ -28,6 +29,17 @@ pub fn only_rejoins(before: State, after: State, user_id: Str) -> Bool {
   after.requests.all_changes(before.requests, (_, old_request, new_request) => {
     now = new_request else return true
     old_request?.stage == now.stage or (now.stage is :waiting and now.household_id == user_id)
+  })
+}
+
+// A household that acts for itself has signed in, so this is about what others do to it.
+pub fn disabled_stay_out(before: State, after: State, accounts: Members, user_id: Str) -> Bool {
+  after.requests.all_changes(before.requests, (_, old_request, new_request) => {
+    now = new_request else return true
+    is_entering = now.stage is :waiting | :confirmed(_) and old_request?.stage != now.stage
+    not is_entering
+      or now.household_id == user_id
+      or accounts.get(now.household_id)?.disabled != true
   })
 }
 

@@ -1,7 +1,7 @@
 // The operator takes a request out of the loads, so that it can't hold up its neighbors. It keeps
 // its place in line for when it comes back.
 import calls
-import server/backend { Staff }
+import server/backend { Staff, Tx }
 import ../share/reasons { Reason }
 import ./access
 import ./lines
@@ -16,11 +16,16 @@ export mutation set_aside(staff: Staff, edit db: State, id: Text, reason: Reason
   db.requests.put(id, Request { ..request, stage: :set_aside(reason) })
 }
 
-export mutation put_back(_: Staff, edit db: State, id: Text) {
-  db.requests.put(id, Request { ..unconfirmed_request(db, id), stage: :waiting })
+export mutation put_back(_: Staff, edit db: State, edit tx: Tx, id: Text) {
+  request = unconfirmed_request(db, id)
+  if access.is_disabled(tx, request) {
+    fail calls.invalid("This household's account is disabled. Enable it first, under People.")
+  }
+
+  db.requests.put(id, Request { ..request, stage: :waiting })
 }
 
-// Someone who can't sign in can't withdraw either, and would be booked on a trip unawares.
+// Takes an account that has just been disabled out of the loads.
 pub fn set_aside_disabled(_: Staff, edit db: State, household_id: Str) {
   (id, request) = db.requests.find(it => it.open, household_id) else return
   if request.stage is :waiting {

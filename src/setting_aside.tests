@@ -1,5 +1,7 @@
 import test_tabs { css }
 import server/scenarios { becomes_true }
+import ./account { signed_in }
+import ./board
 import ./confirming { confirm_first, confirmed_share, first_quote }
 import ./main { play, shown }
 import ./people { invited }
@@ -76,6 +78,24 @@ test "disabling an account takes its request out of the loads" with scenarios {
     ask(binta, "binta", 2_000)
     operator.send(Server.people.set_disabled(binta_id, true))
     expect first_quote(operator).shares.map(it => it.liters) == [6_000]
+  })
+}
+
+test "a disabled account's request can't be put back until the account is enabled" with scenarios {
+  play(() => {
+    (operator, (binta, binta_id)) = (operator_with_truck(), invited("binta"))
+    ask(binta, "binta", 2_000)
+    putting_back = Server.setting_aside.put_back(request_of(binta).id)
+    operator.send(Server.people.set_disabled(binta_id, true))
+    expect operator.send(putting_back) fails e and e.message.contains("account is disabled")
+    expect operator.send(Server.board.one(:yoff)).loads.is_empty()
+
+    // Enabling the account doesn't put the request back by itself.
+    operator.send(Server.people.set_disabled(binta_id, false))
+    expect operator.send(Server.board.one(:yoff)).loads.is_empty()
+    operator.send(putting_back)
+    _ = confirm_first(operator)
+    expect confirmed_share(signed_in("binta")) == 30_000
   })
 }
 

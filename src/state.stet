@@ -164,6 +164,12 @@ pub State is saved_state.Stored {
     )
     proved require kept_stages
 
+    kept_disabled = tx.keeps_rule(
+      "a disabled account isn't put in line or on a trip",
+      rules.disabled_stay_out(before, after, tx.members, tx.user_id),
+    )
+    proved require kept_disabled
+
     secrets_are_own = rules.rows_are_own(before.limits, limits, tx.user_id)
       and rules.rows_are_own(before.contacts, contacts, tx.user_id)
     kept_secrets =

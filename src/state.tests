@@ -16,7 +16,7 @@ fn broken_rule(before: State, user_id: Str, make_edit: fn(edit State)) -> Text? 
 }
 
 // Awa and Binta are waiting in Yoff. Each request's id is its household's.
-fn two_waiting() -> State {
+pub fn two_waiting() -> State {
   var db = State { truck: sample_truck }
   ask(edit db, "awa", 4_000, limit: 20_000)
   ask(edit db, "binta", 6_000, limit: 18_000)
@@ -121,6 +121,27 @@ fn one_trip() -> State {
   var db = two_waiting()
   force_trip(edit db)
   db
+}
+
+// Gives Binta's request to a new account, disables that, and returns the operator's transaction.
+pub fn disable_binta(edit db: State) -> saved_state.Tx {
+  var tx = saved_state.fake_tx("moussa", Moment.epoch(), Role.operator.rank())
+  id = members.add_account(edit tx, "binta", members.no_password(), database).id
+  members.disable(edit tx, id, members.allowed_by_app(), database)
+  change_request(edit db, "binta", request => { request.household_id = id })
+  tx
+}
+
+test "a disabled account isn't put in line or on a trip" {
+  var before = two_waiting()
+  var tx = disable_binta(edit before)
+  is_put_back = each(true, false)
+  if is_put_back { set_stage(edit before, "binta", :set_aside(:unreachable)) }
+
+  var after = copy before
+  if is_put_back { set_stage(edit after, "binta", :waiting) } else { force_trip(edit after) }
+  saved_state.run_rules(before, after, edit tx)
+  expect tx.broken_rule?.text() == "a disabled account isn't put in line or on a trip"
 }
 
 test "only an operator changes a trip" {

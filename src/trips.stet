@@ -5,6 +5,7 @@ import time
 import server/backend { Staff, Tx }
 import ../share/days
 import ../share/neighborhoods { Neighborhood }
+import ./access
 import ./board { Household, household_for }
 import ./confirming { check_day }
 import ./state { State, Trip }
@@ -82,8 +83,12 @@ export mutation cancel(staff: Staff, edit db: State, edit tx: Tx, seen: Seen<Pla
     }
 
     var request = db.requests.get(part.tank.request_id) else panic("a trip's requests are kept")
-    is_disabled = tx.members.get(request.household_id)?.disabled == true
-    request.stage = if is_disabled { :set_aside(:unreachable) } else { :waiting }
+    request.stage = if access.is_disabled(tx, request) {
+      :set_aside(:unreachable)
+    } else {
+      :waiting
+    }
+
     request.canceled_day = trip.day
     db.requests.put(part.tank.request_id, request)
   }

@@ -322,6 +322,7 @@
   "text: This browser is too old for this page, so parts of it may not work.": "Ce navigateur est trop ancien : une partie de cette page risque de ne pas fonctionner.",
   "text: A household has withdrawn. Review the new shares before you confirm.": "Un ménage s’est retiré. Revoyez les nouvelles parts avant de confirmer.",
   "text: A household in this load can't afford its share.": "Un ménage de ce chargement ne peut pas payer sa part.",
+  "text: A household in this load has a disabled account. Set it aside first.": "Un ménage de ce chargement a un compte désactivé. Mettez-le d’abord de côté.",
   "text: A password has to be 1 to 4,096 bytes.": "Un mot de passe doit faire de 1 à 4 096 octets.",
   "text: A service that this site needs isn't available. Please try again.": "Un service nécessaire à ce site est indisponible. Réessayez.",
   "text: An operator's account can't make a request.": "Un compte de vidangeur ne peut pas faire de demande.",
@@ -354,6 +355,7 @@
   "text: The shares have changed again. Look at them once more.": "Les parts ont encore changé. Revoyez-les une fois de plus.",
   "text: The truck holds only {capacity} liters.": "Le camion ne contient que {capacity} litres.",
   "text: There have been too many attempts. Try again later.": "Il y a eu trop de tentatives. Réessayez plus tard.",
+  "text: This household's account is disabled. Enable it first, under People.": "Le compte de ce ménage est désactivé. Réactivez-le d’abord, dans Comptes.",
   "text: This household's share isn't over its limit.": "La part de ce ménage ne dépasse pas son plafond.",
   "text: This link has been used or has expired.": "Ce lien a déjà servi ou a expiré.",
   "text: This load has changed since you saw it. Look at it again before you confirm.": "Ce chargement a changé depuis que vous l’avez vu. Revoyez-le avant de confirmer.",
