@@ -1,6 +1,11 @@
 // Decides which load each of a neighborhood's tanks goes in. Limits play no part in this, so the
 // loads can't give one away.
+part proofs/filling
+
 import ../share/units { Francs, Liters }
+import ./fairness {
+  has_nobody_twice, is_oldest_first, is_shared_by_volume, older_volume, passes_nobody_over,
+}
 import ./shares { Part, Tank }
 
 // One truckload. No load can exist, in memory or on disk, that breaks this `where`.
@@ -24,11 +29,20 @@ pub fn fill(line: [Tank], capacity: Liters, price: Francs) -> List<Load> {
     every part in load.parts { line.has(part.tank) }
   }
 
+  claim every load in result { is_shared_by_volume(load) }
+  claim if is_oldest_first(line) { has_nobody_twice(result) and passes_nobody_over(result) }
+
   placed = place(line.filter(tank => tank.liters <= capacity), capacity)
   load_count = placed.map(it => it.load + 1).max() else 0
   loads = List.filled_by(load_count, number => gather(placed, number, capacity, price))
   prove every it in placed { it.load < loads.size and loads[it.load].holds(it.tank) }
   prove every tank in line { tank.liters > capacity or placed.any(it => it.tank == tank) }
+  prove if is_oldest_first(line) { has_nobody_twice(loads) and passes_nobody_over(loads) } by {
+    prove is_oldest_first(placed.map(it => it.tank))
+    gathering_repeats_nobody(placed, loads)
+    first_fit_passes_nobody_over(placed, loads, capacity)
+  }
+
   loads
 }
 
@@ -36,6 +50,7 @@ fn gather(placed: [Placed], number: Size, capacity: Liters, price: Francs) -> Lo
   claim result.capacity == capacity and result.price == price
   claim every it in placed { it.load != number or result.holds(it.tank) }
   claim every part in result.parts { placed.has(Placed { tank: part.tank, load: number }) }
+  claim is_gathered(placed, number, result) and is_shared_by_volume(result)
 
   tanks = placed.filter(it => it.load == number).map(it => it.tank)
   Load { capacity, price, parts: shares.divide(price, tanks) }
@@ -45,6 +60,10 @@ spec fn Load.holds(self, tank: Tank) -> Bool { @parts.map(part => part.tank).has
 
 // Loads are numbered from 0.
 data Placed { tank: Tank, load: Size }
+
+spec fn is_gathered(placed: [Placed], number: Int, load: Load) -> Bool {
+  load.parts.map(part => part.tank) == placed.filter(it => it.load == number).map(it => it.tank)
+}
 
 spec fn volume_in(placed: [Placed], load: Int) -> Int {
   placed.sum(it => if it.load == load { it.tank.liters } else { 0 })
