@@ -56,7 +56,7 @@ fn gather(placed: [Placed], number: Size, capacity: Liters, price: Francs) -> Lo
   Load { capacity, price, parts: shares.divide(price, tanks) }
 }
 
-spec fn Load.holds(self, tank: Tank) -> Bool { @parts.map(part => part.tank).has(tank) }
+pub spec fn Load.holds(self, tank: Tank) -> Bool { @parts.map(part => part.tank).has(tank) }
 
 // Loads are numbered from 0.
 data Placed { tank: Tank, load: Size }

@@ -1,6 +1,7 @@
 // Each neighborhood's line of waiting requests, and the loads that it makes. These loads aren't
 // saved, but worked out on every call, so they can't fall behind the requests or the truck.
 import ../share/neighborhoods { Neighborhood }
+import ./fairness { has_nobody_twice, is_oldest_first, is_shared_by_volume, passes_nobody_over }
 import ./filling
 import ./filling { Load }
 import ./shares { Tank }
@@ -16,14 +17,28 @@ pub spec fn is_waiting(db: State, neighborhood: Neighborhood, tank: Tank) -> Boo
 // The waiting requests' tanks, oldest first.
 pub fn line_in(db: State, neighborhood: Neighborhood) -> List<Tank> {
   claim every tank in result { is_waiting(db, neighborhood, tank) }
+  claim every tank: Tank {
+    if is_waiting(db, neighborhood, tank) { result.has(tank) }
+  }
+
+  claim is_oldest_first(result)
 
   // The index goes by name, and no two neighborhoods share one.
   prove every other: Neighborhood {
     if other.name == neighborhood.name { other == neighborhood }
   }
 
-  waiting = db.requests.all_with_key(it => it.line, neighborhood.name)
-  waiting.map(row => Tank { request_id: row.key(), liters: row.value().liters })
+  waiting = db.requests.all_with_key(it => it.line, neighborhood.name).to_list()
+  line = waiting.map(((id, request)) => Tank { request_id: id, liters: request.liters })
+  prove every tank: Tank {
+    if is_waiting(db, neighborhood, tank) { line.has(tank) }
+  } by {
+    prove db.requests.rows_with(it => it.line, neighborhood.name).get(tank.request_id) is not none
+    prove waiting.map(row => row.0).has(tank.request_id)
+    prove line.any(it => it.request_id == tank.request_id)
+  }
+
+  line
 }
 
 // There are none until the operator has entered the truck.
@@ -35,6 +50,23 @@ pub fn loads_of(db: State, line: [Tank]) -> List<Load> {
 pub fn loads_in(db: State, neighborhood: Neighborhood) -> List<Load> {
   claim every load in result {
     every part in load.parts { is_waiting(db, neighborhood, part.tank) }
+  }
+
+  claim every load in result {
+    db.truck?.capacity == load.capacity
+      and db.truck?.price == load.price
+      and is_shared_by_volume(load)
+  }
+
+  claim has_nobody_twice(result) and passes_nobody_over(result)
+
+  // Nobody who is waiting is left out, unless their tank doesn't fit the truck.
+  claim every tank: Tank {
+    if is_waiting(db, neighborhood, tank)
+        and db.truck is some(truck)
+        and tank.liters <= truck.capacity {
+      result.any(load => load.holds(tank))
+    }
   }
 
   loads_of(db, line_in(db, neighborhood))

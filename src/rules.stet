@@ -24,6 +24,13 @@ pub fn places_are_fixed(before: State, after: State) -> Bool {
   })
 }
 
+// The line is in order of id, so this is what makes that the order of age.
+pub fn newcomers_go_last(before: State, after: State) -> Bool {
+  after.requests.all_changes(before.requests, (id, old_request, _) => {
+    old_request is not none or before.requests.all().after(id).limit(1).count() == 0
+  })
+}
+
 // A household can't move a request to any stage but the first, or move anyone else's.
 pub fn only_rejoins(before: State, after: State, user_id: Str) -> Bool {
   after.requests.all_changes(before.requests, (_, old_request, new_request) => {

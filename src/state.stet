@@ -158,6 +158,12 @@ pub State is saved_state.Stored {
     )
     proved require kept_places
 
+    // A proof doesn't know that `tx.new_id()` sorts after the earlier ids.
+    tx.guard_rule(
+      "a new request goes to the back of the line",
+      rules.newcomers_go_last(before, after),
+    )
+
     kept_stages = tx.keeps_rule(
       "only an operator takes a request out of the line",
       is_operator or rules.only_rejoins(before, after, tx.user_id),

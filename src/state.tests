@@ -80,6 +80,12 @@ test "a request keeps its household, neighborhood and date" {
   })) == "a request keeps its household, neighborhood and date"
 }
 
+test "a new request goes to the back of the line" {
+  name = each("aby", "baye")
+  expect broken_rule(two_waiting(), name, db => ask(edit db, name, 500))
+    == "a new request goes to the back of the line"
+}
+
 test "only an operator takes a request out of the line" {
   rule = "only an operator takes a request out of the line"
   aside = Stage.set_aside(:unreachable)
