@@ -15,6 +15,10 @@ pub data QuotedShare { request_id: Text, liters: Int, share: Int }
 pub data Quote { neighborhood: Neighborhood, capacity: Int, shares: List<QuotedShare> }
 
 pub fn Quote.new(neighborhood: Neighborhood, load: Load) -> Quote {
+  claim result.neighborhood == neighborhood and result.capacity == load.capacity
+  claim result.shares.map(it => (it.request_id, it.liters, it.share))
+    == load.parts.map(part => (part.tank.request_id, Int(part.tank.liters), part.share))
+
   shares = load.parts.map(part => QuotedShare {
     request_id: part.tank.request_id,
     liters: part.tank.liters,
@@ -32,6 +36,22 @@ export mutation confirm(
   seen: Seen<Quote>,
   day: time.Date,
 ) -> Text {
+  // The trip has just the shares that the operator was shown, on the day that they chose.
+  claim if succeeds {
+    db.trips.row(result) is some(trip)
+      and Quote(trip.neighborhood, trip.load) == seen.value
+      and trip.day == day
+  }
+
+  // Nothing else stands in the way of a fair confirmation.
+  claim if (old db).reviews.row(seen.value.neighborhood.name) is none
+      and check_day(day, (old tx).now) returns _
+      and load_as_seen(old db, seen) returns load
+      and check_nobody_is_disabled(old db, old tx, load) returns _
+      and load.parts.all(part => access.can_afford(old db, staff, part)) {
+    succeeds
+  }
+
   neighborhood = seen.value.neighborhood
   load = load_as_seen(db, seen)
   if db.reviews.has(neighborhood.name) {
@@ -52,6 +72,9 @@ export mutation confirm(
 
 // The quote comes from the browser, so it only picks among the loads that the server has filled.
 fn load_as_seen(db: State, seen: Seen<Quote>) -> Load {
+  claim succeeds == lines.loads_in(db, seen.value.neighborhood)
+    .any(load => Quote(seen.value.neighborhood, load) == seen.value)
+  claim if succeeds { lines.loads_in(db, seen.value.neighborhood).has(result) }
   claim if succeeds { Quote(seen.value.neighborhood, result) == seen.value }
   claim if succeeds {
     every part in result.parts { lines.is_waiting(db, seen.value.neighborhood, part.tank) }

@@ -40,6 +40,13 @@ pub fn pending(db: State, _: Staff, neighborhood: Neighborhood) -> NewShares? {
 }
 
 export mutation finish(staff: Staff, edit db: State, seen: Seen<NewShares>) {
+  // A review only ends if the operator has seen the shares as they are now.
+  claim every place: Neighborhood {
+    if (old db).reviews.row(place.name) is not none and db.reviews.row(place.name) is none {
+      seen.value.quotes == lines.loads_in(old db, place).map(load => Quote(place, load))
+    }
+  }
+
   neighborhood = seen.value.neighborhood
   current = pending(db, staff, neighborhood) else return
   if seen.value != current {

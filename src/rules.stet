@@ -3,6 +3,7 @@
 import server/members { Members }
 import server/private_rows { Private }
 import server/store
+import ./lines
 import ./state { Stage, State }
 
 // ## Requests
@@ -101,6 +102,14 @@ pub fn trips_take_waiting_neighbors(before: State, after: State) -> Bool {
         and was.liters == part.tank.liters
         and after.requests.get(part.tank.request_id)?.stage == Stage.confirmed(trip_id)
     })
+  })
+}
+
+// So all that lines.stet claims of a neighborhood's loads was true of each trip when it was made.
+pub fn trips_come_from_the_line(before: State, after: State) -> Bool {
+  after.trips.all_changes(before.trips, (_, old_trip, new_trip) => {
+    (none, some(trip)) = (old_trip, new_trip) else return true
+    lines.loads_in(before, trip.neighborhood).has(trip.load)
   })
 }
 

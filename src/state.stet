@@ -212,6 +212,12 @@ pub State is saved_state.Stored {
     )
     proved require kept_neighbors
 
+    kept_order = tx.keeps_rule(
+      "a trip is one of the loads that its line makes",
+      rules.trips_come_from_the_line(before, after),
+    )
+    proved require kept_order
+
     is_reviewed = rules.withdrawals_call_for_review(before, after)
       and rules.only_operators_review(before, after, is_operator)
       and rules.trips_wait_for_review(before, after)

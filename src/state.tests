@@ -184,6 +184,14 @@ test "a trip takes waiting requests from one neighborhood" {
     == "a trip takes waiting requests from one neighborhood"
 }
 
+test "a trip is one of the loads that its line makes" {
+  // Aby asked first, so she and Awa fill the first load, and Binta has to wait for the second.
+  var before = two_waiting()
+  ask(edit before, "aby", 5_000)
+  expect broken_rule(before, "moussa", db => force_trip(edit db))
+    == "a trip is one of the loads that its line makes"
+}
+
 test "a confirmed share never changes" {
   var before = one_trip()
   before.truck = Truck { ..sample_truck, price: 20_000 }
