@@ -44,6 +44,8 @@ pub data Line {
 
 // The neighborhoods where someone is waiting, with the one that has waited longest first.
 export query all(staff: Staff, db: State) -> List<Line> {
+  claim succeeds and every line in result { line.is_true_of(db) }
+
   busy = Neighborhood.all.filter_map(place => (try lines.line_in(db, place).first(), place))
   busy.sorted_by(((oldest, _)) => oldest.request_id).map(((_, place)) => line_for(db, staff, place))
 }
@@ -54,10 +56,29 @@ export query with_set_aside(_: Staff, db: State) -> List<Neighborhood> {
 }
 
 export query one(staff: Staff, db: State, neighborhood: Neighborhood) -> Line {
+  claim succeeds and result.neighborhood == neighborhood and result.is_true_of(db)
+
   line_for(db, staff, neighborhood)
 }
 
+// The operator is shown the line's own loads, and the shares beside the names are the ones quoted.
+spec fn Line.is_true_of(self, db: State) -> Bool {
+  loads = lines.loads_in(db, @neighborhood)
+  @loads.size == loads.size and every at, load in loads { @loads[at].shows(@neighborhood, load) }
+}
+
+spec fn Proposal.shows(self, neighborhood: Neighborhood, load: Load) -> Bool {
+  @quote == Quote(neighborhood, load)
+    and @price == load.price
+    and @members.size == load.parts.size
+    and every at, part in load.parts {
+      @members[at].household.request_id == part.tank.request_id and @members[at].share == part.share
+    }
+}
+
 fn line_for(db: State, staff: Staff, neighborhood: Neighborhood) -> Line {
+  claim result.neighborhood == neighborhood and result.is_true_of(db)
+
   tanks = lines.line_in(db, neighborhood)
   loads = lines.loads_of(db, tanks)
   placed = Set.of(loads.flat_map(load => load.parts.map(part => part.tank.request_id)))

@@ -25,6 +25,12 @@ pub data OwnRequest {
 }
 
 export query mine(user: User, db: State) -> OwnRequest? {
+  claim if succeeds and result is some(own) {
+    db.requests.row(own.id) is some(saved)
+      and saved.household_id == user.id
+      and own.standing.is_true_of(db, own.id, saved)
+  }
+
   (id, request) = try access.open_request(db, user)
   details = saved_details(db, user, id, request)
   OwnRequest {

@@ -31,7 +31,34 @@ pub type Standing =
   | set_aside(Reason)
   | confirmed(Booking)
 
+spec fn SharedLoad.shows(self, load: Load, id: Str) -> Bool {
+  @capacity == load.capacity
+    and @price == load.price
+    and load.parts.any(part => part.tank.request_id == id and part.share == @own_share)
+    and @portions.size == load.parts.size
+    and every at, part in load.parts {
+      @portions[at].liters == part.tank.liters and @portions[at].share == part.share
+    }
+}
+
+// The share that a household is shown is the one that the operator would confirm, or has confirmed.
+pub spec fn Standing.is_true_of(self, db: State, id: Str, request: Request) -> Bool {
+  loads = lines.loads_in(db, request.neighborhood)
+  match self {
+    :waiting(shown) => request.stage is :waiting and any load in loads { shown.shows(load, id) }
+    :confirmed(booking) => request.trip_id() is some(trip_id)
+      and db.trips.row(trip_id) is some(trip)
+      and booking.load.shows(trip.load, id)
+      and booking.day == trip.day
+    :set_aside(reason) => request.stage == :set_aside(reason)
+    :no_truck | :too_large(_) => request.stage is :waiting
+      and every load in loads { load.part_for(id) is none }
+  }
+}
+
 pub fn standing_of(db: State, id: Str, request: Request) -> Standing {
+  claim result.is_true_of(db, id, request)
+
   match request.stage {
     :waiting => standing_in(db, lines.line_in(db, request.neighborhood), id)
     :set_aside(reason) => :set_aside(reason)

@@ -26,6 +26,13 @@ pub data TripSheet {
 }
 
 export query sheet(staff: Staff, db: State, id: Text) -> TripSheet {
+  // What the operator collects from each household is its confirmed share.
+  claim if succeeds {
+    db.trips.row(id) is some(saved)
+      and result.stops.map(stop => (stop.household.request_id, stop.share))
+        == saved.load.parts.map(part => (part.tank.request_id, part.share))
+  }
+
   trip = saved_trip(db, id)
   stops = trip.load.parts.map(part => Stop {
     household: household_for(db, staff, part.tank.request_id),
