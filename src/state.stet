@@ -8,6 +8,7 @@ import server/store
 import ../share/neighborhoods { Neighborhood }
 import ../share/reasons { Reason }
 import ../share/units { Address, Francs, Liters, Phone }
+import ./agreement
 import ./filling { Load }
 import ./roles { Role }
 import ./rules
@@ -108,6 +109,12 @@ pub fn State.set_stages(edit self, load: Load, stage: Stage) {
 
     invariant every id: Text {
       @requests.row(id) == (old @requests).row(id) or load.parts.any(it => it.tank.request_id == id)
+    }
+
+    invariant every id: Text {
+      if (old @requests).row(id) is some(was) {
+        @requests.row(id) == was or @requests.row(id) == Request { ..was, stage }
+      }
     }
 
     invariant every i in 0..done { @requests.row(load.parts[i].tank.request_id)?.stage == stage }
@@ -241,5 +248,41 @@ pub State is saved_state.Stored {
       and rules.confirmed_limits_are_fixed(before, after)
     kept_confirmed = tx.keeps_rule("a confirmed request and its limit stay as they are", is_fixed)
     proved require kept_confirmed
+
+    // No mutation makes the rows disagree.
+    if not tx.skips_proof {
+      proved require if agreement.is_valid(before) { agreement.is_valid(after) }
+    }
+  }
+
+  // This runs after `rules`, and on all the rows when a new release starts.
+  fn invariants(before: State, after: State, edit checks: saved_state.Checks) {
+    checks.guard_rule(
+      "each request has its own limit and address, and there are no others",
+      agreement.check_secrets(before, after),
+    )
+
+    checks.guard_rule(
+      "a booked request is in its trip's load",
+      agreement.check_requests(before, after),
+    )
+
+    checks.guard_rule("a trip's requests are booked on it", agreement.check_trips(before, after))
+
+    checks.guard_rule(
+      "a trip has each request once, and shares its price by volume",
+      agreement.check_shares(before, after),
+    )
+
+    // Those checks miss nothing. The second line says so, and its proof needs the first.
+    proved require if agreement.is_valid(before) and checks.have_passed() {
+      every id: Text {
+        if after.requests.row(id) is none { after.limits.row(id) is none }
+      }
+    }
+
+    proved require if agreement.is_valid(before) and checks.have_passed() {
+      agreement.is_valid(after)
+    }
   }
 }

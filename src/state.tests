@@ -2,7 +2,7 @@
 // would notice if a rule were weakened or removed.
 
 import ./filling
-import ./shares { Tank }
+import ./shares { Part, Tank }
 
 const sample_truck = Truck { capacity: 10_000, price: 30_000, phone: "77 000 00 00" }
 
@@ -123,6 +123,11 @@ fn force_trip(edit db: State, id: Str = "trip", capacity: Liters = 10_000, price
   for tank in line { set_stage(edit db, tank.request_id, :confirmed(id)) }
 }
 
+fn force_cancel(edit db: State) {
+  db.trips.remove("trip")
+  for id in ["awa", "binta"] { set_stage(edit db, id, :waiting) }
+}
+
 fn one_trip() -> State {
   var db = two_waiting()
   force_trip(edit db)
@@ -201,12 +206,12 @@ test "a confirmed share never changes" {
 
 test "a trip that's done or paid for isn't canceled" {
   var before = one_trip()
-  expect broken_rule(before, "moussa", db => db.trips.remove("trip")) is none
+  expect broken_rule(before, "moussa", db => force_cancel(edit db)) is none
   _ = before.trips.update("trip", trip => {
     if each(true, false) { trip.is_done = true } else { trip.paid_ids.push("awa") }
   })
 
-  expect broken_rule(before, "moussa", db => db.trips.remove("trip"))
+  expect broken_rule(before, "moussa", db => force_cancel(edit db))
     == "a trip that's done or paid for isn't canceled"
 }
 
@@ -234,4 +239,60 @@ test "after a withdrawal, an operator reviews the shares before confirming" {
     db.reviews.remove("yoff")
     force_trip(edit db)
   }) == rule
+}
+
+// ## Invariants
+
+test "each request has its own limit and address, and there are no others" {
+  expect broken_rule(two_waiting(), "awa", db => match each(1, 2, 3, 4) {
+    1 => db.limits.remove("awa")
+    2 => db.contacts.remove("awa")
+    3 => db.limits.put("no such request", Private("awa", Francs(1)))
+    else => db.requests.put("coumba", db.requests.get("awa") else never)
+  }) == "each request has its own limit and address, and there are no others"
+}
+
+test "a booked request is in its trip's load" {
+  var before = one_trip()
+  ask(edit before, "coumba", 500)
+  expect broken_rule(before, "moussa", db => match each(1, 2, 3, 4) {
+    1 => db.trips.remove("trip")
+    2 => set_stage(edit db, "coumba", :confirmed("trip"))
+    3 => set_stage(edit db, "coumba", :confirmed("no such trip"))
+    else => set_stage(edit db, "coumba", :emptied("trip"))
+  }) == "a booked request is in its trip's load"
+}
+
+test "a trip's requests are booked on it" {
+  expect broken_rule(one_trip(), "moussa", db => {
+    if each(true, false) {
+      set_stage(edit db, "awa", :emptied("trip"))
+    } else {
+      _ = db.trips.update("trip", trip => { trip.is_done = true })
+    }
+  }) == "a trip's requests are booked on it"
+}
+
+// Says whether a release would start on a saved trip of 30,000 francs with these parts. No change
+// can get this far, since a new trip has to be one of its line's loads.
+fn has_fair_shares(parts: [(Str, Liters, Int)]) -> Bool {
+  load = Load {
+    capacity: 10_000,
+    price: 30_000,
+    parts: parts.map(((id, liters, share)) => Part {
+      tank: Tank { request_id: id, liters },
+      share,
+    }),
+  }
+
+  var db = State {}
+  db.trips.put("trip", Trip { neighborhood: :yoff, day: time.date(Moment.epoch()), load })
+  agreement.check_shares(State {}, db)
+}
+
+test "a trip has each request once, and shares its price by volume" {
+  expect has_fair_shares([("awa", 4_000, 12_000), ("binta", 6_000, 18_000)])
+  expect has_fair_shares([("awa", 3_000, 12_858), ("binta", 4_000, 17_142)])
+  expect not has_fair_shares([("awa", 4_000, 12_001), ("binta", 6_000, 17_999)])
+  expect not has_fair_shares([("awa", 5_000, 15_000), ("awa", 5_000, 15_000)])
 }

@@ -84,9 +84,22 @@ export mutation cancel(staff: Staff, edit db: State, edit tx: Tx, seen: Seen<Pla
   }
 
   db.trips.remove(seen.value.id)
-  for part in trip.load.parts {
+  for done, part in trip.load.parts {
     invariant every id: Text {
       (db.requests.row(id) is none) == ((old db).requests.row(id) is none)
+    }
+
+    invariant every id: Text {
+      db.requests.row(id) == (old db).requests.row(id)
+        or trip.load.parts.any(it => it.tank.request_id == id)
+    }
+
+    invariant every id: Text {
+      db.requests.row(id)?.household_id == (old db).requests.row(id)?.household_id
+    }
+
+    invariant every i in 0..done {
+      db.requests.row(trip.load.parts[i].tank.request_id)?.trip_id() is none
     }
 
     var request = db.requests.get(part.tank.request_id) else panic("a trip's requests are kept")
