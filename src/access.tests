@@ -6,7 +6,7 @@ import ./account { joined, signed_in }
 import ./confirming { Quote, confirm_first, first_quote, march }
 import ./main { play }
 import ./people { invited }
-import ./requests { ask, asking, change_request, details_for }
+import ./requests { Details, ask, asking, change_request, details_for, request_of }
 import ./trips { finish_today }
 import ./truck { operator_with_truck }
 import ./standing
@@ -59,6 +59,30 @@ test "nothing that a neighbor reads or does tells them a limit, or whether it's 
     change_request(bo, liters: 1_999)
     change_request(bo, liters: 2_000)
     expect bo.send(Server.confirming.confirm(Seen.of(first_quote(operator)), march(2))) fails _
+  })
+}
+
+test "nothing that a neighbor reads or does tells them an address or a phone number"
+    with scenarios {
+  set_time_limit(5m)
+  two_worlds.run(play, worlds => {
+    (operator, awa, bo) = (operator_with_truck(), joined("awa"), asking("bo", 2_000))
+    details = details_for("awa", 6_000)
+    elsewhere = Details { ..details, address: "Rue 12, by the well", phone: "78 222 33 44" }
+    _ = worlds.secretly_either(
+      owner: awa,
+      outsiders: [copy bo, anonymous()],
+      () => awa.post_call(Server.requests.add(:yoff, details)),
+      () => awa.post_call(Server.requests.add(:yoff, elsewhere)),
+    )
+
+    // Bo looks at each stage of a trip that he shares with her.
+    try_unguessable_calls(bo)
+    change_request(bo, liters: 1_999)
+    trip_id = confirm_first(operator)
+    _ = request_of(bo)
+    finish_today(operator, trip_id)
+    ask(bo, "bo", 2_000)
   })
 }
 

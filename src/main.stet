@@ -13,11 +13,15 @@ import server/http
 import server/private_rows
 import server/saved_state
 import ./access
+import ./board
+import ./confirming
 import ./people
 import ./routes
 import ./secrecy
+import ./setting_aside
 import ./state
 import ./state { database }
+import ./trips
 
 // Only these can look inside a saved limit or address.
 claim never uses private_rows.read_as except [
@@ -25,6 +29,18 @@ claim never uses private_rows.read_as except [
   access.can_afford,
   access.contact_for,
   state.State.rules,
+]
+
+// Someone else's address is only read by these queries, which are for operators. So no mutation can
+// copy it to where a neighbor would see it.
+claim never uses access.contact_for except [board.all, board.one, trips.sheet]
+
+// These tell only an operator whether a household can afford its share.
+claim never uses access.can_afford except [
+  board.all,
+  board.one,
+  confirming.confirm,
+  setting_aside.set_aside,
 ]
 
 fn main() {

@@ -1,14 +1,34 @@
-// Proves that no query that's open to households gives away a neighbor's limit, even by a refusal.
-// Nothing calls these. Each asks twice, changes someone else's limit in between, and claims that
-// the two answers are the same.
-import server/backend { User }
+// Proves that nothing that a household can ask or do gives away a neighbor's limit, address or
+// phone number, even by a refusal. Nothing calls these. Each makes one call in two worlds that
+// differ only in someone else's secrets, and claims that the two outcomes are the same.
+import calls { Edit }
+import server/backend { Tx, User }
 import server/private_rows { Private }
 import ../share/neighborhoods { Neighborhood }
 import ../share/units { Francs, Liters }
+import ./account
 import ./history
 import ./requests
+import ./requests { Details }
 import ./standing
-import ./state { State }
+import ./state { Contact, State }
+
+// Other secrets for the request that has this id.
+pub data Swap { id: Text, limit: Francs, contact: Contact }
+
+// The user's own secrets stay as they are.
+fn other_world(db: State, user: User, swap: Swap) -> State {
+  var other = copy db
+  if db.limits.get(swap.id) is some(stored) and stored.owner != user.id {
+    other.limits.put(swap.id, Private(stored.owner, swap.limit))
+  }
+
+  if db.contacts.get(swap.id) is some(stored) and stored.owner != user.id {
+    other.contacts.put(swap.id, Private(stored.owner, swap.contact))
+  }
+
+  other
+}
 
 type Outcome<T, E> = replied(T) | refused(E)
 
@@ -16,44 +36,120 @@ fn outcome<T, E>(ask: fn() -> T fails E) -> Outcome<T, E> {
   :replied(ask() catch failure { return :refused(failure) })
 }
 
-fn change_a_neighbors_limit(edit db: State, user: User, id: Str, limit: Francs) {
-  if db.limits.get(id) is some(stored) and stored.owner != user.id {
-    db.limits.put(id, Private(stored.owner, limit))
-  }
-}
+// ## Queries
 
-pub fn request_hides_limits(edit db: State, user: User, id: Str, limit: Francs) -> ProofOnly<Bool>
-    fails nothing {
+pub fn request_keeps_secrets(db: State, user: User, swap: Swap) -> ProofOnly<Bool> fails nothing {
   claim result
 
-  before = outcome(() => requests.mine(user, db))
-  change_a_neighbors_limit(edit db, user, id, limit)
-  after = outcome(() => requests.mine(user, db))
-  proof_only(identical(before, after))
+  other = other_world(db, user, swap)
+  here = outcome(() => requests.mine(user, db))
+  there = outcome(() => requests.mine(user, other))
+  proof_only(identical(here, there))
 }
 
-pub fn history_hides_limits(edit db: State, user: User, id: Str, limit: Francs) -> ProofOnly<Bool>
-    fails nothing {
+pub fn history_keeps_secrets(db: State, user: User, swap: Swap) -> ProofOnly<Bool> fails nothing {
   claim result
 
-  before = outcome(() => (history.mine(user, db), history.last_request(user, db)))
-  change_a_neighbors_limit(edit db, user, id, limit)
-  after = outcome(() => (history.mine(user, db), history.last_request(user, db)))
-  proof_only(identical(before, after))
+  other = other_world(db, user, swap)
+  here = (outcome(() => history.mine(user, db)), outcome(() => history.last_request(user, db)))
+  there =
+    (outcome(() => history.mine(user, other)), outcome(() => history.last_request(user, other)))
+  proof_only(identical(here, there))
 }
 
-pub fn preview_hides_limits(
-  edit db: State,
+pub fn preview_keeps_secrets(
+  db: State,
   user: User,
-  id: Str,
-  limit: Francs,
+  swap: Swap,
   neighborhood: Neighborhood,
   liters: Liters,
 ) -> ProofOnly<Bool> fails nothing {
   claim result
 
-  before = outcome(() => standing.preview(user, db, neighborhood, liters))
-  change_a_neighbors_limit(edit db, user, id, limit)
-  after = outcome(() => standing.preview(user, db, neighborhood, liters))
-  proof_only(identical(before, after))
+  other = other_world(db, user, swap)
+  here = outcome(() => standing.preview(user, db, neighborhood, liters))
+  there = outcome(() => standing.preview(user, other, neighborhood, liters))
+  proof_only(identical(here, there))
+}
+
+pub fn profile_keeps_secrets(db: State, user: User, swap: Swap) -> ProofOnly<Bool> fails nothing {
+  claim result
+
+  other = other_world(db, user, swap)
+  here = outcome(() => account.me(user, db))
+  there = outcome(() => account.me(user, other))
+  proof_only(identical(here, there))
+}
+
+// ## Mutations
+
+// A mutation mustn't copy a secret to where a later call could read it. So the worlds have to end
+// as they began: the same, but for the secrets of one request that isn't the user's.
+spec fn differ_only_in_secrets(db: State, other: State, user: User, swap: Swap) -> Bool {
+  identical(State { ..db, limits: other.limits, contacts: other.contacts }, other)
+    and every id: Text {
+      look_alike(db.limits.row(id), other.limits.row(id), user, id == swap.id)
+        and look_alike(db.contacts.row(id), other.contacts.row(id), user, id == swap.id)
+    }
+}
+
+spec fn look_alike<T>(row: Private<T>?, other: Private<T>?, user: User, is_swapped: Bool) -> Bool {
+  identical(row, other) or (is_swapped and row?.owner == other?.owner and row?.owner != user.id)
+}
+
+pub fn adding_keeps_secrets(
+  edit db: State,
+  edit tx: Tx,
+  user: User,
+  swap: Swap,
+  neighborhood: Neighborhood,
+  details: Details,
+) -> ProofOnly<Bool> fails nothing {
+  claim result
+
+  var other = other_world(db, user, swap), other_tx = copy tx
+  here = outcome(() => requests.add(user, edit db, edit tx, neighborhood, details))
+
+  // allow(lost-edit): the other world is only there to be compared.
+  there = outcome(() => requests.add(user, edit other, edit other_tx, neighborhood, details))
+
+  // These only make the proof quicker.
+  prove identical(here, there) and identical(tx, other_tx)
+  prove differ_only_in_secrets(db, other, user, swap)
+  proof_only(
+    identical(here, there)
+      and identical(tx, other_tx)
+      and differ_only_in_secrets(db, other, user, swap)
+  )
+}
+
+pub fn changing_keeps_secrets(
+  edit db: State,
+  user: User,
+  swap: Swap,
+  id: Text,
+  change: Edit<Details>,
+) -> ProofOnly<Bool> fails nothing {
+  claim result
+
+  var other = other_world(db, user, swap)
+  here = outcome(() => requests.change(user, edit db, id, change))
+  // allow(lost-edit): the other world is only there to be compared.
+  there = outcome(() => requests.change(user, edit other, id, change))
+  proof_only(identical(here, there) and differ_only_in_secrets(db, other, user, swap))
+}
+
+pub fn withdrawing_keeps_secrets(
+  edit db: State,
+  user: User,
+  swap: Swap,
+  id: Text,
+) -> ProofOnly<Bool> fails nothing {
+  claim result
+
+  var other = other_world(db, user, swap)
+  here = outcome(() => requests.withdraw(user, edit db, id))
+  // allow(lost-edit): the other world is only there to be compared.
+  there = outcome(() => requests.withdraw(user, edit other, id))
+  proof_only(identical(here, there) and differ_only_in_secrets(db, other, user, swap))
 }
