@@ -1,13 +1,18 @@
 // Proves that nothing that a household can ask or do gives away a neighbor's limit, address or
-// phone number, even by a refusal. Nothing calls these. Each makes one call in two worlds that
-// differ only in someone else's secrets, and claims that the two outcomes are the same.
+// phone number, even by a refusal, and that an operator isn't shown a limit. Nothing calls these.
+// Each makes one call in two worlds that differ only in someone else's secrets, and claims that the
+// two outcomes are the same.
 import calls { Edit }
-import server/backend { Tx, User }
+import server/backend { Staff, Tx, User }
 import server/private_rows { Private }
 import ../share/neighborhoods { Neighborhood }
 import ../share/units { Francs, Liters }
+import ./access
 import ./account
+import ./board
 import ./history
+import ./lines
+import ./trips
 import ./requests
 import ./requests { Details }
 import ./standing
@@ -134,6 +139,7 @@ pub fn changing_keeps_secrets(
 
   var other = other_world(db, user, swap)
   here = outcome(() => requests.change(user, edit db, id, change))
+
   // allow(lost-edit): the other world is only there to be compared.
   there = outcome(() => requests.change(user, edit other, id, change))
   proof_only(identical(here, there) and differ_only_in_secrets(db, other, user, swap))
@@ -149,7 +155,53 @@ pub fn withdrawing_keeps_secrets(
 
   var other = other_world(db, user, swap)
   here = outcome(() => requests.withdraw(user, edit db, id))
+
   // allow(lost-edit): the other world is only there to be compared.
   there = outcome(() => requests.withdraw(user, edit other, id))
   proof_only(identical(here, there) and differ_only_in_secrets(db, other, user, swap))
+}
+
+// ## Operators
+
+fn with_limit(db: State, id: Str, limit: Francs) -> State {
+  var other = copy db
+  if db.limits.get(id) is some(stored) { other.limits.put(id, Private(stored.owner, limit)) }
+  other
+}
+
+// Two limits look the same to an operator if both cover the household's share, or neither does.
+pub fn board_hides_limits(
+  db: State,
+  staff: Staff,
+  neighborhood: Neighborhood,
+  id: Text,
+  limit: Francs,
+) -> ProofOnly<Bool> fails nothing {
+  claim result
+
+  other = with_limit(db, id, limit)
+  is_alike = lines.loads_in(db, neighborhood).all(load => {
+    load.parts.all(
+      part => access.can_afford(db, staff, part) == access.can_afford(other, staff, part)
+    )
+  })
+
+  here = outcome(() => board.one(staff, db, neighborhood))
+  there = outcome(() => board.one(staff, other, neighborhood))
+  proof_only(not is_alike or identical(here, there))
+}
+
+pub fn sheet_hides_limits(
+  db: State,
+  staff: Staff,
+  trip_id: Text,
+  id: Text,
+  limit: Francs,
+) -> ProofOnly<Bool> fails nothing {
+  claim result
+
+  other = with_limit(db, id, limit)
+  here = outcome(() => trips.sheet(staff, db, trip_id))
+  there = outcome(() => trips.sheet(staff, other, trip_id))
+  proof_only(identical(here, there))
 }
