@@ -1,28 +1,44 @@
 import calls { Edit, Seen }
 import server/access_test { Customer }
-import server/scenarios { TestClient, anonymous }
+import server/request_search
+import server/scenarios { TestClient, anonymous, checkpoint }
 import server/two_worlds
-import ./account { joined, signed_in }
+import ./account { joined, mailed_code, signed_in }
 import ./confirming { Quote, confirm_first, first_quote, march }
 import ./main { play }
-import ./people { invited }
-import ./requests { Details, ask, asking, change_request, details_for, request_of }
-import ./trips { finish_today }
-import ./truck { operator_with_truck }
+import ./people { id_of, invited }
+import ./requests {
+  Details, ask, asking, change_request, details_for, request_of, withdraw_request,
+}
+import ./reviews { finish_review }
+import ./trips { finish_today, seen_plan }
+import ./truck { Terms, operator_with_truck }
 import ./standing
+import ./reset
+import ./setting_aside
+import ./board
 
 // This fails if a user can see or change what's another's, or use what's only for staff. It finds
 // each export by itself.
 test "each route keeps users apart" with scenarios {
   set_time_limit(5m)
-  access_test.run(play, set_up_users, [
+  access_test.run(play_with_truck, set_up_users, [
     :shared("/_calls/account/join"),
     :shared("/_calls/reset/*"),
     :shared_reply("/_calls/standing/preview"),
   ])
 }
 
-// The test above lets a `:shared` route send anything. This one plays a scene twice, changing only
+test "no sequence of requests breaks a rule or panics" (seed: request_search.Seed) with scenarios {
+  set_time_limit(5m)
+
+  // The search can't read the mail that has a reset code. The tests below do call that route.
+  request_search.run(play_with_truck, seed, set_up_users, except: [
+    "POST /_calls/reset/set_password",
+  ])
+}
+
+// The access test lets a `:shared` route send anything. This one plays a scene twice, changing only
 // a secret, and fails if any route then sends an outsider something different.
 test "only staff can tell what a member's email address is" with scenarios {
   set_time_limit(5m)
@@ -111,6 +127,12 @@ fn try_unguessable_calls(outsider: TestClient) {
   quote = Quote { neighborhood: :yoff, capacity: 10_000, shares: [] }
   _ = outsider.post_call(Server.standing.preview(:yoff, 3_000))
   _ = outsider.post_call(Server.confirming.confirm(Seen.of(quote), march(2)))
+
+  // This needs the code from a mail. Resetting a password ends its sessions, so it's a spare's.
+  _ = joined("spare")
+  since = checkpoint()
+  outsider.send(Server.reset.send_link("spare@example.com"))
+  outsider.send(Server.reset.set_password(mailed_code("spare", since), "another-password"))
 }
 
 // List what a lower role may use after `except`, so that a route that's added later is refused too.
@@ -119,18 +141,32 @@ const only_for_admins = """
   /_calls/people/set_disabled
   """
 
+fn play_with_truck(scene: fn()) {
+  play(() => {
+    _ = operator_with_truck()
+    scene()
+  })
+}
+
 // This is called for each of two users, on one server. If the test can't make an export work, it
 // prints a line to add here, and a release waits for that.
 fn set_up_users(name: Str) -> Customer {
-  (user, signed_out, admin) = (joined(name), joined("old-{name}"), operator_with_truck())
+  (user, signed_out, admin) = (joined(name), joined("old-{name}"), signed_in("admin"))
   expect signed_out.post("/_calls/sign_out", "").status() == 204
   ((clerk, _), (leaver, leaver_id)) =
     (invited("clerk-{name}", :operator), invited("left-{name}", :operator))
 
+  change_accounts(admin, name)
+
   // They have one request that's been emptied, and another that's waiting.
-  ask(user, name, 2_000)
-  finish_today(admin, confirm_first(admin))
+  go_on_a_trip(admin, user, name)
+  ask_and_give_up(admin, user, name)
   ask(user, name, 2_000, neighborhood: if name == access_test.names[0] { :ngor } else { :ouakam })
+
+  // This leaves a trip that can still be moved or canceled.
+  _ = asking("booked-{name}", 1_000)
+  _ = confirm_first(admin)
+  change_phone(admin, name)
   Customer {
     people: [user],
     staff: [copy admin, copy clerk],  // They may see every user's data.
@@ -141,4 +177,41 @@ fn set_up_users(name: Str) -> Customer {
     refused: [(signed_out, "/_calls/account/me"), (clerk, only_for_admins)],
     leavers: [(leaver, admin.new_call(Server.people.set_disabled(leaver_id, true)))],
   }
+}
+
+// The generated tests copy the set-up's calls, so the helpers below make each that's hard to guess.
+fn change_accounts(admin: TestClient, name: Str) {
+  for guest in ["gone-{name}", "guest-{name}"] {
+    admin.send(Server.people.invite(guest, "{guest}@example.com", :household))
+  }
+
+  admin.send(Server.people.withdraw(id_of(admin, "gone-{name}")))
+  admin.send(Server.people.set_role(id_of(admin, "guest-{name}"), :operator))
+}
+
+fn go_on_a_trip(admin: TestClient, user: TestClient, name: Str) {
+  ask(user, name, 2_000)
+  trip_id = confirm_first(admin)
+  admin.send(Server.trips.set_paid(request_of(user).id, trip_id, true))
+  finish_today(admin, trip_id)
+}
+
+fn ask_and_give_up(admin: TestClient, user: TestClient, name: Str) {
+  ask(user, name, 2_000)
+  change_request(user, liters: 2_500)
+  id = request_of(user).id
+  admin.send(Server.setting_aside.set_aside(id, :unreachable))
+  admin.send(Server.setting_aside.put_back(id))
+
+  withdraw_request(asking("next-{name}", 1_000))
+  finish_review(admin, admin.send(Server.board.one(:yoff)).review)
+  admin.send(Server.trips.cancel(seen_plan(admin, confirm_first(admin))))
+  withdraw_request(user)
+}
+
+// A new price would change both users' shares, which the access test would take for a leak.
+fn change_phone(admin: TestClient, name: Str) {
+  saved = admin.send(Server.truck.current())
+  terms = Terms { capacity: 10_000, price: 30_000, phone: "77 000 00 0{name.size}" }
+  _ = admin.send(Server.truck.save(Edit.of(saved, some(terms))))
 }
