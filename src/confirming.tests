@@ -1,7 +1,7 @@
-import tasks
 import test_tabs { css }
 import server/scenarios { TestClient, becomes_true, wait }
 import ./main { play, shown }
+import ./races { is_accepted, race }
 import ./requests { asking, change_request, request_of, withdraw_request }
 import ./state { disable_binta, two_waiting }
 import ./truck { operator_with_truck, set_truck }
@@ -119,16 +119,14 @@ test "of two confirmations and a withdrawal at the same moment, exactly one succ
     (operator, awa, binta) = (operator_with_truck(), asking("awa", 6_000), asking("binta", 2_000))
     confirming = Server.confirming.confirm(Seen.of(first_quote(operator)), march(2))
     withdrawing = Server.requests.withdraw(request_of(binta).id)
-    simulate(only: [], () => {
-      replies = tasks.map_index(3, i => if i == 0 {
-        binta.post_call(withdrawing)
-      } else {
-        operator.post_call(confirming)
-      })
+    accepted = race([
+      binta.new_call(withdrawing),
+      operator.new_call(confirming),
+      operator.new_call(confirming),
+    ]).map(is_accepted)
 
-      expect replies.count(reply => reply.status() < 300) == 1
-      expect confirmed_share(awa) == if replies[0].status() < 300 { none } else { some(22_500) }
-    })
+    expect accepted.count(it => it) == 1
+    expect confirmed_share(awa) == if accepted[0] { none } else { some(22_500) }
   })
 }
 

@@ -1,8 +1,8 @@
-import tasks
 import test_tabs { BrowserTab, css, wait }
 import server/scenarios { TestClient, anonymous, kill, start }
 import ./account { joined }
 import ./main { play, shown }
+import ./races { is_accepted, race }
 import ./truck { operator_with_truck, set_truck }
 
 pub fn details_for(name: Str, liters: Int, limit: Int = 30_000) -> Details {
@@ -70,11 +70,13 @@ test "a household makes, changes and withdraws a request, and can then ask again
 test "a household that asks from several phones at once has one request" with scenarios {
   play(() => {
     awa = joined("awa")
-    simulate(only: [], () => {
-      asking_once = Server.requests.add(:yoff, details_for("awa", 2_000))
-      replies = tasks.map_index(3, _ => awa.post_call(asking_once))
-      expect replies.count(reply => reply.contains("You already have a request")) == 2
-    })
+    volumes = [2_000, 3_000, 4_000]
+    replies = race(
+      volumes.map(liters => awa.new_call(Server.requests.add(:yoff, details_for("awa", liters))))
+    )
+    expect replies.count(reply => reply.contains("You already have a request")) == 2
+    winner = replies.find_where(is_accepted) else panic("one is accepted")
+    expect request_of(awa).details.liters == volumes[winner]
   })
 }
 

@@ -1,0 +1,105 @@
+// Calls that touch the same rows at the same moment. A simulation of the whole server only tries a
+// few orders of its tasks, so each race is also run with each head start that a caller could have.
+import calls { Edit, Seen }
+import tasks
+import server/scenarios { Call, Reply, TestClient, wait }
+import ./board
+import ./confirming { confirm_first, confirmed_share, first_quote, march }
+import ./main { play }
+import ./people { invited }
+import ./requests { Details, ask, asking, request_of, withdraw_request }
+import ./reviews
+import ./setting_aside
+import ./trips { seen_plan }
+import ./truck { operator_with_truck }
+
+// Sends the calls together, and returns their replies. None may break a rule or panic.
+pub fn race(calls: [Call]) -> List<Reply> {
+  delays = calls.map(_ => each(0ms, 1ms, 20ms))
+  replies = simulate(only: [], () => tasks.map_index(calls.size, at => {
+    wait(delays[at])
+    calls[at].send()
+  }))
+
+  expect replies.all(reply => reply.status() < 500)
+  replies
+}
+
+pub fn is_accepted(reply: Reply) -> Bool { reply.status() < 300 }
+
+fn confirmation(operator: TestClient) -> Call {
+  operator.new_call(Server.confirming.confirm(Seen.of(first_quote(operator)), march(2)))
+}
+
+test "a limit is lowered or its load is confirmed, and never both" with scenarios {
+  play(() => {
+    (operator, awa) = (operator_with_truck(), asking("awa", 6_000))
+    request = request_of(awa)
+    lower = Edit.of(request.details, Details { ..request.details, limit: 29_999 })
+    accepted = race([
+      awa.new_call(Server.requests.change(request.id, lower)),
+      confirmation(operator),
+    ]).map(is_accepted)
+    expect accepted[0] != accepted[1]
+    expect request_of(awa).details.limit == if accepted[0] { 29_999 } else { 30_000 }
+    expect confirmed_share(awa) == if accepted[1] { some(30_000) } else { none }
+  })
+}
+
+test "a review that races a second withdrawal doesn't cover it" with scenarios {
+  play(() => {
+    (operator, _, binta) = (operator_with_truck(), asking("awa", 6_000), asking("binta", 2_000))
+    withdraw_request(asking("coumba", 1_000))
+    seen = Seen.of(operator.send(Server.board.one(:yoff)).review else panic("one is due"))
+    accepted = race([
+      binta.new_call(Server.requests.withdraw(request_of(binta).id)),
+      operator.new_call(Server.reviews.finish(seen)),
+    ]).map(is_accepted)
+
+    expect accepted[0]
+    still_due = operator.send(Server.board.one(:yoff)).review?.withdrawn else []
+    expect still_due.join(", ") == if accepted[1] { "binta" } else { "coumba, binta" }
+  })
+}
+
+test "a trip is paid for or canceled, and never both" with scenarios {
+  play(() => {
+    (operator, awa) = (operator_with_truck(), asking("awa", 6_000))
+    id = confirm_first(operator)
+    accepted = race([
+      operator.new_call(Server.trips.set_paid(request_of(awa).id, id, true)),
+      operator.new_call(Server.trips.cancel(seen_plan(operator, id))),
+    ]).map(is_accepted)
+
+    expect accepted[0] != accepted[1]
+    standing = request_of(awa).standing
+    expect if accepted[0] {
+      standing is :confirmed(booking) and booking.is_paid
+    } else {
+      standing is :waiting(_)
+    }
+  })
+}
+
+test "an account that's disabled as its request enters the line ends up out of it" with scenarios {
+  play(() => {
+    (operator, (awa, awa_id)) = (operator_with_truck(), invited("awa"))
+    ask(awa, "awa", 6_000)
+    request = request_of(awa)
+    operator.send(Server.setting_aside.set_aside(request.id, :unreachable))
+    entering = match each("put back", "rejoins", "asks") {
+      "put back" => operator.new_call(Server.setting_aside.put_back(request.id))
+      "rejoins" =>
+        awa.new_call(Server.requests.change(request.id, Edit.of(request.details, request.details)))
+      else => {
+        withdraw_request(awa)
+        awa.new_call(Server.requests.add(:yoff, request.details))
+      }
+    }
+
+    expect is_accepted(
+      race([operator.new_call(Server.people.set_disabled(awa_id, true)), entering])[0]
+    )
+    expect operator.send(Server.board.one(:yoff)).loads.is_empty()
+  })
+}
