@@ -36,7 +36,7 @@ The brief is silent on these. Each line says what the app does today.
 - Volumes are whole liters, from 100 to 100,000. Money is whole CFA francs, from 1 to 10,000,000.
 - A household has one request at a time. It can ask again once its tank has been emptied.
 - Changing a request keeps its place in line. Its neighborhood can't be changed: withdraw and ask again.
-- Withdrawing removes the request, with its limit, address and phone number. The operator is shown who withdrew until they have reviewed it.
+- Withdrawing removes the request, with its limit, address and phone number. The reply to a change, which has those, stays on the server for a day in case the call is repeated. The operator is shown who withdrew until they have reviewed it.
 - A confirmed request can't be changed or withdrawn. The household calls the operator, who can cancel the trip.
 - The operator may confirm a load that isn't full, and may confirm a neighborhood's loads in any order.
 - A new capacity or price applies at once to waiting requests, and never to confirmed trips. A request that no longer fits the truck stays in line, in no load.

@@ -1,7 +1,7 @@
 import calls { Edit, Seen }
 import server/access_test { Customer }
 import server/request_search
-import server/scenarios { TestClient, anonymous, checkpoint }
+import server/scenarios { TestClient, anonymous, checkpoint, served_routes }
 import server/two_worlds
 import ./account { joined, mailed_code, signed_in }
 import ./confirming { Quote, confirm_first, first_quote, march }
@@ -140,6 +140,34 @@ const only_for_admins = """
   /_calls/people/* except /_calls/people/list /_calls/people/invite /_calls/people/withdraw
   /_calls/people/set_disabled
   """
+
+// The routes that don't turn this client away, whatever it sends.
+fn routes_open_to(client: TestClient) -> List<Text> {
+  names = served_routes().filter_map(((_, path)) => Text(try path.strip_prefix("/_calls/")))
+  exports = names.filter(name => name.has('/'))
+  exports.filter(name => client.post("/_calls/{name}", "\{}").status() is not 401 | 403).sorted()
+}
+
+const open_to_visitors: List<Text> = [
+  "account/join", "account/sign_in", "reset/send_link", "reset/set_password",
+]
+
+test "a visitor can only join, sign in or reset a password" with scenarios {
+  play(() => { expect routes_open_to(anonymous()) == open_to_visitors })
+}
+
+// Give a route a proof in secrecy.stet before you add it here.
+const proved_to_keep_secrets: List<Text> = [
+  "account/me", "history/last_request", "history/mine", "requests/add", "requests/change",
+  "requests/mine", "requests/withdraw", "standing/preview",
+]
+
+test "beyond its password, a household can only call what's proved to keep secrets" with scenarios {
+  play(() => {
+    expected = open_to_visitors + ["account/change_password"] + proved_to_keep_secrets
+    expect routes_open_to(joined("awa")) == expected.sorted()
+  })
+}
 
 fn play_with_truck(scene: fn()) {
   play(() => {

@@ -1,5 +1,5 @@
 import test_tabs { BrowserTab, css, wait }
-import server/scenarios { TestClient, anonymous, kill, start }
+import server/scenarios { TestClient, anonymous, kill, start, stored_rows }
 import ./account { joined }
 import ./main { play, shown }
 import ./races { is_accepted, race }
@@ -90,6 +90,23 @@ test "a request that's sent again after a crash is saved once" with scenarios {
     start([])
     ask(same_call, "awa", 2_000)
     expect request_of(awa) == first
+  })
+}
+
+fn tables_with(text: Str) -> List<Text> {
+  stored_rows().filter(row => row.value.contains(text)).map(row => row.table)
+}
+
+test "a withdrawn address is erased, apart from a reply that's kept for a day in case of a repeat"
+    with scenarios {
+  play(() => {
+    awa = asking("awa", 2_000)
+    change_request(awa, limit: 12_000)
+    expect tables_with("Villa awa").has("contacts")
+    withdraw_request(awa)
+    expect tables_with("Villa awa") == ["kit_keys_used"]
+    scenarios.wait(25h)
+    expect tables_with("Villa awa").is_empty()
   })
 }
 
