@@ -27,6 +27,8 @@ export query mine(user: User, db: State) -> List<Emptying> {
 }
 
 fn emptying_on(trip: Trip, id: Str) -> Emptying {
+  claim trip.load.parts.any(part => part.tank.request_id == id and part.share == result.share)
+
   part = trip.load.part_for(id) else panic("an emptied request is in its trip's load")
   Emptying {
     id,

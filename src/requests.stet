@@ -6,7 +6,9 @@ import server/private_rows { Private }
 import ../share/neighborhoods { Neighborhood }
 import ../share/units { Address, Francs, Liters, Phone }
 import ./access
+import ./agreement
 import ./reviews
+import ./roles { Role }
 import ./standing { Standing, standing_of }
 import ./state { Contact, Request, State }
 
@@ -14,6 +16,21 @@ import ./state { Contact, Request, State }
 pub data Details { liters: Liters, limit: Francs, address: Address, phone: Phone }
 
 fn Details.contact(self) -> Contact { Contact { address: @address, phone: @phone } }
+
+// The rules judge a share by the saved limit, so that has to be the one that the household gave.
+spec fn is_waiting_with(db: State, user: User, id: Text, details: Details) -> Bool {
+  db.requests.row(id) is some(request)
+    and request.household_id == user.id
+    and request.stage is :waiting
+    and request.liters == details.liters
+    and identical(db.limits.row(id), some(Private(user.id, details.limit)))
+    and identical(
+      db.contacts.row(id),
+      some(Private(user.id, Contact { address: details.address, phone: details.phone })),
+    )
+}
+
+spec fn fits(db: State, liters: Liters) -> Bool { liters <= (db.truck?.capacity else liters) }
 
 pub data OwnRequest {
   id: Text,
@@ -50,6 +67,16 @@ export mutation add(
   neighborhood: Neighborhood,
   details: Details,
 ) {
+  claim succeeds
+    == (user.role < Role.operator.rank()
+      and access.open_request(old db, user) is none
+      and fits(old db, details.liters))
+  claim if succeeds {
+    any id: Text {
+      is_waiting_with(db, user, id, details) and db.requests.row(id)?.neighborhood == neighborhood
+    }
+  }
+
   access.check_is_household(user)
   if access.open_request(db, user) is not none { fail calls.invalid("You already have a request.") }
 
@@ -69,6 +96,18 @@ export mutation add(
 
 // This also brings back a request that was set aside.
 export mutation change(user: User, edit db: State, id: Text, change: Edit<Details>) -> Details {
+  claim if succeeds { is_waiting_with(db, user, id, result) }
+
+  // A household can change its unconfirmed request to whatever it typed, if the tank fits.
+  claim if (old db).requests.row(id) is some(was)
+      and was.household_id == user.id
+      and was.trip_id() is none
+      and saved_details(old db, user, id, was) returns saved
+      and change.over(saved) returns typed
+      and fits(old db, typed.liters) {
+    succeeds and result == typed
+  }
+
   request = access.own_request(db, user, id)
   check_is_unconfirmed(request)
   details = change.over(saved_details(db, user, id, request))
@@ -80,6 +119,13 @@ export mutation change(user: User, edit db: State, id: Text, change: Edit<Detail
 }
 
 export mutation withdraw(user: User, edit db: State, id: Text) {
+  claim if succeeds { db.requests.row(id) is none }
+
+  // A household can always withdraw until its trip is confirmed.
+  claim if agreement.is_valid(old db) and (old db).requests.row(id) is some(was) {
+    succeeds == (was.household_id == user.id and was.trip_id() is none)
+  }
+
   request = access.own_request(db, user, id)
   check_is_unconfirmed(request)
 

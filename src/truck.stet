@@ -14,6 +14,10 @@ fn terms(db: State) -> Terms? {
 export query current(_: Staff, db: State) -> Terms? { terms(db) }
 
 export mutation save(_: Staff, edit db: State, change: Edit<Terms?>) -> Terms? {
+  claim if change.over(terms(old db)) returns typed and typed is some(new) {
+    succeeds and db.truck == Truck { capacity: new.capacity, price: new.price, phone: new.phone }
+  }
+
   Terms { capacity, price, phone } =
     change.over(terms(db)) else fail calls.invalid("Enter the truck's capacity and price.")
   db.truck = Truck { capacity, price, phone }
