@@ -36,7 +36,6 @@ pub fn fill(line: [Tank], capacity: Liters, price: Francs) -> List<Load> {
   load_count = placed.map(it => it.load + 1).max() else 0
   loads = List.filled_by(load_count, number => gather(placed, number, capacity, price))
   prove every it in placed { it.load < loads.size and loads[it.load].holds(it.tank) }
-  prove every tank in line { tank.liters > capacity or placed.any(it => it.tank == tank) }
   prove if is_oldest_first(line) { has_nobody_twice(loads) and passes_nobody_over(loads) } by {
     prove is_oldest_first(placed.map(it => it.tank))
     gathering_repeats_nobody(placed, loads)

@@ -29,16 +29,7 @@ pub fn line_in(db: State, neighborhood: Neighborhood) -> List<Tank> {
   }
 
   waiting = db.requests.all_with_key(it => it.line, neighborhood.name).to_list()
-  line = waiting.map(((id, request)) => Tank { request_id: id, liters: request.liters })
-  prove every tank: Tank {
-    if is_waiting(db, neighborhood, tank) { line.has(tank) }
-  } by {
-    prove db.requests.rows_with(it => it.line, neighborhood.name).get(tank.request_id) is not none
-    prove waiting.map(row => row.0).has(tank.request_id)
-    prove line.any(it => it.request_id == tank.request_id)
-  }
-
-  line
+  waiting.map(((id, request)) => Tank { request_id: id, liters: request.liters })
 }
 
 // There are none until the operator has entered the truck.

@@ -12,11 +12,11 @@ import ./account
 import ./board
 import ./history
 import ./lines
-import ./trips
 import ./requests
 import ./requests { Details }
 import ./standing
 import ./state { Contact, State }
+import ./trips
 
 // Other secrets for the request that has this id.
 pub data Swap { id: Text, limit: Francs, contact: Contact }

@@ -16,16 +16,7 @@ proof fn gathering_keeps_volume(placed: [Placed], number: Int, load: Load, tank:
 
   kept = placed.filter(it => it.load == number)
   prove older_volume(load, tank)
-    == load.parts
-      .map(part => part.tank)
-      .sum(other => if other.request_id < tank.request_id { other.liters } else { 0 })
-  prove older_volume(load, tank)
     == kept.sum(it => if it.tank.request_id < tank.request_id { it.tank.liters } else { 0 })
-  filter_sum(
-    placed,
-    it => it.load == number,
-    it => if it.tank.request_id < tank.request_id { it.tank.liters } else { 0 },
-  )
 }
 
 // The tanks that are older than one in the line are those ahead of it.
@@ -36,10 +27,6 @@ proof fn older_are_ahead(placed: [Placed], at: Int, number: Int) {
 
   tank = placed[at].tank
   prove every it in placed[..at] { it.tank.request_id < tank.request_id }
-  prove every it in placed[at..] { not (it.tank.request_id < tank.request_id) }
-  prove older_volume_in(placed[..at], number, tank) == volume_in(placed[..at], number)
-  prove older_volume_in(placed[at..], number, tank) == 0
-  prove placed == placed[..at] + placed[at..]
 }
 
 proof fn first_fit_passes_nobody_over(placed: [Placed], loads: [Load], capacity: Int) {
@@ -80,11 +67,5 @@ proof fn gathering_repeats_nobody(placed: [Placed], loads: [Load]) {
   claim has_nobody_twice(loads)
 
   prove placed.all_distinct(it => it.tank.request_id)
-  prove every a in placed {
-    every b in placed {
-      if a.tank.request_id == b.tank.request_id { a.load == b.load }
-    }
-  }
-
   prove every load in loads { load.parts.all_distinct(part => part.tank.request_id) }
 }
