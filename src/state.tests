@@ -2,6 +2,7 @@
 // would notice if a rule were weakened or removed.
 
 import ./filling
+import ./lines
 import ./shares { Part, Tank }
 
 const sample_truck = Truck { capacity: 10_000, price: 30_000, phone: "77 000 00 00" }
@@ -295,4 +296,17 @@ test "a trip has each request once, and shares its price by volume" {
   expect has_fair_shares([("awa", 3_000, 12_858), ("binta", 4_000, 17_142)])
   expect not has_fair_shares([("awa", 4_000, 12_001), ("binta", 6_000, 17_999)])
   expect not has_fair_shares([("awa", 5_000, 15_000), ("awa", 5_000, 15_000)])
+}
+
+test "the rules accept the largest load there can be, of 1,000 households" {
+  set_time_limit(2m)
+  var before = State { truck: Truck { ..sample_truck, capacity: 100_000 } }
+  for number in 0..1_000 { ask(edit before, number.zero_pad(4), 100) }
+
+  load = lines.loads_in(before, :yoff)[0]
+  expect load.parts.size == 1_000
+  expect broken_rule(before, "moussa", db => {
+    db.set_stages(load, :confirmed("trip"))
+    db.trips.put("trip", Trip { neighborhood: :yoff, day: time.date(Moment.epoch()), load })
+  }) is none
 }
