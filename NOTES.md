@@ -9,6 +9,7 @@ The brief is silent on these. Each line says what the app does today.
 4. **What is a neighborhood?** One of the communes of the Dakar region, chosen from a list, so that a different spelling can't keep two neighbors apart.
 5. **What if a tank turns out to hold more than was estimated?** Shares go by the estimates, and don't change after confirmation. A tank that's larger than the truck can't be requested.
 6. **Is there more than one truck?** No. Several operators can sign in, and they share one capacity and one price.
+7. **Should disabling an account take it off a trip that's already confirmed?** No, since that would change its neighbors' confirmed shares. The operator can cancel the trip.
 
 ## Rules that must always hold
 **Who may see and do what**
@@ -41,7 +42,7 @@ The brief is silent on these. Each line says what the app does today.
 - The operator may confirm a load that isn't full, and may confirm a neighborhood's loads in any order.
 - A new capacity or price applies at once to waiting requests, and never to confirmed trips. A request that no longer fits the truck stays in line, in no load.
 - A request that's set aside is in no load. Its household sees the reason, and gets its old place back by sending the request again.
-- Disabling an account sets its waiting request aside, and it can't be put back until the account is enabled. A trip that was already confirmed stands.
+- Disabling an account sets its waiting request aside, and it can't be put back until the account is enabled. If one is still in line from an earlier release, its load can't be confirmed until the operator sets it aside.
 - A trip's day is today or later, in Dakar's time, and at most 90 days away. It can't be marked as done before that day.
 - Canceling a trip puts its households back in their old places. A trip that's done, or has a payment recorded, can't be canceled.
 - The app takes no payments. The operator ticks off who has paid.

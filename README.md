@@ -18,20 +18,39 @@ Sign in with those details and enter the truck. Anyone else can join as a househ
 
 ## What's proved, and what's tested
 
-Proved for every mutation, and checked again before each save (`State.rules` in src/state.stet):
+**Proved for every mutation,** and checked again before each save (`State.rules` in src/state.stet):
 - No confirmed share is over its household's limit. Neither the share nor the limit changes unless the trip is canceled.
-- A trip has the capacity and the price that the truck had when it was confirmed. It takes only waiting requests, from one neighborhood, at the volumes that they gave.
-- When a household withdraws and leaves neighbors waiting, nothing there is confirmed until an operator marks it as reviewed.
+- A trip is one of the loads that its neighborhood's line made when it was confirmed, with the truck's capacity and price at that time.
+- When a household withdraws and leaves neighbors waiting, nothing there is confirmed until an operator marks it as reviewed, or a later withdrawal leaves nobody waiting.
 - Only a household changes its volume, limit and address. Only an operator sets the truck, sets a request aside or changes a trip.
+- Nobody else puts a disabled account in line or on a trip. That it can't act for itself, and that disabling it sets its request aside, is only tested.
 
-Proved for the arithmetic (src/shares.stet and src/filling.stet):
-- The shares add up to the price, and each is less than a franc from its part by volume.
-- Placing tanks never overfills a load, and leaves out none that fits the truck. A tank only misses a load if those ahead of it left no room. That the line is in order of age, and that nobody is in it twice, is only tested.
-- Each load is also checked as it's made: its volume is within its capacity, and its shares add up to its price.
+**Proved of the saved rows** (src/agreement.stet). These are also checked before each save, and on all the rows when a new release starts:
+- A confirmed or emptied request names a trip that exists, and is in its load exactly once. So nobody is on two trips for one request.
+- Each share of a trip is less than a franc from its part by volume.
+- Each request has its household's limit and address, and none is left without its request.
 
-Proved for privacy (src/secrecy.stet): changing a neighbor's limit changes nothing in a household's request, history or preview. That no other call gives a limit away, and that addresses reach only operators, is only tested. A confirmed load does show that everyone in it could afford their share.
+**Proved of a neighborhood's loads** (src/lines.stet, in the terms of src/fairness.stet):
+- The line has each waiting request once, in the order of their ids. That a newer request gets a later id is Stet's promise, and is checked at each save.
+- Everyone whose tank fits the truck is in exactly one load, and only misses a load if older requests left no room in it.
+- Each share is less than a franc from its part by volume.
+- Placing tanks never overfills a load, and dividing a price adds up to it. Each load is also checked for both as it's made or read from disk.
 
-Only tested: that a fair request or confirmation is accepted, that the operator confirms and reviews just the shares that they were shown, days and payments, races, crashes, lost replies, and everything on the page. The proofs take Stet's store on trust. No French speaker has read the French, the account emails are in English, and nobody from Dakar has checked the list of communes.
+**Proved of single calls:**
+- A household with no open request can make one that fits the truck, and can change or withdraw it until it's confirmed. What it typed is what's saved, and so are the truck's terms. Noticing that a form is out of date is Stet's job, and is only tested.
+- The shares on a household's request, on the operator's board and on a trip's sheet are those of the real loads. That the board lists every neighborhood, and that a history lists the right trips, is only tested, as is the preview's estimate.
+- A trip has just the shares that the operator confirmed, and marking a review as done only works on the shares as they are.
+- A confirmation is accepted if the load is unchanged, no review is due, and it passes the checks of the day, the limits and the accounts. That those three checks aren't too strict is only tested.
+
+**Proved for privacy** (src/secrecy.stet, and the claims in src/main.stet):
+- A neighbor's limit, address and phone number make no difference to what a household's queries or mutations answer, refuse or save. That leaves out joining, signing in and passwords, which can't read them. A test fails if a new route is opened to households without being added to its list of those with proofs.
+- Someone else's address and phone number are only read by the operator's board and trip sheets.
+- A neighborhood's page on the board shows only whether each limit covers its share, and a trip's sheet shows nothing of limits. The list of all neighborhoods and the operator's mutations are only tested for that.
+- The proofs say nothing of timing. A confirmed load does show that everyone in it could afford their share, and an operator who tries many prices can narrow a limit down.
+
+**Only tested:** which routes a visitor or a household can reach, days and payments, races, crashes, lost replies, and everything on the page. Each race runs with each head start that its callers could have, which is still only some of the possible orders. With `--thorough`, a search sends generated requests to look for a panic or a broken rule, and gets a change out of every mutation but reset/set_password. A plain `stet test` reaches fewer, and says which.
+
+The proofs are about calls that return, so they don't rule out a panic, and they take Stet's store and accounts on trust. No French speaker has read the French, the account emails are in English, and nobody from Dakar has checked the list of communes.
 
 ## Finding your way
 - src/state.stet has the saved data and names its rules, and src/access.stet says who may see what. Loads aren't saved until they're confirmed: src/lines.stet works them out on each call.
