@@ -1,7 +1,10 @@
 import test_tabs { css }
 import server/scenarios { TestClient }
 import ./account { joined, signed_in }
+import ./confirming { confirm_first }
 import ./main { play, shown }
+import ./requests { asking }
+import ./trips { finish_today, seen_plan }
 
 pub fn set_truck(operator: TestClient, capacity: Int, price: Int) {
   saved = operator.send(Server.truck.current())
@@ -46,5 +49,27 @@ test "a household can't set the truck, and an old form can't overwrite it" with 
     late = Edit.of(none, some(Terms { capacity: 5_000, price: 1, phone: "77 000 00 00" }))
     expect operator.send(Server.truck.save(late)) fails _
     expect operator.send(Server.truck.current())?.price == 30_000
+  })
+}
+
+test "the truck can't be made smaller than a confirmed trip, until that's done or canceled"
+    with scenarios, test_tabs {
+  play(() => {
+    (operator, _, _) = (operator_with_truck(), asking("awa", 6_000), asking("binta", 2_000))
+    id = confirm_first(operator)
+    tab = operator.open_tab("/truck")
+    tab.type("Capacity in liters", "7999")
+    tab.click("Save")
+    expect operator.send(Server.truck.current())?.capacity == 10_000
+    expect tab.has_text(css("form"), "A confirmed trip has 8000 liters.")
+    set_truck(operator, 8_000, 30_000)
+
+    if each(true, false) {
+      finish_today(operator, id)
+    } else {
+      operator.send(Server.trips.cancel(seen_plan(operator, id)))
+    }
+
+    set_truck(operator, 5_000, 30_000)
   })
 }
