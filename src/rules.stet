@@ -140,6 +140,22 @@ pub fn trips_wait_for_review(before: State, after: State) -> Bool {
 
 // ## After confirming
 
+// Every trip that's still to go fits the truck as it is now. An earlier release may have saved one
+// that doesn't, so this isn't among the invariants, which would keep the server from starting.
+pub spec fn trips_fit_the_truck(db: State) -> Bool {
+  every id: Text {
+    if db.trips.row(id) is some(trip) and not trip.is_done {
+      db.truck is some(truck) and trip.load.liters() <= truck.capacity
+    }
+  }
+}
+
+pub fn truck_keeps_room(before: State, after: State) -> Bool {
+  capacity = after.truck?.capacity else 0
+  capacity >= (before.truck?.capacity else 0)
+    or after.upcoming_trips().all(trip => trip.load.liters() <= capacity)
+}
+
 pub fn loads_are_fixed(before: State, after: State) -> Bool {
   after.trips.all_changes(before.trips, (_, old_trip, new_trip) => {
     (some(was), some(now)) = (old_trip, new_trip) else return true

@@ -97,6 +97,11 @@ pub fn State.waiting_count(self, neighborhood_name: Str) -> Int {
   @requests.count_by(it => it.line, neighborhood_name)
 }
 
+// The trips that have been confirmed, and aren't done.
+pub fn State.upcoming_trips(self) -> List<Trip> {
+  @trips.all_with_key(it => it.is_done, false).values()
+}
+
 // Moves every request in a load to a new stage.
 pub fn State.set_stages(edit self, load: Load, stage: Stage) {
   require every part in load.parts { @requests.has(part.tank.request_id) }
@@ -249,9 +254,16 @@ pub State is saved_state.Stored {
     kept_confirmed = tx.keeps_rule("a confirmed request and its limit stay as they are", is_fixed)
     proved require kept_confirmed
 
-    // No mutation makes the rows disagree.
+    kept_room = tx.keeps_rule(
+      "the truck isn't made too small for a confirmed trip",
+      rules.truck_keeps_room(before, after),
+    )
+    proved require kept_room
+
+    // No mutation makes the rows disagree, or leaves a trip that the truck can't take.
     if not tx.skips_proof {
       proved require if agreement.is_valid(before) { agreement.is_valid(after) }
+      proved require if rules.trips_fit_the_truck(before) { rules.trips_fit_the_truck(after) }
     }
   }
 

@@ -216,6 +216,17 @@ test "a trip that's done or paid for isn't canceled" {
     == "a trip that's done or paid for isn't canceled"
 }
 
+test "the truck isn't made too small for a confirmed trip" {
+  var before = one_trip()
+  smaller = Truck { ..sample_truck, capacity: 9_999 }
+  expect broken_rule(before, "moussa", db => { db.truck = each(some(smaller), none) })
+    == "the truck isn't made too small for a confirmed trip"
+
+  // If an earlier release left it too small, the rest of its terms can still be changed.
+  before.truck = smaller
+  expect broken_rule(before, "moussa", db => { db.truck = Truck { ..smaller, price: 1 } }) is none
+}
+
 test "a confirmed request and its limit stay as they are" {
   expect broken_rule(one_trip(), "awa", db => {
     match each(1, 2, 3, 4) {
