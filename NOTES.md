@@ -10,6 +10,7 @@ The brief is silent on these. Each line says what the app does today.
 5. **What if a tank turns out to hold more than was estimated?** Shares go by the estimates, and don't change after confirmation. A tank that's larger than the truck can't be requested.
 6. **Is there more than one truck?** No. Several operators can sign in, and they share one capacity and one price.
 7. **Should disabling an account take it off a trip that's already confirmed?** No, since that would change its neighbors' confirmed shares. The operator can cancel the trip.
+8. **What if the truck is replaced by one that's too small for a confirmed trip?** The new capacity is refused until that trip is done or canceled, since the brief says that a load never exceeds the truck's capacity. The alternative is to accept it with a warning.
 
 ## Rules that must always hold
 **Who may see and do what**
@@ -19,7 +20,7 @@ The brief is silent on these. Each line says what the app does today.
 - An admin is an operator who also gives out roles.
 
 **Loads and shares**
-- A load never holds more than the truck does.
+- A load never holds more than the truck does. So the truck can't be made smaller than a trip that's still to go.
 - Everyone in a load is from the same neighborhood, and the oldest request is placed first.
 - The shares of a load add up to exactly the trip's price, and each is within a franc of its part by volume.
 - No confirmed share is more than its household's limit.

@@ -21,6 +21,7 @@ Sign in with those details and enter the truck. Anyone else can join as a househ
 **Proved for every mutation,** and checked again before each save (`State.rules` in src/state.stet):
 - No confirmed share is over its household's limit. Neither the share nor the limit changes unless the trip is canceled.
 - A trip is one of the loads that its neighborhood's line made when it was confirmed, with the truck's capacity and price at that time.
+- A confirmed trip fits the truck until it's done, even if the capacity is changed. That leaves out a trip that an earlier release had already left too large.
 - When a household withdraws and leaves neighbors waiting, nothing there is confirmed until an operator marks it as reviewed, or a later withdrawal leaves nobody waiting.
 - Only a household changes its volume, limit and address. Only an operator sets the truck, sets a request aside or changes a trip.
 - Nobody else puts a disabled account in line or on a trip. That it can't act for itself, and that disabling it sets its request aside, is only tested.
@@ -37,7 +38,7 @@ Sign in with those details and enter the truck. Anyone else can join as a househ
 - Placing tanks never overfills a load, and dividing a price adds up to it. Each load is also checked for both as it's made or read from disk.
 
 **Proved of single calls:**
-- A household with no open request can make one that fits the truck, and can change or withdraw it until it's confirmed. What it typed is what's saved, and so are the truck's terms. Noticing that a form is out of date is Stet's job, and is only tested.
+- A household with no open request can make one that fits the truck, and can change or withdraw it until it's confirmed. What it typed is what's saved, and so are the truck's terms, unless they leave no room for a confirmed trip. Noticing that a form is out of date is Stet's job, and is only tested.
 - The shares on a household's request, on the operator's board and on a trip's sheet are those of the real loads. That the board lists every neighborhood, and that a history lists the right trips, is only tested, as is the preview's estimate.
 - A trip has just the shares that the operator confirmed, and marking a review as done only works on the shares as they are.
 - A confirmation is accepted if the load is unchanged, no review is due, and it passes the checks of the day, the limits and the accounts. That those three checks aren't too strict is only tested.

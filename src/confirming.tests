@@ -107,7 +107,7 @@ test "nothing that happens later changes a confirmed share" with scenarios {
     _ = confirm_first(operator)
     expect withdraw_request(binta) fails e and e.message.contains("call the operator")
     expect change_request(binta, limit: 1) fails e and e.message.contains("call the operator")
-    set_truck(operator, 5_000, 90_000)
+    set_truck(operator, 8_000, 90_000)
     coumba = asking("coumba", 1_000)
     expect confirmed_share(awa) == 22_500 and confirmed_share(coumba) is none
   })

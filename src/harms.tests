@@ -66,10 +66,7 @@ fn Street.act(edit self, step: Step) {
     :withdraw(who) => @withdraw(who)
     :set_aside(who) =>
       _ = is_accepted(@operator, Server.setting_aside.set_aside(@id_of(who), :unreachable))
-    :set_truck(capacity, price) => {
-      (@capacity, @price) = (capacity * 1_500, price * 5_001)
-      set_truck(@operator, @capacity, @price)
-    }
+    :set_truck(capacity, price) => @set_truck(capacity * 1_500, price * 5_001)
     :review => @review()
     :look => @look()
     :confirm => @confirm()
@@ -109,6 +106,15 @@ fn Street.withdraw(edit self, who: Who) {
   line = @line()
   is_anyone_left = not line.loads.is_empty() or not line.unplaced.is_empty()
   @is_review_due = is_anyone_left and (was_in_a_load or @is_review_due)
+}
+
+fn Street.set_truck(edit self, capacity: Int, price: Int) {
+  if @operator.send(Server.schedule.upcoming()).any(trip => trip.liters > capacity) {
+    expect set_truck(@operator, capacity, price) fails e and e.field == "capacity"
+  } else {
+    set_truck(@operator, capacity, price)
+    (@capacity, @price) = (capacity, price)
+  }
 }
 
 fn Street.review(edit self) {

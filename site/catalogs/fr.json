@@ -320,6 +320,7 @@
   "text: OK": "OK",
   "text: Notifications": "Notifications",
   "text: This browser is too old for this page, so parts of it may not work.": "Ce navigateur est trop ancien : une partie de cette page risque de ne pas fonctionner.",
+  "text: A confirmed trip has {volume} liters. Mark it as done or cancel it first.": "Une tournée confirmée compte {volume} litres. Terminez-la ou annulez-la d’abord.",
   "text: A household has withdrawn. Review the new shares before you confirm.": "Un ménage s’est retiré. Revoyez les nouvelles parts avant de confirmer.",
   "text: A household in this load can't afford its share.": "Un ménage de ce chargement ne peut pas payer sa part.",
   "text: A household in this load has a disabled account. Set it aside first.": "Un ménage de ce chargement a un compte désactivé. Mettez-le d’abord de côté.",
