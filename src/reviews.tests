@@ -2,9 +2,10 @@ import test_tabs { css }
 import server/scenarios { TestClient, becomes_true, kill, start }
 import ./confirming { confirm_first, confirmed_share }
 import ./main { play, shown }
-import ./requests { ask, asking, withdraw_request }
+import ./requests { ask, asking, request_of, withdraw_request }
 import ./truck { operator_with_truck }
 import ./board
+import ./setting_aside
 
 fn new_shares(operator: TestClient) -> NewShares? { operator.send(Server.board.one(:yoff)).review }
 
@@ -59,6 +60,18 @@ test "there's nothing to review in another neighborhood, or once everyone has le
     withdraw_request(awa)
     withdraw_request(binta)
     ask(awa, "awa", 6_000)
+    expect new_shares(operator) is none
+  })
+}
+
+test "a review doesn't outlast the last request, even one that was set aside" with scenarios {
+  play(() => {
+    (operator, awa, binta) = (operator_with_truck(), asking("awa", 6_000), asking("binta", 2_000))
+    withdraw_request(awa)
+    operator.send(Server.setting_aside.set_aside(request_of(binta).id, :unreachable))
+    withdraw_request(binta)
+
+    _ = asking("coumba", 1_000)
     expect new_shares(operator) is none
   })
 }
