@@ -124,6 +124,14 @@ pub fn withdrawals_call_for_review(before: State, after: State) -> Bool {
   })
 }
 
+pub fn reviews_end_with_the_line(before: State, after: State) -> Bool {
+  after.requests.all_changes(before.requests, (_, old_request, new_request) => {
+    (some(was), none) = (old_request, new_request) else return true
+    place = was.neighborhood.name
+    after.waiting_count(place) > 0 or not after.reviews.has(place)
+  })
+}
+
 pub fn only_operators_review(before: State, after: State, is_operator: Bool) -> Bool {
   after.reviews.all_changes(before.reviews, (place, _, review) => {
     review is not none or is_operator or after.waiting_count(place) == 0

@@ -239,6 +239,12 @@ pub State is saved_state.Stored {
     )
     proved require kept_reviews
 
+    kept_ends = tx.keeps_rule(
+      "a withdrawal that leaves nobody waiting leaves no review",
+      rules.reviews_end_with_the_line(before, after),
+    )
+    proved require kept_ends
+
     kept_loads =
       tx.keeps_rule("a confirmed share never changes", rules.loads_are_fixed(before, after))
     proved require kept_loads

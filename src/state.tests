@@ -253,6 +253,15 @@ test "after a withdrawal, an operator reviews the shares before confirming" {
   }) == rule
 }
 
+test "a withdrawal that leaves nobody waiting leaves no review" {
+  var before = two_waiting()
+  erase(edit before, "binta")
+  before.reviews.put("yoff", Review { earlier_shares: Map() })
+  set_stage(edit before, "awa", each(:waiting, :set_aside(:unreachable)))
+  expect broken_rule(before, "awa", db => erase(edit db, "awa"))
+    == "a withdrawal that leaves nobody waiting leaves no review"
+}
+
 // ## Invariants
 
 test "each request has its own limit and address, and there are no others" {
