@@ -131,12 +131,7 @@ export mutation withdraw(user: User, edit db: State, id: Text) {
 
   // Reading the secret rows shows that they're this household's to erase.
   _ = saved_details(db, user, id, request)
-  if request.stage is :waiting {
-    reviews.leave_line(edit db, id, request)
-  } else {
-    db.requests.remove(id)
-  }
-
+  reviews.leave_line(edit db, id, request)
   db.limits.remove(id)
   db.contacts.remove(id)
 }

@@ -11,12 +11,15 @@ import ./state { Request, Review, State }
 // What the operator agrees that they've looked at.
 pub data NewShares { neighborhood: Neighborhood, withdrawn: List<Text>, quotes: List<Quote> }
 
-// Takes a waiting request out of its line. If anyone is left there, that calls for a review.
+// Removes an unconfirmed request. If anyone is left waiting there, that calls for a review.
 pub fn leave_line(edit db: State, id: Str, request: Request) {
   place = request.neighborhood
   var review = db.reviews.get(place.name) else Review { earlier_shares: shares_in(db, place) }
   db.requests.remove(id)
   if db.waiting_count(place.name) == 0 { return db.reviews.remove(place.name) }
+
+  // It was in no load, so no share has changed.
+  if request.stage is :set_aside(_) { return }
 
   if not review.withdrawn_ids.has(request.household_id) {
     review.withdrawn_ids.push(request.household_id)
