@@ -26,6 +26,19 @@ test "the trips to come are listed soonest first, and an overdue one is marked"
   })
 }
 
+test "a trip is marked as today's on a screen that was opened the day before"
+    with scenarios, test_tabs {
+  play(() => {
+    (operator, _) = (operator_with_truck(), asking("awa", 6_000))
+    _ = confirm_first(operator)
+    wait(14h + 58m)
+    tab = operator.open_tab("/trips")
+    expect shown(tab, ".trip .badge").is_empty()
+    test_tabs.wait(4m)
+    expect shown(tab, ".trip .badge") == ["Today"]
+  })
+}
+
 test "the finished trips show what's still owed, and can be sorted and searched"
     with scenarios, test_tabs {
   play(() => {
