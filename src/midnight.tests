@@ -1,0 +1,29 @@
+// A phone's tab stays open for days, and the screens follow other people's changes without a
+// reload.
+import test_tabs
+import server/scenarios { wait }
+import ./confirming { confirm_first }
+import ./main { play }
+import ./requests { asking }
+import ./truck { operator_with_truck }
+
+test "a screen that's left open past midnight shows what a new one does" with scenarios, test_tabs {
+  set_time_limit(2m)
+  play(() => {
+    (operator, awa, _) = (operator_with_truck(), asking("awa", 6_000), asking("binta", 6_000))
+    id = confirm_first(operator)
+    (viewer, address): (scenarios.TestClient, Text) = match each(1, 2, 3, 4, 5) {
+      1 => (awa, "/")
+      2 => (operator, "/loads")
+      3 => (operator, "/loads/yoff")
+      4 => (operator, "/trips")
+      else => (operator, "/trips/{id}")
+    }
+
+    // It's opened just before the trip's day begins, or just before it ends.
+    wait(each(14h, 38h) + 58m)
+    left_open = viewer.open_tab(address)
+    test_tabs.wait(4m)
+    expect left_open.screen() == viewer.open_tab(address).screen()
+  })
+}
