@@ -27,3 +27,14 @@ test "a screen that's left open past midnight shows what a new one does" with sc
     expect left_open.screen() == viewer.open_tab(address).screen()
   })
 }
+
+test "a day that the operator has chosen stays as it is at midnight" with scenarios, test_tabs {
+  play(() => {
+    (operator, _) = (operator_with_truck(), asking("awa", 6_000))
+    wait(14h + 58m)
+    tab = operator.open_tab("/loads/yoff")
+    tab.type("Day of the trip", "2027-03-09")
+    test_tabs.wait(4m)
+    expect tab.value("Day of the trip") == "2027-03-09"
+  })
+}

@@ -2,11 +2,11 @@
 import icons { Icon }
 import locale
 import messages
-import ../../share/days
 import ../../share/reasons { Reason }
 import ../../src/requests { OwnRequest }
 import ../../src/standing { Booking, SharedLoad }
 import ./amounts { francs, liters }
+import ./calendar
 import ./household_label { dial }
 
 table Say                   | text: Literal? {
@@ -81,11 +81,10 @@ view WaitingShare(load: SharedLoad, limit: Int) {
 }
 
 view ConfirmedShare(booking: Booking) {
-  var today = days.today_in_dakar(Clock.now())
   live day = locale.date(booking.day, :full)
 
   <h1>
-    {say(if booking.day < @today { :was_due(@day) } else { :coming(@day) })}
+    {say(if booking.day < calendar.today { :was_due(@day) } else { :coming(@day) })}
   </h1>
   <Share load={booking.load}/>
   <p class="verdict">

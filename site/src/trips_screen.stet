@@ -3,9 +3,9 @@ import icons { Icon }
 import locale
 import messages
 import extra/data_table { DataTable, Query }
-import ../../share/days
 import ../../src/schedule { TripSummary }
 import ./amounts { francs, liters }
+import ./calendar
 import ./layout { Shell }
 
 table Say                                | text: Literal? {
@@ -70,8 +70,6 @@ view TripsScreen(
 }
 
 view TripCard(trip: TripSummary) {
-  var today = days.today_in_dakar(Clock.now())
-
   <a class="card row tile trip" href="/trips/{trip.id}">
     <span class="calendar">
       <small>{locale.date(trip.day, :short_weekday)}</small>
@@ -81,8 +79,8 @@ view TripCard(trip: TripSummary) {
     <hgroup>
       <h2>{trip.neighborhood.label}</h2>
       <p>{say(:summary(trip.households, liters(trip.liters)))}</p>
-      if trip.day == @today { <span class="badge primary">{say(:today)}</span> }
-      if trip.day < @today { <span class="badge warning">{say(:late)}</span> }
+      if trip.day == calendar.today { <span class="badge primary">{say(:today)}</span> }
+      if trip.day < calendar.today { <span class="badge warning">{say(:late)}</span> }
     </hgroup>
     <Icon name={icons.chevron_right} class="end"/>
   </a>
