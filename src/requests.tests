@@ -199,6 +199,29 @@ test "a volume can be worked out from the tank's sides" with scenarios, test_tab
   })
 }
 
+test "Enter in a tank's side uses the measured volume, and doesn't save the old one"
+    with scenarios, test_tabs {
+  play(() => {
+    awa = asking("awa", 2_000)
+    tab = awa.open_tab("/")
+    tab.click("Change")
+    tab.click("Not sure? Work it out from the tank's size")
+    side = each("Length in cm", "Width in cm", "Depth in cm")
+
+    // There's no volume yet, so this does nothing.
+    tab.press_in(side, "enter")
+    expect tab.is_visible("Change your request")
+
+    tab.type("Length in cm", "200")
+    tab.type("Width in cm", "120")
+    tab.type("Depth in cm", "150")
+    tab.press_in(side, "enter")
+    expect tab.value("Volume in liters") == "3600"
+    tab.click("Save")
+    expect request_of(awa).details.liters == 3_600
+  })
+}
+
 test "a request is made once, whatever the network does" with scenarios, test_tabs {
   play(() => {
     tab = joined("awa").open_tab("/?neighborhood=yoff")
