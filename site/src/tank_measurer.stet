@@ -17,15 +17,21 @@ pub view TankMeasurer(on.measure: Liters) {
   var length = ""
   var width = ""
   var depth = ""
+  live measured = volume_of(@length, @width, @depth)
 
   <details class="measurer">
     <summary>{say(:summary)}</summary>
-    <div class="sides">
+
+    // Enter would otherwise send the form that this is in, without the volume.
+    <div
+      class="sides"
+      on.keydown.enter.prevent={if @measured is some(volume) { on.measure(volume) }}
+    >
       <label>{say(:length)} <input inputmode="numeric" value={edit @length}/></label>
       <label>{say(:width)} <input inputmode="numeric" value={edit @width}/></label>
       <label>{say(:depth)} <input inputmode="numeric" value={edit @depth}/></label>
     </div>
-    if volume_of(@length, @width, @depth) is some(volume) {
+    if @measured is some(volume) {
       <button type="button" class="small" on.click={on.measure(volume)}>
         {say(:accept(liters(volume)))}
       </button>
