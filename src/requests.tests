@@ -222,6 +222,15 @@ test "Enter in a tank's side uses the measured volume, and doesn't save the old 
   })
 }
 
+test "a number with a country code is dialed with its plus sign" with scenarios, test_tabs {
+  play(() => {
+    (operator, awa) = (operator_with_truck(), joined("awa"))
+    details = Details { ..details_for("awa", 2_000), phone: "+221 (77) 123-45.67" }
+    awa.send(Server.requests.add(:yoff, details))
+    expect operator.open_tab("/loads/yoff").attribute(css("a.phone"), "href") == "tel:+221771234567"
+  })
+}
+
 test "a request is made once, whatever the network does" with scenarios, test_tabs {
   play(() => {
     tab = joined("awa").open_tab("/?neighborhood=yoff")
