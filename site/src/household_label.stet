@@ -9,9 +9,9 @@ pub view HouseholdLabel(household: Household) {
   <div class="household">
     <strong>{household.name}</strong>
     <small>
-      {household.address} " · " <a class="phone" href={dial(household.phone)}>{household.phone}</a>
+      {household.address}
+      " · "
+      <a class="phone" href={Href.tel(household.phone)}>{household.phone}</a>
     </small>
   </div>
 }
-
-pub fn dial(phone: Str) -> Href { "tel:{phone.replace(" ", "")}" }

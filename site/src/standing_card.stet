@@ -7,7 +7,6 @@ import ../../src/requests { OwnRequest }
 import ../../src/standing { Booking, SharedLoad }
 import ./amounts { francs, liters }
 import ./calendar
-import ./household_label { dial }
 
 table Say                   | text: Literal? {
   coming(day: Text)         | `The truck comes on {day}`
@@ -90,7 +89,7 @@ view ConfirmedShare(booking: Booking) {
   <p class="verdict">
     <Icon name={icons.circle_check}/>{say(if booking.is_paid { :paid } else { :fixed })}
   </p>
-  <a class="button" href={dial(booking.operator_phone)}>
+  <a class="button" href={Href.tel(booking.operator_phone)}>
     <Icon name={icons.phone}/>
     {say(:call(booking.operator_phone))}
   </a>
