@@ -92,3 +92,14 @@ test "a visitor follows a neighbor's link, joins, and finds that neighborhood ch
     expect tab.is_visible("Sign in") and not tab.is_visible("Join the line")
   })
 }
+
+test "changing the language keeps the neighborhood of a neighbor's link" with scenarios, test_tabs {
+  play(() => {
+    tab = open_tab("/?neighborhood=grand_yoff")
+    tab.click("Français")
+    expect tab.is_visible("Bienvenue")
+    tab.click("English")
+    join_by_form(tab, "awa")
+    expect tab.value("Neighborhood") == "grand_yoff"
+  })
+}
