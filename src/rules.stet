@@ -132,9 +132,14 @@ pub fn reviews_end_with_the_line(before: State, after: State) -> Bool {
   })
 }
 
+// Reviewing is a step of its own, so it can't be a side effect of something else that they do.
 pub fn only_operators_review(before: State, after: State, is_operator: Bool) -> Bool {
+  is_all_else_kept = after.truck == before.truck
+    and after.requests.all_changes(before.requests, (_, _, _) => false)
+    and after.trips.all_changes(before.trips, (_, _, _) => false)
+
   after.reviews.all_changes(before.reviews, (place, _, review) => {
-    review is not none or is_operator or after.waiting_count(place) == 0
+    review is not none or (is_operator and is_all_else_kept) or after.waiting_count(place) == 0
   })
 }
 

@@ -249,7 +249,11 @@ test "after a withdrawal, an operator reviews the shares before confirming" {
   expect broken_rule(flagged, "awa", db => db.reviews.remove("yoff")) == rule
   expect broken_rule(flagged, "moussa", db => {
     db.reviews.remove("yoff")
-    force_trip(edit db)
+    match each(1, 2, 3) {
+      1 => force_trip(edit db)
+      2 => set_stage(edit db, "awa", :set_aside(:unreachable))
+      else => db.truck = Truck { ..sample_truck, price: 40_000 }
+    }
   }) == rule
 }
 
