@@ -22,7 +22,7 @@ Sign in with those details and enter the truck. Anyone else can join as a househ
 - No confirmed share is over its household's limit. Neither the share nor the limit changes unless the trip is canceled.
 - A trip is one of the loads that its neighborhood's line made when it was confirmed, with the truck's capacity and price at that time.
 - A confirmed trip fits the truck until it's done, even if the capacity is changed. That leaves out a trip that an earlier release had already left too large.
-- When a household withdraws and leaves neighbors waiting, nothing there is confirmed until an operator marks it as reviewed, or a later withdrawal leaves nobody waiting.
+- When a household withdraws from the line and leaves neighbors waiting, nothing there is confirmed until an operator ends the review in a step of its own, or nobody is left waiting. Withdrawing a request that's set aside starts no review.
 - Only a household changes its volume, limit and address. Only an operator sets the truck, sets a request aside or changes a trip.
 - Nobody else puts a disabled account in line or on a trip. That it can't act for itself, and that disabling it sets its request aside, is only tested.
 
@@ -39,15 +39,15 @@ Sign in with those details and enter the truck. Anyone else can join as a househ
 
 **Proved of single calls:**
 - A household with no open request can make one that fits the truck, and can change or withdraw it until it's confirmed. What it typed is what's saved, and so are the truck's terms, unless they leave no room for a confirmed trip. Noticing that a form is out of date is Stet's job, and is only tested.
-- The shares on a household's request, on the operator's board and on a trip's sheet are those of the real loads. That the board lists every neighborhood, and that a history lists the right trips, is only tested, as is the preview's estimate.
-- A trip has just the shares that the operator confirmed, and marking a review as done only works on the shares as they are.
+- The shares on a household's request, on the operator's board and on a trip's sheet are those of the real loads. What's beside them is only tested: names, addresses, payments, and whether the board calls a share affordable. So are the preview's estimate, and that the board and a history list all that they should.
+- A trip has just the shares that the operator confirmed, and marking a review as done only works on the shares as they are. That it does then work is only tested.
 - A confirmation is accepted if the load is unchanged, no review is due, and it passes the checks of the day, the limits and the accounts. That those three checks aren't too strict is only tested.
 
 **Proved for privacy** (src/secrecy.stet, and the claims in src/main.stet):
 - A neighbor's limit, address and phone number make no difference to what a household's queries or mutations answer, refuse or save. That leaves out joining, signing in and passwords, which can't read them. A test fails if a new route is opened to households without being added to its list of those with proofs.
 - Someone else's address and phone number are only read by the operator's board and trip sheets.
 - A neighborhood's page on the board shows only whether each limit covers its share, and a trip's sheet shows nothing of limits. The list of all neighborhoods and the operator's mutations are only tested for that.
-- The proofs say nothing of timing. A confirmed load does show that everyone in it could afford their share, and an operator who tries many prices can narrow a limit down.
+- The proofs say nothing of timing. A confirmed load does show that everyone in it could afford their share, and an operator who tries about 20 prices can find a limit exactly.
 
 **Only tested:** which routes a visitor or a household can reach, days and payments, races, crashes, lost replies, and everything on the page. Each race runs with each head start that its callers could have, which is still only some of the possible orders. With `--thorough`, a search sends generated requests to look for a panic or a broken rule, and gets a change out of every mutation but reset/set_password. A plain `stet test` reaches fewer, and says which.
 
