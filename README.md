@@ -5,7 +5,7 @@ Households in Dakar pool their septic tank emptying into shared truckloads, and 
 - **A household** enters its neighborhood, its volume and the most it can pay. It sees its share change as neighbors come and go, and then the day that the truck comes.
 - **The operator** enters the truck's capacity and price, reviews the shares after a withdrawal, confirms loads, and ticks off payments on each trip's sheet.
 
-NOTES.md has the rules, and the questions that the brief left open.
+NOTES.md has the rules.
 
 ## Starting it
 
