@@ -192,7 +192,7 @@ test "a household isn't told that the truck is coming on a day that has passed"
 
 // ## A load that changes on the screen
 
-fn booked_day(household: TestClient) -> time.Date? {
+pub fn booked_day(household: TestClient) -> time.Date? {
   if request_of(household).standing is :confirmed(booking) { booking.day } else { none }
 }
 
@@ -255,7 +255,7 @@ test "a load that hasn't changed keeps its day when the one above is confirmed, 
   })
 }
 
-fn day_field(number: Int) -> Text { css("[aria-label='Load {number}'] [name=day]") }
+pub fn day_field(number: Int) -> Text { css("[aria-label='Load {number}'] [name=day]") }
 
 test "a double click on Confirm doesn't get past the stop" with scenarios, test_tabs {
   play(() => {
