@@ -40,7 +40,8 @@ None.
 - Withdrawing removes the request, with its limit, address and phone number. Those can stay in the server's files for a day, or for two after a change, whose reply is kept in case the call is repeated. They also stay in backups. The operator is shown who withdrew until they have reviewed it.
 - A confirmed request can't be changed or withdrawn. The household calls the operator, who can cancel the trip.
 - While it types a volume, any household can preview its load in any neighborhood. That gives its browser the others' volumes and shares, without names.
-- If a load's shares change while it's on the operator's screen, their first press of Confirm is stopped. If its oldest household has changed, it counts as a new load: the press goes through, and its day starts again at tomorrow.
+- A load on the operator's screen counts as the one that its oldest already-shown household was last in, even if that household has been set aside since. It keeps that load's typed day, so both parts of a load that splits have it. A load with nobody already shown is new, and starts at tomorrow.
+- If a load's households or shares have changed on the screen, the first press of Confirm is stopped. That includes a change that the operator made there, and one that has been undone.
 - The operator may confirm a load that isn't full, and may confirm a neighborhood's loads in any order.
 - A new capacity or price applies at once to waiting requests, and never to confirmed trips. A request that no longer fits the truck stays in line, in no load.
 - A request that's set aside is in no load. Its household sees the reason, and gets its old place back by sending the request again.

@@ -84,7 +84,7 @@ fn load_as_seen(db: State, seen: Seen<Quote>) -> Load {
   lines.loads_in(db, neighborhood).first_where(load => Quote(neighborhood, load) == seen.value)
     else fail calls.invalid(
       "This load has changed since you saw it. Look at it again before you confirm."
-    )
+    ).with_code("changed_elsewhere")
 }
 
 // An earlier release let the operator put such a request back, so one may still be in line.

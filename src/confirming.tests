@@ -206,6 +206,7 @@ test "a load keeps its day when its oldest household is set aside, and the first
     other.send(Server.setting_aside.set_aside(request_of(households[0]).id, :unreachable))
     expect becomes_true(15s, () => shown(office, ".share") == ["18,000 F", "12,000 F"])
     expect office.value("Day of the trip") == "2027-03-05"
+    expect not office.has_text(css("body"), "You had typed")
 
     test_tabs.wait(1s)
     office.click("Confirm load 1")
@@ -282,5 +283,35 @@ test "a change that only comes with the server's refusal doesn't stop a second p
     expect shown(office, ".share") == ["18,000 F", "12,000 F"]
     office.click("Confirm load 1")
     expect confirmed_share(awa) == 18_000
+  })
+}
+
+test "a load with nobody who was already shown starts at tomorrow, and takes one press"
+    with scenarios, test_tabs {
+  play(() => {
+    (operator, _) = (operator_with_truck(), asking("awa", 6_000))
+    office = operator.open_tab("/loads/yoff")
+    office.type("Day of the trip", "2027-03-05")
+
+    // The screen sees one load take the other's place.
+    office.hide()
+    _ = confirm_first(operator)
+    binta = asking("binta", 2_000)
+    office.show()
+    expect becomes_true(15s, () => shown(office, ".household strong") == ["binta"])
+    test_tabs.wait(1s)
+    office.click("Confirm load 1")
+    expect booked_day(binta) == march(2)
+  })
+}
+
+test "a typed day is still there after a reload" with scenarios, test_tabs {
+  play(() => {
+    (operator, _, _) = (operator_with_truck(), asking("awa", 6_000), asking("binta", 7_000))
+    office = operator.open_tab("/loads/yoff")
+    office.type(day_field(2), "2027-03-08")
+    _ = confirm_first(operator)
+    office.reload()
+    expect office.value("Day of the trip") == "2027-03-08"
   })
 }

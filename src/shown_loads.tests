@@ -3,7 +3,6 @@
 // presses should be stopped.
 import test_tabs { BrowserTab, css, wait }
 import server/scenarios { TestClient }
-import ./board
 import ./confirming { booked_day, confirmed_share, day_field, march }
 import ./main { play, shown }
 import ./requests { asking, change_request, request_of }

@@ -9,14 +9,15 @@ table Say | text: Literal? {
 
 Say is translated
 
-pub view DayField(day: time.Date? = none) {
+pub view DayField(day: time.Date? = none, typed: Text? = none, on.type: Text) {
   <div>
     <label>
       {say(:day)}
       <input
         name="day"
         type="date"
-        value="{day else calendar.today.plus_days(1) else calendar.today}"
+        value={typed else "{day else calendar.today.plus_days(1) else calendar.today}"}
+        on.input={on.type(value)}
         required
       />
     </label>

@@ -9,6 +9,7 @@ import ./layout { Shell }
 import ./proposal_card { ProposalCard }
 import ./review_banner { ReviewBanner }
 import ./set_aside { SetAsideButton, SetAsideList }
+import ./shown_loads { shown_loads }
 
 table Say         | text: Literal? {
   back            | `All loads`
@@ -21,6 +22,7 @@ Say is translated
 
 view LineScreen(neighborhood: Neighborhood) at "/loads/{neighborhood}" in Shell {
   live line = await Server.board.one(neighborhood)
+  live shown = shown_loads(@line.loads.map(load => load.quote))
 
   <title>{neighborhood.label}</title>
   <main class="flow">
@@ -29,9 +31,14 @@ view LineScreen(neighborhood: Neighborhood) at "/loads/{neighborhood}" in Shell 
     if @line.review is some(shares) { <ReviewBanner shares={shares}/> }
     if @line.loads.is_empty() and @line.unplaced.is_empty() { <p class="empty">{say(:nobody)}</p> }
 
-    // A card stays with its oldest household, so that another load can't slide in under a press.
-    for i, load in @line.loads key load.members[0].household.request_id {
-      <ProposalCard load={load} number={i + 1} needs_review={@line.review is not none}/>
+    // A card stays with its load, so that another can't slide in under a press.
+    for i, load in @line.loads key @shown.get(load.quote).id {
+      <ProposalCard
+        load={load}
+        shown={@shown}
+        number={i + 1}
+        needs_review={@line.review is not none}
+      />
     }
     if not @line.unplaced.is_empty() { <Unplaced households={@line.unplaced}/> }
     if not @line.set_aside.is_empty() { <SetAsideList requests={@line.set_aside}/> }

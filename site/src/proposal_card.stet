@@ -1,5 +1,5 @@
 // A load that hasn't been confirmed, with each household's share.
-import calls
+import calls { Seen }
 import locale
 import messages
 import extra/data_table
@@ -10,7 +10,8 @@ import ./day_field { DayField }
 import ./household_label { HouseholdLabel, whole_load }
 import ./load_status { LoadBadge, LoadDrawing, is_ready }
 import ./set_aside { SetAsideButton }
-import ../../src/confirming
+import ./shown_loads { shown_loads }
+import ../../src/confirming { Quote }
 
 table Say              | text: Literal? {
   load(number: Int)    | `Load {number}`
@@ -30,7 +31,7 @@ table Say              | text: Literal? {
 
 Say is translated
 
-pub view ProposalCard(load: Proposal, number: Int, needs_review: Bool) {
+pub view ProposalCard(load: Proposal, shown: shown_loads, number: Int, needs_review: Bool) {
   <article class="card stack proposal" aria-label={say(:load(number))}>
     <div class="row">
       <h2>{say(:load(number))}</h2><LoadBadge load={load} needs_review={needs_review}/>
@@ -42,21 +43,43 @@ pub view ProposalCard(load: Proposal, number: Int, needs_review: Bool) {
       </div>
       <Members members={load.members} label={say(:load(number))}/>
     </div>
-    <ConfirmForm load={load} number={number} is_enabled={is_ready(load, needs_review)}/>
+    <ConfirmForm
+      load={load}
+      shown={shown}
+      number={number}
+      is_enabled={is_ready(load, needs_review)}
+    />
   </article>
 }
 
-view ConfirmForm(load: Proposal, number: Int, is_enabled: Bool) {
-  live decision = calls.deciding_on(load.quote)
+view ConfirmForm(load: Proposal, shown: shown_loads, number: Int, is_enabled: Bool) {
+  live memory = shown.get(load.quote)
+  var typed_day = @memory.typed_day
+
+  // After a change, a press agrees to no shares, so the server stops it. If the page stopped it,
+  // the second half of a double click would get through.
+  live agreed = if @memory.has_changed { Quote { ..load.quote, shares: [] } } else { load.quote }
+
+  // If the field's own handler did this, Stet wouldn't put the day back after a reload.
+  task keep_day {
+    run while @typed_day is some(day)
+
+    shown.keep_day(load.quote, day)
+  }
 
   <form
     class="decision"
     on.submit={
-      _ = await Server.confirming.confirm(@decision.seen, form)
+      // allow(unchecked-edit): `shown` notices a change, even in a load that has split or come back.
+      _ = await Server.confirming.confirm(Seen.of(@agreed), form) catch e {
+        if e.code == "changed_elsewhere" { await shown.note_stopped(load.quote) }
+        fail e
+      }
+
       toasts.show(say(:confirmed), kind: :success)
     }
   >
-    <DayField/>
+    <DayField typed={@typed_day} on.type={@typed_day = value}/>
     <button class="primary" disabled={not is_enabled}>{say(:confirm(number))}</button>
   </form>
 }
