@@ -1,10 +1,15 @@
-import test_tabs { open_tab }
+import test_tabs { css }
 import server/scenarios { TestClient, anonymous, checkpoint }
 import ./account { mailed_code, signed_in }
+import ./confirming { confirm_first }
 import ./main { play }
 import ./people
+import ./requests { asking, request_of, withdraw_request }
 import ./reset
 import ./roles { Role }
+import ./setting_aside
+import ./trips { finish_today }
+import ./truck { operator_with_truck }
 
 // Returns someone whom the admin has invited, and their account's id.
 pub fn invited(name: Str, role: Role = :household) -> (TestClient, Text) {
@@ -57,5 +62,44 @@ test "an admin can disable another, even the first, but not themselves" with sce
     ann.send(Server.people.set_disabled(id_of(ann, "admin"), true))
     expect first.send(Server.people.list()) fails e and e.kind is :signed_out
     expect ann.send(Server.people.set_disabled(ann_id, true)) fails e and e.kind is :forbidden
+  })
+}
+
+test "a household isn't made an operator or an admin until its request is withdrawn or done"
+    with scenarios {
+  play(() => {
+    (admin, binta) = (operator_with_truck(), asking("binta", 2_000))
+    (id, request_id) = (id_of(admin, "binta"), request_of(binta).id)
+    role = each(Role.operator, Role.admin)
+    expect_no_promotion(admin, binta, id, role)
+    admin.send(Server.setting_aside.set_aside(request_id, :unreachable))
+    expect_no_promotion(admin, binta, id, role)
+    admin.send(Server.setting_aside.put_back(request_id))
+    if each("withdraws", "is emptied") == "withdraws" {
+      withdraw_request(binta)
+    } else {
+      trip_id = confirm_first(admin)
+      expect_no_promotion(admin, binta, id, role)
+      finish_today(admin, trip_id)
+    }
+
+    admin.send(Server.people.set_role(id, role))
+    expect binta.send(Server.account.me()).role == role
+  })
+}
+
+fn expect_no_promotion(admin: TestClient, household: TestClient, id: Str, role: Role) {
+  expect admin.send(Server.people.set_role(id, role)) fails e
+    and e.message.contains("has a request that isn't finished")
+  expect household.send(Server.account.me()).role is :household
+}
+
+test "an admin is told why a household can't be promoted" with scenarios, test_tabs {
+  play(() => {
+    _ = asking("binta", 2_000)
+    office = signed_in("admin").open_tab("/people")
+    office.click("Manage binta@example.com")
+    office.click("Make operator")
+    expect office.has_text(css("#notices"), "could find its neighbors' limits")
   })
 }

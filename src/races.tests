@@ -7,11 +7,12 @@ import ./board
 import ./confirming { confirm_first, confirmed_share, first_quote, march }
 import ./main { play }
 import ./people { invited }
-import ./requests { Details, ask, asking, request_of, withdraw_request }
+import ./requests { Details, ask, asking, details_for, request_of, withdraw_request }
 import ./reviews
 import ./setting_aside
 import ./trips { seen_plan }
 import ./truck { operator_with_truck }
+import ./account
 
 // Sends the calls together, and returns their replies. None may break a rule or panic.
 pub fn race(calls: [Call]) -> List<Reply> {
@@ -101,5 +102,19 @@ test "an account that's disabled as its request enters the line ends up out of i
       race([operator.new_call(Server.people.set_disabled(awa_id, true)), entering])[0]
     )
     expect operator.send(Server.board.one(:yoff)).loads.is_empty()
+  })
+}
+
+test "a household asks or is promoted, and never both" with scenarios {
+  play(() => {
+    (admin, (awa, awa_id)) = (operator_with_truck(), invited("awa"))
+    accepted = race([
+      admin.new_call(Server.people.set_role(awa_id, :operator)),
+      awa.new_call(Server.requests.add(:yoff, details_for("awa", 6_000))),
+    ]).map(is_accepted)
+
+    expect accepted[0] != accepted[1]
+    expect (awa.send(Server.account.me()).role is :operator) == accepted[0]
+    expect (awa.send(Server.requests.mine()) is not none) == accepted[1]
   })
 }
