@@ -13,6 +13,10 @@ pub fn check_is_household(user: User) {
   }
 }
 
+pub fn is_household(tx: Tx, account_id: Str) -> Bool {
+  (tx.members.get(account_id)?.role else 0) < Role.operator.rank()
+}
+
 // Someone who can't sign in can't withdraw either, and would be booked on a trip unawares.
 pub fn is_disabled(tx: Tx, request: Request) -> Bool {
   tx.members.get(request.household_id)?.disabled == true

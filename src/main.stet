@@ -10,6 +10,7 @@ import server/compression
 import server/config
 import server/earlier_pages
 import server/http
+import server/members
 import server/private_rows
 import server/saved_state
 import ./access
@@ -42,6 +43,9 @@ claim never uses access.can_afford except [
   confirming.confirm,
   setting_aside.set_aside,
 ]
+
+// So its claim covers every change of role.
+claim never uses members.set_role except [people.give_role]
 
 fn main() {
   system.private_file_modes()  // so that this machine's other users can't read what it saves
