@@ -9,6 +9,7 @@ None.
 - A household makes, changes and withdraws its own request, and nobody else's. It sees its own share, and the volumes and shares of the others in its load, without their names.
 - An operator sets the truck's capacity and price, confirms loads and runs the trips. They see each household's name, address and phone number.
 - An admin is an operator who also gives out roles.
+- No household becomes an operator or an admin while its request is waiting, set aside or confirmed.
 
 **Loads and shares**
 - A load never holds more than the truck does. So a capacity that's too small for a trip is refused, until that trip is done or canceled.
@@ -51,4 +52,4 @@ None.
 - Canceling a trip puts its households back in their old places. A trip that's done, or has a payment recorded, can't be canceled.
 - The app takes no payments. The operator ticks off who has paid.
 - Nobody is sent a message about a trip. A household sees it on its page, and the operator has its phone number.
-- An operator's account can't make a request.
+- An operator's account can't make a request. One that was promoted with a request in an earlier release keeps both, and its role can still be changed.

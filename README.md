@@ -11,7 +11,7 @@ NOTES.md has the rules.
 
     ADMIN_EMAIL=you@example.com ADMIN_PASSWORD=… stet run --watch    # http://127.0.0.1:8081
 
-Sign in with those details and enter the truck. Anyone else can join as a household, with a code that's mailed to them, or printed if no mail is set up. An admin makes others operators under People, and can demote or disable any other admin. The server also starts with no settings, but then has no operator. `stet run --watch` and the tests need Node 22.15 or later.
+Sign in with those details and enter the truck. Anyone else can join as a household, with a code that's mailed to them, or printed if no mail is set up. An admin makes others operators under People, and can demote or disable any other admin. A household can't be promoted while it has an unfinished request. Anyone who was promoted with one in an earlier release keeps both role and request, and so could still find their neighbors' limits. The server also starts with no settings, but then has no operator. `stet run --watch` and the tests need Node 22.15 or later.
 
     stet prove --thorough
     stet test --thorough --scripts

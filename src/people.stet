@@ -4,6 +4,7 @@
 //
 // Nothing here sets a password or an address, since whoever can do that can sign in as anyone, and
 // read what's private to them. People choose their own passwords, by a link that's mailed to them.
+import calls
 import fields
 import server/backend { After, Staff, Tx }
 import server/members
@@ -92,6 +93,13 @@ pub fn give_role(staff: Staff, db: State, edit tx: Tx, id: Str, role: Role) {
         request.stage is :emptied(_)
       }
     }
+  }
+
+  has_request = db.requests.find(it => it.open, id) is not none
+  if has_request and role is not :household and access.is_household(tx, id) {
+    fail calls.invalid(
+      "This household has a request that isn't finished. As an operator or an admin, it could find its neighbors' limits. Wait until it withdraws or its trip is done."
+    )
   }
 
   members.set_role(edit tx, id, role.rank(), members.as_staff(staff), database)

@@ -357,6 +357,7 @@
   "text: The truck holds only {capacity} liters.": "Le camion ne contient que {capacity} litres.",
   "text: There have been too many attempts. Try again later.": "Il y a eu trop de tentatives. Réessayez plus tard.",
   "text: This household's account is disabled. Enable it first, under People.": "Le compte de ce ménage est désactivé. Réactivez-le d’abord, dans Comptes.",
+  "text: This household has a request that isn't finished. As an operator or an admin, it could find its neighbors' limits. Wait until it withdraws or its trip is done.": "Ce ménage a une demande en cours. Comme vidangeur ou administrateur, il pourrait trouver les plafonds de ses voisins. Attendez qu’il se retire ou que sa tournée soit terminée.",
   "text: This household's share isn't over its limit.": "La part de ce ménage ne dépasse pas son plafond.",
   "text: This link has been used or has expired.": "Ce lien a déjà servi ou a expiré.",
   "text: This load has changed since you saw it. Look at it again before you confirm.": "Ce chargement a changé depuis que vous l’avez vu. Revoyez-le avant de confirmer.",
