@@ -4,6 +4,7 @@ import server/members { Members }
 import server/private_rows { Private }
 import server/store
 import ./lines
+import ./roles { Role }
 import ./state { Stage, State }
 
 // ## Requests
@@ -13,6 +14,13 @@ pub fn requests_are_own(before: State, after: State, user_id: Str) -> Bool {
   after.requests.all_changes(before.requests, (_, old_request, new_request) => {
     is_same_volume = old_request?.liters == new_request?.liters
     is_same_volume or (old_request?.household_id else new_request?.household_id else "") == user_id
+  })
+}
+
+pub fn only_households_ask(before: State, after: State, accounts: Members) -> Bool {
+  after.requests.all_changes(before.requests, (_, old_request, new_request) => {
+    (none, some(now)) = (old_request, new_request) else return true
+    (accounts.get(now.household_id)?.role else 0) < Role.operator.rank()
   })
 }
 

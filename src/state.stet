@@ -164,6 +164,12 @@ pub State is saved_state.Stored {
     )
     proved require kept_requests
 
+    kept_roles = tx.keeps_rule(
+      "an operator's account doesn't get a new request",
+      rules.only_households_ask(before, after, tx.members),
+    )
+    proved require kept_roles
+
     kept_places = tx.keeps_rule(
       "a request keeps its household, neighborhood and date",
       rules.places_are_fixed(before, after),

@@ -71,6 +71,18 @@ test "only its household makes, changes or withdraws a request" {
   expect broken_rule(before, other, db => db.requests.remove("awa")) == rule
 }
 
+test "an operator's account doesn't get a new request" {
+  // The call began while the account was still a household's.
+  var tx = saved_state.fake_tx("", Moment.epoch())
+  id = members.add_account(edit tx, "binta", members.no_password(), database).id
+  members.set_role(edit tx, id, Role.operator.rank(), members.allowed_by_app(), database)
+  var after = State {}, own_tx = saved_state.fake_tx(id, Moment.epoch())
+  own_tx.members = tx.members
+  ask(edit after, id, 500)
+  saved_state.run_rules(State {}, after, edit own_tx)
+  expect own_tx.broken_rule?.text() == "an operator's account doesn't get a new request"
+}
+
 test "a request keeps its household, neighborhood and date" {
   expect broken_rule(two_waiting(), "awa", db => change_request(edit db, "awa", request => {
     match each(1, 2, 3) {
