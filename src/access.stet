@@ -7,8 +7,9 @@ import ./roles { Role }
 import ./shares { Part }
 import ./state { Contact, Request, State }
 
-pub fn check_is_household(user: User) {
-  if user.role >= Role.operator.rank() {
+// `user.role` is from when the call began, and an admin may have promoted them since.
+pub fn check_is_household(tx: Tx, user: User) {
+  if not is_household(tx, user.id) {
     fail calls.forbidden("An operator's account can't make a request.")
   }
 }

@@ -68,7 +68,7 @@ export mutation add(
   details: Details,
 ) {
   claim succeeds
-    == (user.role < Role.operator.rank()
+    == (((old tx).members.get(user.id)?.role else 0) < Role.operator.rank()
       and access.open_request(old db, user) is none
       and fits(old db, details.liters))
   claim if succeeds {
@@ -77,7 +77,7 @@ export mutation add(
     }
   }
 
-  access.check_is_household(user)
+  access.check_is_household(tx, user)
   if access.open_request(db, user) is not none { fail calls.invalid("You already have a request.") }
 
   check_fits(db, details.liters)
