@@ -1,11 +1,11 @@
 import test_tabs { css }
-import server/scenarios { becomes_true }
+import server/scenarios { TestClient, becomes_true }
 import ./account { signed_in }
 import ./board
 import ./confirming { confirm_first, confirmed_share, first_quote }
 import ./main { play, shown }
 import ./people { invited }
-import ./requests { ask, asking, request_of, withdraw_request }
+import ./requests { ask, asking, change_request, request_of, withdraw_request }
 import ./truck { operator_with_truck }
 
 test "a household that's set aside makes room, is told why, and gets its place back"
@@ -107,5 +107,28 @@ test "a household can rejoin without changing anything" with scenarios, test_tab
     home.click("Rejoin the line")
     home.click("Save")
     expect shown(home, ".amount") == ["30,000 F"]
+  })
+}
+
+// ## Coming back
+
+// Cheikh is set aside from a load in which his share was 6,000 F. Returns the operator and him.
+fn cheikh_aside(reason: Reason) -> (TestClient, TestClient) {
+  (operator, _, _) = (operator_with_truck(), asking("Awa", 4_000), asking("Binta", 4_000))
+  cheikh = asking("Cheikh", 2_000, limit: if reason is :over_limit { 1 } else { 30_000 })
+  operator.send(Server.setting_aside.set_aside(request_of(cheikh).id, reason))
+  (operator, cheikh)
+}
+
+fn first_shares(operator: TestClient) -> List<Int> {
+  first_quote(operator).shares.map(it => it.share)
+}
+
+test "a request that's sent again unchanged doesn't hold up its neighbors again" with scenarios {
+  play(() => {
+    (operator, cheikh) = cheikh_aside(each(:over_limit, :unreachable, :out_of_area))
+    change_request(cheikh)
+    expect first_shares(operator) == [15_000, 15_000]
+    _ = confirm_first(operator)
   })
 }
