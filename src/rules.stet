@@ -5,6 +5,7 @@ import server/private_rows { Private }
 import server/store
 import ./lines
 import ./roles { Role }
+import ./shares { Part }
 import ./state { Stage, State }
 
 // ## Requests
@@ -48,6 +49,18 @@ pub fn only_rejoins(before: State, after: State, user_id: Str) -> Bool {
   })
 }
 
+// Its share is the one that it has once it's back, and its limit is the one that's then saved.
+pub fn returns_are_allowed(before: State, after: State, is_operator: Bool) -> Bool {
+  after.requests.all_changes(before.requests, (id, old_request, new_request) => {
+    (some(was), some(now)) = (old_request, new_request) else return true
+    :set_aside(reason) = was.stage else return true
+    if now.stage is not :waiting or is_operator { return true }
+    reason is :over_limit and lines.loads_in(after, now.neighborhood).any(load => {
+      load.part_for(id) is some(part) and is_within_limit(after, part)
+    })
+  })
+}
+
 // A household that acts for itself has signed in, so this is about what others do to it.
 pub fn disabled_stay_out(before: State, after: State, accounts: Members, user_id: Str) -> Bool {
   after.requests.all_changes(before.requests, (_, old_request, new_request) => {
@@ -80,13 +93,13 @@ pub fn shares_are_within_limits(before: State, after: State) -> Bool {
   after.trips.all_new_values(
     before.trips,
     trip => trip.load,
-    load => {
-      load.parts.all(part => {
-        stored = after.limits.get(part.tank.request_id) else return false
-        stored.read(private_rows.read_as(stored.owner)) is some(limit) and part.share <= limit
-      })
-    },
+    load => load.parts.all(part => is_within_limit(after, part)),
   )
+}
+
+fn is_within_limit(db: State, part: Part) -> Bool {
+  stored = db.limits.get(part.tank.request_id) else return false
+  stored.read(private_rows.read_as(stored.owner)) is some(limit) and part.share <= limit
 }
 
 // Load's own `where` keeps its volume within its capacity, and its shares adding up to its price.

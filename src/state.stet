@@ -188,6 +188,12 @@ pub State is saved_state.Stored {
     )
     proved require kept_stages
 
+    kept_aside = tx.keeps_rule(
+      "only an operator puts a request back, unless it was over its limit and no longer is",
+      rules.returns_are_allowed(before, after, is_operator),
+    )
+    proved require kept_aside
+
     kept_disabled = tx.keeps_rule(
       "a disabled account isn't put in line or on a trip",
       rules.disabled_stay_out(before, after, tx.members, tx.user_id),

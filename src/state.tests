@@ -107,9 +107,23 @@ test "only an operator takes a request out of the line" {
     == rule
 
   var before = two_waiting()
-  set_stage(edit before, "awa", aside)
+  set_stage(edit before, "awa", :set_aside(:over_limit))
   expect broken_rule(before, "awa", db => set_stage(edit db, "awa", :waiting)) is none
   expect broken_rule(before, "binta", db => set_stage(edit db, "awa", :waiting)) == rule
+}
+
+test "only an operator puts a request back, unless it was over its limit and no longer is" {
+  rule = "only an operator puts a request back, unless it was over its limit and no longer is"
+  reason: Reason = each(:over_limit, :unreachable, :out_of_area)
+  var before = two_waiting()
+  set_stage(edit before, "awa", :set_aside(reason))
+  expect broken_rule(before, "moussa", db => set_stage(edit db, "awa", :waiting)) is none
+
+  // Her share would be 12,000 francs, and a tank that's larger than the truck has none.
+  expect broken_rule(before, "awa", db => ask(edit db, "awa", 4_000, limit: 11_999)) == rule
+  expect broken_rule(before, "awa", db => ask(edit db, "awa", 10_001)) == rule
+  expect broken_rule(before, "awa", db => ask(edit db, "awa", 4_000, limit: 12_000))
+    == if reason is :over_limit { none } else { some(Text(rule)) }
 }
 
 test "only its household changes a limit or an address" {
