@@ -18,6 +18,7 @@ None.
 - No confirmed share is more than its household's limit.
 - A confirmed share never changes, and nobody is on two trips for one request.
 - A disabled account isn't put in line or on a trip, since it couldn't see that or withdraw.
+- A request that's set aside returns to the line only by an operator's hand, unless it was set aside for its limit and can now afford its share.
 - The operator confirms only the shares that they were shown.
 - After a household withdraws, nothing in its neighborhood is confirmed until the operator has reviewed the new shares. No review is needed if it was set aside, or if nobody is left waiting there.
 
@@ -45,7 +46,8 @@ None.
 - If a load's households or shares have changed on the screen, the first press of Confirm is stopped. That includes a change that the operator made there, and one that has been undone.
 - The operator may confirm a load that isn't full, and may confirm a neighborhood's loads in any order.
 - A new capacity or price applies at once to waiting requests, and never to confirmed trips. A request that no longer fits the truck stays in line, in no load.
-- A request that's set aside is in no load. Its household sees the reason, and gets its old place back by sending the request again.
+- A request that's set aside is in no load, and its household sees the reason. Sending it again saves its changes. If it was set aside for its limit, and the share that it would have in its old place is within its new limit, it rejoins there at once. Otherwise it stays aside and asks to come back, as it does if its tank no longer fits the truck.
+- A household that's set aside can still withdraw and make a new request, which goes to the back of the line. Disabling its account is the answer to abuse.
 - Disabling an account sets its waiting request aside, and it can't be put back until the account is enabled. If one is still in line from an earlier release, its load can't be confirmed until the operator sets it aside.
 - An account that's disabled stays on its confirmed trip, since taking it off would change its neighbors' shares. The operator can cancel the trip.
 - A trip's day is today or later, in Dakar's time, and at most 90 days away. It can't be marked as done before that day.

@@ -95,7 +95,7 @@ fn line_for(db: State, staff: Staff, neighborhood: Neighborhood) -> Line {
 
 fn set_aside_in(db: State, staff: Staff, neighborhood: Neighborhood) -> List<SetAside> {
   db.requests.all_with_key(it => it.aside, neighborhood.name).map(row => {
-    :set_aside(reason) = row.value().stage else panic("only those are in this index")
+    reason = row.value().aside_reason() else panic("only those are in this index")
     SetAside { household: household_for(db, staff, row.key()), reason }
   })
 }

@@ -85,13 +85,13 @@ test "a trip is paid for or canceled, and never both" with scenarios {
 test "an account that's disabled as its request enters the line ends up out of it" with scenarios {
   play(() => {
     (operator, (awa, awa_id)) = (operator_with_truck(), invited("awa"))
-    ask(awa, "awa", 6_000)
+    ask(awa, "awa", 6_000, limit: 1)
     request = request_of(awa)
-    operator.send(Server.setting_aside.set_aside(request.id, :unreachable))
+    raised = Edit.of(request.details, details_for("awa", 6_000))
+    operator.send(Server.setting_aside.set_aside(request.id, :over_limit))
     entering = match each("put back", "rejoins", "asks") {
       "put back" => operator.new_call(Server.setting_aside.put_back(request.id))
-      "rejoins" =>
-        awa.new_call(Server.requests.change(request.id, Edit.of(request.details, request.details)))
+      "rejoins" => awa.new_call(Server.requests.change(request.id, raised))
       else => {
         withdraw_request(awa)
         awa.new_call(Server.requests.add(:yoff, request.details))

@@ -7,10 +7,11 @@ import ../share/neighborhoods { Neighborhood }
 import ../share/units { Address, Francs, Liters, Phone }
 import ./access
 import ./agreement
+import ./lines
 import ./reviews
 import ./roles { Role }
 import ./standing { Standing, standing_of }
-import ./state { Contact, Request, State }
+import ./state { Contact, Request, Stage, State }
 
 // What a household may change about its request.
 pub data Details { liters: Liters, limit: Francs, address: Address, phone: Phone }
@@ -18,10 +19,9 @@ pub data Details { liters: Liters, limit: Francs, address: Address, phone: Phone
 fn Details.contact(self) -> Contact { Contact { address: @address, phone: @phone } }
 
 // The rules judge a share by the saved limit, so that has to be the one that the household gave.
-spec fn is_waiting_with(db: State, user: User, id: Text, details: Details) -> Bool {
+spec fn is_saved_with(db: State, user: User, id: Text, details: Details) -> Bool {
   db.requests.row(id) is some(request)
     and request.household_id == user.id
-    and request.stage is :waiting
     and request.liters == details.liters
     and identical(db.limits.row(id), some(Private(user.id, details.limit)))
     and identical(
@@ -73,7 +73,7 @@ export mutation add(
       and fits(old db, details.liters))
   claim if succeeds {
     any id: Text {
-      is_waiting_with(db, user, id, details) and db.requests.row(id)?.neighborhood == neighborhood
+      is_saved_with(db, user, id, details) and db.requests.row(id)?.stage == Stage.waiting and db.requests.row(id)?.neighborhood == neighborhood
     }
   }
 
@@ -94,9 +94,17 @@ export mutation add(
   db.contacts.insert(id, Private(user.id, details.contact()))
 }
 
-// This also brings back a request that was set aside.
+// A request that's set aside rejoins if its limit was the trouble and now covers its share.
+// Otherwise it asks to come back.
 export mutation change(user: User, edit db: State, id: Text, change: Edit<Details>) -> Details {
-  claim if succeeds { is_waiting_with(db, user, id, result) }
+  claim if succeeds { is_saved_with(db, user, id, result) }
+  claim if succeeds {
+    match db.requests.row(id)?.stage {
+      some(:waiting) => (old db).requests.row(id)?.aside_reason() is none | some(:over_limit)
+      some(:asking_back(reason)) => (old db).requests.row(id)?.aside_reason() == reason
+      else => false
+    }
+  }
 
   // A household can change its unconfirmed request to whatever it typed, if the tank fits.
   claim if (old db).requests.row(id) is some(was)
@@ -112,10 +120,23 @@ export mutation change(user: User, edit db: State, id: Text, change: Edit<Detail
   check_is_unconfirmed(request)
   details = change.over(saved_details(db, user, id, request))
   if details.liters != request.liters { check_fits(db, details.liters) }
-  db.requests.put(id, Request { ..request, liters: details.liters, stage: :waiting })
   db.limits.put(id, Private(user.id, details.limit))
   db.contacts.put(id, Private(user.id, details.contact()))
+
+  // It goes in its old place first, to find the share that it would have there.
+  changed = Request { ..request, liters: details.liters, stage: :waiting }
+  db.requests.put(id, changed)
+  if request.aside_reason() is some(reason)
+      and not (reason is :over_limit and has_share_within(db, id, changed, details.limit)) {
+    db.requests.put(id, Request { ..changed, stage: :asking_back(reason) })
+  }
+
   details
+}
+
+fn has_share_within(db: State, id: Str, request: Request, limit: Francs) -> Bool {
+  lines.loads_in(db, request.neighborhood)
+    .any(load => load.part_for(id) is some(part) and part.share <= limit)
 }
 
 export mutation withdraw(user: User, edit db: State, id: Text) {

@@ -19,7 +19,7 @@ pub fn leave_line(edit db: State, id: Str, request: Request) {
   if db.waiting_count(place.name) == 0 { return db.reviews.remove(place.name) }
 
   // It was in no load, so no share has changed.
-  if request.stage is :set_aside(_) { return }
+  if request.aside_reason() is not none { return }
 
   if not review.withdrawn_ids.has(request.household_id) {
     review.withdrawn_ids.push(request.household_id)

@@ -41,11 +41,14 @@ pub fn newcomers_go_last(before: State, after: State) -> Bool {
   })
 }
 
-// A household can't move a request to any stage but the first, or move anyone else's.
+// A household can only enter the line or ask to come back, and can't move anyone else's request.
+// Asking keeps the reason, which decides whether it may later rejoin by itself.
 pub fn only_rejoins(before: State, after: State, user_id: Str) -> Bool {
   after.requests.all_changes(before.requests, (_, old_request, new_request) => {
     now = new_request else return true
-    old_request?.stage == now.stage or (now.stage is :waiting and now.household_id == user_id)
+    is_asking = now.stage is :asking_back(reason) and old_request?.aside_reason() == reason
+    old_request?.stage == now.stage
+      or ((now.stage is :waiting or is_asking) and now.household_id == user_id)
   })
 }
 
@@ -53,7 +56,7 @@ pub fn only_rejoins(before: State, after: State, user_id: Str) -> Bool {
 pub fn returns_are_allowed(before: State, after: State, is_operator: Bool) -> Bool {
   after.requests.all_changes(before.requests, (id, old_request, new_request) => {
     (some(was), some(now)) = (old_request, new_request) else return true
-    :set_aside(reason) = was.stage else return true
+    reason = was.aside_reason() else return true
     if now.stage is not :waiting or is_operator { return true }
     reason is :over_limit and lines.loads_in(after, now.neighborhood).any(load => {
       load.part_for(id) is some(part) and is_within_limit(after, part)

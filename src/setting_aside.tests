@@ -6,7 +6,7 @@ import ./confirming { confirm_first, confirmed_share, first_quote }
 import ./main { play, shown }
 import ./people { invited }
 import ./requests { ask, asking, change_request, request_of, withdraw_request }
-import ./truck { operator_with_truck }
+import ./truck { operator_with_truck, set_truck }
 
 test "a household that's set aside makes room, is told why, and gets its place back"
     with scenarios, test_tabs {
@@ -22,7 +22,7 @@ test "a household that's set aside makes room, is told why, and gets its place b
     expect shown(office, ".set-aside .badge") == ["Their share is over their limit"]
 
     expect becomes_true(15s, () => home.has_text(css(".hero"), "Your share was over your limit"))
-    home.click("Rejoin the line")
+    home.click("Send the request again")
     expect shown(home, "dialog output")[0].contains("12,000 F")
     home.type("The most you can pay, in francs", "12000")
     home.click("Save")
@@ -65,6 +65,7 @@ test "withdrawing a request that's set aside changes no share, so needs no revie
   play(() => {
     (operator, awa, binta) = (operator_with_truck(), asking("awa", 6_000), asking("binta", 2_000))
     operator.send(Server.setting_aside.set_aside(request_of(binta).id, :unreachable))
+    if each(false, true) { change_request(binta) }
     withdraw_request(binta)
     _ = confirm_first(operator)
     expect confirmed_share(awa) == 30_000
@@ -99,14 +100,17 @@ test "a disabled account's request can't be put back until the account is enable
   })
 }
 
-test "a household can rejoin without changing anything" with scenarios, test_tabs {
+test "a household can ask to come back without changing anything" with scenarios, test_tabs {
   play(() => {
     (operator, awa) = (operator_with_truck(), asking("awa", 6_000))
     operator.send(Server.setting_aside.set_aside(request_of(awa).id, :unreachable))
     home = awa.open_tab("/")
-    home.click("Rejoin the line")
+    expect home.is_visible("To ask to come back, send your request again. It's up to the operator.")
+    home.click("Send the request again")
+    expect home.is_visible("If you come back, it will be in your old place.")
     home.click("Save")
-    expect shown(home, ".amount") == ["30,000 F"]
+    expect shown(home, ".verdict") == ["You've asked to come back. The operator will decide."]
+    expect home.count(css(".amount")) == 0
   })
 }
 
@@ -130,5 +134,56 @@ test "a request that's sent again unchanged doesn't hold up its neighbors again"
     change_request(cheikh)
     expect first_shares(operator) == [15_000, 15_000]
     _ = confirm_first(operator)
+  })
+}
+
+test "one that's set aside for its limit rejoins once that covers its share, and not a franc sooner"
+    with scenarios {
+  play(() => {
+    (operator, cheikh) = cheikh_aside(:over_limit)
+    change_request(cheikh, limit: 5_999)
+    expect request_of(cheikh).details.limit == 5_999
+    expect request_of(cheikh).standing is :asking_back(:over_limit)
+    expect first_shares(operator) == [15_000, 15_000]
+
+    change_request(cheikh, limit: 6_000)
+    expect first_shares(operator) == [12_000, 12_000, 6_000]
+    expect operator.send(Server.board.one(:yoff)).set_aside.is_empty()
+  })
+}
+
+test "the share that counts is the one for its new volume, in its old place" with scenarios {
+  play(() => {
+    (operator, cheikh) = cheikh_aside(:over_limit)
+
+    // Diarra has taken his room, so at the back of the line he'd pay for a whole truck.
+    _ = asking("Diarra", 2_000)
+    (liters, share) = each((1_000, 3_334), (2_000, 6_000), (3_000, 30_000))
+    change_request(cheikh, liters: liters, limit: share - 1)
+    expect request_of(cheikh).standing is :asking_back(:over_limit)
+    change_request(cheikh, limit: share)
+    expect request_of(cheikh).standing is :waiting(load) and load.own_share == share
+    expect operator.send(Server.board.one(:yoff)).review is none
+  })
+}
+
+test "a tank that no longer fits the truck has no share to afford, so it stays aside"
+    with scenarios {
+  play(() => {
+    (operator, cheikh) = cheikh_aside(:over_limit)
+    set_truck(operator, 1_999, 30_000)
+    change_request(cheikh, limit: 30_000)
+    expect request_of(cheikh).standing is :asking_back(:over_limit)
+  })
+}
+
+test "withdrawing and asking again goes to the back of the line" with scenarios {
+  play(() => {
+    (operator, cheikh) = cheikh_aside(:out_of_area)
+    _ = asking("Diarra", 2_000)
+    withdraw_request(cheikh)
+    ask(cheikh, "Cheikh", 2_000)
+    loads = operator.send(Server.board.one(:yoff)).loads
+    expect loads[1].members.map(it => it.household.name) == ["Cheikh"]
   })
 }

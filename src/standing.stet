@@ -29,6 +29,7 @@ pub type Standing =
   | too_large(capacity: Int)
   | waiting(SharedLoad)
   | set_aside(Reason)
+  | asking_back(Reason)
   | confirmed(Booking)
 
 spec fn SharedLoad.shows(self, load: Load, id: Str) -> Bool {
@@ -51,6 +52,7 @@ pub spec fn Standing.is_true_of(self, db: State, id: Str, request: Request) -> B
       and booking.load.shows(trip.load, id)
       and booking.day == trip.day
     :set_aside(reason) => request.stage == :set_aside(reason)
+    :asking_back(reason) => request.stage == :asking_back(reason)
     :no_truck | :too_large(_) => request.stage is :waiting
       and every load in loads { load.part_for(id) is none }
   }
@@ -62,6 +64,7 @@ pub fn standing_of(db: State, id: Str, request: Request) -> Standing {
   match request.stage {
     :waiting => standing_in(db, lines.line_in(db, request.neighborhood), id)
     :set_aside(reason) => :set_aside(reason)
+    :asking_back(reason) => :asking_back(reason)
     :confirmed(trip_id) | :emptied(trip_id) => :confirmed(booking_on(db, trip_id, id))
   }
 }

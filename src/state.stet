@@ -20,7 +20,12 @@ pub type UserName = Text
 // `price` is for one whole trip, and `phone` is the number that households call.
 pub data Truck { capacity: Liters, price: Francs, phone: Phone }
 
-pub type Stage = waiting | set_aside(Reason) | confirmed(trip_id: Text) | emptied(trip_id: Text)
+pub type Stage =
+  | waiting
+  | set_aside(Reason)
+  | confirmed(trip_id: Text)
+  | emptied(trip_id: Text)
+  | asking_back(Reason)  // It's still set aside, and its household has sent it again.
 
 // A household's request to have its tank emptied. What's secret about it is in other tables.
 pub data Request {
@@ -34,6 +39,11 @@ pub data Request {
 
 pub fn Request.trip_id(self) -> Text? {
   if @stage is :confirmed(id) | :emptied(id) { id } else { none }
+}
+
+// Why it's set aside, or none if it isn't.
+pub fn Request.aside_reason(self) -> Reason? {
+  if @stage is :set_aside(reason) | :asking_back(reason) { reason } else { none }
 }
 
 pub data RequestIndexes {
@@ -51,7 +61,7 @@ pub RequestIndexes is store.Indexes<Text, Request> {
     @household.add(request.household_id)
     if request.stage is not :emptied(_) { @open.add_unique(request.household_id) }
     if request.stage is :waiting { @line.add(request.neighborhood.name) }
-    if request.stage is :set_aside(_) { @aside.add(request.neighborhood.name) }
+    if request.aside_reason() is not none { @aside.add(request.neighborhood.name) }
   }
 }
 

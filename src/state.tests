@@ -110,13 +110,20 @@ test "only an operator takes a request out of the line" {
   set_stage(edit before, "awa", :set_aside(:over_limit))
   expect broken_rule(before, "awa", db => set_stage(edit db, "awa", :waiting)) is none
   expect broken_rule(before, "binta", db => set_stage(edit db, "awa", :waiting)) == rule
+
+  // Only she can ask to come back, and that doesn't change the reason.
+  asking = Stage.asking_back(:over_limit)
+  expect broken_rule(before, "awa", db => set_stage(edit db, "awa", asking)) is none
+  expect broken_rule(before, "binta", db => set_stage(edit db, "awa", asking)) == rule
+  set_stage(edit before, "awa", each(:waiting, aside))
+  expect broken_rule(before, "awa", db => set_stage(edit db, "awa", asking)) == rule
 }
 
 test "only an operator puts a request back, unless it was over its limit and no longer is" {
   rule = "only an operator puts a request back, unless it was over its limit and no longer is"
   reason: Reason = each(:over_limit, :unreachable, :out_of_area)
   var before = two_waiting()
-  set_stage(edit before, "awa", :set_aside(reason))
+  set_stage(edit before, "awa", each(:set_aside(reason), :asking_back(reason)))
   expect broken_rule(before, "moussa", db => set_stage(edit db, "awa", :waiting)) is none
 
   // Her share would be 12,000 francs, and a tank that's larger than the truck has none.

@@ -51,9 +51,10 @@
   "site/src/own_request.Say.address: Address": "Adresse",
   "site/src/own_request.Say.phone: Phone": "Téléphone",
   "site/src/own_request.Say.since: In line since": "Dans la file depuis le",
-  "site/src/own_request.Say.rejoin: Rejoin the line": "Revenir dans la file",
+  "site/src/own_request.Say.send_again: Send the request again": "Renvoyer la demande",
   "site/src/own_request.Say.change_title: Change your request": "Modifier votre demande",
   "site/src/own_request.Say.keeps_place: You keep your place in line.": "Vous gardez votre place dans la file.",
+  "site/src/own_request.Say.if_back: If you come back, it will be in your old place.": "Si vous revenez, ce sera à votre ancienne place.",
   "site/src/own_request.Say.withdraw: Withdraw": "Me retirer",
   "site/src/own_request.Say.withdraw_question: Withdraw your request?": "Retirer votre demande ?",
   "site/src/own_request.Say.withdraw_detail: You'll lose your place in line, and your neighbors' shares may go up.": "Vous perdrez votre place dans la file, et la part de vos voisins pourra augmenter.",
@@ -119,7 +120,7 @@
   "site/src/review_banner.Say.finish: I've reviewed the new shares": "J’ai revu les nouvelles parts",
   "site/src/set_aside.Say.cancel: Cancel": "Annuler",
   "site/src/set_aside.Say.set_aside: Set {name} aside": "Mettre {name} de côté",
-  "site/src/set_aside.Say.explanation: The loads are filled again without them. They're told why, and can rejoin in their old place.": "Les chargements sont refaits sans ce ménage. Il en voit la raison, et peut reprendre sa place.",
+  "site/src/set_aside.Say.explanation: The loads are filled again without them. They're told why, and can ask you to put them back. If it's for their limit, they can also rejoin once it covers their share.": "Les chargements sont refaits sans ce ménage. Il en voit la raison, et peut vous demander de le remettre. Si c’est pour son plafond, il peut aussi revenir dès que celui-ci couvre sa part.",
   "site/src/set_aside.Say.why: Why?": "Pourquoi ?",
   "site/src/set_aside.Say.over_limit: Their share is over their limit": "Sa part dépasse son plafond",
   "site/src/set_aside.Say.unreachable: They can't be reached": "Il est injoignable",
@@ -157,7 +158,9 @@
   "site/src/standing_card.Say.was_over_limit: Your share was over your limit, which held up your neighbors.": "Votre part dépassait votre plafond, ce qui retardait vos voisins.",
   "site/src/standing_card.Say.was_unreachable: They couldn't reach you. Check your phone number.": "Il n’a pas pu vous joindre. Vérifiez votre numéro.",
   "site/src/standing_card.Say.was_out_of_area: The truck can't get to your address.": "Le camion ne peut pas accéder à votre adresse.",
-  "site/src/standing_card.Say.may_rejoin: If you rejoin the line, you get your old place back.": "Si vous revenez dans la file, vous retrouvez votre place.",
+  "site/src/standing_card.Say.may_rejoin: Send your request again. If your limit then covers your share, you get your old place back at once. If not, it's up to the operator.": "Renvoyez votre demande. Si votre plafond couvre alors votre part, vous retrouvez aussitôt votre place. Sinon, cela dépend du vidangeur.",
+  "site/src/standing_card.Say.may_ask: To ask to come back, send your request again. It's up to the operator.": "Pour demander à revenir, renvoyez votre demande. Cela dépend du vidangeur.",
+  "site/src/standing_card.Say.has_asked: You've asked to come back. The operator will decide.": "Vous avez demandé à revenir. Le vidangeur décidera.",
   "site/src/standing_card.Say.share_so_far: Your share so far": "Votre part pour l’instant",
   "site/src/standing_card.Say.saving: That's {amount} less than a truck of your own.": "C’est {amount} de moins que le camion entier.",
   "site/src/standing_card.Say.alone: You're the only one in this load so far.": "Aucun voisin n’est encore dans ce chargement.",

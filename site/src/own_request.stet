@@ -14,9 +14,10 @@ table Say           | text: Literal? {
   phone             | `Phone`
   since             | `In line since`
   change            | `Change`
-  rejoin            | `Rejoin the line`
+  send_again | `Send the request again`
   change_title      | `Change your request`
   keeps_place       | `You keep your place in line.`
+  if_back | `If you come back, it will be in your old place.`
   withdraw          | `Withdraw`
   withdraw_question | `Withdraw your request?`
   withdraw_detail   | `You'll lose your place in line, and your neighbors' shares may go up.`
@@ -28,6 +29,7 @@ Say is translated
 
 pub view RequestCard(request: OwnRequest) {
   var is_editing = false
+  live is_aside = request.standing is :set_aside(_) | :asking_back(_)
 
   <div class="card stack">
     <h2>{say(:title)}</h2>
@@ -40,8 +42,8 @@ pub view RequestCard(request: OwnRequest) {
     </dl>
     if request.standing is not :confirmed(_) {
       <div class="row">
-        if request.standing is :set_aside(_) {
-          <button class="primary" on.click={@is_editing = true}>{say(:rejoin)}</button>
+        if @is_aside {
+          <button class="primary" on.click={@is_editing = true}>{say(:send_again)}</button>
         } else {
           <button on.click={@is_editing = true}>{say(:change)}</button>
         }
@@ -51,7 +53,7 @@ pub view RequestCard(request: OwnRequest) {
   </div>
   if @is_editing {
     <dialog.Dialog aria-label={say(:change_title)} on.close={@is_editing = false}>
-      <hgroup><h2>{say(:change_title)}</h2><p>{say(:keeps_place)}</p></hgroup>
+      <hgroup><h2>{say(:change_title)}</h2><p>{say(if @is_aside { :if_back } else { :keeps_place })}</p></hgroup>
       <RequestEditor request={request} on.close={@is_editing = false}/>
     </dialog.Dialog>
   }

@@ -9,7 +9,7 @@ import ./household_label { HouseholdLabel }
 
 table Say                    | text: Literal? {
   set_aside(name: Text)      | `Set {name} aside`
-  explanation                | `The loads are filled again without them. They're told why, and can rejoin in their old place.`
+  explanation                | `The loads are filled again without them. They're told why, and can ask you to put them back. If it's for their limit, they can also rejoin once it covers their share.`
   why                        | `Why?`
   over_limit                 | `Their share is over their limit`
   unreachable                | `They can't be reached`
