@@ -47,6 +47,7 @@ None.
 - The operator may confirm a load that isn't full, and may confirm a neighborhood's loads in any order.
 - A new capacity or price applies at once to waiting requests, and never to confirmed trips. A request that no longer fits the truck stays in line, in no load.
 - A request that's set aside is in no load, and its household sees the reason. Sending it again saves its changes. If it was set aside for its limit, and the share that it would have in its old place is within its new limit, it rejoins there at once. Otherwise it stays aside and asks to come back, as it does if its tank no longer fits the truck.
+- The operator sees "Asks to come back" beside such a request, and the list of all loads names its neighborhood. They put it back, or decline. Declining clears the mark and keeps the reason, and the household may ask again.
 - A household that's set aside can still withdraw and make a new request, which goes to the back of the line. Disabling its account is the answer to abuse.
 - Disabling an account sets its waiting request aside, and it can't be put back until the account is enabled. If one is still in line from an earlier release, its load can't be confirmed until the operator sets it aside.
 - An account that's disabled stays on its confirmed trip, since taking it off would change its neighbors' shares. The operator can cancel the trip.

@@ -229,6 +229,8 @@ fn ask_and_give_up(admin: TestClient, user: TestClient, name: Str) {
   change_request(user, liters: 2_500)
   id = request_of(user).id
   admin.send(Server.setting_aside.set_aside(id, :unreachable))
+  change_request(user)
+  admin.send(Server.setting_aside.decline(id))
   admin.send(Server.setting_aside.put_back(id))
 
   withdraw_request(asking("next-{name}", 1_000))

@@ -31,7 +31,7 @@ pub Member is fields.Fields
 // A load that hasn't been confirmed. It has at least one member, and the oldest is first.
 pub data Proposal { quote: Quote, price: Int, members: List<Member> }
 
-pub data SetAside { household: Household, reason: Reason }
+pub data SetAside { household: Household, reason: Reason, is_asking: Bool }
 
 pub data Line {
   key neighborhood: Neighborhood,
@@ -53,6 +53,11 @@ export query all(staff: Staff, db: State) -> List<Line> {
 // The neighborhoods that have a request set aside.
 export query with_set_aside(_: Staff, db: State) -> List<Neighborhood> {
   Neighborhood.all.filter(place => db.requests.count_by(it => it.aside, place.name) > 0)
+}
+
+// The neighborhoods where someone asks to come back.
+export query with_asking(_: Staff, db: State) -> List<Neighborhood> {
+  Neighborhood.all.filter(place => db.requests.count_by(it => it.asking, place.name) > 0)
 }
 
 export query one(staff: Staff, db: State, neighborhood: Neighborhood) -> Line {
@@ -96,7 +101,8 @@ fn line_for(db: State, staff: Staff, neighborhood: Neighborhood) -> Line {
 fn set_aside_in(db: State, staff: Staff, neighborhood: Neighborhood) -> List<SetAside> {
   db.requests.all_with_key(it => it.aside, neighborhood.name).map(row => {
     reason = row.value().aside_reason() else panic("only those are in this index")
-    SetAside { household: household_for(db, staff, row.key()), reason }
+    is_asking = row.value().stage is :asking_back(_)
+    SetAside { household: household_for(db, staff, row.key()), reason, is_asking }
   })
 }
 

@@ -2,15 +2,17 @@
 // each step, this looks for what would hurt them, using only what they're shown.
 import calls { ExportCall, Seen }
 import server/scenarios { TestClient }
+import ../share/reasons { Reason }
 import ./board
 import ./confirming { Quote, march }
 import ./main { play }
-import ./requests { asking, change_request, details_for }
+import ./requests { asking, change_request, details_for, request_of }
 import ./reviews { finish_review }
 import ./schedule
 import ./setting_aside
 import ./trips { finish_today, seen_plan }
 import ./truck { operator_with_truck, set_truck }
+import ./standing
 
 type Who = Int where 0 <= it <= 3
 type Units = Int where 1 <= it <= 8
@@ -18,7 +20,9 @@ type Units = Int where 1 <= it <= 8
 type Step =
   | ask(who: Who, liters: Units, limit: Units)
   | withdraw(Who)
-  | set_aside(Who)
+  | set_aside(who: Who, reason: Reason)
+  | put_back(Who)
+  | decline(Who)
   | set_truck(capacity: Units, price: Units)
   | review
   | look
@@ -64,8 +68,10 @@ fn Street.act(edit self, step: Step) {
   match step {
     :ask(who, liters, limit) => @ask(who, liters * 1_000, limit * 4_000)
     :withdraw(who) => @withdraw(who)
-    :set_aside(who) =>
-      _ = is_accepted(@operator, Server.setting_aside.set_aside(@id_of(who), :unreachable))
+    :set_aside(who, reason) =>
+      _ = is_accepted(@operator, Server.setting_aside.set_aside(@id_of(who), reason))
+    :put_back(who) => _ = is_accepted(@operator, Server.setting_aside.put_back(@id_of(who)))
+    :decline(who) => _ = is_accepted(@operator, Server.setting_aside.decline(@id_of(who)))
     :set_truck(capacity, price) => @set_truck(capacity * 1_500, price * 5_001)
     :review => @review()
     :look => @look()
@@ -93,9 +99,20 @@ fn Street.ask(self, who: Who, liters: Int, limit: Int) {
   household = @households[who]
   if @id_of(who).is_empty() {
     _ = is_accepted(household, Server.requests.add(:yoff, details_for("x", liters, limit: limit)))
-  } else {
-    change_request(household, liters: liters, limit: limit) catch e { expect e.kind is :invalid }
+    return
   }
+
+  was = request_of(household).standing
+  change_request(household, liters: liters, limit: limit) catch e {
+    expect e.kind is :invalid
+    return
+  }
+
+  // One that's set aside only gets back in by itself if it won't hold up its neighbors.
+  :set_aside(reason) | :asking_back(reason) = was else return
+  preview = household.send(Server.standing.preview(:yoff, liters))
+  may_rejoin = reason is :over_limit and preview is :waiting(load) and load.own_share <= limit
+  expect request_of(household).standing == if may_rejoin { preview } else { :asking_back(reason) }
 }
 
 fn Street.withdraw(edit self, who: Who) {

@@ -7,7 +7,9 @@ import ./board
 import ./confirming { confirm_first, confirmed_share, first_quote, march }
 import ./main { play }
 import ./people { invited }
-import ./requests { Details, ask, asking, details_for, request_of, withdraw_request }
+import ./requests {
+  Details, ask, asking, change_request, details_for, request_of, withdraw_request,
+}
 import ./reviews
 import ./setting_aside
 import ./trips { seen_plan }
@@ -116,5 +118,23 @@ test "a household asks or is promoted, and never both" with scenarios {
     expect accepted[0] != accepted[1]
     expect (awa.send(Server.account.me()).role is :operator) == accepted[0]
     expect (awa.send(Server.requests.mine()) is not none) == accepted[1]
+  })
+}
+
+test "a late decline doesn't undo a return" with scenarios {
+  play(() => {
+    (operator, awa) = (operator_with_truck(), asking("awa", 6_000, limit: 1))
+    request = request_of(awa)
+    operator.send(Server.setting_aside.set_aside(request.id, :over_limit))
+    change_request(awa)
+    raised = Edit.of(request.details, details_for("awa", 6_000))
+    returning = match each("put back", "rejoins") {
+      "put back" => operator.new_call(Server.setting_aside.put_back(request.id))
+      else => awa.new_call(Server.requests.change(request.id, raised))
+    }
+
+    declining = operator.new_call(Server.setting_aside.decline(request.id))
+    expect is_accepted(race([returning, declining])[0])
+    expect request_of(awa).standing is :waiting(_)
   })
 }

@@ -73,7 +73,9 @@ export mutation add(
       and fits(old db, details.liters))
   claim if succeeds {
     any id: Text {
-      is_saved_with(db, user, id, details) and db.requests.row(id)?.stage == Stage.waiting and db.requests.row(id)?.neighborhood == neighborhood
+      is_saved_with(db, user, id, details)
+        and db.requests.row(id)?.stage == Stage.waiting
+        and db.requests.row(id)?.neighborhood == neighborhood
     }
   }
 

@@ -5,7 +5,7 @@ import server/backend { Staff, Tx }
 import ../share/reasons { Reason }
 import ./access
 import ./lines
-import ./state { Request, State }
+import ./state { Request, Stage, State }
 
 export mutation set_aside(staff: Staff, edit db: State, id: Text, reason: Reason) {
   request = unconfirmed_request(db, id)
@@ -23,6 +23,20 @@ export mutation put_back(_: Staff, edit db: State, edit tx: Tx, id: Text) {
   }
 
   db.requests.put(id, Request { ..request, stage: :waiting })
+}
+
+// The request stays aside for the same reason, and its household may ask again.
+export mutation decline(_: Staff, edit db: State, id: Text) {
+  claim succeeds == ((old db).requests.row(id)?.stage is some(:asking_back(_)))
+  claim if succeeds {
+    (old db).requests.row(id)?.aside_reason() is some(reason)
+      and db.requests.row(id)?.stage == Stage.set_aside(reason)
+  }
+
+  request = unconfirmed_request(db, id)
+  :asking_back(reason) =
+    request.stage else fail calls.invalid("This household is no longer asking to come back.")
+  db.requests.put(id, Request { ..request, stage: :set_aside(reason) })
 }
 
 // Takes an account that has just been disabled out of the loads.

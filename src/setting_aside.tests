@@ -1,5 +1,5 @@
 import test_tabs { css }
-import server/scenarios { TestClient, becomes_true }
+import server/scenarios { TestClient, becomes_true, kill, start }
 import ./account { signed_in }
 import ./board
 import ./confirming { confirm_first, confirmed_share, first_quote }
@@ -185,5 +185,71 @@ test "withdrawing and asking again goes to the back of the line" with scenarios 
     ask(cheikh, "Cheikh", 2_000)
     loads = operator.send(Server.board.one(:yoff)).loads
     expect loads[1].members.map(it => it.household.name) == ["Cheikh"]
+  })
+}
+
+test "the mark goes when a household rejoins by raising its limit" with scenarios, test_tabs {
+  play(() => {
+    (operator, cheikh) = cheikh_aside(:over_limit)
+    change_request(cheikh, limit: 5_999)
+    office = operator.open_tab("/loads/yoff")
+    expect shown(office, ".badge")
+      == ["Ready to confirm", "Their share is over their limit", "Asks to come back"]
+    expect not office.received_text().contains("5999")
+
+    change_request(cheikh, limit: 6_000)
+    expect becomes_true(15s, () => shown(office, ".share") == ["12,000 F", "12,000 F", "6,000 F"])
+    expect shown(office, ".badge") == ["Ready to confirm"]
+    expect operator.send(Server.board.with_asking()).is_empty()
+  })
+}
+
+test "the operator sees who asks to come back, declines, and later puts them back"
+    with scenarios, test_tabs {
+  play(() => {
+    (operator, cheikh) = cheikh_aside(:out_of_area)
+    omar = asking("Omar", 1_000, neighborhood: :ngor)
+    operator.send(Server.setting_aside.set_aside(request_of(omar).id, :unreachable))
+    home = cheikh.open_tab("/")
+    before = shown(home, ".hero p")
+    home.click("Send the request again")
+    home.type("Address or landmark", "On the paved road")
+    home.click("Save")
+    kill()
+    start([])
+
+    office = operator.open_tab("/loads")
+    expect shown(office, ".asking-back > *") == ["Someone is asking to come back in:", "Yoff"]
+    office.click(css(".asking-back a"))
+    expect shown(office, ".set-aside small") == ["On the paved road · 77 111 11 11"]
+    expect shown(office, ".set-aside .badge") == ["The truck can't get there", "Asks to come back"]
+    expect shown(office, ".share") == ["15,000 F", "15,000 F"]
+
+    office.click("Decline to put Cheikh back")
+    expect shown(office, ".set-aside .badge") == ["The truck can't get there"]
+    expect shown(office, ".set-aside button") == ["Put back"]
+    expect operator.open_tab("/loads").count(css(".asking-back")) == 0
+    expect becomes_true(15s, () => shown(home, ".hero p") == before)
+
+    change_request(cheikh)
+    expect becomes_true(15s, () => office.is_visible("Asks to come back"))
+    test_tabs.wait(1s)
+    office.click("Put Cheikh back")
+    expect shown(office, ".share") == ["12,000 F", "12,000 F", "6,000 F"]
+    expect operator.send(Server.board.with_asking()).is_empty()
+  })
+}
+
+test "no household can put a request back or decline it, even its own" with scenarios {
+  play(() => {
+    (_, cheikh) = cheikh_aside(:out_of_area)
+    change_request(cheikh)
+    id = request_of(cheikh).id
+    call = each(Server.setting_aside.put_back(id), Server.setting_aside.decline(id))
+    for household in [signed_in("Awa"), copy cheikh] {
+      expect household.send(call) fails e and e.kind is :forbidden
+    }
+
+    expect request_of(cheikh).standing is :asking_back(:out_of_area)
   })
 }

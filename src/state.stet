@@ -54,6 +54,8 @@ pub data RequestIndexes {
   line: store.Index<Text>,
   // Those that are set aside, in the same way.
   aside: store.Index<Text>,
+  // Those of them that ask to come back.
+  asking: store.Index<Text>,
 }
 
 pub RequestIndexes is store.Indexes<Text, Request> {
@@ -62,6 +64,7 @@ pub RequestIndexes is store.Indexes<Text, Request> {
     if request.stage is not :emptied(_) { @open.add_unique(request.household_id) }
     if request.stage is :waiting { @line.add(request.neighborhood.name) }
     if request.aside_reason() is not none { @aside.add(request.neighborhood.name) }
+    if request.stage is :asking_back(_) { @asking.add(request.neighborhood.name) }
   }
 }
 

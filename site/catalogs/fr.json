@@ -15,6 +15,7 @@
   "site/src/board_screen.Say.nobody: Nobody is waiting. Requests appear here as households make them.": "Personne n’attend. Les demandes des ménages s’afficheront ici.",
   "site/src/board_screen.Say.summary: {households, plural, one {# household} other {# households}} · {loads, plural, =0 {no loads} one {# load} other {# loads}}": "{households, plural, one {# ménage} other {# ménages}} · {loads, plural, =0 {aucun chargement} one {# chargement} other {# chargements}}",
   "site/src/board_screen.Say.set_aside_in: Requests are set aside in:": "Demandes mises de côté à :",
+  "site/src/board_screen.Say.asking_in: Someone is asking to come back in:": "Un ménage demande à revenir à :",
   "site/src/board_screen.Say.load: Load {number}": "Chargement {number}",
   "site/src/day_field.Say.day: Day of the trip": "Jour de la tournée",
   "site/src/history_card.Say.title: Your earlier trips": "Vos vidanges passées",
@@ -129,6 +130,9 @@
   "site/src/set_aside.Say.list_title: Set aside": "Mis de côté",
   "site/src/set_aside.Say.put_back: Put back": "Remettre",
   "site/src/set_aside.Say.put_back_label: Put {name} back": "Remettre {name} dans la file",
+  "site/src/set_aside.Say.asking: Asks to come back": "Demande à revenir",
+  "site/src/set_aside.Say.decline: Decline": "Refuser",
+  "site/src/set_aside.Say.decline_label: Decline to put {name} back": "Refuser de remettre {name} dans la file",
   "site/src/shared_load.Say.title: Your load": "Votre chargement",
   "site/src/shared_load.Say.you: You": "Vous",
   "site/src/shared_load.Say.neighbor: A neighbor": "Un voisin",
@@ -361,6 +365,7 @@
   "text: There have been too many attempts. Try again later.": "Il y a eu trop de tentatives. Réessayez plus tard.",
   "text: This household's account is disabled. Enable it first, under People.": "Le compte de ce ménage est désactivé. Réactivez-le d’abord, dans Comptes.",
   "text: This household has a request that isn't finished. As an operator or an admin, it could find its neighbors' limits. Wait until it withdraws or its trip is done.": "Ce ménage a une demande en cours. Comme vidangeur ou administrateur, il pourrait trouver les plafonds de ses voisins. Attendez qu’il se retire ou que sa tournée soit terminée.",
+  "text: This household is no longer asking to come back.": "Ce ménage ne demande plus à revenir.",
   "text: This household's share isn't over its limit.": "La part de ce ménage ne dépasse pas son plafond.",
   "text: This link has been used or has expired.": "Ce lien a déjà servi ou a expiré.",
   "text: This load has changed since you saw it. Look at it again before you confirm.": "Ce chargement a changé depuis que vous l’avez vu. Revoyez-le avant de confirmer.",

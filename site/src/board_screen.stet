@@ -18,6 +18,7 @@ table Say                              | text: Literal? {
   nobody                               | `Nobody is waiting. Requests appear here as households make them.`
   summary(households: Int, loads: Int) | `{households, plural, one {# household} other {# households}} · {loads, plural, =0 {no loads} one {# load} other {# loads}}`
   set_aside_in                         | `Requests are set aside in:`
+  asking_in                            | `Someone is asking to come back in:`
   load(number: Int)                    | `Load {number}`
 }
 
@@ -27,6 +28,7 @@ view BoardScreen() at "/loads" in Shell {
   live lines = await Server.board.all()
   live terms = await Server.truck.current()
   live with_set_aside = await Server.board.with_set_aside()
+  live with_asking = await Server.board.with_asking()
   live households = @lines.flat_map(waiting_in)
 
   <title>{say(:title)}</title>
@@ -37,6 +39,12 @@ view BoardScreen() at "/loads" in Shell {
         {say(:no_truck)}
         <a class="button primary end" href="/truck">{say(:enter_truck)}</a>
       </div>
+    }
+    if not @with_asking.is_empty() {
+      <p class="alert warning row asking-back">
+        <span>{say(:asking_in)}</span>
+        for place in @with_asking { <a href="/loads/{place}">{place.label}</a> }
+      </p>
     }
     <dl class="stats">
       <div><dt>{say(:households)}</dt><dd>{@households.size}</dd></div>

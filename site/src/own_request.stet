@@ -14,10 +14,10 @@ table Say           | text: Literal? {
   phone             | `Phone`
   since             | `In line since`
   change            | `Change`
-  send_again | `Send the request again`
+  send_again        | `Send the request again`
   change_title      | `Change your request`
   keeps_place       | `You keep your place in line.`
-  if_back | `If you come back, it will be in your old place.`
+  if_back           | `If you come back, it will be in your old place.`
   withdraw          | `Withdraw`
   withdraw_question | `Withdraw your request?`
   withdraw_detail   | `You'll lose your place in line, and your neighbors' shares may go up.`
@@ -53,7 +53,12 @@ pub view RequestCard(request: OwnRequest) {
   </div>
   if @is_editing {
     <dialog.Dialog aria-label={say(:change_title)} on.close={@is_editing = false}>
-      <hgroup><h2>{say(:change_title)}</h2><p>{say(if @is_aside { :if_back } else { :keeps_place })}</p></hgroup>
+      <hgroup>
+        <h2>{say(:change_title)}</h2>
+        <p>
+          {say(if @is_aside { :if_back } else { :keeps_place })}
+        </p>
+      </hgroup>
       <RequestEditor request={request} on.close={@is_editing = false}/>
     </dialog.Dialog>
   }

@@ -1,4 +1,4 @@
-// The operator sets a request aside, and puts it back.
+// The operator sets a request aside, and puts it back or declines to.
 import icons { Icon }
 import messages
 import widgets/dialog
@@ -19,6 +19,9 @@ table Say                    | text: Literal? {
   list_title                 | `Set aside`
   put_back                   | `Put back`
   put_back_label(name: Text) | `Put {name} back`
+  asking                     | `Asks to come back`
+  decline                    | `Decline`
+  decline_label(name: Text)  | `Decline to put {name} back`
 }
 
 Say is translated
@@ -67,12 +70,24 @@ pub view SetAsideList(requests: List<SetAside>) {
         <li>
           <HouseholdLabel household={household}/>
           <span class="badge">{say(wording(request.reason))}</span>
-          <button
-            aria-label={say(:put_back_label(household.name))}
-            on.click={await Server.setting_aside.put_back(household.request_id)}
-          >
-            {say(:put_back)}
-          </button>
+          if request.is_asking { <span class="badge warning">{say(:asking)}</span> }
+          <div class="row">
+            if request.is_asking {
+              <button
+                class="ghost"
+                aria-label={say(:decline_label(household.name))}
+                on.click={await Server.setting_aside.decline(household.request_id)}
+              >
+                {say(:decline)}
+              </button>
+            }
+            <button
+              aria-label={say(:put_back_label(household.name))}
+              on.click={await Server.setting_aside.put_back(household.request_id)}
+            >
+              {say(:put_back)}
+            </button>
+          </div>
         </li>
       }
     </ul>

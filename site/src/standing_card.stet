@@ -22,9 +22,9 @@ table Say                   | text: Literal? {
   was_over_limit            | `Your share was over your limit, which held up your neighbors.`
   was_unreachable           | `They couldn't reach you. Check your phone number.`
   was_out_of_area           | `The truck can't get to your address.`
-  may_rejoin | `Send your request again. If your limit then covers your share, you get your old place back at once. If not, it's up to the operator.`
-  may_ask | `To ask to come back, send your request again. It's up to the operator.`
-  has_asked | `You've asked to come back. The operator will decide.`
+  may_rejoin                | `Send your request again. If your limit then covers your share, you get your old place back at once. If not, it's up to the operator.`
+  may_ask                   | `To ask to come back, send your request again. It's up to the operator.`
+  has_asked                 | `You've asked to come back. The operator will decide.`
   share_so_far              | `Your share so far`
   saving(amount: Text)      | `That's {amount} less than a truck of your own.`
   alone                     | `You're the only one in this load so far.`
@@ -59,7 +59,9 @@ pub view StandingCard(request: OwnRequest) {
         if request.standing is :asking_back(_) {
           <p class="verdict"><Icon name={icons.hourglass}/>{say(:has_asked)}</p>
         } else {
-          <p>{say(if reason is :over_limit { :may_rejoin } else { :may_ask })}</p>
+          <p>
+            {say(if reason is :over_limit { :may_rejoin } else { :may_ask })}
+          </p>
         }
       }
       :confirmed(booking) => <ConfirmedShare booking={booking}/>
