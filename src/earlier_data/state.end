@@ -1,0 +1,2 @@
+
+2375730994 15454 25 2 6390
