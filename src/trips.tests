@@ -1,8 +1,8 @@
-import test_tabs { css }
-import server/scenarios { TestClient, wait }
+import test_tabs { BrowserTab, css }
+import server/scenarios { TestClient, becomes_true, wait }
 import ./confirming { confirm_first, confirmed_share, first_quote, march }
 import ./main { play, shown }
-import ./people { invited }
+import ./people { id_of, invited }
 import ./requests { ask, asking, request_of }
 import ./truck { operator_with_truck }
 
@@ -145,5 +145,30 @@ test "the operator cancels a trip, and its load is back on the board" with scena
     expect tab.address() == "/trips" and tab.has_text(css("p.empty"), "No trips are planned")
     tab.click("Loads")
     expect shown(tab, ".tile h2") == ["Yoff"]
+  })
+}
+
+// ## A disabled account on a trip
+
+fn marked(sheet: BrowserTab) -> List<Text> {
+  shown(sheet, "tr:has(.disabled-account) .household strong")
+}
+
+test "the sheet marks a disabled account, which stays on the trip" with scenarios, test_tabs {
+  play(() => {
+    (operator, awa, _) = (operator_with_truck(), asking("Awa", 4_000), asking("Binta", 4_000))
+    _ = asking("Cheikh", 2_000)
+    (id, cheikh_id) = (confirm_first(operator), id_of(operator, "Cheikh"))
+    (sheet, home_before) = (operator.open_tab("/trips/{id}"), awa.open_tab("/").screen())
+    expect marked(sheet).is_empty()
+
+    operator.send(Server.people.set_disabled(cheikh_id, true))
+    expect becomes_true(15s, () => marked(sheet) == ["Cheikh"])
+    expect shown(sheet, ".disabled-account") == ["Account disabled. Phone them with the day."]
+    expect shown(sheet, ".share") == ["12,000 F", "12,000 F", "6,000 F"]
+    expect awa.open_tab("/").screen() == home_before
+
+    operator.send(Server.people.set_disabled(cheikh_id, false))
+    expect becomes_true(15s, () => marked(sheet).is_empty())
   })
 }
