@@ -1,10 +1,11 @@
 import test_tabs { BrowserTab, css }
-import server/scenarios { TestClient, becomes_true, wait }
+import server/scenarios { TestClient, anonymous, becomes_true, wait }
 import ./confirming { confirm_first, confirmed_share, first_quote, march }
 import ./main { play, shown }
 import ./people { id_of, invited }
 import ./requests { ask, asking, request_of }
 import ./truck { operator_with_truck }
+import ./account
 
 pub fn seen_plan(operator: TestClient, id: Str) -> Seen<Plan> {
   Seen.of(operator.send(Server.trips.sheet(id)).plan)
@@ -170,5 +171,29 @@ test "the sheet marks a disabled account, which stays on the trip" with scenario
 
     operator.send(Server.people.set_disabled(cheikh_id, false))
     expect becomes_true(15s, () => marked(sheet).is_empty())
+  })
+}
+
+test "a sheet that's still to go marks just those who can't see their day" (
+  switches: List<Bool>,
+  is_done: Bool,
+) with scenarios, test_tabs {
+  play(() => {
+    // Diarra doesn't fit, so she isn't on this trip.
+    names: List<Text> = ["Awa", "Binta", "Cheikh", "Diarra"]
+    operator = operator_with_truck()
+    for name in names { _ = asking(name, 3_000) }
+
+    id = confirm_first(operator)
+    for at, is_disabled in switches[..min(switches.size, 8)] {
+      operator.send(Server.people.set_disabled(id_of(operator, names[at % 4]), is_disabled))
+    }
+
+    if is_done { finish_today(operator, id) }
+    locked_out = names[..3].filter(name => {
+      anonymous().send(Server.account.sign_in("{name}@example.com", "a-password")) fails _
+    })
+
+    expect marked(operator.open_tab("/trips/{id}")) == if is_done { [] } else { locked_out }
   })
 }
