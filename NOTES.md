@@ -50,7 +50,7 @@ None.
 - The operator sees "Asks to come back" beside such a request, and the list of all loads names its neighborhood. They put it back, or decline. Declining clears the mark and keeps the reason, and the household may ask again.
 - A household that's set aside can still withdraw and make a new request, which goes to the back of the line. Disabling its account is the answer to abuse.
 - Disabling an account sets its waiting request aside, and it can't be put back until the account is enabled. If one is still in line from an earlier release, its load can't be confirmed until the operator sets it aside.
-- An account that's disabled stays on its confirmed trip, since taking it off would change its neighbors' shares. The operator can cancel the trip.
+- An account that's disabled stays on its confirmed trip, since taking it off would change its neighbors' shares. It can't see its day, so the sheet of a trip that's still to go marks it for the operator to phone.
 - A trip's day is today or later, in Dakar's time, and at most 90 days away. It can't be marked as done before that day.
 - Canceling a trip puts its households back in their old places. A trip that's done, or has a payment recorded, can't be canceled.
 - The app takes no payments. The operator ticks off who has paid.

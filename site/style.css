@@ -99,6 +99,7 @@ fieldset[name=code] { display: contents }
 .calendar { flex: none; display: grid; justify-items: center; min-width: 3.75rem; padding: 0.4rem; border-radius: var(--radius); line-height: 1.2; color: white; background: var(--blue) }
 .calendar strong { font-size: 1.5rem; color: var(--yellow) }
 .calendar small { color: inherit }
+.disabled-account { display: block; font-size: 0.875rem }
 @media print { .back, main header .row { display: none } }
 
 /* The welcome screen */

@@ -8,7 +8,7 @@ import ../share/neighborhoods { Neighborhood }
 import ./access
 import ./board { Household, household_for }
 import ./confirming { check_day }
-import ./state { State, Trip }
+import ./state { database, State, Trip }
 
 // What the operator's decisions about a trip depend on.
 pub data Plan { id: Text, day: time.Date, is_done: Bool }
@@ -47,6 +47,18 @@ export query sheet(staff: Staff, db: State, id: Text) -> TripSheet {
     price: trip.load.price,
     stops,
   }
+}
+
+// The requests on a trip that's still to go whose households can't sign in to see its day. This
+// isn't part of the sheet, since a query that takes `db` can't read accounts.
+export query disabled_on(_: Staff, id: Text) -> List<Text> {
+  (db, accounts) = (database.state(), database.members())
+  trip = saved_trip(db, id)
+  if trip.is_done { return [] }
+  trip.load.parts.map(part => part.tank.request_id).filter(request_id => {
+    db.requests.get(request_id) is some(request)
+      and accounts.get(request.household_id)?.disabled == true
+  })
 }
 
 export mutation set_paid(_: Staff, edit db: State, request_id: Text, id: Text, is_paid: Bool) {

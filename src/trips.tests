@@ -96,6 +96,7 @@ test "a household can't read or change a trip, even its own" with scenarios {
     id = confirm_first(operator)
     seen = seen_plan(operator, id)
     expect awa.send(Server.trips.sheet(id)) fails e and e.kind is :forbidden
+    expect awa.send(Server.trips.disabled_on(id)) fails e and e.kind is :forbidden
     expect awa.send(
       each(
         Server.trips.set_paid(request_of(awa).id, id, true),

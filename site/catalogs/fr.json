@@ -198,6 +198,7 @@
   "site/src/trip_screen.Say.owed: Still owed": "Reste dû",
   "site/src/trip_screen.Say.stops: Stops": "Arrêts",
   "site/src/trip_screen.Say.has_paid: {name} has paid": "{name} a payé",
+  "site/src/trip_screen.Say.disabled: Account disabled. Phone them with the day.": "Compte désactivé. Appelez ce ménage pour lui donner le jour.",
   "site/src/trips_screen.Say.title: Trips": "Tournées",
   "site/src/trips_screen.Say.households: Households": "Ménages",
   "site/src/trips_screen.Say.volume: Volume": "Volume",

@@ -22,12 +22,14 @@ table Say                     | text: Literal? {
   share                       | `Share`
   paid                        | `Paid`
   has_paid(name: Text)        | `{name} has paid`
+  disabled | `Account disabled. Phone them with the day.`
 }
 
 Say is translated
 
 view TripScreen(id: Text) at "/trips/{id}" in Shell {
   live sheet = await Server.trips.sheet(id)
+  live disabled_ids = await Server.trips.disabled_on(id)
   live collected = @sheet.stops.filter(stop => stop.is_paid).sum(stop => stop.share)
 
   <title>{@sheet.neighborhood.label}</title>
@@ -52,11 +54,11 @@ view TripScreen(id: Text) at "/trips/{id}" in Shell {
       <div><dt>{say(:collected)}</dt><dd>{francs(@collected)}</dd></div>
       <div><dt>{say(:owed)}</dt><dd>{francs(@sheet.price - @collected)}</dd></div>
     </dl>
-    <Stops trip_id={id} stops={@sheet.stops}/>
+    <Stops trip_id={id} stops={@sheet.stops} disabled_ids={@disabled_ids}/>
   </main>
 }
 
-view Stops(trip_id: Text, stops: List<Stop>) {
+view Stops(trip_id: Text, stops: List<Stop>, disabled_ids: List<Text>) {
   live columns = [
     data_table.column("household.name", say(:household), sortable: false, cell_class: "wrap"),
     data_table.column("household.liters", say(:volume), sortable: false),
@@ -68,7 +70,12 @@ view Stops(trip_id: Text, stops: List<Stop>) {
   <data_table.Table table={@table} label={say(:stops)}>
     view cell(stop, field) {
       match field {
-        "household.name" => <HouseholdLabel household={stop.household}/>
+        "household.name" => {
+          <HouseholdLabel household={stop.household}/>
+          if disabled_ids.has(stop.household.request_id) {
+            <strong class="disabled-account danger">{say(:disabled)}</strong>
+          }
+        }
         "household.liters" => "{liters(stop.household.liters)}"
         "share" => <strong class="share">{francs(stop.share)}</strong>
         else => <PaidBox trip_id={trip_id} stop={stop}/>
