@@ -173,6 +173,23 @@ test "a household asks, changes its limit and withdraws" with scenarios, test_ta
   })
 }
 
+test "both forms say what the operator sees of the limit, and what's kept"
+    with scenarios, test_tabs {
+  play(() => {
+    is_new = each(true, false)
+    tab = (if is_new { joined("awa") } else { asking("awa", 2_000) }).open_tab("/")
+    if not is_new { tab.click("Change") }
+    expect tab.has_text(css("form"), "The operator sees whether your share is within it.")
+    expect tab.is_visible("Your address, phone number and limit are kept after the trip.")
+
+    if not is_new { tab.click("Cancel") }
+    tab.click("Français")
+    if not is_new { tab.click("Modifier") }
+    expect tab.has_text(css("form"), "Le vidangeur voit si votre part le dépasse ou non.")
+    expect tab.has_text(css("form"), "votre plafond sont conservés après la tournée.")
+  })
+}
+
 test "a mistake is explained, and what was typed stays" with scenarios, test_tabs {
   play(() => {
     _ = operator_with_truck()

@@ -99,8 +99,9 @@
   "site/src/request_forms.Say.choose: Choose yours": "Choisissez le vôtre",
   "site/src/request_forms.Say.liters: Volume in liters": "Volume en litres",
   "site/src/request_forms.Say.liters_hint: Your best estimate. 1 m³ is 1,000 liters.": "Votre meilleure estimation. 1 m³ fait 1 000 litres.",
-  "site/src/request_forms.Say.limit_hint: Only you are shown this. You pay your share, and never more than this.": "Ce montant n’est montré qu’à vous. Vous payez votre part, et jamais plus que cela.",
+  "site/src/request_forms.Say.limit_hint: Only you are shown this amount. The operator sees whether your share is within it. You pay your share, and never more than this.": "Ce montant n’est montré qu’à vous. Le vidangeur voit si votre part le dépasse ou non. Vous payez votre part, et jamais plus que cela.",
   "site/src/request_forms.Say.address_hint: Only the operator sees your address and phone number.": "Seul le vidangeur voit votre adresse et votre numéro.",
+  "site/src/request_forms.Say.kept: Your address, phone number and limit are kept after the trip.": "Votre adresse, votre numéro de téléphone et votre plafond sont conservés après la tournée.",
   "site/src/request_forms.Say.preview: {neighbors, plural, =0 {Alone in a load} one {With # neighbor} other {With # neighbors}}, your share so far would be {share}. In a full truck, it's about {if_full}.": "{neighbors, plural, =0 {Sans voisin} one {Avec # voisin} other {Avec # voisins}}, votre part serait de {share} pour l’instant. Dans un camion plein, environ {if_full}.",
   "site/src/request_forms.Say.join: Join the line": "Rejoindre la file",
   "site/src/request_forms.Say.save: Save": "Enregistrer",

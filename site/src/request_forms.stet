@@ -15,10 +15,11 @@ table Say      | text: Literal? {
   liters       | `Volume in liters`
   liters_hint  | `Your best estimate. 1 m³ is 1,000 liters.`
   limit        | `The most you can pay, in francs`
-  limit_hint   | `Only you are shown this. You pay your share, and never more than this.`
+  limit_hint   | `Only you are shown this amount. The operator sees whether your share is within it. You pay your share, and never more than this.`
   address      | `Address or landmark`
   address_hint | `Only the operator sees your address and phone number.`
   phone        | `Phone number`
+  kept | `Your address, phone number and limit are kept after the trip.`
   preview(neighbors: Int, share: Text, if_full: Text) | `{neighbors, plural, =0 {Alone in a load} one {With # neighbor} other {With # neighbors}}, your share so far would be {share}. In a full truck, it's about {if_full}.`
   join         | `Join the line`
   save         | `Save`
@@ -134,4 +135,5 @@ view DetailFields(edit details: Draft<Details>, neighborhood: Neighborhood?) {
     required
   />
   <Field label={say(:phone)} type="tel" autocomplete="tel" value={edit @details.phone} required/>
+  <small class="muted">{say(:kept)}</small>
 }
