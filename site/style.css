@@ -88,7 +88,8 @@ fieldset[name=code] { display: contents }
 .review { padding: 1rem 1.25rem }
 .review p { flex: 1 1 18rem }
 .earlier { display: block; color: var(--muted-foreground) }
-.set-aside li { flex-wrap: wrap }
+.set-aside li { flex-wrap: wrap; align-items: center }
+.set-aside .row { flex: none; margin-inline-start: auto }
 .set-aside .household { flex: 1 1 14rem }
 .asking { white-space: normal; text-align: start; font-weight: 400 }
 

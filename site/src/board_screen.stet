@@ -41,10 +41,10 @@ view BoardScreen() at "/loads" in Shell {
       </div>
     }
     if not @with_asking.is_empty() {
-      <p class="alert warning row asking-back">
+      <div class="alert warning row asking-back">
         <span>{say(:asking_in)}</span>
         for place in @with_asking { <a href="/loads/{place}">{place.label}</a> }
-      </p>
+      </div>
     }
     <dl class="stats">
       <div><dt>{say(:households)}</dt><dd>{@households.size}</dd></div>

@@ -19,7 +19,7 @@ table Say      | text: Literal? {
   address      | `Address or landmark`
   address_hint | `Only the operator sees your address and phone number.`
   phone        | `Phone number`
-  kept | `Your address, phone number and limit are kept after the trip.`
+  kept         | `Your address, phone number and limit are kept after the trip.`
   preview(neighbors: Int, share: Text, if_full: Text) | `{neighbors, plural, =0 {Alone in a load} one {With # neighbor} other {With # neighbors}}, your share so far would be {share}. In a full truck, it's about {if_full}.`
   join         | `Join the line`
   save         | `Save`

@@ -22,7 +22,7 @@ table Say                     | text: Literal? {
   share                       | `Share`
   paid                        | `Paid`
   has_paid(name: Text)        | `{name} has paid`
-  disabled | `Account disabled. Phone them with the day.`
+  disabled                    | `Account disabled. Phone them with the day.`
 }
 
 Say is translated
