@@ -62,3 +62,21 @@ pub fn loads_in(db: State, neighborhood: Neighborhood) -> List<Load> {
 
   loads_of(db, line_in(db, neighborhood))
 }
+
+// It's none if the request is in no load.
+pub fn share_of(db: State, neighborhood: Neighborhood, request_id: Str) -> Int? {
+  claim match result {
+    some(share) => any load in loads_in(db, neighborhood) {
+      any part in load.parts { part.tank.request_id == request_id and part.share == share }
+    }
+    none => every load in loads_in(db, neighborhood) {
+      every part in load.parts { part.tank.request_id != request_id }
+    }
+  }
+
+  for load in loads_in(db, neighborhood) {
+    if load.part_for(request_id) is some(part) { return part.share }
+  }
+
+  none
+}

@@ -128,17 +128,16 @@ export mutation change(user: User, edit db: State, id: Text, change: Edit<Detail
   // It goes in its old place first, to find the share that it would have there.
   changed = Request { ..request, liters: details.liters, stage: :waiting }
   db.requests.put(id, changed)
-  if request.aside_reason() is some(reason)
-      and not (reason is :over_limit and has_share_within(db, id, changed, details.limit)) {
-    db.requests.put(id, Request { ..changed, stage: :asking_back(reason) })
+  if request.aside_reason() is some(reason) {
+    may_rejoin = reason is :over_limit
+      and lines.share_of(db, request.neighborhood, id) is some(share)
+      and share <= access.own(user, db.limits.get(id))
+    if not may_rejoin {
+      db.requests.put(id, Request { ..changed, stage: :asking_back(reason) })
+    }
   }
 
   details
-}
-
-fn has_share_within(db: State, id: Str, request: Request, limit: Francs) -> Bool {
-  lines.loads_in(db, request.neighborhood)
-    .any(load => load.part_for(id) is some(part) and part.share <= limit)
 }
 
 export mutation withdraw(user: User, edit db: State, id: Text) {

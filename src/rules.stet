@@ -5,7 +5,6 @@ import server/private_rows { Private }
 import server/store
 import ./lines
 import ./roles { Role }
-import ./shares { Part }
 import ./state { Stage, State }
 
 // ## Requests
@@ -58,9 +57,10 @@ pub fn returns_are_allowed(before: State, after: State, is_operator: Bool) -> Bo
     (some(was), some(now)) = (old_request, new_request) else return true
     reason = was.aside_reason() else return true
     if now.stage is not :waiting or is_operator { return true }
-    reason is :over_limit and lines.loads_in(after, now.neighborhood).any(load => {
-      load.part_for(id) is some(part) and is_within_limit(after, part)
-    })
+    reason is :over_limit
+      and lines.share_of(after, now.neighborhood, id) is some(share)
+      and saved_limit(after, id) is some(limit)
+      and share <= limit
   })
 }
 
@@ -96,13 +96,17 @@ pub fn shares_are_within_limits(before: State, after: State) -> Bool {
   after.trips.all_new_values(
     before.trips,
     trip => trip.load,
-    load => load.parts.all(part => is_within_limit(after, part)),
+    load => {
+      load.parts.all(part => {
+        saved_limit(after, part.tank.request_id) is some(limit) and part.share <= limit
+      })
+    },
   )
 }
 
-fn is_within_limit(db: State, part: Part) -> Bool {
-  stored = db.limits.get(part.tank.request_id) else return false
-  stored.read(private_rows.read_as(stored.owner)) is some(limit) and part.share <= limit
+fn saved_limit(db: State, request_id: Str) -> Int? {
+  stored = try db.limits.get(request_id)
+  try stored.read(private_rows.read_as(stored.owner))
 }
 
 // Load's own `where` keeps its volume within its capacity, and its shares adding up to its price.
