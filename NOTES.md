@@ -1,7 +1,7 @@
 # Notes
 
 ## Open questions for the owner
-None.
+1. **What reason should a household read after its account was disabled and then enabled?** Disabling sets its waiting request aside as "can't be reached", so it's told to check its phone number. The alternative is a fourth reason, which says that the account was disabled.
 
 ## Rules that must always hold
 **Who may see and do what**
@@ -49,7 +49,7 @@ None.
 - A request that's set aside is in no load, and its household sees the reason. Sending it again saves its changes. If it was set aside for its limit, and the share that it would have in its old place is within its new limit, it rejoins there at once. Otherwise it stays aside and asks to come back, as it does if its tank no longer fits the truck.
 - The operator sees "Asks to come back" beside such a request, and the list of all loads names its neighborhood. They put it back, or decline. Declining clears the mark and keeps the reason, and the household may ask again.
 - A household that's set aside can still withdraw and make a new request, which goes to the back of the line. Disabling its account is the answer to abuse.
-- Disabling an account sets its waiting request aside, and it can't be put back until the account is enabled. If one is still in line from an earlier release, its load can't be confirmed until the operator sets it aside.
+- Disabling an account sets its waiting request aside, and it can't be put back until the account is enabled. If it was asking to come back, that stays until the operator decides. If one is still in line from an earlier release, its load can't be confirmed until the operator sets it aside.
 - An account that's disabled stays on its confirmed trip, since taking it off would change its neighbors' shares. It can't see its day, so the sheet of a trip that's still to go marks it for the operator to phone.
 - A trip's day is today or later, in Dakar's time, and at most 90 days away. It can't be marked as done before that day.
 - Canceling a trip puts its households back in their old places. A trip that's done, or has a payment recorded, can't be canceled.
