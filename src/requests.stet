@@ -125,7 +125,8 @@ export mutation change(user: User, edit db: State, id: Text, change: Edit<Detail
   db.limits.put(id, Private(user.id, details.limit))
   db.contacts.put(id, Private(user.id, details.contact()))
 
-  // It goes in its old place first, to find the share that it would have there.
+  // It goes in its old place first, to find the share that it would have there. The limit is read
+  // back from its row, since that's the one that the rules judge.
   changed = Request { ..request, liters: details.liters, stage: :waiting }
   db.requests.put(id, changed)
   if request.aside_reason() is some(reason) {
