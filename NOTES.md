@@ -1,7 +1,7 @@
 # Notes
 
 ## Open questions for the owner
-1. **What reason should a household read after its account was disabled and then enabled?** Disabling sets its waiting request aside as "can't be reached", so it's told to check its phone number. The alternative is a fourth reason, which says that the account was disabled.
+None.
 
 ## Rules that must always hold
 **Who may see and do what**
@@ -13,7 +13,9 @@
 
 **Loads and shares**
 - A load never holds more than the truck does. So a capacity that's too small for a trip is refused, until that trip is done or canceled.
-- Everyone in a load is from the same neighborhood, and the oldest request is placed first.
+- Everyone in a load is from the same neighborhood. Its line's loads place the oldest request first.
+- Every trip was one of its line's loads, or its suggestion, when it was confirmed.
+- A suggestion leaves a candidate out only if no working group has both that candidate and the older ones that were chosen.
 - The shares of a load add up to exactly the trip's price, and each is within a franc of its part by volume.
 - No confirmed share is more than its household's limit.
 - A confirmed share never changes, and nobody is on two trips for one request.
@@ -24,6 +26,7 @@
 
 **Privacy**
 - Nobody is shown another household's limit, and a household isn't told whether a neighbor can afford its share.
+- Until the operator acts, a neighbor's limit makes no difference to anything that a household sees, except when that neighbor rejoins the line. So a household never sees a suggestion, or whether there is one.
 - Only a household and the operators see its address and phone number.
 
 ## Other rules that a user would notice
@@ -32,7 +35,7 @@
 - Each request goes in the first load with room, so a small tank can top up a load that an older, larger one didn't fit. Nobody is displaced by a newer request.
 - If a household can't afford its share, its load waits, and it's told why. It can raise its limit, wait for more neighbors or withdraw, and the operator can set it aside.
 - Shares go by the estimated volumes, whatever a tank turns out to hold. A tank that's larger than the truck can't be requested.
-- The operator sees whether each share is within its limit, and not the limit. One who tries about 20 prices can still find a limit to the franc, and nothing limits or records the prices that they try.
+- The operator sees whether each share is within its limit, and any suggestion, but not the limit. One who tries about 20 prices can still find a limit to the franc, and nothing limits or records the prices that they try.
 - Addresses, phone numbers and limits are kept for good after a trip, and operators still see the address and phone number on its sheet. Nobody can delete an account once it's in use.
 - A franc that can't be divided falls to the newer request, so two equal tanks may pay a franc apart.
 - Volumes are whole liters, from 100 to 100,000. Money is whole CFA francs, from 1 to 10,000,000.
@@ -49,10 +52,21 @@
 - A request that's set aside is in no load, and its household sees the reason. Sending it again saves its changes. If it was set aside for its limit, and the share that it would have in its old place is within its new limit, it rejoins there at once. Otherwise it stays aside and asks to come back, as it does if its tank no longer fits the truck.
 - The operator sees "Asks to come back" beside such a request, and the list of all loads names its neighborhood. They put it back, or decline. Declining clears the mark and keeps the reason, and the household may ask again.
 - A household that's set aside can still withdraw and make a new request, which goes to the back of the line. Disabling its account is the answer to abuse.
-- Disabling an account sets its waiting request aside, and it can't be put back until the account is enabled. If it was asking to come back, that stays until the operator decides. If one is still in line from an earlier release, its load can't be confirmed until the operator sets it aside.
+- Disabling an account sets its waiting request aside, and so does canceling its trip. Both give the reason that the account was disabled, which the operator can't choose. It can't be put back until the account is enabled. One that was already aside keeps its reason. If it was asking to come back, that stays until the operator decides. If one is still in line from an earlier release, neither its load nor a suggestion that has it can be confirmed until the operator sets it aside.
 - An account that's disabled stays on its confirmed trip, since taking it off would change its neighbors' shares. It can't see its day, so the sheet of a trip that's still to go marks it for the operator to phone.
 - A trip's day is today or later, in Dakar's time, and at most 90 days away. It can't be marked as done before that day.
 - Canceling a trip puts its households back in their old places. A trip that's done, or has a payment recorded, can't be canceled.
 - The app takes no payments. The operator ticks off who has paid.
 - Nobody is sent a message about a trip. A household sees it on its page, and the operator has its phone number.
 - An operator's account can't make a request. One that was promoted with a request in an earlier release keeps both, and its role can still be changed.
+
+**The suggested load**
+- A neighborhood is stuck if it has loads, none is affordable to all its members, and no review is due. Only then is one group suggested, or the operator told that none works.
+- The candidates are the 12 oldest waiting households whose tank fits the truck, and whose limit covers their part of a full truck (price × volume ÷ capacity, rounded down).
+- A group works if it has two or more candidates, fits the truck, and has every share within its limit. Of two that work, the winner has the oldest candidate who is in only one of them, even if it's less full.
+- The operator sees it above the loads, with its households, their shares and whom it would pass over, and can't pick its members. The list of all loads marks it, and counts it as ready.
+- It's confirmed with the same checks as any load, and only while it's still the suggestion. So a press is refused if the same households have since become an ordinary load, or the other way around. Everyone else keeps their place, and no review is needed.
+- It has its own typed day, which it keeps even if all its households change, or it leaves the screen and returns. If its households or shares have changed on the screen, the first press is stopped. A change only in whom it would pass over stops nothing. Once it's confirmed on that screen, the next suggestion is new, and starts at tomorrow.
+- Confirming it passes over each request there that was in a load, isn't on the trip, and is older than someone who is. Canceling that trip takes its one back. The count survives changes and setting aside, and a new request starts at none.
+- While a request is unconfirmed, the operator sees that count beside its name. Its household reads that a load was booked without it and that it keeps its place, with no reason or count.
+- Each household in a load is told, whatever its neighbors' limits, that its load may wait on others, and that it may be booked with different neighbors at a different share, never over its limit.
