@@ -1,19 +1,24 @@
-// earlier_data/ is a data folder from the release before anyone could ask to come back. In it, Awa
-// and Binta wait in Yoff with 4,000 liters each, Binta has been made an operator, and Cheikh, with
-// 2,000 liters, is set aside because the truck can't get there.
+// Each of these folders was saved by an earlier release's own server.
 import server/scenarios { kill, start_build, wait, write_file }
 import ./account { signed_in }
 import ./board
-import ./confirming { first_quote }
+import ./confirming { booked_day, first_quote, march }
 import ./main { play }
 import ./people { id_of }
 import ./requests { change_request, request_of }
 
+// This is from before anyone could ask to come back. In it, Awa and Binta wait in Yoff with 4,000
+// liters each, Binta has been made an operator, and Cheikh, with 2,000 liters, is set aside because
+// the truck can't get there.
 const earlier_data = embed "earlier_data/"
 
-fn start_on_earlier_data() {
+// In this, Awa, Binta and Coumba are stuck in Yoff, and Dame, who asked after them, is booked for
+// March 5. Fatou's account was disabled and then enabled. Omar and Cheikh are set aside too.
+const data_before_suggestions = embed "data_before_suggestions/"
+
+fn start_on(folder: [(Str, [u8])]) {
   kill()
-  for (name, bytes) in earlier_data { write_file("data/{name}", bytes) }
+  for (name, bytes) in folder { write_file("data/{name}", bytes) }
 
   start_build(1, [])
 
@@ -24,7 +29,7 @@ fn start_on_earlier_data() {
 test "a request that an earlier release set aside keeps its reason, and isn't asking to come back"
     with scenarios {
   play(() => {
-    start_on_earlier_data()
+    start_on(earlier_data)
     (operator, cheikh) = (signed_in("admin"), signed_in("Cheikh"))
     expect request_of(cheikh).standing is :set_aside(:out_of_area)
     expect operator.send(Server.board.one(:yoff)).set_aside is [aside]
@@ -40,7 +45,7 @@ test "a request that an earlier release set aside keeps its reason, and isn't as
 test "someone whom an earlier release promoted keeps role and request, and can be given any role"
     with scenarios {
   play(() => {
-    start_on_earlier_data()
+    start_on(earlier_data)
     (admin, binta) = (signed_in("admin"), signed_in("Binta"))
     expect binta.send(Server.account.me()).role is :operator
     change_request(binta, liters: 6_000)
@@ -51,5 +56,16 @@ test "someone whom an earlier release promoted keeps role and request, and can b
     admin.send(Server.people.set_role(id, :operator))
     admin.send(Server.people.set_role(id, :household))
     expect admin.send(Server.people.set_role(id, :operator)) fails e and e.kind is :invalid
+  })
+}
+
+test "data from before suggestions opens with the same reasons and trips" with scenarios {
+  play(() => {
+    start_on(data_before_suggestions)
+    line = signed_in("admin").send(Server.board.one(:yoff))
+    expect line.set_aside.map(it => it.reason) == [:unreachable, :over_limit, :out_of_area]
+    expect request_of(signed_in("Fatou")).standing is :set_aside(:unreachable)
+    expect request_of(signed_in("Cheikh")).standing is :asking_back(:out_of_area)
+    expect booked_day(signed_in("Dame")) == march(5)
   })
 }
