@@ -75,7 +75,7 @@ fieldset[name=code] { display: contents }
 .load-state { justify-content: space-between }
 
 .load-body { display: grid; gap: 1.25rem 2rem; align-items: start; grid-template-columns: minmax(0, 1fr) }
-@media (min-width: 62rem) { .load-body { grid-template-columns: 17rem minmax(0, 1fr) } }
+@media (min-width: 70rem) { .load-body { grid-template-columns: 17rem minmax(0, 1fr) } }
 
 .household { display: grid; overflow-wrap: anywhere }
 .household small { white-space: normal; color: var(--muted-foreground); font-weight: 400 }

@@ -78,3 +78,26 @@ test "a load of many households is listed whole" with scenarios, test_tabs {
     expect shown(operator.open_tab("/loads/yoff"), ".share") == List.filled(30, "1,000 F")
   })
 }
+
+test "on a wide screen each member of a load has one row, and on a phone a card"
+    with scenarios, test_tabs {
+  set_time_limit(2m)
+  play(() => {
+    operator = operator_with_truck()
+    _ = (asking("Awa", 6_000), asking("Binta", 2_000, limit: 1))
+    tab = operator.open_tab("/loads/yoff")
+    if each(false, true) { tab.click("Français") }
+    for width in [1_200, 1_000, 390] {
+      tab.resize(width, 900)
+      card = tab.bounding_box(css(".proposal"))
+      for number in 1..=2 {
+        row = "tbody tr:nth-child({number})"
+        name = tab.bounding_box(css("{row} .household"))
+        share = tab.bounding_box(css("{row} .share"))
+        expect (share.y < name.y + name.height) == (width > 390)
+        button = tab.bounding_box(css("{row} button"))
+        expect button.x + button.width < card.x + card.width - 10.0
+      }
+    }
+  })
+}

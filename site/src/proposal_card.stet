@@ -95,7 +95,7 @@ view Members(members: List<Member>, label: Str) {
   ]
   live table = data_table.table(members, it => it.household.request_id, @columns, whole_load)
 
-  <data_table.Table table={@table} label={label} class="in-pane">
+  <data_table.Table table={@table} label={label}>
     view cell(member, field) {
       match field {
         "household.name" => <HouseholdLabel household={member.household}/>
