@@ -24,6 +24,13 @@ pub fn id_of(staff: TestClient, name: Str) -> Text {
   copy (everyone.first_where(it => it.email == "{name}@example.com") else panic("not listed")).id
 }
 
+// This also signs them out.
+pub fn disable_and_enable(staff: TestClient, name: Str) {
+  for is_disabled in [true, false] {
+    staff.send(Server.people.set_disabled(id_of(staff, name), is_disabled))
+  }
+}
+
 test "an admin invites an operator, demotes them, and disables them" with scenarios, test_tabs {
   play(() => {
     (office, since) = (signed_in("admin").open_tab("/account"), checkpoint())

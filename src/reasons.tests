@@ -3,29 +3,38 @@
 import test_tabs { BrowserTab, css, wait }
 import server/scenarios
 import ../share/reasons { Reason }
+import ./account { signed_in }
+import ./confirming { confirm_first }
 import ./main { play, shown }
+import ./people { disable_and_enable, id_of }
 import ./requests { asking, change_request, request_of }
+import ./setting_aside
+import ./trips { seen_plan }
 import ./truck { operator_with_truck }
 
 type Language = english | french
 
 // A new reason doesn't compile until it has its rows in both tables.
 table operator_reads(reason: Reason, language: Language) -> Str {
-  :over_limit  | :english => "Their share is over their limit"
-  :unreachable | :english => "They can't be reached"
-  :out_of_area | :english => "The truck can't get there"
-  :over_limit  | :french  => "Sa part dépasse son plafond"
-  :unreachable | :french  => "Il est injoignable"
-  :out_of_area | :french  => "Le camion ne peut pas y accéder"
+  :over_limit       | :english => "Their share is over their limit"
+  :unreachable      | :english => "They can't be reached"
+  :out_of_area      | :english => "The truck can't get there"
+  :account_disabled | :english => "Their account was disabled"
+  :over_limit       | :french  => "Sa part dépasse son plafond"
+  :unreachable      | :french  => "Il est injoignable"
+  :out_of_area      | :french  => "Le camion ne peut pas y accéder"
+  :account_disabled | :french  => "Son compte a été désactivé"
 }
 
 table household_reads(reason: Reason, language: Language) -> Str {
-  :over_limit  | :english => "Your share was over your limit, which held up your neighbors."
-  :unreachable | :english => "They couldn't reach you. Check your phone number."
-  :out_of_area | :english => "The truck can't get to your address."
-  :over_limit  | :french  => "Votre part dépassait votre plafond, ce qui retardait vos voisins."
-  :unreachable | :french  => "Il n’a pas pu vous joindre. Vérifiez votre numéro."
-  :out_of_area | :french  => "Le camion ne peut pas accéder à votre adresse."
+  :over_limit       | :english => "Your share was over your limit, which held up your neighbors."
+  :unreachable      | :english => "They couldn't reach you. Check your phone number."
+  :out_of_area      | :english => "The truck can't get to your address."
+  :account_disabled | :english => "Your request was set aside because your account was disabled."
+  :over_limit       | :french  => "Votre part dépassait votre plafond, ce qui retardait vos voisins."
+  :unreachable      | :french  => "Il n’a pas pu vous joindre. Vérifiez votre numéro."
+  :out_of_area      | :french  => "Le camion ne peut pas accéder à votre adresse."
+  :account_disabled | :french  => "Votre demande a été mise de côté parce que votre compte avait été désactivé."
 }
 
 fn reasons_on(home: BrowserTab, language: Language) -> List<Reason> {
@@ -37,11 +46,15 @@ test "each household reads the reason that was chosen for it, and the operator r
   play(() => {
     language = each(Language.english, Language.french)
     operator = operator_with_truck()
-    households = Reason.all.map(reason => asking(reason.name, 2_000, limit: 1))
+    for reason in Reason.all { _ = asking(reason.name, 2_000, limit: 1) }
+
+    disable_and_enable(operator, "account_disabled")
+    households = Reason.all.map(reason => signed_in(reason.name))
     office = operator.open_tab("/loads/yoff")
     if language is :french { office.click("Français") }
-    for reason in Reason.all {
+    for reason in [Reason.over_limit, Reason.unreachable, Reason.out_of_area] {
       office.click(css(".proposal button[aria-label*='{reason.name}']"))
+      expect office.count(css("dialog [type=radio]")) == 3
       office.click(operator_reads(reason, language))
       office.click(css("dialog button.primary"))
       wait(1s)
@@ -61,5 +74,34 @@ test "each household reads the reason that was chosen for it, and the operator r
       expect shown(office, "{row} strong") == [reason.name]
       expect shown(office, "{row} .badge:not(.warning)") == [operator_reads(reason, language)]
     }
+  })
+}
+
+test "disabling an account, or canceling its trip, gives a reason that never rejoins by itself"
+    with scenarios {
+  play(() => {
+    (operator, _) = (operator_with_truck(), asking("awa", 2_000))
+    trip_id = if each(false, true) { some(confirm_first(operator)) } else { none }
+    operator.send(Server.people.set_disabled(id_of(operator, "awa"), true))
+    if trip_id is some(id) { operator.send(Server.trips.cancel(seen_plan(operator, id))) }
+    operator.send(Server.people.set_disabled(id_of(operator, "awa"), false))
+
+    awa = signed_in("awa")
+    expect request_of(awa).standing is :set_aside(:account_disabled)
+    change_request(awa, limit: 90_000)
+    expect request_of(awa).standing is :asking_back(:account_disabled)
+  })
+}
+
+test "the operator can't say that an account was disabled, and disabling keeps an earlier reason"
+    with scenarios {
+  play(() => {
+    (operator, id) = (operator_with_truck(), request_of(asking("awa", 2_000)).id)
+    expect operator.send(Server.setting_aside.set_aside(id, :account_disabled)) fails e
+      and e.message == "That reason can't be chosen."
+
+    operator.send(Server.setting_aside.set_aside(id, :out_of_area))
+    disable_and_enable(operator, "awa")
+    expect request_of(signed_in("awa")).standing is :set_aside(:out_of_area)
   })
 }

@@ -2,12 +2,16 @@
 // its place in line for when it comes back.
 import calls
 import server/backend { Staff, Tx }
-import ../share/reasons { Reason }
+import ../share/reasons { Reason, reasons_to_choose }
 import ./access
 import ./lines
 import ./state { Request, Stage, State }
 
 export mutation set_aside(staff: Staff, edit db: State, id: Text, reason: Reason) {
+  claim if reason is :account_disabled { fails }
+
+  if not reasons_to_choose.has(reason) { fail calls.invalid("That reason can't be chosen.") }
+
   request = unconfirmed_request(db, id)
   if reason is :over_limit and not is_over_limit(db, staff, id, request) {
     fail calls.invalid("This household's share isn't over its limit.")
@@ -43,7 +47,7 @@ export mutation decline(_: Staff, edit db: State, id: Text) {
 pub fn set_aside_disabled(_: Staff, edit db: State, household_id: Str) {
   (id, request) = db.requests.find(it => it.open, household_id) else return
   if request.stage is :waiting {
-    db.requests.put(id, Request { ..request, stage: :set_aside(:unreachable) })
+    db.requests.put(id, Request { ..request, stage: :set_aside(:account_disabled) })
   }
 }
 

@@ -121,7 +121,7 @@ test "only an operator takes a request out of the line" {
 
 test "only an operator puts a request back, unless it was over its limit and no longer is" {
   rule = "only an operator puts a request back, unless it was over its limit and no longer is"
-  reason: Reason = each(:over_limit, :unreachable, :out_of_area)
+  reason: Reason = each(:over_limit, :unreachable, :out_of_area, :account_disabled)
   var before = two_waiting()
   set_stage(edit before, "awa", each(:set_aside(reason), :asking_back(reason)))
   expect broken_rule(before, "moussa", db => set_stage(edit db, "awa", :waiting)) is none

@@ -116,7 +116,7 @@ export mutation cancel(staff: Staff, edit db: State, edit tx: Tx, seen: Seen<Pla
 
     var request = db.requests.get(part.tank.request_id) else panic("a trip's requests are kept")
     request.stage = if access.is_disabled(tx, request) {
-      :set_aside(:unreachable)
+      :set_aside(:account_disabled)
     } else {
       :waiting
     }

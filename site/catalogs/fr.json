@@ -127,6 +127,7 @@
   "site/src/set_aside.Say.over_limit: Their share is over their limit": "Sa part dépasse son plafond",
   "site/src/set_aside.Say.unreachable: They can't be reached": "Il est injoignable",
   "site/src/set_aside.Say.out_of_area: The truck can't get there": "Le camion ne peut pas y accéder",
+  "site/src/set_aside.Say.account_disabled: Their account was disabled": "Son compte a été désactivé",
   "site/src/set_aside.Say.accept: Set aside": "Mettre de côté",
   "site/src/set_aside.Say.list_title: Set aside": "Mis de côté",
   "site/src/set_aside.Say.put_back: Put back": "Remettre",
@@ -163,6 +164,7 @@
   "site/src/standing_card.Say.was_over_limit: Your share was over your limit, which held up your neighbors.": "Votre part dépassait votre plafond, ce qui retardait vos voisins.",
   "site/src/standing_card.Say.was_unreachable: They couldn't reach you. Check your phone number.": "Il n’a pas pu vous joindre. Vérifiez votre numéro.",
   "site/src/standing_card.Say.was_out_of_area: The truck can't get to your address.": "Le camion ne peut pas accéder à votre adresse.",
+  "site/src/standing_card.Say.was_disabled: Your request was set aside because your account was disabled.": "Votre demande a été mise de côté parce que votre compte avait été désactivé.",
   "site/src/standing_card.Say.may_rejoin: Send your request again. If your limit then covers your share, you get your old place back at once. If not, it's up to the operator.": "Renvoyez votre demande. Si votre plafond couvre alors votre part, vous retrouvez aussitôt votre place. Sinon, cela dépend du vidangeur.",
   "site/src/standing_card.Say.may_ask: To ask to come back, send your request again. It's up to the operator.": "Pour demander à revenir, renvoyez votre demande. Cela dépend du vidangeur.",
   "site/src/standing_card.Say.has_asked: You've asked to come back. The operator will decide.": "Vous avez demandé à revenir. Le vidangeur décidera.",
@@ -354,6 +356,7 @@
   "text: That name or email address already has an account.": "Ce nom ou cet e-mail a déjà un compte.",
   "text: That name or email address already has an account. If it's yours, sign in.": "Ce nom ou cet e-mail a déjà un compte. Si c’est le vôtre, connectez-vous.",
   "text: That password is too common.": "Ce mot de passe est trop courant.",
+  "text: That reason can't be chosen.": "Cette raison ne peut pas être choisie.",
   "text: That request has been confirmed.": "Cette demande a été confirmée.",
   "text: That request has been withdrawn.": "Cette demande a été retirée.",
   "text: That trip has been canceled.": "Cette tournée a été annulée.",

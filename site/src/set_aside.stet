@@ -2,7 +2,7 @@
 import icons { Icon }
 import messages
 import widgets/dialog
-import ../../share/reasons { Reason }
+import ../../share/reasons { Reason, reasons_to_choose }
 import ../../src/board { Household, SetAside }
 import ../../src/setting_aside
 import ./household_label { HouseholdLabel }
@@ -14,6 +14,7 @@ table Say                    | text: Literal? {
   over_limit                 | `Their share is over their limit`
   unreachable                | `They can't be reached`
   out_of_area                | `The truck can't get there`
+  account_disabled | `Their account was disabled`
   cancel                     | `Cancel`
   accept                     | `Set aside`
   list_title                 | `Set aside`
@@ -30,12 +31,13 @@ table wording(reason: Reason) -> Say {
   :over_limit  => :over_limit
   :unreachable => :unreachable
   :out_of_area => :out_of_area
+  :account_disabled => :account_disabled
 }
 
 pub view SetAsideButton(household: Household, is_over_limit: Bool = false) {
   var is_asking = false
   live label = say(:set_aside(household.name))
-  live reasons = Reason.all.filter(reason => is_over_limit or reason is not :over_limit)
+  live reasons = reasons_to_choose.filter(reason => is_over_limit or reason is not :over_limit)
 
   <button class="ghost icon" aria-label={@label} title={@label} on.click={@is_asking = true}>
     <Icon name={icons.user_round_minus}/>

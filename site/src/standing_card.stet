@@ -22,6 +22,7 @@ table Say                   | text: Literal? {
   was_over_limit            | `Your share was over your limit, which held up your neighbors.`
   was_unreachable           | `They couldn't reach you. Check your phone number.`
   was_out_of_area           | `The truck can't get to your address.`
+  was_disabled | `Your request was set aside because your account was disabled.`
   may_rejoin                | `Send your request again. If your limit then covers your share, you get your old place back at once. If not, it's up to the operator.`
   may_ask                   | `To ask to come back, send your request again. It's up to the operator.`
   has_asked                 | `You've asked to come back. The operator will decide.`
@@ -39,6 +40,7 @@ table explanation(reason: Reason) -> Say {
   :over_limit  => :was_over_limit
   :unreachable => :was_unreachable
   :out_of_area => :was_out_of_area
+  :account_disabled => :was_disabled
 }
 
 pub view StandingCard(request: OwnRequest) {
