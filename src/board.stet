@@ -10,6 +10,8 @@ import ./filling { Load }
 import ./lines
 import ./reviews { NewShares }
 import ./state { State }
+import ./suggestions
+import ./suggestions { Search }
 
 pub data Household {
   key request_id: Text,
@@ -31,11 +33,15 @@ pub Member is fields.Fields
 // A load that hasn't been confirmed. It has at least one member, and the oldest is first.
 pub data Proposal { quote: Quote, price: Int, members: List<Member> }
 
+// If no load can go, the operator is offered one that can, or told that there's none.
+pub type Advice = not_stuck | no_group | suggested(load: Proposal, passed_over: List<Household>)
+
 pub data SetAside { household: Household, reason: Reason, is_asking: Bool }
 
 pub data Line {
   key neighborhood: Neighborhood,
   loads: List<Proposal>,
+  advice: Advice,
   review: NewShares?,
   // Those who are waiting but in no load, since there's no truck or their tank doesn't fit it.
   unplaced: List<Household>,
@@ -90,11 +96,23 @@ fn line_for(db: State, staff: Staff, neighborhood: Neighborhood) -> Line {
   Line {
     neighborhood,
     loads: loads.map(load => proposal_for(db, staff, neighborhood, load)),
+    advice: advice_for(db, staff, neighborhood, suggestions.search(db, neighborhood, tanks, loads)),
     review: reviews.pending(db, staff, neighborhood),
     unplaced: tanks
       .filter(tank => not placed.has(tank.request_id))
       .map(tank => household_for(db, staff, tank.request_id)),
     set_aside: set_aside_in(db, staff, neighborhood),
+  }
+}
+
+fn advice_for(db: State, staff: Staff, neighborhood: Neighborhood, search: Search) -> Advice {
+  match search {
+    :not_stuck => :not_stuck
+    :no_group => :no_group
+    :found(load, passed_over_ids) => :suggested(
+      proposal_for(db, staff, neighborhood, load),
+      passed_over_ids.map(id => household_for(db, staff, id)),
+    )
   }
 }
 

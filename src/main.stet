@@ -22,6 +22,7 @@ import ./secrecy
 import ./setting_aside
 import ./state
 import ./state { database }
+import ./suggestions
 import ./trips
 
 // Only these can look inside a saved limit or address.
@@ -30,7 +31,11 @@ claim never uses private_rows.read_as except [
   access.can_afford,
   access.contact_for,
   state.State.rules,
+  suggestions.search,
 ]
+
+// A suggestion depends on everyone's limits, so nothing that a household can call looks for one.
+claim never uses suggestions.search except [board.all, board.one]
 
 // Someone else's address is only read by these queries, which are for operators. So no mutation can
 // copy it to where a neighbor would see it.
