@@ -20,6 +20,7 @@ pub data Household {
   phone: Text,
   liters: Int,
   asked_at: Moment,
+  times_passed_over: Int,  // It's 0 while the request is on a trip.
 }
 
 pub Household is fields.Fields
@@ -110,7 +111,7 @@ fn advice_for(db: State, staff: Staff, neighborhood: Neighborhood, search: Searc
     :not_stuck => :not_stuck
     :no_group => :no_group
     :found(load, passed_over_ids) => :suggested(
-      proposal_for(db, staff, neighborhood, load),
+      proposal_for(db, staff, neighborhood, load, is_suggestion: true),
       passed_over_ids.map(id => household_for(db, staff, id)),
     )
   }
@@ -124,7 +125,7 @@ fn set_aside_in(db: State, staff: Staff, neighborhood: Neighborhood) -> List<Set
   })
 }
 
-fn proposal_for(db: State, staff: Staff, neighborhood: Neighborhood, load: Load) -> Proposal {
+fn proposal_for(db: State, staff: Staff, neighborhood: Neighborhood, load: Load, is_suggestion: Bool = false) -> Proposal {
   review = db.reviews.get(neighborhood.name)
   members = load.parts.map(part => Member {
     household: household_for(db, staff, part.tank.request_id),
@@ -133,7 +134,7 @@ fn proposal_for(db: State, staff: Staff, neighborhood: Neighborhood, load: Load)
     can_afford: access.can_afford(db, staff, part),
   })
 
-  Proposal { quote: Quote(neighborhood, load), price: load.price, members }
+  Proposal { quote: Quote(neighborhood, load, is_suggestion: is_suggestion), price: load.price, members }
 }
 
 pub fn household_for(db: State, staff: Staff, request_id: Str) -> Household {
@@ -146,5 +147,6 @@ pub fn household_for(db: State, staff: Staff, request_id: Str) -> Household {
     phone: contact.phone,
     liters: request.liters,
     asked_at: request.asked_at,
+    times_passed_over: if request.trip_id() is none { db.times_passed_over(request_id) } else { 0 },
   }
 }

@@ -8,14 +8,22 @@ import ./access
 import ./filling { Load }
 import ./lines
 import ./state { State, Trip }
+import ./suggestions
 
 pub data QuotedShare { request_id: Text, liters: Int, share: Int }
 
-// What the operator agrees to by confirming a load.
-pub data Quote { neighborhood: Neighborhood, capacity: Int, shares: List<QuotedShare> }
+// What the operator agrees to by confirming a load. The same households can be an ordinary load at
+// one moment and the suggestion at the next, and only a suggestion passes anyone over.
+pub data Quote {
+  neighborhood: Neighborhood,
+  capacity: Int,
+  shares: List<QuotedShare>,
+  is_suggestion: Bool = false,
+}
 
-pub fn Quote.new(neighborhood: Neighborhood, load: Load) -> Quote {
+pub fn Quote.new(neighborhood: Neighborhood, load: Load, is_suggestion: Bool = false) -> Quote {
   claim result.neighborhood == neighborhood and result.capacity == load.capacity
+  claim result.is_suggestion == is_suggestion
   claim result.shares.map(it => (it.request_id, it.liters, it.share))
     == load.parts.map(part => (part.tank.request_id, Int(part.tank.liters), part.share))
 
@@ -25,7 +33,7 @@ pub fn Quote.new(neighborhood: Neighborhood, load: Load) -> Quote {
     share: part.share,
   })
 
-  Quote { neighborhood, capacity: load.capacity, shares }
+  Quote { neighborhood, capacity: load.capacity, shares, is_suggestion }
 }
 
 // Returns the trip's id.
@@ -39,21 +47,21 @@ export mutation confirm(
   // The trip has just the shares that the operator was shown, on the day that they chose.
   claim if succeeds {
     db.trips.row(result) is some(trip)
-      and Quote(trip.neighborhood, trip.load) == seen.value
+      and Quote(trip.neighborhood, trip.load, is_suggestion: seen.value.is_suggestion) == seen.value
       and trip.day == day
   }
 
   // Nothing else stands in the way of a fair confirmation.
   claim if (old db).reviews.row(seen.value.neighborhood.name) is none
       and check_day(day, (old tx).now) returns _
-      and load_as_seen(old db, seen) returns load
+      and load_as_seen(old db, seen) returns (load, _)
       and check_nobody_is_disabled(old db, old tx, load) returns _
       and load.parts.all(part => access.can_afford(old db, staff, part)) {
     succeeds
   }
 
   neighborhood = seen.value.neighborhood
-  load = load_as_seen(db, seen)
+  (load, passed_over_ids) = load_as_seen(db, seen)
   if db.reviews.has(neighborhood.name) {
     fail calls.invalid("A household has withdrawn. Review the new shares before you confirm.")
   }
@@ -66,25 +74,46 @@ export mutation confirm(
   check_day(day, tx.now)
   trip_id = tx.new_id()
   db.set_stages(load, :confirmed(trip_id))
-  db.trips.insert(trip_id, Trip { neighborhood, day, load })
+  db.trips.insert(trip_id, Trip { neighborhood, day, load, passed_over_ids })
   trip_id
 }
 
-// The quote comes from the browser, so it only picks among the loads that the server has filled.
-fn load_as_seen(db: State, seen: Seen<Quote>) -> Load {
-  claim succeeds == lines.loads_in(db, seen.value.neighborhood)
-    .any(load => Quote(seen.value.neighborhood, load) == seen.value)
-  claim if succeeds { lines.loads_in(db, seen.value.neighborhood).has(result) }
-  claim if succeeds { Quote(seen.value.neighborhood, result) == seen.value }
+// The quote comes from the browser, so it only picks among the loads that the server has filled or
+// suggested. This returns that load, and whom it passes over.
+fn load_as_seen(db: State, seen: Seen<Quote>) -> (Load, List<Text>) {
+  spec place = seen.value.neighborhood
+  claim succeeds
+    == (lines.loads_in(db, place).any(load => Quote(place, load) == seen.value)
+      or (suggestions.search_in(db, place) is :found(load, _)
+        and Quote(place, load, is_suggestion: true) == seen.value))
   claim if succeeds {
-    every part in result.parts { lines.is_waiting(db, seen.value.neighborhood, part.tank) }
+    if seen.value.is_suggestion {
+      suggestions.search_in(db, place) == :found(result.0, result.1)
+    } else {
+      lines.loads_in(db, place).has(result.0) and result.1.is_empty()
+    }
+  }
+
+  claim if succeeds {
+    Quote(place, result.0, is_suggestion: seen.value.is_suggestion) == seen.value
+  }
+
+  claim if succeeds {
+    every part in result.0.parts { lines.is_waiting(db, place, part.tank) }
   }
 
   neighborhood = seen.value.neighborhood
-  lines.loads_in(db, neighborhood).first_where(load => Quote(neighborhood, load) == seen.value)
+  if seen.value.is_suggestion
+      and suggestions.search_in(db, neighborhood) is :found(load, passed_over_ids)
+      and Quote(neighborhood, load, is_suggestion: true) == seen.value {
+    return (load, passed_over_ids)
+  }
+
+  load = lines.loads_in(db, neighborhood).first_where(it => Quote(neighborhood, it) == seen.value)
     else fail calls.invalid(
       "This load has changed since you saw it. Look at it again before you confirm."
     ).with_code("changed_elsewhere")
+  (load, [])
 }
 
 // An earlier release let the operator put such a request back, so one may still be in line.

@@ -6,6 +6,7 @@ import ./confirming { booked_day, first_quote, march }
 import ./main { play }
 import ./people { id_of }
 import ./requests { change_request, request_of }
+import ./suggestions { advice, awa_and_coumba, confirm_suggestion, counts }
 
 // This is from before anyone could ask to come back. In it, Awa and Binta wait in Yoff with 4,000
 // liters each, Binta has been made an operator, and Cheikh, with 2,000 liters, is set aside because
@@ -67,5 +68,17 @@ test "data from before suggestions opens with the same reasons and trips" with s
     expect request_of(signed_in("Fatou")).standing is :set_aside(:unreachable)
     expect request_of(signed_in("Cheikh")).standing is :asking_back(:out_of_area)
     expect booked_day(signed_in("Dame")) == march(5)
+  })
+}
+
+test "in data from before suggestions, nobody has been passed over until one is confirmed"
+    with scenarios {
+  play(() => {
+    start_on(data_before_suggestions)
+    operator = signed_in("admin")
+    expect counts(operator) == "Awa 0, Binta 0, Coumba 0, Fatou 0, Omar 0, Cheikh 0"
+    expect advice(operator) == awa_and_coumba
+    _ = confirm_suggestion(operator)
+    expect counts(operator) == "Binta 1, Fatou 0, Omar 0, Cheikh 0"
   })
 }

@@ -39,6 +39,7 @@ pub data OwnRequest {
   details: Details,
   standing: Standing,
   canceled_day: time.Date?,
+  was_passed_over: Bool,
 }
 
 export query mine(user: User, db: State) -> OwnRequest? {
@@ -57,6 +58,7 @@ export query mine(user: User, db: State) -> OwnRequest? {
     details,
     standing: standing_of(db, id, request),
     canceled_day: request.canceled_day,
+    was_passed_over: request.trip_id() is none and db.times_passed_over(id) > 0,
   }
 }
 

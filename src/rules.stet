@@ -6,6 +6,7 @@ import server/store
 import ./lines
 import ./roles { Role }
 import ./state { Stage, State }
+import ./suggestions
 
 // ## Requests
 
@@ -133,11 +134,13 @@ pub fn trips_take_waiting_neighbors(before: State, after: State) -> Bool {
   })
 }
 
-// So all that lines.stet claims of a neighborhood's loads was true of each trip when it was made.
+// So all that lines.stet claims of a neighborhood's loads, or suggestions.stet of its suggestion,
+// was true of each trip when it was made.
 pub fn trips_come_from_the_line(before: State, after: State) -> Bool {
   after.trips.all_changes(before.trips, (_, old_trip, new_trip) => {
     (none, some(trip)) = (old_trip, new_trip) else return true
-    lines.loads_in(before, trip.neighborhood).has(trip.load)
+    (lines.loads_in(before, trip.neighborhood).has(trip.load) and trip.passed_over_ids.is_empty())
+      or suggestions.search_in(before, trip.neighborhood) == :found(trip.load, trip.passed_over_ids)
   })
 }
 
@@ -201,6 +204,13 @@ pub fn loads_are_fixed(before: State, after: State) -> Bool {
   after.trips.all_changes(before.trips, (_, old_trip, new_trip) => {
     (some(was), some(now)) = (old_trip, new_trip) else return true
     was.load == now.load and was.neighborhood == now.neighborhood
+  })
+}
+
+pub fn passing_over_is_fixed(before: State, after: State) -> Bool {
+  after.trips.all_changes(before.trips, (_, old_trip, new_trip) => {
+    (some(was), some(now)) = (old_trip, new_trip) else return true
+    was.passed_over_ids == now.passed_over_ids
   })
 }
 

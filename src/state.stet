@@ -71,18 +71,23 @@ pub RequestIndexes is store.Indexes<Text, Request> {
 pub data Contact { address: Address, phone: Phone }
 
 // A load that the operator has confirmed. `paid_ids` are the requests whose shares have been paid.
+// If it was a suggestion, `passed_over_ids` are the older requests that it went without.
 pub data Trip {
   neighborhood: Neighborhood,
   day: time.Date,
   load: Load,
   paid_ids: List<Text> = [],
   is_done: Bool = false,
+  passed_over_ids: List<Text> = [],
 }
 
-pub data TripIndexes { is_done: store.Index<Bool> }
+pub data TripIndexes { is_done: store.Index<Bool>, passed_over: store.Index<Text> }
 
 pub TripIndexes is store.Indexes<Text, Trip> {
-  fn add_keys(edit self, _id: Text, trip: Trip) { @is_done.add(trip.is_done) }
+  fn add_keys(edit self, _id: Text, trip: Trip) {
+    @is_done.add(trip.is_done)
+    for request_id in trip.passed_over_ids { @passed_over.add(request_id) }
+  }
 }
 
 // Withdrawals that the operator hasn't reviewed. `earlier_shares` is what each request's share was
@@ -108,6 +113,11 @@ pub State is store.Tables
 
 pub fn State.waiting_count(self, neighborhood_name: Str) -> Int {
   @requests.count_by(it => it.line, neighborhood_name)
+}
+
+// This is counted from the trips, so canceling one takes its part back.
+pub fn State.times_passed_over(self, request_id: Str) -> Int {
+  @trips.count_by(it => it.passed_over, request_id)
 }
 
 // The trips that have been confirmed, and aren't done.
@@ -250,7 +260,7 @@ pub State is saved_state.Stored {
     proved require kept_neighbors
 
     kept_order = tx.keeps_rule(
-      "a trip is one of the loads that its line makes",
+      "a trip is one of the loads that its line makes, or its suggestion",
       rules.trips_come_from_the_line(before, after),
     )
     proved require kept_order
@@ -279,6 +289,12 @@ pub State is saved_state.Stored {
       rules.only_unused_trips_go(before, after),
     )
     proved require kept_done
+
+    kept_counts = tx.keeps_rule(
+      "a trip keeps its list of those that it passed over",
+      rules.passing_over_is_fixed(before, after),
+    )
+    proved require kept_counts
 
     is_fixed = rules.confirmed_requests_are_fixed(before, after)
       and rules.confirmed_limits_are_fixed(before, after)

@@ -223,12 +223,60 @@ test "a trip takes waiting requests from one neighborhood" {
     == "a trip takes waiting requests from one neighborhood"
 }
 
-test "a trip is one of the loads that its line makes" {
+test "a trip is one of the loads that its line makes, or its suggestion" {
   // Aby asked first, so she and Awa fill the first load, and Binta has to wait for the second.
   var before = two_waiting()
   ask(edit before, "aby", 5_000)
   expect broken_rule(before, "moussa", db => force_trip(edit db))
-    == "a trip is one of the loads that its line makes"
+    == "a trip is one of the loads that its line makes, or its suggestion"
+}
+
+// Saves a trip for these requests, as if it had been suggested.
+fn force_suggestion(edit db: State, ids: [Str], passed_over_ids: List<Text>) {
+  tanks = lines.line_in(db, :yoff).filter(tank => ids.has(tank.request_id))
+  load = filling.fill(tanks, 10_000, 30_000)[0]
+  day = time.date(Moment.epoch())
+  db.trips.put("trip", Trip { neighborhood: :yoff, day, load, passed_over_ids })
+  db.set_stages(load, :confirmed("trip"))
+}
+
+test "a trip that's no load of its line's has to be the suggestion, and pass over just whom that does" {
+  rule = "a trip is one of the loads that its line makes, or its suggestion"
+  var before = State { truck: sample_truck }
+  ask(edit before, "awa", 4_000, limit: 13_000)
+  ask(edit before, "binta", 4_000, limit: 10_000)
+  for id in ["coumba", "dame"] { ask(edit before, id, 5_500, limit: 18_000) }
+
+  expect broken_rule(
+    before,
+    "moussa",
+    db => force_suggestion(edit db, ["awa", "coumba"], ["binta"]),
+  ) is none
+  wrong: List<Text> = each([], ["binta", "dame"], ["binta", "binta"])
+  expect broken_rule(before, "moussa", db => force_suggestion(edit db, ["awa", "coumba"], wrong))
+    == rule
+
+  // This group works too, but Coumba asked before Dame.
+  expect broken_rule(
+    before,
+    "moussa",
+    db => force_suggestion(edit db, ["awa", "dame"], ["binta", "coumba"]),
+  ) == rule
+
+  // Dame's own load is ready, so nothing is suggested, and hers passes nobody over.
+  ask(edit before, "dame", 5_500)
+  expect broken_rule(
+    before,
+    "moussa",
+    db => force_suggestion(edit db, ["awa", "coumba"], ["binta"]),
+  ) == rule
+  expect broken_rule(before, "moussa", db => force_suggestion(edit db, ["dame"], ["binta"])) == rule
+}
+
+test "a trip keeps its list of those that it passed over" {
+  expect broken_rule(one_trip(), "moussa", db => {
+    _ = db.trips.update("trip", trip => trip.passed_over_ids.push("aby"))
+  }) == "a trip keeps its list of those that it passed over"
 }
 
 test "a confirmed share never changes" {
