@@ -57,6 +57,7 @@ fieldset[name=code] { display: contents }
 .hero .amount { font-size: clamp(2.75rem, 11vw, 4rem); font-weight: 750; line-height: 1.1; letter-spacing: -0.02em; color: var(--yellow) }
 .hero .verdict { display: flex; gap: 0.6rem; margin-top: 0.75rem; padding: 0.75rem 1rem; border-radius: var(--radius); background: #ffffff1f }
 .hero .verdict svg { flex: none; margin-top: 0.2em }
+.hero .may-regroup { margin-top: 0.5rem; font-size: 0.9rem }
 .hero .button { justify-self: start; margin-top: 0.5rem; color: #14569b; background: white }
 .hero .verdict.over { color: #5c2208; background: #ffe4cc; font-weight: 550 }
 
@@ -77,7 +78,11 @@ fieldset[name=code] { display: contents }
 .load-body { display: grid; gap: 1.25rem 2rem; align-items: start; grid-template-columns: minmax(0, 1fr) }
 @media (min-width: 70rem) { .load-body { grid-template-columns: 17rem minmax(0, 1fr) } }
 
+.suggestion { border: 2px solid var(--primary) }
+.passes-over { gap: 0.5rem 1.25rem }
+
 .household { display: grid; overflow-wrap: anywhere }
+.household-name { display: flex; flex-wrap: wrap; align-items: center; gap: 0.15rem 0.5rem; overflow-wrap: anywhere }
 .household small { white-space: normal; color: var(--muted-foreground); font-weight: 400 }
 .phone { white-space: nowrap }
 

@@ -125,7 +125,13 @@ fn set_aside_in(db: State, staff: Staff, neighborhood: Neighborhood) -> List<Set
   })
 }
 
-fn proposal_for(db: State, staff: Staff, neighborhood: Neighborhood, load: Load, is_suggestion: Bool = false) -> Proposal {
+fn proposal_for(
+  db: State,
+  staff: Staff,
+  neighborhood: Neighborhood,
+  load: Load,
+  is_suggestion: Bool = false,
+) -> Proposal {
   review = db.reviews.get(neighborhood.name)
   members = load.parts.map(part => Member {
     household: household_for(db, staff, part.tank.request_id),
@@ -134,7 +140,11 @@ fn proposal_for(db: State, staff: Staff, neighborhood: Neighborhood, load: Load,
     can_afford: access.can_afford(db, staff, part),
   })
 
-  Proposal { quote: Quote(neighborhood, load, is_suggestion: is_suggestion), price: load.price, members }
+  Proposal {
+    quote: Quote(neighborhood, load, is_suggestion: is_suggestion),
+    price: load.price,
+    members,
+  }
 }
 
 pub fn household_for(db: State, staff: Staff, request_id: Str) -> Household {

@@ -28,6 +28,7 @@ test "a household sees its share of its own neighborhood's load" with scenarios,
       "That's 20,000 F less than a truck of your own.",
       "If the truck fills up, you'll pay about 6,000 F.",
       "That's within your limit. It can change as neighbors come and go, until the operator confirms.",
+      "Your load may have to wait on others. The operator may also book you with different neighbors, at a different share, but never over your limit.",
     ]
     expect shown(tab, ".portions small") == ["4,000 L", "2,000 L"]
     expect shown(tab, ".portions .number") == ["20,000 F", "10,000 F", "30,000 F"]

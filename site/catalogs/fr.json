@@ -17,6 +17,7 @@
   "site/src/board_screen.Say.set_aside_in: Requests are set aside in:": "Demandes mises de côté à :",
   "site/src/board_screen.Say.asking_in: Someone is asking to come back in:": "Un ménage demande à revenir à :",
   "site/src/board_screen.Say.load: Load {number}": "Chargement {number}",
+  "site/src/board_screen.Say.suggested: Suggested load": "Chargement suggéré",
   "site/src/day_field.Say.day: Day of the trip": "Jour de la tournée",
   "site/src/history_card.Say.title: Your earlier trips": "Vos vidanges passées",
   "site/src/history_card.Say.saved: Sharing has saved you {amount}.": "Le partage vous a fait économiser {amount}.",
@@ -25,6 +26,8 @@
   "site/src/home_screen.Say.ask_title: Have your septic tank emptied": "Faites vidanger votre fosse",
   "site/src/home_screen.Say.canceled: The trip of {day} was canceled. You kept your place in line.": "La tournée du {day} a été annulée. Vous gardez votre place dans la file.",
   "site/src/home_screen.Say.ask_intro: Share the truck with your neighbors, and pay only for your part of the load.": "Partagez le camion avec vos voisins, et ne payez que votre part du chargement.",
+  "site/src/home_screen.Say.passed_over: A load was booked without you. You keep your place in line.": "Un chargement a été confirmé sans vous. Vous gardez votre place dans la file.",
+  "site/src/household_label.Say.passed_over: {times, plural, one {Passed over once} =2 {Passed over twice} other {Passed over # times}}": "{times, plural, one {Devancé une fois} =2 {Devancé deux fois} other {Devancé # fois}}",
   "site/src/invitation.Say.title: Bring in a neighbor": "Invitez un voisin",
   "site/src/invitation.Say.reason: The fuller the truck, the less each of you pays.": "Plus le camion est plein, moins chacun paie.",
   "site/src/invitation.Say.send: Invite by WhatsApp": "Inviter par WhatsApp",
@@ -42,6 +45,7 @@
   "site/src/line_screen.Say.back: All loads": "Tous les chargements",
   "site/src/line_screen.Say.unplaced: In no load": "Hors chargement",
   "site/src/line_screen.Say.unplaced_reason: These tanks need a truck that can hold them.": "Ces fosses attendent un camion qui puisse les contenir.",
+  "site/src/line_screen.Say.no_group: No load can go, and no other group works. The search tries the {most} oldest households whose tank fits the truck and whose limit covers their part of a full one.": "Aucun chargement ne peut partir, et aucun autre groupe ne convient. La recherche porte sur les {most} ménages les plus anciens dans la file dont la fosse tient dans le camion et dont le plafond couvre leur part d’un camion plein.",
   "site/src/load_status.Say.ready: Ready to confirm": "Prêt à confirmer",
   "site/src/load_status.Say.review: Shares to review": "Parts à revoir",
   "site/src/load_status.Say.blocked: {count, plural, one {# household can't afford it} other {# households can't afford it}}": "{count, plural, one {Trop cher pour # ménage} other {Trop cher pour # ménages}}",
@@ -92,6 +96,11 @@
   "site/src/proposal_card.Say.was: was {amount}": "avant : {amount}",
   "site/src/proposal_card.Say.within: Within": "Respecté",
   "site/src/proposal_card.Say.over: Over": "Dépassé",
+  "site/src/proposal_card.Say.suggested: Suggested load": "Chargement suggéré",
+  "site/src/proposal_card.Say.why_suggested: None of the loads below can go, but these households can afford a truck together. Everyone else keeps their place.": "Aucun des chargements ci-dessous ne peut partir, mais ces ménages peuvent payer un camion ensemble. Tous les autres gardent leur place.",
+  "site/src/proposal_card.Say.passes_over: It would pass over:": "Il passerait devant :",
+  "site/src/proposal_card.Say.passes_nobody: It would pass over nobody.": "Il ne passerait devant personne.",
+  "site/src/proposal_card.Say.confirm_suggested: Confirm the suggested load": "Confirmer le chargement suggéré",
   "site/src/request_forms.Say.limit: The most you can pay, in francs": "Le maximum que vous pouvez payer, en francs",
   "site/src/request_forms.Say.address: Address or landmark": "Adresse ou point de repère",
   "site/src/request_forms.Say.phone: Phone number": "Numéro de téléphone",
@@ -173,6 +182,7 @@
   "site/src/standing_card.Say.alone: You're the only one in this load so far.": "Aucun voisin n’est encore dans ce chargement.",
   "site/src/standing_card.Say.if_full: If the truck fills up, you'll pay about {amount}.": "Si le camion se remplit, vous paierez environ {amount}.",
   "site/src/standing_card.Say.within_limit: That's within your limit. It can change as neighbors come and go, until the operator confirms.": "Votre plafond est respecté. Votre part peut changer au gré des voisins, jusqu’à la confirmation du vidangeur.",
+  "site/src/standing_card.Say.may_regroup: Your load may have to wait on others. The operator may also book you with different neighbors, at a different share, but never over your limit.": "Votre chargement devra peut-être attendre d’autres ménages. Le vidangeur peut aussi vous regrouper avec d’autres voisins, pour une part différente, mais jamais au-delà de votre plafond.",
   "site/src/tank_measurer.Say.summary: Not sure? Work it out from the tank's size": "Un doute ? Calculez-le avec les dimensions",
   "site/src/tank_measurer.Say.accept: Use {volume}": "Utiliser {volume}",
   "site/src/tank_measurer.Say.length: Length in cm": "Longueur en cm",

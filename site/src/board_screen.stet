@@ -19,6 +19,7 @@ table Say                              | text: Literal? {
   summary(households: Int, loads: Int) | `{households, plural, one {# household} other {# households}} · {loads, plural, =0 {no loads} one {# load} other {# loads}}`
   set_aside_in                         | `Requests are set aside in:`
   asking_in                            | `Someone is asking to come back in:`
+  suggested | `Suggested load`
   load(number: Int)                    | `Load {number}`
 }
 
@@ -71,6 +72,7 @@ fn waiting_in(line: Line) -> List<Household> {
 }
 
 fn ready_count(line: Line) -> Int {
+  if line.advice is :suggested(_, _) { return 1 }
   line.loads.count(load => is_ready(load, line.review is not none))
 }
 
@@ -84,6 +86,12 @@ view LineCard(line: Line) {
       <Icon name={icons.chevron_right} class="end"/>
     </div>
     if line.loads.first() is some(first) { <LoadDrawing load={first}/> }
+    if line.advice is :suggested(load, _) {
+      <div class="row load-state">
+        <strong>{say(:suggested)}</strong>
+        <LoadBadge load={load} needs_review={false}/>
+      </div>
+    }
     for i, load in line.loads key i {
       <div class="row load-state">
         <span>{say(:load(i + 1))}</span>

@@ -17,6 +17,7 @@ import ./standing_card { StandingCard }
 table Say             | text: Literal? {
   ask_title           | `Have your septic tank emptied`
   canceled(day: Text) | `The trip of {day} was canceled. You kept your place in line.`
+  passed_over | `A load was booked without you. You keep your place in line.`
   ask_intro           | `Share the truck with your neighbors, and pay only for your part of the load.`
 }
 
@@ -57,6 +58,7 @@ view OpenRequest(request: OwnRequest, emptyings: List<Emptying>) {
     if request.canceled_day is some(day) and not @is_confirmed {
       <p class="alert warning">{say(:canceled(locale.date(day)))}</p>
     }
+    if request.was_passed_over { <p class="alert passed-over">{say(:passed_over)}</p> }
     <div class="with-side">
       <div class="stack">
         <StandingCard request={request}/>

@@ -2,11 +2,12 @@
 import icons { Icon }
 import messages
 import ../../share/neighborhoods { Neighborhood }
+import ../../share/suggesting { most_candidates }
 import ../../src/board { Household }
 import ./amounts { liters }
 import ./household_label { HouseholdLabel }
 import ./layout { Shell }
-import ./proposal_card { ProposalCard }
+import ./proposal_card { ProposalCard, SuggestionCard }
 import ./review_banner { ReviewBanner }
 import ./set_aside { SetAsideButton, SetAsideList }
 import ./shown_loads { shown_loads }
@@ -14,6 +15,7 @@ import ./shown_loads { shown_loads }
 table Say         | text: Literal? {
   back            | `All loads`
   nobody          | `Nobody is waiting in this neighborhood.`
+  no_group(most: Int) | `No load can go, and no other group works. The search tries the {most} oldest households whose tank fits the truck and whose limit covers their part of a full one.`
   unplaced        | `In no load`
   unplaced_reason | `These tanks need a truck that can hold them.`
 }
@@ -23,6 +25,7 @@ Say is translated
 view LineScreen(neighborhood: Neighborhood) at "/loads/{neighborhood}" in Shell {
   live line = await Server.board.one(neighborhood)
   live shown = shown_loads(@line.loads.map(load => load.quote))
+  live shown_suggestion = shown_loads(if @line.advice is :suggested(load, _) { [load.quote] } else { [] })
 
   <title>{neighborhood.label}</title>
   <main class="flow">
@@ -30,6 +33,11 @@ view LineScreen(neighborhood: Neighborhood) at "/loads/{neighborhood}" in Shell 
     <h1>{neighborhood.label}</h1>
     if @line.review is some(shares) { <ReviewBanner shares={shares}/> }
     if @line.loads.is_empty() and @line.unplaced.is_empty() { <p class="empty">{say(:nobody)}</p> }
+
+    if @line.advice is :no_group { <p class="alert warning no-group">{say(:no_group(most_candidates))}</p> }
+    if @line.advice is :suggested(load, passed_over) {
+      <SuggestionCard load={load} passed_over={passed_over} shown={@shown_suggestion}/>
+    }
 
     // A card stays with its load, so that another can't slide in under a press.
     for i, load in @line.loads key @shown.get(load.quote).id {

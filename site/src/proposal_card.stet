@@ -4,10 +4,10 @@ import locale
 import messages
 import extra/data_table
 import widgets/toasts
-import ../../src/board { Member, Proposal }
+import ../../src/board { Household, Member, Proposal }
 import ./amounts { francs, liters }
 import ./day_field { DayField }
-import ./household_label { HouseholdLabel, whole_load }
+import ./household_label { HouseholdLabel, HouseholdName, whole_load }
 import ./load_status { LoadBadge, LoadDrawing, is_ready }
 import ./set_aside { SetAsideButton }
 import ./shown_loads { shown_loads }
@@ -16,6 +16,11 @@ import ../../src/confirming { Quote }
 table Say              | text: Literal? {
   load(number: Int)    | `Load {number}`
   confirm(number: Int) | `Confirm load {number}`
+  suggested | `Suggested load`
+  why_suggested | `None of the loads below can go, but these households can afford a truck together. Everyone else keeps their place.`
+  passes_over | `It would pass over:`
+  passes_nobody | `It would pass over nobody.`
+  confirm_suggested | `Confirm the suggested load`
   confirmed            | `The trip is confirmed. Its households can now see the day.`
   price                | `Trip price`
   household            | `Household`
@@ -36,23 +41,42 @@ pub view ProposalCard(load: Proposal, shown: shown_loads, number: Int, needs_rev
     <div class="row">
       <h2>{say(:load(number))}</h2><LoadBadge load={load} needs_review={needs_review}/>
     </div>
-    <div class="load-body">
-      <div class="stack">
-        <LoadDrawing load={load}/>
-        <dl class="facts"><div><dt>{say(:price)}</dt><dd>{francs(load.price)}</dd></div></dl>
-      </div>
-      <Members members={load.members} label={say(:load(number))}/>
-    </div>
+    <LoadBody load={load} label={say(:load(number))}/>
     <ConfirmForm
       load={load}
       shown={shown}
-      number={number}
+      label={say(:confirm(number))}
       is_enabled={is_ready(load, needs_review)}
     />
   </article>
 }
 
-view ConfirmForm(load: Proposal, shown: shown_loads, number: Int, is_enabled: Bool) {
+pub view SuggestionCard(load: Proposal, passed_over: List<Household>, shown: shown_loads) {
+  <article class="card stack suggestion" aria-label={say(:suggested)}>
+    <div class="row">
+      <h2>{say(:suggested)}</h2><LoadBadge load={load} needs_review={false}/>
+    </div>
+    <p class="muted">{say(:why_suggested)}</p>
+    <LoadBody load={load} label={say(:suggested)}/>
+    <div class="row passes-over">
+      <span>{say(if passed_over.is_empty() { :passes_nobody } else { :passes_over })}</span>
+      for household in passed_over { <HouseholdName household={household}/> }
+    </div>
+    <ConfirmForm load={load} shown={shown} label={say(:confirm_suggested)} is_enabled={true}/>
+  </article>
+}
+
+view LoadBody(load: Proposal, label: Str) {
+  <div class="load-body">
+    <div class="stack">
+      <LoadDrawing load={load}/>
+      <dl class="facts"><div><dt>{say(:price)}</dt><dd>{francs(load.price)}</dd></div></dl>
+    </div>
+    <Members members={load.members} label={label} is_suggestion={load.quote.is_suggestion}/>
+  </div>
+}
+
+view ConfirmForm(load: Proposal, shown: shown_loads, label: Str, is_enabled: Bool) {
   live memory = shown.get(load.quote)
   var typed_day = @memory.typed_day
 
@@ -77,14 +101,22 @@ view ConfirmForm(load: Proposal, shown: shown_loads, number: Int, is_enabled: Bo
       }
 
       toasts.show(say(:confirmed), kind: :success)
+
+      // The next suggestion takes this one's card, but not its day.
+      if load.quote.is_suggestion {
+        @typed_day = none
+        await shown.start_afresh()
+        form.reset()
+      }
     }
   >
     <DayField typed={@typed_day} on.type={@typed_day = value}/>
-    <button class="primary" disabled={not is_enabled}>{say(:confirm(number))}</button>
+    <button class="primary" disabled={not is_enabled}>{label}</button>
   </form>
 }
 
-view Members(members: List<Member>, label: Str) {
+// A suggestion's members can all afford it, and the operator can't pick among them.
+view Members(members: List<Member>, label: Str, is_suggestion: Bool) {
   live columns = [
     data_table.column("household.name", say(:household), sortable: false, cell_class: "wrap"),
     data_table.column("household.asked_at", say(:asked), sortable: false, cell_class: "wide-only"),
@@ -92,7 +124,7 @@ view Members(members: List<Member>, label: Str) {
     data_table.column("share", say(:share), sortable: false),
     data_table.column("can_afford", say(:limit), sortable: false),
     data_table.actions_column(say(:actions)),
-  ]
+  ].filter(column => not (is_suggestion and (column.is_actions or column.field == "can_afford")))
   live table = data_table.table(members, it => it.household.request_id, @columns, whole_load)
 
   <data_table.Table table={@table} label={label}>

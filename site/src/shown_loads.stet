@@ -1,5 +1,6 @@
 // Follows a neighborhood's loads as they change on the operator's screen. They aren't saved and
-// have no ids, so a load counts as the one that its oldest already-shown household was in.
+// have no ids, so a load counts as the one that its oldest already-shown household was in. A
+// suggestion counts as the one before it, whoever is in it.
 import ../../src/confirming { Quote }
 
 // What the screen remembers of a load. `has_changed` lasts until a press of Confirm is stopped.
@@ -8,8 +9,13 @@ pub data Shown { id: (Text, Int), quote: Quote, typed_day: Text? = none, has_cha
 // `positions` says which of `loads` each request was last shown in.
 type Memory { loads: List<Shown> = [], positions: Map<Text, Int> = Map() }
 
+// What a load is known by, oldest first.
+fn ids_in(quote: Quote) -> List<Text> {
+  if quote.is_suggestion { ["suggestion"] } else { quote.shares.map(it => it.request_id) }
+}
+
 fn Memory.find(self, quote: Quote) -> Int? {
-  quote.shares.filter_map(it => @positions.get(it.request_id)).first()
+  ids_in(quote).filter_map(id => @positions.get(id)).first()
 }
 
 fn Memory.position_of(self, quote: Quote) -> Int {
@@ -18,7 +24,7 @@ fn Memory.position_of(self, quote: Quote) -> Int {
 
 // After a reload, Stet puts a typed day back by this id. So it names a request, and not a position.
 fn Memory.new_id(self, quote: Quote) -> (Text, Int) {
-  oldest = quote.shares[0].request_id
+  oldest = ids_in(quote)[0]
   (oldest, @loads.count(load => load.id.0 == oldest))
 }
 
@@ -38,7 +44,7 @@ fn Memory.after(self, quotes: [Quote]) -> Memory {
     }
 
     taken.add(position)
-    for share in quote.shares { next.positions[share.request_id] = position }
+    for id in ids_in(quote) { next.positions[id] = position }
   }
 
   next
@@ -46,12 +52,14 @@ fn Memory.after(self, quotes: [Quote]) -> Memory {
 
 pub helper shown_loads(quotes: List<Quote>) {
   var memory = Memory {}
+  var on_screen = List<Quote>()  // since `quotes` may be out of date after an await
   live current = @memory.after(quotes)
 
   task remember {
     restart on quotes
 
     @memory = @current
+    @on_screen = quotes
   }
 
   pub fn get(quote: Quote) -> Shown { @current.loads[@current.position_of(quote)] }
@@ -64,5 +72,11 @@ pub helper shown_loads(quotes: List<Quote>) {
   pub fn note_stopped(quote: Quote) {
     await next_draw()
     @memory.loads[@memory.position_of(quote)].has_changed = false
+  }
+
+  // Whatever came with the server's last reply then counts as new.
+  pub fn start_afresh() {
+    await next_draw()
+    @memory = Memory {}.after(@on_screen)
   }
 }

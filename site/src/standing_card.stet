@@ -31,6 +31,7 @@ table Say                   | text: Literal? {
   alone                     | `You're the only one in this load so far.`
   if_full(amount: Text)     | `If the truck fills up, you'll pay about {amount}.`
   within_limit              | `That's within your limit. It can change as neighbors come and go, until the operator confirms.`
+  may_regroup | `Your load may have to wait on others. The operator may also book you with different neighbors, at a different share, but never over your limit.`
   over_limit(amount: Text)  | `That's {amount} over your limit, so this load can't be confirmed yet.`
 }
 
@@ -87,6 +88,9 @@ view WaitingShare(load: SharedLoad, limit: Int) {
       {say(:over_limit(francs(load.own_share - limit)))}
     </p>
   }
+
+  // Everyone in a load reads this, so it says nothing of a neighbor's limit.
+  <p class="may-regroup">{say(:may_regroup)}</p>
 }
 
 view ConfirmedShare(booking: Booking) {
