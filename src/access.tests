@@ -78,6 +78,32 @@ test "nothing that a neighbor reads or does tells them a limit, or whether it's 
   })
 }
 
+// In one world Awa and Coumba are suggested, passing over Binta, and in the other no group works.
+test "nothing that a household reads or does tells it whether there's a suggestion" with scenarios {
+  set_time_limit(5m)
+  two_worlds.run(play, worlds => {
+    operator = operator_with_truck()
+    (awa, binta) = (asking("awa", 4_000, limit: 13_000), asking("binta", 4_000, limit: 10_000))
+    coumba = joined("coumba")
+    _ = worlds.secretly_either(
+      owner: coumba,
+      outsiders: [copy awa, copy binta],
+      () => coumba.post_call(
+        Server.requests.add(:yoff, details_for("coumba", 5_500, limit: 17_369))
+      ),
+      () => coumba.post_call(
+        Server.requests.add(:yoff, details_for("coumba", 5_500, limit: 17_368))
+      ),
+    )
+
+    try_unguessable_calls(awa)
+    guess = Quote { ..first_quote(operator), is_suggestion: true }
+    _ = awa.post_call(Server.confirming.confirm(Seen.of(guess), march(2)))
+    change_request(awa, limit: 12_631)
+    withdraw_request(binta)
+  })
+}
+
 test "nothing that a neighbor reads or does tells them an address or a phone number"
     with scenarios {
   set_time_limit(5m)

@@ -10,6 +10,7 @@ import ./requests { asking, change_request, details_for, request_of }
 import ./reviews { finish_review }
 import ./schedule
 import ./setting_aside
+import ./suggestions { the_three }
 import ./trips { finish_today, seen_plan }
 import ./truck { operator_with_truck, set_truck }
 import ./standing
@@ -38,6 +39,7 @@ type Street {
   price: Int = 30_000,
   last_seen: Quote? = none,
   is_review_due: Bool = false,
+  passed_over: List<(Text, Text)> = [],  // a trip's id, and a request's
 }
 
 test "in any order of events, nobody is overcharged and no truck is overfilled" (steps: List<Step>)
@@ -45,16 +47,36 @@ test "in any order of events, nobody is overcharged and no truck is overfilled" 
   set_time_limit(3m)
   play(() => {
     operator = operator_with_truck()
-    var street = Street {
+    act_out(
       operator,
-      households: ["a", "b", "c", "d"].map(name => asking(name, 3_000)),
-    }
-
-    for step in steps[..min(steps.size, 25)] {
-      street.act(step)
-      street.check_what_households_see()
-    }
+      ["a", "b", "c", "d"].map(name => asking(name, 3_000)),
+      steps[..min(steps.size, 25)],
+    )
   })
+}
+
+test "nor in a neighborhood that begins stuck, where each passing over is counted" (
+  steps: List<Step>,
+) with scenarios {
+  set_time_limit(3m)
+  play(() => {
+    (operator, (awa, binta, coumba)) = (operator_with_truck(), the_three())
+    households: List<TestClient> = [awa, binta, coumba, asking("Dame", 6_000, limit: 18_000)]
+    act_out(
+      operator,
+      households,
+      [Step.look] + steps[..min(steps.size, 20)] + [Step.look_and_confirm],
+    )
+  })
+}
+
+fn act_out(operator: TestClient, households: List<TestClient>, steps: [Step]) {
+  var street = Street { operator, households }
+  for step in steps {
+    street.act(step)
+    street.check_what_households_see()
+    street.check_counts()
+  }
 }
 
 // A refusal is fine, but a broken rule or a panic isn't.
@@ -82,6 +104,7 @@ fn Street.act(edit self, step: Step) {
     }
     :cancel => if @next_trip() is some(id) {
       @operator.send(Server.trips.cancel(seen_plan(@operator, id)))
+      @passed_over.retain(it => it.0 != id)
     }
     :finish => if @next_trip() is some(id) { finish_today(@operator, id) }
   }
@@ -139,15 +162,45 @@ fn Street.review(edit self) {
   @is_review_due = false
 }
 
-fn Street.look(edit self) { @last_seen = @line().loads.first()?.quote }
+fn Street.look(edit self) {
+  line = @line()
+  @last_seen = if line.advice is :suggested(load, _) {
+    some(load.quote)
+  } else {
+    line.loads.first()?.quote
+  }
+}
 
-fn Street.confirm(self) {
-  quote = @last_seen else return
+fn Street.confirm(edit self) {
+  quote = copy @last_seen else return
+  in_loads = @line().loads.flat_map(load => load.quote.shares.map(it => it.request_id))
   if not is_accepted(@operator, Server.confirming.confirm(Seen.of(quote), march(2))) { return }
 
   expect not @is_review_due
   expect quote.shares.sum(it => it.liters) <= @capacity
   expect quote.shares.sum(it => it.share) == @price
+  if not quote.is_suggestion { return }
+
+  // Every trip is for the same day, so the newest is listed last.
+  trip_id = @operator.send(Server.schedule.upcoming()).last()?.id else panic("it was booked")
+  booked = quote.shares.map(it => it.request_id)
+  for id in in_loads {
+    if not booked.has(id) and booked.any(it => id < it) { @passed_over.push((trip_id, id)) }
+  }
+}
+
+fn Street.check_counts(self) {
+  line = @line()
+  in_loads = line.loads.flat_map(load => load.members.map(it => it.household))
+  for listed in in_loads + line.unplaced + line.set_aside.map(it => it.household) {
+    expect listed.times_passed_over == @passed_over.count(it => it.1 == listed.request_id)
+  }
+
+  for household in @households {
+    request = household.send(Server.requests.mine()) else continue
+    expect request.was_passed_over
+      == (request.standing is not :confirmed(_) and @passed_over.any(it => it.1 == request.id))
+  }
 }
 
 // Every share that the operator will collect is one that its household sees and can afford.
