@@ -35,7 +35,12 @@ claim never uses private_rows.read_as except [
 ]
 
 // A suggestion depends on everyone's limits, so nothing that a household can call looks for one.
-claim never uses suggestions.search except [board.all, board.one, confirming.confirm, state.State.rules]
+claim never uses suggestions.search except [
+  board.all,
+  board.one,
+  confirming.confirm,
+  state.State.rules,
+]
 
 // Someone else's address is only read by these queries, which are for operators. So no mutation can
 // copy it to where a neighbor would see it.

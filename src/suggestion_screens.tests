@@ -1,7 +1,6 @@
 // The ticket's cases, as the screens show them.
 import test_tabs { BrowserTab, css, wait }
 import server/scenarios { TestClient, becomes_true }
-import ./board
 import ./confirming { booked_day, confirmed_share, day_field, march }
 import ./main { play, shown }
 import ./requests { asking, change_request, request_of, withdraw_request }

@@ -19,7 +19,7 @@ table Say                              | text: Literal? {
   summary(households: Int, loads: Int) | `{households, plural, one {# household} other {# households}} · {loads, plural, =0 {no loads} one {# load} other {# loads}}`
   set_aside_in                         | `Requests are set aside in:`
   asking_in                            | `Someone is asking to come back in:`
-  suggested | `Suggested load`
+  suggested                            | `Suggested load`
   load(number: Int)                    | `Load {number}`
 }
 

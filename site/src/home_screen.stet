@@ -17,7 +17,7 @@ import ./standing_card { StandingCard }
 table Say             | text: Literal? {
   ask_title           | `Have your septic tank emptied`
   canceled(day: Text) | `The trip of {day} was canceled. You kept your place in line.`
-  passed_over | `A load was booked without you. You keep your place in line.`
+  passed_over         | `A load was booked without you. You keep your place in line.`
   ask_intro           | `Share the truck with your neighbors, and pay only for your part of the load.`
 }
 

@@ -3,7 +3,7 @@ import messages
 import extra/data_table { Query }
 import ../../src/board { Household }
 
-table Say | text: Literal? {
+table Say                 | text: Literal? {
   passed_over(times: Int) | `{times, plural, one {Passed over once} =2 {Passed over twice} other {Passed over # times}}`
 }
 
@@ -27,7 +27,9 @@ pub view HouseholdName(household: Household) {
   <div class="household-name">
     <strong>{household.name}</strong>
     if household.times_passed_over > 0 {
-      <span class="badge warning passed-over">{say(:passed_over(household.times_passed_over))}</span>
+      <span class="badge warning passed-over">
+        {say(:passed_over(household.times_passed_over))}
+      </span>
     }
   </div>
 }

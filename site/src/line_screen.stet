@@ -12,12 +12,12 @@ import ./review_banner { ReviewBanner }
 import ./set_aside { SetAsideButton, SetAsideList }
 import ./shown_loads { shown_loads }
 
-table Say         | text: Literal? {
-  back            | `All loads`
-  nobody          | `Nobody is waiting in this neighborhood.`
+table Say             | text: Literal? {
+  back                | `All loads`
+  nobody              | `Nobody is waiting in this neighborhood.`
   no_group(most: Int) | `No load can go, and no other group works. The search tries the {most} oldest households whose tank fits the truck and whose limit covers their part of a full one.`
-  unplaced        | `In no load`
-  unplaced_reason | `These tanks need a truck that can hold them.`
+  unplaced            | `In no load`
+  unplaced_reason     | `These tanks need a truck that can hold them.`
 }
 
 Say is translated
@@ -25,7 +25,8 @@ Say is translated
 view LineScreen(neighborhood: Neighborhood) at "/loads/{neighborhood}" in Shell {
   live line = await Server.board.one(neighborhood)
   live shown = shown_loads(@line.loads.map(load => load.quote))
-  live shown_suggestion = shown_loads(if @line.advice is :suggested(load, _) { [load.quote] } else { [] })
+  live shown_suggestion =
+    shown_loads(if @line.advice is :suggested(load, _) { [load.quote] } else { [] })
 
   <title>{neighborhood.label}</title>
   <main class="flow">
@@ -34,7 +35,9 @@ view LineScreen(neighborhood: Neighborhood) at "/loads/{neighborhood}" in Shell 
     if @line.review is some(shares) { <ReviewBanner shares={shares}/> }
     if @line.loads.is_empty() and @line.unplaced.is_empty() { <p class="empty">{say(:nobody)}</p> }
 
-    if @line.advice is :no_group { <p class="alert warning no-group">{say(:no_group(most_candidates))}</p> }
+    if @line.advice is :no_group {
+      <p class="alert warning no-group">{say(:no_group(most_candidates))}</p>
+    }
     if @line.advice is :suggested(load, passed_over) {
       <SuggestionCard load={load} passed_over={passed_over} shown={@shown_suggestion}/>
     }

@@ -16,11 +16,11 @@ import ../../src/confirming { Quote }
 table Say              | text: Literal? {
   load(number: Int)    | `Load {number}`
   confirm(number: Int) | `Confirm load {number}`
-  suggested | `Suggested load`
-  why_suggested | `None of the loads below can go, but these households can afford a truck together. Everyone else keeps their place.`
-  passes_over | `It would pass over:`
-  passes_nobody | `It would pass over nobody.`
-  confirm_suggested | `Confirm the suggested load`
+  suggested            | `Suggested load`
+  why_suggested        | `None of the loads below can go, but these households can afford a truck together. Everyone else keeps their place.`
+  passes_over          | `It would pass over:`
+  passes_nobody        | `It would pass over nobody.`
+  confirm_suggested    | `Confirm the suggested load`
   confirmed            | `The trip is confirmed. Its households can now see the day.`
   price                | `Trip price`
   household            | `Household`
@@ -59,7 +59,9 @@ pub view SuggestionCard(load: Proposal, passed_over: List<Household>, shown: sho
     <p class="muted">{say(:why_suggested)}</p>
     <LoadBody load={load} label={say(:suggested)}/>
     <div class="row passes-over">
-      <span>{say(if passed_over.is_empty() { :passes_nobody } else { :passes_over })}</span>
+      <span>
+        {say(if passed_over.is_empty() { :passes_nobody } else { :passes_over })}
+      </span>
       for household in passed_over { <HouseholdName household={household}/> }
     </div>
     <ConfirmForm load={load} shown={shown} label={say(:confirm_suggested)} is_enabled={true}/>

@@ -14,7 +14,7 @@ table Say                    | text: Literal? {
   over_limit                 | `Their share is over their limit`
   unreachable                | `They can't be reached`
   out_of_area                | `The truck can't get there`
-  account_disabled | `Their account was disabled`
+  account_disabled           | `Their account was disabled`
   cancel                     | `Cancel`
   accept                     | `Set aside`
   list_title                 | `Set aside`
@@ -28,9 +28,9 @@ table Say                    | text: Literal? {
 Say is translated
 
 table wording(reason: Reason) -> Say {
-  :over_limit  => :over_limit
-  :unreachable => :unreachable
-  :out_of_area => :out_of_area
+  :over_limit       => :over_limit
+  :unreachable      => :unreachable
+  :out_of_area      => :out_of_area
   :account_disabled => :account_disabled
 }
 

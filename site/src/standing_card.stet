@@ -22,7 +22,7 @@ table Say                   | text: Literal? {
   was_over_limit            | `Your share was over your limit, which held up your neighbors.`
   was_unreachable           | `They couldn't reach you. Check your phone number.`
   was_out_of_area           | `The truck can't get to your address.`
-  was_disabled | `Your request was set aside because your account was disabled.`
+  was_disabled              | `Your request was set aside because your account was disabled.`
   may_rejoin                | `Send your request again. If your limit then covers your share, you get your old place back at once. If not, it's up to the operator.`
   may_ask                   | `To ask to come back, send your request again. It's up to the operator.`
   has_asked                 | `You've asked to come back. The operator will decide.`
@@ -31,16 +31,16 @@ table Say                   | text: Literal? {
   alone                     | `You're the only one in this load so far.`
   if_full(amount: Text)     | `If the truck fills up, you'll pay about {amount}.`
   within_limit              | `That's within your limit. It can change as neighbors come and go, until the operator confirms.`
-  may_regroup | `Your load may have to wait on others. The operator may also book you with different neighbors, at a different share, but never over your limit.`
+  may_regroup               | `Your load may have to wait on others. The operator may also book you with different neighbors, at a different share, but never over your limit.`
   over_limit(amount: Text)  | `That's {amount} over your limit, so this load can't be confirmed yet.`
 }
 
 Say is translated
 
 table explanation(reason: Reason) -> Say {
-  :over_limit  => :was_over_limit
-  :unreachable => :was_unreachable
-  :out_of_area => :was_out_of_area
+  :over_limit       => :was_over_limit
+  :unreachable      => :was_unreachable
+  :out_of_area      => :was_out_of_area
   :account_disabled => :was_disabled
 }
 
