@@ -1,4 +1,6 @@
 // The waiting requests and their loads, as the operator sees them.
+part proofs/board
+
 import fields
 import server/backend { Staff }
 import ../share/neighborhoods { Neighborhood }
@@ -73,14 +75,27 @@ export query one(staff: Staff, db: State, neighborhood: Neighborhood) -> Line {
   line_for(db, staff, neighborhood)
 }
 
-// The operator is shown the line's own loads, and the shares beside the names are the ones quoted.
+// The operator is shown the line's own loads and suggestion, and the shares beside the names are
+// the ones quoted.
 spec fn Line.is_true_of(self, db: State) -> Bool {
   loads = lines.loads_in(db, @neighborhood)
-  @loads.size == loads.size and every at, load in loads { @loads[at].shows(@neighborhood, load) }
+  @loads.size == loads.size
+    and (every at, load in loads { @loads[at].shows(@neighborhood, load, false) })
+    and @advice.shows(@neighborhood, suggestions.search_in(db, @neighborhood))
 }
 
-spec fn Proposal.shows(self, neighborhood: Neighborhood, load: Load) -> Bool {
-  @quote == Quote(neighborhood, load)
+spec fn Advice.shows(self, neighborhood: Neighborhood, search: Search) -> Bool {
+  match search {
+    :not_stuck => self is :not_stuck
+    :no_group => self is :no_group
+    :found(load, ids) => self is :suggested(shown, passed_over)
+      and shown.shows(neighborhood, load, true)
+      and passed_over.map(it => it.request_id) == ids
+  }
+}
+
+spec fn Proposal.shows(self, neighborhood: Neighborhood, load: Load, is_suggestion: Bool) -> Bool {
+  @quote == Quote(neighborhood, load, is_suggestion: is_suggestion)
     and @price == load.price
     and @members.size == load.parts.size
     and every at, part in load.parts {

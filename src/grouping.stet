@@ -3,6 +3,7 @@ part proofs/grouping
 
 import ../share/suggesting { most_candidates }
 import ../share/units { Francs, Liters }
+import ./fairness { is_shared_by_volume }
 import ./filling { Load }
 import ./shares { Tank }
 
@@ -16,6 +17,9 @@ pub fn candidates_in(line: [Candidate], capacity: Liters, price: Francs) -> List
   })
 
   claim result == eligible[..min(eligible.size, 12)]
+
+  claim every candidate in result { line.has(candidate) }
+  claim if has_nobody_twice(line) { has_nobody_twice(result) }
 
   var able = line.filter(it => {
     it.tank.liters <= capacity and price * it.tank.liters / capacity <= it.limit
@@ -33,6 +37,8 @@ pub fn best_load(candidates: [Candidate], capacity: Liters, price: Francs) -> Lo
     none => no_group_works(candidates, capacity, price)
     some(load) => is_best(candidates, load) and load.capacity == capacity and load.price == price
   }
+
+  claim if result is some(load) { is_safe_for(candidates, load) }
 
   for group in reverse 0..group_count(candidates) {
     invariant every tried in group..group_count(candidates) {
@@ -57,6 +63,8 @@ fn load_for(members: [Candidate], capacity: Liters, price: Francs) -> Load? {
       and load.price == price
       and load.parts == shares.divide(price, tanks_of(members))
   }
+
+  claim if result is some(load) { is_safe_for(members, load) }
 
   tanks = tanks_of(members)
   if tanks.size < 2 or shares.volume_of(tanks) > capacity { return none }
@@ -89,6 +97,8 @@ fn members_of(candidates: [Candidate], group: Int) -> List<Candidate> {
     if is_in(candidates, group, at) { result.has(candidate) }
   }
 
+  claim every member in result { candidates.has(member) }
+  claim if has_nobody_twice(candidates) { has_nobody_twice(result) }
   claim result.sum(it => it.tank.liters) == volume_among(candidates, group, candidates.size)
 
   var members = List<Candidate>()
@@ -99,6 +109,8 @@ fn members_of(candidates: [Candidate], group: Int) -> List<Candidate> {
       if is_in(candidates, group, i) { members.has(candidates[i]) }
     }
 
+    invariant every member in members { candidates[..at].has(member) }
+    invariant if has_nobody_twice(candidates) { has_nobody_twice(members) }
     invariant members.sum(it => it.tank.liters) == volume_among(candidates, group, at)
 
     if is_in(candidates, group, at) { members.push(candidate) }
@@ -186,4 +198,20 @@ spec fn has_older_ones(candidates: [Candidate], other: Int, chosen: Int, at: Int
   every older in 0..at {
     if is_in(candidates, chosen, older) { is_in(candidates, other, older) }
   }
+}
+
+// Whichever group wins, nobody is booked alone, twice or unasked, or pays more than they offered.
+pub spec fn is_safe_for(candidates: [Candidate], load: Load) -> Bool {
+  load.parts.size >= 2
+    and is_shared_by_volume(load)
+    and (not has_nobody_twice(candidates) or load.parts.all_distinct(part => part.tank.request_id))
+    and every part in load.parts {
+      any candidate in candidates {
+        candidate.tank == part.tank and part.share <= candidate.limit
+      }
+    }
+}
+
+pub spec fn has_nobody_twice(candidates: [Candidate]) -> Bool {
+  candidates.all_distinct(it => it.tank.request_id)
 }

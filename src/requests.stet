@@ -47,6 +47,7 @@ export query mine(user: User, db: State) -> OwnRequest? {
     db.requests.row(own.id) is some(saved)
       and saved.household_id == user.id
       and own.standing.is_true_of(db, own.id, saved)
+      and own.was_passed_over == (saved.trip_id() is none and db.times_passed_over(own.id) > 0)
   }
 
   (id, request) = try access.open_request(db, user)

@@ -16,6 +16,7 @@ import ./requests
 import ./requests { Details }
 import ./standing
 import ./state { Contact, State }
+import ./suggestions
 import ./trips
 
 // Other secrets for the request that has this id.
@@ -169,7 +170,8 @@ fn with_limit(db: State, id: Str, limit: Francs) -> State {
   other
 }
 
-// Two limits look the same to an operator if both cover the household's share, or neither does.
+// Two limits look the same to an operator if both cover the household's share, or neither does,
+// unless the neighborhood is stuck and they lead to different suggestions.
 pub fn board_hides_limits(
   db: State,
   staff: Staff,
@@ -186,9 +188,19 @@ pub fn board_hides_limits(
     )
   })
 
+  (search, other_search) =
+    (suggestions.search_in(db, neighborhood), suggestions.search_in(other, neighborhood))
+  has_same_advice = search is :not_stuck or search == other_search
+  prove lines.line_in(db, neighborhood) == lines.line_in(other, neighborhood)
+  prove lines.loads_in(db, neighborhood) == lines.loads_in(other, neighborhood)
+  prove if is_alike and has_same_advice { identical(search, other_search) }
+  if is_alike and has_same_advice {
+    proof board.limits_only_show_as_verdicts(db, other, staff, neighborhood)
+  }
+
   here = outcome(() => board.one(staff, db, neighborhood))
   there = outcome(() => board.one(staff, other, neighborhood))
-  proof_only(not is_alike or identical(here, there))
+  proof_only(not (is_alike and has_same_advice) or identical(here, there))
 }
 
 pub fn sheet_hides_limits(

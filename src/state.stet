@@ -85,6 +85,14 @@ pub data TripIndexes { is_done: store.Index<Bool>, passed_over: store.Index<Text
 
 pub TripIndexes is store.Indexes<Text, Trip> {
   fn add_keys(edit self, _id: Text, trip: Trip) {
+    claim every done: Bool {
+      @is_done.has(done) == ((old @is_done).has(done) or done == trip.is_done)
+    }
+
+    claim every id: Text {
+      @passed_over.has(id) == ((old @passed_over).has(id) or trip.passed_over_ids.has(id))
+    }
+
     @is_done.add(trip.is_done)
     for request_id in trip.passed_over_ids { @passed_over.add(request_id) }
   }
