@@ -4,8 +4,14 @@ Households in Dakar pool their septic tank emptying into shared truckloads, and 
 
 - **A household** enters its neighborhood, its volume and the most it can pay. It sees its share change as neighbors come and go, and then the day that the truck comes.
 - **The operator** enters the truck's capacity and price, sets aside a request that holds up a load and decides whether it comes back, reviews the shares after a withdrawal, confirms loads, and ticks off payments on each trip's sheet.
+- **When no load in a neighborhood can go,** the operator is offered one suggested load, of households that can afford a truck together. It's chosen from at most 12: the oldest whose tank fits the truck and whose limit covers their part of a full one. A group that needs a thirteenth isn't found.
 
 NOTES.md has the rules.
+
+## What a suggestion gives away
+Nobody is shown a neighbor's limit, but a suggestion depends on limits, so some things can be worked out.
+- **An operator** learns that each member's limit covers its suggested share. They know the volumes, so they can also tell that any group which would have won has someone who can't afford it, and often who. "No group works" says that of every group of candidates. By setting requests aside, they can have other groups tried, and so narrow a limit without changing the price.
+- **A household** learns nothing until a suggestion is confirmed. If it's then booked with other neighbors, or passed over, it can tell that no load in its neighborhood was affordable to all its members. So if it could afford its own share, someone else in its old load couldn't, and if there was only one, that neighbor's limit is below a share that it saw. It also learns that those on its trip can afford their shares, and may guess that an older neighbor was left out for its limit. It sees volumes and no names, but may recognize a neighbor by a volume, or when the truck comes.
 
 ## Starting it
 
@@ -20,13 +26,14 @@ Sign in with those details and enter the truck. Anyone else can join as a househ
 
 **Proved for every mutation,** and checked again before each save (`State.rules` in src/state.stet):
 - No confirmed share is over its household's limit. Neither the share nor the limit changes unless the trip is canceled.
-- A trip is one of the loads that its neighborhood's line made when it was confirmed, with the truck's capacity and price at that time.
+- A trip is one of the loads that its neighborhood's line made when it was confirmed, or its suggestion then, with the truck's capacity and price at that time.
+- A suggestion's trip lists just those that the suggestion passed over, any other trip lists nobody, and no list changes. Counting a request's times from those lists is only tested.
 - A confirmed trip fits the truck until it's done, even if the capacity is changed. That leaves out a trip that an earlier release had already left too large.
 - When a household withdraws from the line and leaves neighbors waiting, nothing there is confirmed until an operator ends the review in a step of its own, or nobody is left waiting. Withdrawing a request that's set aside starts no review.
 - Only a household changes its volume, limit and address. Only an operator sets the truck, sets a request aside or changes a trip.
 - A request that's set aside returns to the line only by an operator's call, unless it was set aside for its limit and its saved limit covers its share once it's back. Its household can't change the reason. That such a request does then rejoin at once is only tested.
 - An operator's or an admin's account gets no new request, even if it's promoted while that call is on its way.
-- Nobody else puts a disabled account in line or on a trip. That it can't act for itself, and that disabling it sets its request aside, is only tested.
+- Nobody else puts a disabled account in line or on a trip. That it can't act for itself, and that disabling it sets its request aside with that reason, is only tested.
 
 **Proved of the saved rows** (src/agreement.stet). These are also checked before each save, and on all the rows when a new release starts:
 - A confirmed or emptied request names a trip that exists, and is in its load exactly once. So nobody is on two trips for one request.
@@ -39,18 +46,26 @@ Sign in with those details and enter the truck. Anyone else can join as a househ
 - Each share is less than a franc from its part by volume.
 - Placing tanks never overfills a load, and dividing a price adds up to it. Each load is also checked for both as it's made or read from disk.
 
+**Proved of a suggestion** (src/suggestions.stet and src/grouping.stet):
+- One is looked for just when the neighborhood has loads, each has a share that's over its limit, and no review is due.
+- Its candidates are the 12 oldest that qualify, and the answer is that no group works only if none of theirs does.
+- It has two or more waiting households, each once, and fits the truck. Each share is within its limit, and less than a franc from its part by volume.
+- It leaves a candidate out only if no working group has both that candidate and the older ones that were chosen. Who pays a spare franc is only tested, against a slow model.
+- It passes over just those who are waiting there, fit the truck, aren't in it, and are older than someone who is.
+
 **Proved of single calls:**
 - A household with no open request can make one that fits the truck, and can change or withdraw it until it's confirmed. What it typed is what's saved, and so are the truck's terms, unless they leave no room for a confirmed trip. Noticing that a form is out of date is Stet's job, and is only tested.
 - No household is made an operator or an admin while it has an unfinished request, and there's no other way to change a role (src/people.stet and src/main.stet). That it can be promoted afterward is only tested.
-- Sending a set-aside request again either puts it in line or has it ask to come back, and the reason that the server gives its household is the saved one. Declining works just when it's asking, and keeps the reason. The words for each reason, and the marks on the operator's screens, are only tested.
-- The shares on a household's request, on the operator's board and on a trip's sheet are those of the real loads. What's beside them is only tested: names, addresses, payments, the mark on a disabled account, and whether the board calls a share affordable. So are the preview's estimate, and that the board and a history list all that they should.
+- Sending a set-aside request again either puts it in line or has it ask to come back, and the reason that the server gives its household is the saved one. Declining works just when it's asking, and keeps the reason. The operator can't choose the reason that an account was disabled. The words for each reason, and the marks on the operator's screens, are only tested.
+- The shares on a household's request, on the operator's board and on a trip's sheet are those of the real loads, and the board has the real suggestion and whom it would pass over. What's beside them is only tested: names, addresses, payments, counts of passing over, the mark on a disabled account, and whether the board calls a share affordable. So are the preview's estimate, and that the board and a history list all that they should.
 - A trip has just the shares that the operator confirmed, and marking a review as done only works on the shares as they are. That it does then work is only tested.
-- A confirmation is accepted if the load is unchanged, no review is due, and it passes the checks of the day, the limits and the accounts. That those three checks aren't too strict is only tested.
+- A confirmation is accepted if the load is unchanged or is still the suggestion, no review is due, and it passes the checks of the day, the limits and the accounts. That those three checks aren't too strict is only tested.
 
 **Proved for privacy** (src/secrecy.stet, and the claims in src/main.stet):
 - A neighbor's limit, address and phone number make no difference to what a household's queries or mutations answer, refuse or save. That leaves out joining, signing in and passwords, which can't read them. A test fails if a new route is opened to households without being added to its list of those with proofs.
+- Only the operator's board, confirming and the store's rules ever look for a suggestion.
 - Someone else's address and phone number are only read by the operator's board and trip sheets.
-- A neighborhood's page on the board shows only whether each limit covers its share, and a trip's sheet shows nothing of limits. The list of all neighborhoods and the operator's mutations are only tested for that.
+- A neighborhood's page on the board shows nothing of limits but whether each covers its share and, if it's stuck, the suggestion or that there's none. A trip's sheet shows nothing of limits. The list of all neighborhoods and the operator's mutations are only tested for that.
 - The proofs say nothing of timing. A confirmed load does show that everyone in it could afford their share, and an operator who tries about 20 prices can find a limit exactly. One who sees a request rejoin by itself, or ask to come back, learns whether its new limit covers its share.
 
 **Only tested:** which routes a visitor or a household can reach, days and payments, races, crashes, lost replies, that the last release's data opens, and everything on the page, such as which day a load keeps and which press of Confirm is stopped. Each race runs with each head start that its callers could have, which is still only some of the possible orders. With `--thorough`, a search sends generated requests to look for a panic or a broken rule, and gets a change out of every mutation but reset/set_password. A plain `stet test` reaches fewer, and says which.
@@ -58,15 +73,15 @@ Sign in with those details and enter the truck. Anyone else can join as a househ
 The proofs are about calls that return, so they don't rule out a panic, and they take Stet's store and accounts on trust. No French speaker has read the French, the account emails are in English, and nobody from Dakar has checked the list of communes.
 
 ## Finding your way
-- src/state.stet has the saved data and names its rules, and src/access.stet says who may see what. Loads aren't saved until they're confirmed: src/lines.stet works them out on each call.
-- site/src/shown_loads.stet follows those loads as they change on the operator's screen, in place of Stet's `calls.deciding_on`, which can't follow one that splits or comes back.
+- src/state.stet has the saved data and names its rules, and src/access.stet says who may see what. Loads aren't saved until they're confirmed: src/lines.stet works them out on each call, as src/suggestions.stet does the suggestion.
+- site/src/shown_loads.stet follows those loads, and the suggestion, as they change on the operator's screen, in place of Stet's `calls.deciding_on`, which can't follow one that splits or comes back.
 - site/src/ has the screens, each with its own words, and site/catalogs/fr.json has the French. `stet build` lists what's untranslated.
 - The page uses Stet's look, data tables, dialogs, menus and toasts. It leaves the combobox, since a phone's own select copes with 52 neighborhoods and groups them by department. The tanker is drawn by hand, as Stet has no part for it.
 
 ## Putting it online
 Stet's pages are experimental, and `stet doc KNOWN.pages` lists their known bugs.
 
-For a hosting service, run `stet release --verify --target x86_64-linux-gnu` and then `stet deploy docker`, which adds a Dockerfile and out/backup. Take a backup before you upgrade, since a release from before households could ask to come back may not start once one has. Ship everything in out/, and give it these settings. `stet doc DEPLOY BACKUPS` has the rest.
+For a hosting service, run `stet release --verify --target x86_64-linux-gnu` and then `stet deploy docker`, which adds a Dockerfile and out/backup. Take a backup before you upgrade, since an earlier release may not start on data that this one has saved. Ship everything in out/, and give it these settings. `stet doc DEPLOY BACKUPS` has the rest.
 - HOST=0.0.0.0 serves other machines, and PORT is 8080 by default. HOSTS lists the names that people call it by, separated by commas, such as notes.example.com or a router's nas.lan or nas.fritz.box. The server refuses any other, apart from an address or a local name such as localhost.
 - STET_BEHIND_PROXY=https says that a proxy in front of it handles TLS. With no proxy, as on a local network, set it to `none`. Passwords and cookies then travel unencrypted.
 - DATA is the folder that it saves in, which has to be on a disk that lasts. After the first start, set DATA_THERE=1, so that it won't start empty if that disk is missing. Back it up with `out/backup --from FOLDER --to NEW_FOLDER`, and never with cp.
