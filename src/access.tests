@@ -144,6 +144,7 @@ test "an operator can't tell apart two limits that both cover the share" with sc
     guess = details_for("awa", 6_000, limit: 41_000)
     _ = operator.post_call(Server.requests.change(id, Edit.of(guess, guess)))
     _ = operator.post_call(Server.requests.withdraw(id))
+    _ = operator.post_call(Server.setting_aside.set_aside(id, :over_limit))
     finish_today(operator, confirm_first(operator))
   })
 }
@@ -153,6 +154,7 @@ fn try_unguessable_calls(outsider: TestClient) {
   quote = Quote { neighborhood: :yoff, capacity: 10_000, shares: [] }
   _ = outsider.post_call(Server.standing.preview(:yoff, 3_000))
   _ = outsider.post_call(Server.confirming.confirm(Seen.of(quote), march(2)))
+  _ = outsider.post_call(Server.setting_aside.set_aside("no such request", :unreachable))
 
   // This needs the code from a mail. Resetting a password ends its sessions, so it's a spare's.
   _ = joined("spare")
