@@ -1,7 +1,7 @@
 # Notes
 
 ## Open questions for the owner
-None.
+- **May the line about one more neighbor give away a neighbor's limit?** Its ticket asks for the volume that brings *every* share in the load within its limit, and for the line whenever *anyone's* share is over. That breaks the rules under Privacy, so for now the line goes by the reader's own limit alone. Say that Awa and Binta have 4,000 L each, in a truck of 10,000 L at 30,000 F, with limits of 15,000 F and 13,000 F. The ticket would show Awa 1,300 L. She'd learn that Binta can't afford her share, and that Binta's limit is from 12,903 F to 13,042 F, and could narrow that by changing her own volume. Today Binta reads 1,300 L, and Awa has no line. The cost is that a load can still wait on someone else after the neighbor has come.
 
 ## Rules that must always hold
 **Who may see and do what**
@@ -22,6 +22,8 @@ None.
 - A disabled account isn't put in line or on a trip, since it couldn't see that or withdraw.
 - A request that's set aside returns to the line only by an operator's hand, unless it was set aside for its limit and can now afford its share.
 - The operator confirms only the shares that they were shown.
+- If a neighbor asks next with the volume that a household is shown, it lands in that household's load, and that household's share is then within its limit.
+- Showing that volume changes no load, share or place in line.
 - After a household withdraws, nothing in its neighborhood is confirmed until the operator has reviewed the new shares. No review is needed if it was set aside, or if nobody is left waiting there.
 
 **Privacy**
@@ -70,3 +72,9 @@ None.
 - Confirming it passes over each request there that was in a load, isn't on the trip, and is older than someone who is. Canceling that trip takes its one back. The count survives changes and setting aside, and a new request starts at none.
 - While a request is unconfirmed, the operator sees that count beside its name. Its household reads that a load was booked without it and that it keeps its place, with no reason or count.
 - Each household in a load is told, whatever its neighbors' limits, that its load may wait on others, and that it may be booked with different neighbors at a different share, never over its limit.
+
+**The line about one more neighbor**
+- A household that waits in a load, with a share that's over its own limit, reads how large a neighbor it needs and how much room its load has left. Nobody else has the line, even if a neighbor's share holds up their load. A review that's due makes no difference.
+- The volume is the smallest multiple of 100 L for which a new request would land in that load, and bring the reader's share within the reader's limit. So it's more than any earlier load has room for, and two households in one load may read different volumes. The line speaks of the reader's share, and doesn't promise that the load can go.
+- If no multiple of 100 L would do, it says that one more neighbor wouldn't be enough, even if a volume between two of them would.
+- The promise is for just the volume shown. A larger tank that fits lowers the exact share, but where that's by less than a franc, rounding can leave the share a franc over the limit.
