@@ -14,6 +14,8 @@ pub data Load { capacity: Liters, price: Francs, parts: List<Part> }
 
 pub fn Load.liters(self) -> Int { @parts.sum(part => part.tank.liters) }
 
+pub fn Load.room(self) -> Int { @capacity - @liters() }
+
 pub fn Load.part_for(self, request_id: Str) -> Part? {
   @parts.first_where(part => part.tank.request_id == request_id)
 }

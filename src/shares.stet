@@ -39,3 +39,8 @@ pub fn divide(price: Francs, tanks: [Tank]) -> List<Part> {
 
   parts
 }
+
+// The share that `divide` gives one tank, which has `ahead` liters before it in a load of `volume`.
+pub fn share_after(ahead: Int, liters: Liters, volume: Int, price: Francs) -> Int {
+  price * (ahead + liters) / volume - price * ahead / volume
+}
