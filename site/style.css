@@ -57,6 +57,7 @@ fieldset[name=code] { display: contents }
 .hero .amount { font-size: clamp(2.75rem, 11vw, 4rem); font-weight: 750; line-height: 1.1; letter-spacing: -0.02em; color: var(--yellow) }
 .hero .verdict { display: flex; gap: 0.6rem; margin-top: 0.75rem; padding: 0.75rem 1rem; border-radius: var(--radius); background: #ffffff1f }
 .hero .verdict svg { flex: none; margin-top: 0.2em }
+.hero .need { margin-top: 0.5rem; font-weight: 600 }
 .hero .may-regroup { margin-top: 0.5rem; font-size: 0.9rem }
 .hero .button { justify-self: start; margin-top: 0.5rem; color: #14569b; background: white }
 .hero .verdict.over { color: #5c2208; background: #ffe4cc; font-weight: 550 }

@@ -8,6 +8,7 @@ import ../share/units { Address, Francs, Liters, Phone }
 import ./access
 import ./agreement
 import ./lines
+import ./needs { Need, need_in }
 import ./reviews
 import ./roles { Role }
 import ./standing { Standing, standing_of }
@@ -38,6 +39,7 @@ pub data OwnRequest {
   asked_at: Moment,
   details: Details,
   standing: Standing,
+  need: Need?,
   canceled_day: time.Date?,
   was_passed_over: Bool,
 }
@@ -52,12 +54,22 @@ export query mine(user: User, db: State) -> OwnRequest? {
 
   (id, request) = try access.open_request(db, user)
   details = saved_details(db, user, id, request)
+  standing = standing_of(db, id, request)
+
+  // Filling a long line is slow, so it's only done again for a household that needs a neighbor.
+  need = if standing is :waiting(load) and load.own_share > details.limit {
+    need_in(lines.loads_in(db, request.neighborhood), id, details.limit)
+  } else {
+    none
+  }
+
   OwnRequest {
     id,
     neighborhood: request.neighborhood,
     asked_at: request.asked_at,
     details,
-    standing: standing_of(db, id, request),
+    standing,
+    need,
     canceled_day: request.canceled_day,
     was_passed_over: request.trip_id() is none and db.times_passed_over(id) > 0,
   }

@@ -182,6 +182,8 @@
   "site/src/standing_card.Say.alone: You're the only one in this load so far.": "Aucun voisin n’est encore dans ce chargement.",
   "site/src/standing_card.Say.if_full: If the truck fills up, you'll pay about {amount}.": "Si le camion se remplit, vous paierez environ {amount}.",
   "site/src/standing_card.Say.within_limit: That's within your limit. It can change as neighbors come and go, until the operator confirms.": "Votre plafond est respecté. Votre part peut changer au gré des voisins, jusqu’à la confirmation du vidangeur.",
+  "site/src/standing_card.Say.one_more: One more neighbor with at least {volume} would bring your share within your limit. There's room for {room}.": "Avec un voisin de plus, d’au moins {volume}, votre part ne dépasserait plus votre plafond. Il reste de la place pour {room}.",
+  "site/src/standing_card.Say.more_than_one: One more neighbor wouldn't be enough to bring your share within your limit.": "Un seul voisin de plus ne suffirait pas : votre part dépasserait encore votre plafond.",
   "site/src/standing_card.Say.may_regroup: Your load may have to wait on others. The operator may also book you with different neighbors, at a different share, but never over your limit.": "Votre chargement devra peut-être attendre d’autres ménages. Le vidangeur peut aussi vous regrouper avec d’autres voisins, pour une part différente, mais jamais au-delà de votre plafond.",
   "site/src/tank_measurer.Say.summary: Not sure? Work it out from the tank's size": "Un doute ? Calculez-le avec les dimensions",
   "site/src/tank_measurer.Say.accept: Use {volume}": "Utiliser {volume}",

@@ -3,6 +3,7 @@ import icons { Icon }
 import locale
 import messages
 import ../../share/reasons { Reason }
+import ../../src/needs { Need }
 import ../../src/requests { OwnRequest }
 import ../../src/standing { Booking, SharedLoad }
 import ./amounts { francs, liters }
@@ -33,6 +34,8 @@ table Say                   | text: Literal? {
   within_limit              | `That's within your limit. It can change as neighbors come and go, until the operator confirms.`
   may_regroup               | `Your load may have to wait on others. The operator may also book you with different neighbors, at a different share, but never over your limit.`
   over_limit(amount: Text)  | `That's {amount} over your limit, so this load can't be confirmed yet.`
+  one_more(volume: Text, room: Text) | `One more neighbor with at least {volume} would bring your share within your limit. There's room for {room}.`
+  more_than_one | `One more neighbor wouldn't be enough to bring your share within your limit.`
 }
 
 Say is translated
@@ -42,6 +45,13 @@ table explanation(reason: Reason) -> Say {
   :unreachable      => :was_unreachable
   :out_of_area      => :was_out_of_area
   :account_disabled => :was_disabled
+}
+
+fn advice(need: Need) -> Say {
+  match need {
+    :neighbor(volume, room) => :one_more(liters(volume), liters(room))
+    :more_than_one => :more_than_one
+  }
 }
 
 pub view StandingCard(request: OwnRequest) {
@@ -68,12 +78,12 @@ pub view StandingCard(request: OwnRequest) {
         }
       }
       :confirmed(booking) => <ConfirmedShare booking={booking}/>
-      :waiting(load) => <WaitingShare load={load} limit={request.details.limit}/>
+      :waiting(load) => <WaitingShare load={load} limit={request.details.limit} need={request.need}/>
     }
   </div>
 }
 
-view WaitingShare(load: SharedLoad, limit: Int) {
+view WaitingShare(load: SharedLoad, limit: Int, need: Need?) {
   <h1>{say(:share_so_far)}</h1>
   <Share load={load}/>
   if load.portions.size == 1 { <p>{say(:alone)}</p> }
@@ -88,6 +98,7 @@ view WaitingShare(load: SharedLoad, limit: Int) {
       {say(:over_limit(francs(load.own_share - limit)))}
     </p>
   }
+  if need is some(needed) { <p class="need">{say(advice(needed))}</p> }
 
   // Everyone in a load reads this, so it says nothing of a neighbor's limit.
   <p class="may-regroup">{say(:may_regroup)}</p>
