@@ -78,6 +78,27 @@ test "nothing that a neighbor reads or does tells them a limit, or whether it's 
   })
 }
 
+// Bo needs a neighbor of 1,300 liters. In one world that would do for Awa too, and in the other she
+// needs a larger one, or none would do.
+test "the neighbor that a household needs tells it nothing of another's limit" with scenarios {
+  set_time_limit(5m)
+  low_limit = each(12_500, 11_999)
+  two_worlds.run(play, worlds => {
+    (_, awa, bo) = (operator_with_truck(), joined("awa"), asking("bo", 4_000, limit: 13_000))
+    _ = worlds.secretly_either(
+      owner: awa,
+      outsiders: [copy bo],
+      () => awa.post_call(Server.requests.add(:yoff, details_for("awa", 4_000))),
+      () => awa.post_call(Server.requests.add(:yoff, details_for("awa", 4_000, limit: low_limit))),
+    )
+
+    expect request_of(bo).need == :neighbor(1_300, 2_000)
+    try_unguessable_calls(bo)
+    change_request(bo, limit: 15_000)
+    expect request_of(bo).need is none
+  })
+}
+
 // In one world Awa and Coumba are suggested, passing over Binta, and in the other no group works.
 test "nothing that a household reads or does tells it whether there's a suggestion" with scenarios {
   set_time_limit(5m)

@@ -1,12 +1,13 @@
 // Four neighbors and the operator act in a generated order, often on what they saw earlier. After
 // each step, this looks for what would hurt them, using only what they're shown.
 import calls { ExportCall, Seen }
-import server/scenarios { TestClient }
+import server/scenarios { TestClient, stored_rows }
 import ../share/reasons { Reason }
+import ./account { joined }
 import ./board
 import ./confirming { Quote, march }
 import ./main { play }
-import ./requests { asking, change_request, details_for, request_of }
+import ./requests { ask, asking, change_request, details_for, request_of, withdraw_request }
 import ./reviews { finish_review }
 import ./schedule
 import ./setting_aside
@@ -67,6 +68,26 @@ test "nor in a neighborhood that begins stuck, where each passing over is counte
       households,
       [Step.look] + steps[..min(steps.size, 20)] + [Step.look_and_confirm],
     )
+  })
+}
+
+test "whatever came before, a neighbor with the volume that a household is shown is enough" (
+  steps: List<Step>,
+) with scenarios {
+  set_time_limit(3m)
+  play(() => {
+    // They begin in three loads, and each is over its limit.
+    var street = Street {
+      operator: operator_with_truck(),
+      households: [("a", 7_000), ("b", 4_000), ("c", 6_500), ("d", 1_000)].map(
+        ((name, liters)) => asking(name, liters, limit: liters * 18 / 5)
+      ),
+    }
+
+    newcomer = joined("newcomer")
+    street.check_needs(newcomer)
+    for step in steps[..min(steps.size, 8)] { street.act(step) }
+    street.check_needs(newcomer)
   })
 }
 
@@ -200,6 +221,26 @@ fn Street.check_counts(self) {
     request = household.send(Server.requests.mine()) else continue
     expect request.was_passed_over
       == (request.standing is not :confirmed(_) and @passed_over.any(it => it.1 == request.id))
+  }
+}
+
+// The newcomer withdraws after each try, and that review is done at once.
+fn Street.check_needs(edit self, newcomer: TestClient) {
+  for household in copy @households {
+    saved = stored_rows()
+    request = household.send(Server.requests.mine()) else continue
+    expect stored_rows() == saved
+    expect (request.need is not none)
+      == (request.standing is :waiting(load) and load.own_share > request.details.limit)
+
+    (:waiting(before), some(:neighbor(liters, _))) = (request.standing, request.need) else continue
+    ask(newcomer, "newcomer", liters, limit: 1)
+    :waiting(after) = request_of(household).standing else panic("it's still in a load")
+    expect after.portions.map(it => it.liters)
+      == before.portions.map(it => it.liters) + [Int(liters)]
+    expect after.own_share <= request.details.limit
+    withdraw_request(newcomer)
+    @review()
   }
 }
 
