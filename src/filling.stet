@@ -59,6 +59,14 @@ fn gather(placed: [Placed], number: Size, capacity: Liters, price: Francs) -> Lo
 
 pub spec fn Load.holds(self, tank: Tank) -> Bool { @parts.map(part => part.tank).has(tank) }
 
+// Whether that load is the first of these that has room for this volume.
+pub spec fn is_first_with_room(loads: [Load], number: Int, liters: Int) -> Bool {
+  loads[number].parts.sum(part => part.tank.liters) + liters <= loads[number].capacity
+    and every earlier in loads[..number] {
+      earlier.parts.sum(part => part.tank.liters) + liters > earlier.capacity
+    }
+}
+
 // Loads are numbered from 0.
 data Placed { tank: Tank, load: Size }
 
@@ -80,6 +88,10 @@ fn place(line: [Tank], capacity: Liters) -> List<Placed> {
   // A tank only misses a load if older ones have left it no room there.
   claim every at, it in result {
     every missed in 0..it.load { volume_in(result[..at], missed) + it.tank.liters > capacity }
+  }
+
+  claim every at, it in result {
+    volume_in(result[..at], it.load) + it.tank.liters <= capacity
   }
 
   var placed = List<Placed>(), volumes = List<Int>()

@@ -48,8 +48,14 @@ export query mine(user: User, db: State) -> OwnRequest? {
   claim if succeeds and result is some(own) {
     db.requests.row(own.id) is some(saved)
       and saved.household_id == user.id
+      and saved.neighborhood == own.neighborhood
       and own.standing.is_true_of(db, own.id, saved)
       and own.was_passed_over == (saved.trip_id() is none and db.times_passed_over(own.id) > 0)
+  }
+
+  claim if succeeds and result is some(own) { is_saved_with(db, user, own.id, own.details) }
+  claim if succeeds and result is some(own) and lines.loads_in(db, own.neighborhood) returns loads {
+    own.need == need_in(loads, own.id, own.details.limit)
   }
 
   (id, request) = try access.open_request(db, user)

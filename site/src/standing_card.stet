@@ -9,33 +9,33 @@ import ../../src/standing { Booking, SharedLoad }
 import ./amounts { francs, liters }
 import ./calendar
 
-table Say                   | text: Literal? {
-  coming(day: Text)         | `The truck comes on {day}`
-  was_due(day: Text)        | `The truck was due on {day}`
-  fixed                     | `Your share is confirmed, and won't change. Pay the operator directly.`
-  paid                      | `The operator has recorded your payment.`
-  call(phone: Text)         | `Call the operator: {phone}`
-  in_line                   | `You're in line`
-  no_truck                  | `Your share will appear here once the operator has entered the truck's price.`
-  too_large_title           | `Your tank doesn't fit the truck`
-  too_large(capacity: Text) | `The truck now holds {capacity}. To have part of your tank emptied, lower your volume.`
-  set_aside                 | `The operator has set your request aside`
-  was_over_limit            | `Your share was over your limit, which held up your neighbors.`
-  was_unreachable           | `They couldn't reach you. Check your phone number.`
-  was_out_of_area           | `The truck can't get to your address.`
-  was_disabled              | `Your request was set aside because your account was disabled.`
-  may_rejoin                | `Send your request again. If your limit then covers your share, you get your old place back at once. If not, it's up to the operator.`
-  may_ask                   | `To ask to come back, send your request again. It's up to the operator.`
-  has_asked                 | `You've asked to come back. The operator will decide.`
-  share_so_far              | `Your share so far`
-  saving(amount: Text)      | `That's {amount} less than a truck of your own.`
-  alone                     | `You're the only one in this load so far.`
-  if_full(amount: Text)     | `If the truck fills up, you'll pay about {amount}.`
-  within_limit              | `That's within your limit. It can change as neighbors come and go, until the operator confirms.`
-  may_regroup               | `Your load may have to wait on others. The operator may also book you with different neighbors, at a different share, but never over your limit.`
-  over_limit(amount: Text)  | `That's {amount} over your limit, so this load can't be confirmed yet.`
+table Say                            | text: Literal? {
+  coming(day: Text)                  | `The truck comes on {day}`
+  was_due(day: Text)                 | `The truck was due on {day}`
+  fixed                              | `Your share is confirmed, and won't change. Pay the operator directly.`
+  paid                               | `The operator has recorded your payment.`
+  call(phone: Text)                  | `Call the operator: {phone}`
+  in_line                            | `You're in line`
+  no_truck                           | `Your share will appear here once the operator has entered the truck's price.`
+  too_large_title                    | `Your tank doesn't fit the truck`
+  too_large(capacity: Text)          | `The truck now holds {capacity}. To have part of your tank emptied, lower your volume.`
+  set_aside                          | `The operator has set your request aside`
+  was_over_limit                     | `Your share was over your limit, which held up your neighbors.`
+  was_unreachable                    | `They couldn't reach you. Check your phone number.`
+  was_out_of_area                    | `The truck can't get to your address.`
+  was_disabled                       | `Your request was set aside because your account was disabled.`
+  may_rejoin                         | `Send your request again. If your limit then covers your share, you get your old place back at once. If not, it's up to the operator.`
+  may_ask                            | `To ask to come back, send your request again. It's up to the operator.`
+  has_asked                          | `You've asked to come back. The operator will decide.`
+  share_so_far                       | `Your share so far`
+  saving(amount: Text)               | `That's {amount} less than a truck of your own.`
+  alone                              | `You're the only one in this load so far.`
+  if_full(amount: Text)              | `If the truck fills up, you'll pay about {amount}.`
+  within_limit                       | `That's within your limit. It can change as neighbors come and go, until the operator confirms.`
+  may_regroup                        | `Your load may have to wait on others. The operator may also book you with different neighbors, at a different share, but never over your limit.`
+  over_limit(amount: Text)           | `That's {amount} over your limit, so this load can't be confirmed yet.`
   one_more(volume: Text, room: Text) | `One more neighbor with at least {volume} would bring your share within your limit. There's room for {room}.`
-  more_than_one | `One more neighbor wouldn't be enough to bring your share within your limit.`
+  more_than_one                      | `One more neighbor wouldn't be enough to bring your share within your limit.`
 }
 
 Say is translated
@@ -78,7 +78,11 @@ pub view StandingCard(request: OwnRequest) {
         }
       }
       :confirmed(booking) => <ConfirmedShare booking={booking}/>
-      :waiting(load) => <WaitingShare load={load} limit={request.details.limit} need={request.need}/>
+      :waiting(load) => <WaitingShare
+        load={load}
+        limit={request.details.limit}
+        need={request.need}
+      />
     }
   </div>
 }

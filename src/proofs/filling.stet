@@ -69,3 +69,100 @@ proof fn gathering_repeats_nobody(placed: [Placed], loads: [Load]) {
   prove placed.all_distinct(it => it.tank.request_id)
   prove every load in loads { load.parts.all_distinct(part => part.tank.request_id) }
 }
+
+// ## One more tank at the end of the line
+
+spec fn is_first_fit(placed: [Placed], capacity: Int) -> Bool {
+  every at, it in placed {
+    volume_in(placed[..at], it.load) + it.tank.liters <= capacity
+      and every missed in 0..it.load { volume_in(placed[..at], missed) + it.tank.liters > capacity }
+  }
+}
+
+proof fn first_fit_is_unique(a: [Placed], b: [Placed], count: Int, capacity: Int) {
+  require 0 <= count <= a.size, count <= b.size
+  require is_first_fit(a, capacity), is_first_fit(b, capacity)
+  require every at in 0..count { a[at].tank == b[at].tank }
+
+  claim a[..count] == b[..count]
+
+  if count > 0 {
+    first_fit_is_unique(a, b, count - 1, capacity)
+    prove a[count - 1].load == b[count - 1].load
+  }
+}
+
+proof fn gathering_sums_volume(placed: [Placed], number: Int, load: Load) {
+  require is_gathered(placed, number, load)
+
+  claim load.parts.sum(part => part.tank.liters) == volume_in(placed, number)
+
+  prove load.parts.sum(part => part.tank.liters)
+    == placed.filter(it => it.load == number).sum(it => it.tank.liters)
+}
+
+// The newcomer goes in the first load that has room for it, and each load keeps its tanks.
+pub proof fn newcomer_moves_nobody(
+  line: [Tank],
+  longer: [Tank],
+  newcomer: Tank,
+  capacity: Liters,
+  price: Francs,
+  number: Int,
+) {
+  require longer == line + [newcomer], newcomer.liters <= capacity
+  require fill(line, capacity, price) returns _, fill(longer, capacity, price) returns _
+  require 0 <= number < fill(line, capacity, price).size
+
+  spec loads = fill(line, capacity, price)
+  spec after = fill(longer, capacity, price)
+  claim number < after.size
+  claim after[number].parts.map(part => part.tank)
+    == loads[number].parts.map(part => part.tank)
+      + if is_first_with_room(loads, number, newcomer.liters) { [newcomer] } else { [] }
+
+  placed = place(line.filter(tank => tank.liters <= capacity), capacity)
+  placed_after = place(longer.filter(tank => tank.liters <= capacity), capacity)
+  prove placed_after.map(it => it.tank) == placed.map(it => it.tank) + [newcomer]
+  prove placed_after.size == placed.size + 1
+  first_fit_is_unique(placed, placed_after, placed.size, capacity)
+  last = placed_after[placed.size]
+  prove placed_after == placed + [last] and last.tank == newcomer
+  prove any it in placed { it.load >= number }
+  prove any it in placed_after { it.load >= number }
+  prove number < after.size
+  prove every n, load in loads { is_gathered(placed, n, load) }
+  prove every n, load in after { is_gathered(placed_after, n, load) }
+  prove every n, load in loads {
+    load.parts.sum(part => part.tank.liters) == volume_in(placed, n)
+  } by {
+    gathering_sums_volume(placed, n, load)
+  }
+
+  prove (last.load == number) == is_first_with_room(loads, number, newcomer.liters)
+}
+
+pub proof fn shares_are_rounded(
+  line: [Tank],
+  capacity: Liters,
+  price: Francs,
+  number: Int,
+  at: Int,
+) {
+  require 0 <= number < fill(line, capacity, price).size
+  require 0 <= at < fill(line, capacity, price)[number].parts.size
+
+  spec parts = fill(line, capacity, price)[number].parts
+  claim parts[at].share == shares.rounded_share(
+    parts[..at].sum(part => part.tank.liters),
+    parts[at].tank.liters,
+    parts.sum(part => part.tank.liters),
+    price,
+  )
+
+  placed = place(line.filter(tank => tank.liters <= capacity), capacity)
+  tanks = placed.filter(it => it.load == number).map(it => it.tank)
+  prove parts == shares.divide(price, tanks)
+  prove parts[..at].sum(part => part.tank.liters) == tanks[..at].sum(it => it.liters)
+  prove parts.sum(part => part.tank.liters) == shares.volume_of(tanks)
+}
