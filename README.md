@@ -2,7 +2,7 @@
 
 Households in Dakar pool their septic tank emptying into shared truckloads, and divide each trip's price by volume. It's a web app with its own server, written in Stet, in French and English.
 
-- **A household** enters its neighborhood, its volume and the most it can pay. It sees its share change as neighbors come and go, and then the day that the truck comes.
+- **A household** enters its neighborhood, its volume and the most it can pay. It sees its share change as neighbors come and go, and then the day that the truck comes. While its share is over its limit, it's told how large a neighbor would bring it within, or that one wouldn't be enough. That goes by its own limit alone, so its load may still wait on someone else.
 - **The operator** enters the truck's capacity and price, sets aside a request that holds up a load and decides whether it comes back, reviews the shares after a withdrawal, confirms loads, and ticks off payments on each trip's sheet.
 - **When no load in a neighborhood can go,** the operator is offered one suggested load, of households that can afford a truck together. It's chosen from at most 12: the oldest whose tank fits the truck and whose limit covers their part of a full one. A group that needs a thirteenth isn't found.
 
@@ -53,6 +53,12 @@ Sign in with those details and enter the truck. Anyone else can join as a househ
 - It leaves a candidate out only if no working group has both that candidate and the older ones that were chosen. Who pays a spare franc is only tested, against a slow model.
 - It passes over just those who are waiting there, fit the truck, aren't in it, and are older than someone who is.
 
+**Proved of the line about one more neighbor** (src/needs.stet, src/proofs/needs.stet and `mine` in src/requests.stet):
+- A household has it just when it waits in a load, with a share that's over its own saved limit. The room is the truck's capacity less that load's volume.
+- If the only change there is one newer request with the volume shown, it lands in that household's load, and the household's share is then within its limit.
+- No smaller multiple of 100 L would do that. If it's told that one neighbor wouldn't be enough, no multiple that fits the truck would.
+- That a neighbor's asking makes just that change is only tested, as are the line's words. Showing it is a query, which Stet doesn't let change anything.
+
 **Proved of single calls:**
 - A household with no open request can make one that fits the truck, and can change or withdraw it until it's confirmed. What it typed is what's saved, and so are the truck's terms, unless they leave no room for a confirmed trip. Noticing that a form is out of date is Stet's job, and is only tested.
 - No household is made an operator or an admin while it has an unfinished request, and there's no other way to change a role (src/people.stet and src/main.stet). That it can be promoted afterward is only tested.
@@ -73,7 +79,7 @@ Sign in with those details and enter the truck. Anyone else can join as a househ
 The proofs are about calls that return, so they don't rule out a panic, and they take Stet's store and accounts on trust. No French speaker has read the French, the account emails are in English, and nobody from Dakar has checked the list of communes.
 
 ## Finding your way
-- src/state.stet has the saved data and names its rules, and src/access.stet says who may see what. Loads aren't saved until they're confirmed: src/lines.stet works them out on each call, as src/suggestions.stet does the suggestion.
+- src/state.stet has the saved data and names its rules, and src/access.stet says who may see what. Loads aren't saved until they're confirmed: src/lines.stet works them out on each call, as src/suggestions.stet does the suggestion, and src/needs.stet the neighbor that a household needs.
 - site/src/shown_loads.stet follows those loads, and the suggestion, as they change on the operator's screen, in place of Stet's `calls.deciding_on`, which can't follow one that splits or comes back.
 - site/src/ has the screens, each with its own words, and site/catalogs/fr.json has the French. `stet build` lists what's untranslated.
 - The page uses Stet's look, data tables, dialogs, menus and toasts. It leaves the combobox, since a phone's own select copes with 52 neighborhoods and groups them by department. The tanker is drawn by hand, as Stet has no part for it.
