@@ -27,13 +27,13 @@ Sign in with those details and enter the truck. Anyone else can join as a househ
 **Proved for every mutation,** and checked again before each save (`State.rules` in src/state.stet):
 - No confirmed share is over its household's limit. Neither the share nor the limit changes unless the trip is canceled.
 - A trip is one of the loads that its neighborhood's line made when it was confirmed, or its suggestion then, with the truck's capacity and price at that time.
-- A suggestion's trip lists just those that the suggestion passed over, any other trip lists nobody, and no list changes. Counting a request's times from those lists is only tested.
+- A trip that came from a suggestion records just whom it passed over, and that never changes. Other trips pass over nobody. Counting how often a request has been passed over is only tested.
 - A confirmed trip fits the truck until it's done, even if the capacity is changed. That leaves out a trip that an earlier release had already left too large.
-- When a household withdraws from the line and leaves neighbors waiting, nothing there is confirmed until an operator ends the review in a step of its own, or nobody is left waiting. Withdrawing a request that's set aside starts no review.
-- Only a household changes its volume, limit and address. Only an operator sets the truck, sets a request aside or changes a trip.
+- When a household withdraws from the line and leaves neighbors waiting, nothing there is confirmed until an operator ends the review in a step of its own, or nobody is left waiting. That a set-aside request can be withdrawn without a review is only tested.
+- Only the household itself changes its volume, limit and address. Only an operator sets the truck, sets a request aside or changes a trip.
 - A request that's set aside returns to the line only by an operator's call, unless it was set aside for its limit and its saved limit covers its share once it's back. Its household can't change the reason. That such a request does then rejoin at once is only tested.
 - An operator's or an admin's account gets no new request, even if it's promoted while that call is on its way.
-- Nobody else puts a disabled account in line or on a trip. That it can't act for itself, and that disabling it sets its request aside with that reason, is only tested.
+- No operator or neighbor can put a disabled account in line or on a trip. That it can't sign in to do so itself, and that disabling it sets its request aside, is only tested.
 
 **Proved of the saved rows** (src/agreement.stet). These are also checked before each save, and on all the rows when a new release starts:
 - A confirmed or emptied request names a trip that exists, and is in its load exactly once. So nobody is on two trips for one request.
@@ -42,15 +42,15 @@ Sign in with those details and enter the truck. Anyone else can join as a househ
 
 **Proved of a neighborhood's loads** (src/lines.stet, in the terms of src/fairness.stet):
 - The line has each waiting request once, in the order of their ids. That a newer request gets a later id is Stet's promise, and is checked at each save.
-- Everyone whose tank fits the truck is in exactly one load, and only misses a load if older requests left no room in it.
+- Everyone whose tank fits the truck is in exactly one load, and only goes in a later load if older requests left no room in the earlier ones.
 - Each share is less than a franc from its part by volume.
 - Placing tanks never overfills a load, and dividing a price adds up to it. Each load is also checked for both as it's made or read from disk.
 
 **Proved of a suggestion** (src/suggestions.stet and src/grouping.stet):
 - One is looked for just when the neighborhood has loads, each has a share that's over its limit, and no review is due.
-- Its candidates are the 12 oldest that qualify, and the answer is that no group works only if none of theirs does.
+- Its candidates are the 12 oldest households whose tank fits the truck, and whose limit covers their part of a full one.
 - It has two or more waiting households, each once, and fits the truck. Each share is within its limit, and less than a franc from its part by volume.
-- It leaves a candidate out only if no working group has both that candidate and the older ones that were chosen. Who pays a spare franc is only tested, against a slow model.
+- The operator is told that no group works only if no group of candidates does. A suggestion leaves a candidate out only if no working group has both that candidate and the older ones that were chosen. Both are proved of the groups that the search lists. That it lists every group is only tested, against a slow model.
 - It passes over just those who are waiting there, fit the truck, aren't in it, and are older than someone who is.
 
 **Proved of the line about one more neighbor** (src/needs.stet, src/proofs/needs.stet and `mine` in src/requests.stet):
@@ -59,20 +59,30 @@ Sign in with those details and enter the truck. Anyone else can join as a househ
 - No smaller multiple of 100 L would do that. If it's told that one neighbor wouldn't be enough, no multiple that fits the truck would.
 - That a neighbor's asking makes just that change is only tested, as are the line's words. Showing it is a query, which Stet doesn't let change anything.
 
+Nothing is proved of a tank that is larger than the one shown, or isn't a multiple of 100 L. Although the line says "at least", a larger tank can leave the share a franc over the limit. And where it says that one neighbor wouldn't be enough, a volume between two multiples of 100 L may be.
+
 **Proved of single calls:**
-- A household with no open request can make one that fits the truck, and can change or withdraw it until it's confirmed. What it typed is what's saved, and so are the truck's terms, unless they leave no room for a confirmed trip. Noticing that a form is out of date is Stet's job, and is only tested.
+- A household with no open request can make one that fits the truck, and can change or withdraw it until it's confirmed. That a finished trip frees it to ask again is only tested.
+- What a household's form sends is what's saved. So are the truck's capacity and price, unless a confirmed trip would no longer fit. Noticing that a form is out of date is Stet's job, and is only tested.
 - No household is made an operator or an admin while it has an unfinished request, and there's no other way to change a role (src/people.stet and src/main.stet). That it can be promoted afterward is only tested.
 - Sending a set-aside request again either puts it in line or has it ask to come back, and the reason that the server gives its household is the saved one. Declining works just when it's asking, and keeps the reason. The operator can't choose the reason that an account was disabled. The words for each reason, and the marks on the operator's screens, are only tested.
-- The shares on a household's request, on the operator's board and on a trip's sheet are those of the real loads, and the board has the real suggestion and whom it would pass over. What's beside them is only tested: names, addresses, payments, counts of passing over, the mark on a disabled account, and whether the board calls a share affordable. So are the preview's estimate, and that the board and a history list all that they should.
+- The shares on a household's request, on the operator's board and on a trip's sheet are those of the real loads. The board has the real suggestion, and whom it would pass over. The rest is only tested:
+  - that a household is shown its open request at all, and that the board and a history list all that they should
+  - the estimates in the form's preview and for a full truck
+  - names, addresses, payments, which row says "You", the mark on a disabled account, and whether the board calls a share affordable
 - A trip has just the shares that the operator confirmed, and marking a review as done only works on the shares as they are. That it does then work is only tested.
 - A confirmation is accepted if the load is unchanged or is still the suggestion, no review is due, and it passes the checks of the day, the limits and the accounts. That those three checks aren't too strict is only tested.
 
 **Proved for privacy** (src/secrecy.stet, and the claims in src/main.stet):
-- A neighbor's limit, address and phone number make no difference to what a household's queries or mutations answer, refuse or save. That leaves out joining, signing in and passwords, which can't read them. A test fails if a new route is opened to households without being added to its list of those with proofs.
+- No call that a household makes uses a neighbor's limit, address or phone number in what it answers, refuses or saves. That leaves out joining, signing in and passwords, which can't read them. A test fails if households are given a new call that isn't on its list of those with proofs.
 - Only the operator's board, confirming and the store's rules ever look for a suggestion.
 - Someone else's address and phone number are only read by the operator's board and trip sheets.
 - A neighborhood's page on the board shows nothing of limits but whether each covers its share and, if it's stuck, the suggestion or that there's none. A trip's sheet shows nothing of limits. The list of all neighborhoods and the operator's mutations are only tested for that.
-- The proofs say nothing of timing. A confirmed load does show that everyone in it could afford their share, and an operator who tries about 20 prices can find a limit exactly. One who sees a request rejoin by itself, or ask to come back, learns whether its new limit covers its share.
+
+These are about one call at a time, and say nothing of timing. What other people do can still give something away, as a suggestion does (see above):
+- A confirmed load shows that everyone in it could afford their share.
+- A request that was set aside for its limit rejoins by itself once that covers its share. The operator sees whether it did, and its neighbors see their shares change.
+- An operator who tries about 20 prices can find a limit exactly.
 
 **Only tested:** which routes a visitor or a household can reach, days and payments, races, crashes, lost replies, that the last release's data opens, and everything on the page, such as which day a load keeps and which press of Confirm is stopped. Each race runs with each head start that its callers could have, which is still only some of the possible orders. With `--thorough`, a search sends generated requests to look for a panic or a broken rule, and gets a change out of every mutation but reset/set_password. A plain `stet test` reaches fewer, and says which.
 
