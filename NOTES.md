@@ -1,8 +1,5 @@
 # Notes
 
-## Open questions for the owner
-- **May the line about one more neighbor give away a neighbor's limit?** Its ticket asks for the volume that brings *every* share in the load within its limit, and for the line whenever *anyone's* share is over. That breaks the rules under Privacy, so for now the line goes by the reader's own limit alone. Say that Awa and Binta have 4,000 L each, in a truck of 10,000 L at 30,000 F, with limits of 15,000 F and 13,000 F. The ticket would show Awa 1,300 L. She'd learn that Binta can't afford her share, and that Binta's limit is from 12,903 F to 13,042 F, and could narrow that by changing her own volume. Today Binta reads 1,300 L, and Awa has no line. The cost is that a load can still wait on someone else after the neighbor has come.
-
 ## Rules that must always hold
 **Who may see and do what**
 - A visitor can only join, sign in or reset a password.
