@@ -2,9 +2,11 @@
 import test_tabs { BrowserTab, css }
 import server/scenarios { TestClient }
 import ./account { joined }
-import ./confirming { confirm_first }
+import ./confirming { confirm_first, confirm_quote }
 import ./main { play, shown }
-import ./requests { Details, details_for, request_of }
+import ./requests { Details, change_request, details_for, request_of, withdraw_request }
+import ./reviews { finish_review }
+import ./board
 import ./setting_aside
 import ./truck { operator_with_truck }
 
@@ -45,4 +47,94 @@ test "a phone number comes after the whole of an address that has Arabic in it"
     tab.visit("/trips/{confirm_first(operator)}")
     expect_twins_match(tab, phone)
   })
+}
+
+// ## Every screen, with any script
+
+table Piece           | text: Str {
+  latin               | "Z"
+  number              | " 9 "
+  bracket             | "("
+  arabic              | "مسجد"
+  arabic_digit        | "\u{663}"
+  hebrew              | "\u{5d0}"
+  nko                 | "\u{7d2}"
+  adlam               | "\u{1e900}"
+  mark                | "\u{200f}"
+  embedding           | "\u{202b}"
+  forced_direction    | "\u{202e}"
+  end_of_embedding    | "\u{202c}"
+  left_isolate        | "\u{2066}"
+  right_isolate       | "\u{2067}"
+  automatic_isolate   | "\u{2068}"
+  end_of_isolate      | "\u{2069}"
+  next_line           | "\u{85}"
+  paragraph_separator | "\u{2029}"
+}
+
+test "on every screen, a name or an address leaves what's around it in its order" (
+  pieces: List<Piece>,
+) with scenarios, test_tabs {
+  set_time_limit(3m)
+  play(() => visit_screens(pieces[..min(pieces.size, 12)]))
+}
+
+test "so does one that has each piece between two Arabic words" with scenarios, test_tabs {
+  set_time_limit(3m)
+  piece = each(Piece.all)
+  play(() => visit_screens([:arabic, piece, :arabic]))
+}
+
+fn visit_screens(pieces: [Piece]) {
+  // Initials are drawn in a box of their own, so they're kept out of this.
+  written: Text = "Z Z {pieces.map(piece => piece.text).join("")} Z"
+  operator = operator_with_truck()
+  households = [(4_000, 13_000), (4_000, 10_000), (5_500, 18_000), (100, 1), (100, 1), (100, 1)]
+  var clients = List<TestClient>()
+  for number, (liters, limit) in households {
+    clients.push(joined("house{number}", full_name: written))
+    details = Details { liters, limit, address: written, phone: "77 123 45 67" }
+    clients[number].send(Server.requests.add(:yoff, details))
+  }
+
+  operator.send(Server.setting_aside.set_aside(request_of(clients[3]).id, :unreachable))
+  change_request(clients[3])
+  for client in clients[4..] { withdraw_request(client) }
+
+  office = operator.open_tab("/loads/yoff")
+  expect_kept_apart(office, ".review", written)
+  finish_review(operator, operator.send(Server.board.one(:yoff)).review)
+  office.reload()
+  expect_kept_apart(office, ".passes-over strong", written)
+  office.click(css("[aria-label='Load 2'] tbody button"))
+  expect_kept_apart(office, "dialog h2", written)
+
+  change_request(clients[2], limit: 30_000)
+  quote = operator.send(Server.board.one(:yoff)).loads[1].quote
+  for address in ["/loads", "/trips", "/trips/{confirm_quote(operator, quote)}", "/people"] {
+    office.visit(address)
+    expect_kept_apart(office, "h1", written)
+  }
+
+  expect_kept_apart(clients[0].open_tab("/"), ".facts", written)
+}
+
+// By Unicode's rules (UAX #9), text only leaves its surroundings alone if it's inside an isolate,
+// which lasts until its own end mark or the paragraph's end. So whatever can turn text has to be
+// inside one, and the page's own words and figures outside.
+fn expect_kept_apart(tab: BrowserTab, landmark: Str, written: Str) {
+  expect tab.is_visible(css(landmark))
+  var depth = 0
+  for character in tab.screen().chars {
+    match character {
+      '\u{2066}'..='\u{2068}' => depth += 1
+      '\u{2069}' => depth = max(depth - 1, 0)
+      '\n' | '\u{85}' | '\u{2029}' => depth = 0
+      else => expect if depth > 0 { written.contains("{character}") } else { not turns(character) }
+    }
+  }
+}
+
+fn turns(character: Char) -> Bool {
+  character is '\u{590}'..='\u{8ff}' | '\u{200f}' | '\u{202a}'..='\u{202e}' | '\u{1e900}'
 }
