@@ -5,6 +5,7 @@
 - A visitor can only join, sign in or reset a password.
 - A household makes, changes and withdraws its own request, and nobody else's. It sees its own share, and the volumes and shares of the others in its load, without their names.
 - An operator sets the truck's capacity and price, confirms loads and runs the trips. They see each household's name, address and phone number.
+- The operator reads a household's phone number in the order that it was typed. On every screen, a name or an address in any script leaves the figures and words around it in their order.
 - An admin is an operator who also gives out roles.
 - No household becomes an operator or an admin while its request is waiting, set aside or confirmed.
 

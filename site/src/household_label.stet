@@ -2,6 +2,7 @@
 import messages
 import extra/data_table { Query }
 import ../../src/board { Household }
+import ./direction { isolated }
 
 table Say                 | text: Literal? {
   passed_over(times: Int) | `{times, plural, one {Passed over once} =2 {Passed over twice} other {Passed over # times}}`
@@ -16,7 +17,7 @@ pub view HouseholdLabel(household: Household) {
   <div class="household">
     <HouseholdName household={household}/>
     <small>
-      {household.address}
+      {isolated(household.address)}
       " · "
       <a class="phone" href={Href.tel(household.phone)}>{household.phone}</a>
     </small>
@@ -25,7 +26,7 @@ pub view HouseholdLabel(household: Household) {
 
 pub view HouseholdName(household: Household) {
   <div class="household-name">
-    <strong>{household.name}</strong>
+    <strong>{isolated(household.name)}</strong>
     if household.times_passed_over > 0 {
       <span class="badge warning passed-over">
         {say(:passed_over(household.times_passed_over))}

@@ -4,6 +4,7 @@ import messages
 import widgets/dialog
 import ../../src/requests { OwnRequest }
 import ./amounts { francs, liters }
+import ./direction { isolated }
 import ./request_forms { RequestEditor }
 
 table Say           | text: Literal? {
@@ -36,7 +37,7 @@ pub view RequestCard(request: OwnRequest) {
     <dl class="facts">
       <div><dt>{say(:volume)}</dt><dd>{liters(request.details.liters)}</dd></div>
       <div><dt>{say(:limit)}</dt><dd>{francs(request.details.limit)}</dd></div>
-      <div><dt>{say(:address)}</dt><dd>{request.details.address}</dd></div>
+      <div><dt>{say(:address)}</dt><dd>{isolated(request.details.address)}</dd></div>
       <div><dt>{say(:phone)}</dt><dd>{request.details.phone}</dd></div>
       <div><dt>{say(:since)}</dt><dd>{locale.moment_date(request.asked_at)}</dd></div>
     </dl>

@@ -6,6 +6,7 @@ import widgets/menus
 import ../../src/account
 import ../../src/people { Person }
 import ../../src/roles { Role }
+import ./direction { isolated }
 import ./layout { Field, Shell }
 
 table Say             | text: Literal? {
@@ -69,7 +70,7 @@ view PeopleScreen() at "/people" in Shell {
 view PersonCell(person: Person, field: Str, is_admin: Bool) {
   match field {
     "name" => <div class="household">
-      <strong>{person.name}</strong><small>{person.email}</small>
+      <strong>{isolated(person.name)}</strong><small>{person.email}</small>
     </div>
     "role" => {
       "{say(name_of(person.role))} "

@@ -3,6 +3,7 @@ import calls
 import locale
 import messages
 import ../../src/reviews { NewShares }
+import ./direction { isolated }
 
 table Say                           | text: Literal? {
   withdrew(names: Text, count: Int) | `{count, plural, one {{names} has withdrawn.} other {{names} have withdrawn.}}`
@@ -14,10 +15,11 @@ Say is translated
 
 pub view ReviewBanner(shares: NewShares) {
   live decision = calls.deciding_on(shares)
+  live names = locale.list(shares.withdrawn.map(name => isolated(name)))
 
   <div class="alert warning row review" role="status">
     <p>
-      <strong>{say(:withdrew(locale.list(shares.withdrawn), shares.withdrawn.size))}</strong>
+      <strong>{say(:withdrew(@names, shares.withdrawn.size))}</strong>
       " {say(:look)}"
     </p>
     <button class="primary end" on.click={await Server.reviews.finish(@decision.seen)}>

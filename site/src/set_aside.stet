@@ -5,6 +5,7 @@ import widgets/dialog
 import ../../share/reasons { Reason, reasons_to_choose }
 import ../../src/board { Household, SetAside }
 import ../../src/setting_aside
+import ./direction { isolated }
 import ./household_label { HouseholdLabel }
 
 table Say                    | text: Literal? {
@@ -36,7 +37,7 @@ table wording(reason: Reason) -> Say {
 
 pub view SetAsideButton(household: Household, is_over_limit: Bool = false) {
   var is_asking = false
-  live label = say(:set_aside(household.name))
+  live label = say(:set_aside(isolated(household.name)))
   live reasons = reasons_to_choose.filter(reason => is_over_limit or reason is not :over_limit)
 
   <button class="ghost icon" aria-label={@label} title={@label} on.click={@is_asking = true}>
@@ -77,14 +78,14 @@ pub view SetAsideList(requests: List<SetAside>) {
             if request.is_asking {
               <button
                 class="ghost"
-                aria-label={say(:decline_label(household.name))}
+                aria-label={say(:decline_label(isolated(household.name)))}
                 on.click={await Server.setting_aside.decline(household.request_id)}
               >
                 {say(:decline)}
               </button>
             }
             <button
-              aria-label={say(:put_back_label(household.name))}
+              aria-label={say(:put_back_label(isolated(household.name)))}
               on.click={await Server.setting_aside.put_back(household.request_id)}
             >
               {say(:put_back)}

@@ -5,6 +5,7 @@ import messages
 import extra/data_table
 import ../../src/trips { Stop }
 import ./amounts { francs, liters }
+import ./direction { isolated }
 import ./household_label { HouseholdLabel, whole_load }
 import ./layout { Shell }
 import ./trip_buttons { TripButtons }
@@ -92,7 +93,7 @@ view PaidBox(trip_id: Text, stop: Stop) {
   <input
     type="checkbox"
     role="switch"
-    aria-label={say(:has_paid(stop.household.name))}
+    aria-label={say(:has_paid(isolated(stop.household.name)))}
     checked={@is_paid}
     on.change={Server.trips.set_paid(@request_id, trip_id, checked)}
   />
