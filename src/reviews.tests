@@ -2,7 +2,7 @@ import test_tabs { css }
 import server/scenarios { TestClient, becomes_true, kill, start }
 import ./confirming { confirm_first, confirmed_share }
 import ./main { play, shown }
-import ./requests { ask, asking, request_of, withdraw_request }
+import ./requests { ask, asking, change_request, request_of, withdraw_request }
 import ./truck { operator_with_truck }
 import ./board
 import ./setting_aside
@@ -68,10 +68,61 @@ test "a review doesn't outlast the last request, even one that was set aside" wi
   play(() => {
     (operator, awa, binta) = (operator_with_truck(), asking("awa", 6_000), asking("binta", 2_000))
     withdraw_request(awa)
-    operator.send(Server.setting_aside.set_aside(request_of(binta).id, :unreachable))
+    set_aside(operator, binta)
     withdraw_request(binta)
 
     _ = asking("coumba", 1_000)
+    expect new_shares(operator) is none
+  })
+}
+
+fn set_aside(operator: TestClient, household: TestClient) {
+  operator.send(Server.setting_aside.set_aside(request_of(household).id, :unreachable))
+}
+
+test "a review stays due while those who were waiting are set aside" with scenarios, test_tabs {
+  play(() => {
+    (operator, awa) = (operator_with_truck(), asking("Awa", 4_000))
+    (binta, coumba) = (asking("Binta", 4_000), asking("Coumba", 1_000))
+    set_aside(operator, coumba)
+    withdraw_request(binta)
+    set_aside(operator, awa)
+    withdraw_request(coumba)
+    operator.send(Server.setting_aside.put_back(request_of(awa).id))
+
+    office = operator.open_tab("/loads/yoff")
+    expect shown(office, ".share") == ["30,000 F"]
+    expect shown(office, ".review strong") == ["Binta has withdrawn."]
+    expect confirm_first(operator) fails e and e.message.contains("Review the new shares")
+    office.click("I've reviewed the new shares")
+    _ = confirm_first(operator)
+    expect confirmed_share(awa) == 30_000
+  })
+}
+
+test "a review ends by itself only when nobody is waiting or set aside" with scenarios {
+  play(() => {
+    (operator, awa) = (operator_with_truck(), asking("Awa", 4_000))
+    (binta, coumba) = (asking("Binta", 4_000), asking("Coumba", 1_000))
+    set_aside(operator, coumba)
+    if each(false, true) { change_request(coumba) }  // She's still aside if she asks to come back.
+    withdraw_request(binta)
+    withdraw_request(awa)
+    expect new_shares(operator)?.withdrawn == ["Binta", "Awa"]
+
+    withdraw_request(coumba)
+    expect new_shares(operator) is none
+    moussa = asking("Moussa", 5_000)
+    _ = confirm_first(operator)
+    expect confirmed_share(moussa) == 30_000
+  })
+}
+
+test "no review falls due when a withdrawal leaves only those who are set aside" with scenarios {
+  play(() => {
+    (operator, awa, binta) = (operator_with_truck(), asking("Awa", 4_000), asking("Binta", 4_000))
+    set_aside(operator, binta)
+    withdraw_request(awa)
     expect new_shares(operator) is none
   })
 }
