@@ -97,6 +97,7 @@ fn act_out(operator: TestClient, households: List<TestClient>, steps: [Step]) {
     street.act(step)
     street.check_what_households_see()
     street.check_counts()
+    expect (street.line().review is not none) == street.is_review_due
   }
 }
 
@@ -161,12 +162,13 @@ fn Street.ask(self, who: Who, liters: Int, limit: Int) {
 
 fn Street.withdraw(edit self, who: Who) {
   standing = @households[who].send(Server.requests.mine())?.standing
-  was_in_a_load = standing is some(:waiting(_))
+  was_waiting = standing is some(:waiting(_) | :too_large(_))
   if not is_accepted(@households[who], Server.requests.withdraw(@id_of(who))) { return }
 
   line = @line()
-  is_anyone_left = not line.loads.is_empty() or not line.unplaced.is_empty()
-  @is_review_due = is_anyone_left and (was_in_a_load or @is_review_due)
+  is_anyone_waiting = not line.loads.is_empty() or not line.unplaced.is_empty()
+  if was_waiting and is_anyone_waiting { @is_review_due = true }
+  if not is_anyone_waiting and line.set_aside.is_empty() { @is_review_due = false }
 }
 
 fn Street.set_truck(edit self, capacity: Int, price: Int) {

@@ -170,6 +170,17 @@ export mutation withdraw(user: User, edit db: State, id: Text) {
     succeeds == (was.household_id == user.id and was.trip_id() is none)
   }
 
+  // A review that's due outlasts this if anyone who could be booked does. A new one only falls due
+  // if it leaves the line, and a neighbor is still in that.
+  claim if succeeds and (old db).requests.row(id) is some(was) {
+    place = was.neighborhood.name
+    (db.reviews.row(place) is not none) == if (old db).reviews.row(place) is not none {
+      db.has_anyone_left(place)
+    } else {
+      was.stage is :waiting and db.waiting_count(place) > 0
+    }
+  }
+
   request = access.own_request(db, user, id)
   check_is_unconfirmed(request)
 

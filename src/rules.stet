@@ -159,7 +159,7 @@ pub fn reviews_end_with_the_line(before: State, after: State) -> Bool {
   after.requests.all_changes(before.requests, (_, old_request, new_request) => {
     (some(was), none) = (old_request, new_request) else return true
     place = was.neighborhood.name
-    after.waiting_count(place) > 0 or not after.reviews.has(place)
+    after.has_anyone_left(place) or not after.reviews.has(place)
   })
 }
 
@@ -170,7 +170,7 @@ pub fn only_operators_review(before: State, after: State, is_operator: Bool) -> 
     and after.trips.all_changes(before.trips, (_, _, _) => false)
 
   after.reviews.all_changes(before.reviews, (place, _, review) => {
-    review is not none or (is_operator and is_all_else_kept) or after.waiting_count(place) == 0
+    review is not none or (is_operator and is_all_else_kept) or not after.has_anyone_left(place)
   })
 }
 

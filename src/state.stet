@@ -123,6 +123,11 @@ pub fn State.waiting_count(self, neighborhood_name: Str) -> Int {
   @requests.count_by(it => it.line, neighborhood_name)
 }
 
+// Whether anyone there is waiting, or is set aside and so may come back.
+pub fn State.has_anyone_left(self, neighborhood_name: Str) -> Bool {
+  @waiting_count(neighborhood_name) > 0 or @requests.count_by(it => it.aside, neighborhood_name) > 0
+}
+
 // This is counted from the trips, so canceling one takes its part back.
 pub fn State.times_passed_over(self, request_id: Str) -> Int {
   @trips.count_by(it => it.passed_over, request_id)
@@ -283,7 +288,7 @@ pub State is saved_state.Stored {
     proved require kept_reviews
 
     kept_ends = tx.keeps_rule(
-      "a withdrawal that leaves nobody waiting leaves no review",
+      "a withdrawal that leaves nobody waiting or set aside leaves no review",
       rules.reviews_end_with_the_line(before, after),
     )
     proved require kept_ends

@@ -338,13 +338,24 @@ test "after a withdrawal, an operator reviews the shares before confirming" {
   }) == rule
 }
 
-test "a withdrawal that leaves nobody waiting leaves no review" {
+test "a review isn't dropped while someone is set aside" {
+  var before = two_waiting()
+  before.reviews.put("yoff", Review { earlier_shares: Map() })
+  set_stage(edit before, "awa", each(:set_aside(:unreachable), :asking_back(:unreachable)))
+  expect broken_rule(before, "binta", db => erase(edit db, "binta")) is none
+  expect broken_rule(before, "binta", db => {
+    erase(edit db, "binta")
+    db.reviews.remove("yoff")
+  }) == "after a withdrawal, an operator reviews the shares before confirming"
+}
+
+test "a withdrawal that leaves nobody waiting or set aside leaves no review" {
   var before = two_waiting()
   erase(edit before, "binta")
   before.reviews.put("yoff", Review { earlier_shares: Map() })
   set_stage(edit before, "awa", each(:waiting, :set_aside(:unreachable)))
   expect broken_rule(before, "awa", db => erase(edit db, "awa"))
-    == "a withdrawal that leaves nobody waiting leaves no review"
+    == "a withdrawal that leaves nobody waiting or set aside leaves no review"
 }
 
 // ## Invariants
