@@ -22,7 +22,8 @@
 - The operator confirms only the shares that they were shown.
 - If a neighbor asks next with the volume that a household is shown, it lands in that household's load, and that household's share is then within its limit.
 - Showing that volume changes no load, share or place in line.
-- After a household withdraws, nothing in its neighborhood is confirmed until the operator has reviewed the new shares. No review is needed if it was set aside, or if nobody is left waiting there.
+- After a household withdraws, nothing in its neighborhood is confirmed until the operator has reviewed the new shares. No review falls due if it was set aside, or if nobody is left waiting there.
+- A review that's due stays due until an operator does it, or until nobody is left in that neighborhood, either waiting or set aside. So no request that was waiting there is booked before it.
 
 **Privacy**
 - Nobody is shown another household's limit, and a household isn't told whether a neighbor can afford its share.

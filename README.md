@@ -29,7 +29,7 @@ Sign in with those details and enter the truck. Anyone else can join as a househ
 - A trip is one of the loads that its neighborhood's line made when it was confirmed, or its suggestion then, with the truck's capacity and price at that time.
 - A trip that came from a suggestion records just whom it passed over, and that never changes. Other trips pass over nobody. Counting how often a request has been passed over is only tested.
 - A confirmed trip fits the truck until it's done, even if the capacity is changed. That leaves out a trip that an earlier release had already left too large.
-- When a household withdraws from the line and leaves neighbors waiting, nothing there is confirmed until an operator ends the review in a step of its own, or nobody is left waiting. That a set-aside request can be withdrawn without a review is only tested.
+- When a household withdraws from the line and leaves neighbors waiting, nothing there is confirmed until an operator ends the review in a step of its own, or nobody is left there, either waiting or set aside.
 - Only the household itself changes its volume, limit and address. Only an operator sets the truck, sets a request aside or changes a trip.
 - A request that's set aside returns to the line only by an operator's call, unless it was set aside for its limit and its saved limit covers its share once it's back. Its household can't change the reason. That such a request does then rejoin at once is only tested.
 - An operator's or an admin's account gets no new request, even if it's promoted while that call is on its way.
@@ -63,6 +63,7 @@ Nothing is proved of a tank that is larger than the one shown, or isn't a multip
 
 **Proved of single calls:**
 - A household with no open request can make one that fits the truck, and can change or withdraw it until it's confirmed. That a finished trip frees it to ask again is only tested.
+- A withdrawal makes a review fall due just when its request was waiting, and a neighbor still is. Whom the review names is only tested.
 - What a household's form sends is what's saved. So are the truck's capacity and price, unless a confirmed trip would no longer fit. Noticing that a form is out of date is Stet's job, and is only tested.
 - No household is made an operator or an admin while it has an unfinished request, and there's no other way to change a role (src/people.stet and src/main.stet). That it can be promoted afterward is only tested.
 - Sending a set-aside request again either puts it in line or has it ask to come back, and the reason that the server gives its household is the saved one. Declining works just when it's asking, and keeps the reason. The operator can't choose the reason that an account was disabled. The words for each reason, and the marks on the operator's screens, are only tested.

@@ -11,12 +11,14 @@ import ./state { Request, Review, State }
 // What the operator agrees that they've looked at.
 pub data NewShares { neighborhood: Neighborhood, withdrawn: List<Text>, quotes: List<Quote> }
 
-// Removes an unconfirmed request. If anyone is left waiting there, that calls for a review.
+// Removes an unconfirmed request. If anyone is left waiting there, that calls for a review. One
+// that's already due stays while anyone is left, since those who are set aside may come back.
 pub fn leave_line(edit db: State, id: Str, request: Request) {
   place = request.neighborhood
   var review = db.reviews.get(place.name) else Review { earlier_shares: shares_in(db, place) }
   db.requests.remove(id)
-  if db.waiting_count(place.name) == 0 { return db.reviews.remove(place.name) }
+  if not db.has_anyone_left(place.name) { return db.reviews.remove(place.name) }
+  if db.waiting_count(place.name) == 0 and not db.reviews.has(place.name) { return }
 
   // It was in no load, so no share has changed.
   if request.aside_reason() is not none { return }
