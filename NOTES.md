@@ -42,6 +42,7 @@
 - Volumes are whole liters, from 100 to 100,000. Money is whole CFA francs, from 1 to 10,000,000.
 - A space, dot or comma before a group of three digits is dropped as a volume or an amount is typed. So 1,000.500 typed key by key becomes 1000500 in its field.
 - A household has one request at a time. It can ask again once its tank has been emptied.
+- The form for a new request starts from the household's last one that wasn't withdrawn, with its neighborhood and without its limit. An invitation chooses the neighborhood only on a blank form. Either way, the household can pick another.
 - Changing a request keeps its place in line. Its neighborhood can't be changed: withdraw and ask again.
 - Withdrawing removes the request, with its limit, address and phone number. Those can stay in the server's files for a day, or for two after a change, whose reply is kept in case the call is repeated. They also stay in backups. The operator is shown who withdrew until they have reviewed it.
 - A confirmed request can't be changed or withdrawn. The household calls the operator, who can cancel the trip.

@@ -23,7 +23,7 @@ table Say             | text: Literal? {
 
 Say is translated
 
-// A link from a neighbor has their neighborhood in it.
+// A link from a neighbor has their neighborhood in it, which is only for a blank form.
 view Home(neighborhood: Neighborhood? = none) at "/" in Shell {
   live me = await Server.account.me()
   live request = await Server.requests.mine()
@@ -47,7 +47,13 @@ view NoRequest(neighborhood: Neighborhood?, last: LastRequest?, emptyings: List<
   <main class="flow narrow">
     if not emptyings.is_empty() { <HistoryCard emptyings={emptyings}/> }
     <hgroup><h1>{say(:ask_title)}</h1><p>{say(:ask_intro)}</p></hgroup>
-    <NewRequestForm first_choice={neighborhood else last?.neighborhood} last={last?.details}/>
+
+    // An open form takes a newer request's address, so it has to start over for its neighborhood.
+    <NewRequestForm
+      first_choice={last?.neighborhood else neighborhood}
+      last={last?.details}
+      key={last?.neighborhood}
+    />
   </main>
 }
 
