@@ -1,12 +1,15 @@
 // Each of these folders was saved by an earlier release's own server.
+import test_tabs
 import server/scenarios { kill, start_build, wait, write_file }
 import ./account { signed_in }
 import ./board
-import ./confirming { booked_day, first_quote, march }
-import ./main { play }
+import ./confirming { booked_day, confirm_quote, first_quote, march }
+import ./main { play, shown }
 import ./people { id_of }
-import ./requests { change_request, request_of }
+import ./phones { one_number_only }
+import ./requests { change_request, request_of, withdraw_request }
 import ./suggestions { advice, awa_and_coumba, confirm_suggestion, counts }
+import ./truck
 
 // This is from before anyone could ask to come back. In it, Awa and Binta wait in Yoff with 4,000
 // liters each, Binta has been made an operator, and Cheikh, with 2,000 liters, is set aside because
@@ -16,6 +19,11 @@ const earlier_data = embed "earlier_data/"
 // In this, Awa, Binta and Coumba are stuck in Yoff, and Dame, who asked after them, is booked for
 // March 5. Fatou's account was disabled and then enabled. Omar and Cheikh are set aside too.
 const data_before_suggestions = embed "data_before_suggestions/"
+
+// In this, Awa and Binta wait in Yoff with 4,000 and 7,000 liters. Both of them, and the truck,
+// have `two_numbers` as their phone number.
+const data_with_long_numbers = embed "data_with_long_numbers/"
+const two_numbers = "771234567 - 781234567"
 
 fn start_on(folder: [(Str, [u8])]) {
   kill()
@@ -80,5 +88,55 @@ test "in data from before suggestions, nobody has been passed over until one is 
     expect advice(operator) == awa_and_coumba
     _ = confirm_suggestion(operator)
     expect counts(operator) == "Binta 1, Fatou 0, Omar 0, Cheikh 0"
+  })
+}
+
+test "a long number from an earlier release is shown as typed, and stops nothing but its own form"
+    with scenarios, test_tabs {
+  play(() => {
+    start_on(data_with_long_numbers)
+    (operator, binta) = (signed_in("admin"), signed_in("Binta"))
+    expect shown(operator.open_tab("/loads/yoff"), ".phone") == List.filled(2, Text(two_numbers))
+    _ = confirm_quote(operator, operator.send(Server.board.one(:yoff)).loads[1].quote)
+    home = binta.open_tab("/")
+    expect shown(home, ".facts dd")[3] == two_numbers
+    expect home.is_visible("Call the operator: {two_numbers}")
+    withdraw_request(signed_in("Awa"))
+  })
+}
+
+test "a household has to correct a long number when it next changes anything, and keeps its place"
+    with scenarios, test_tabs {
+  play(() => {
+    start_on(data_with_long_numbers)
+    awa = signed_in("Awa")
+    (before, tab) = (request_of(awa), awa.open_tab("/"))
+    tab.click("Change")
+    tab.type("The most you can pay, in francs", "25000")
+    tab.click("Save")
+    expect request_of(awa) == before and shown(tab, ".field-error") == [Text(one_number_only)]
+
+    tab.type("Phone number", "77 123 45 67")
+    tab.click("Save")
+    expect shown(tab, ".facts dd")[1..4] == ["25,000 F", "Villa Awa", "77 123 45 67"]
+    expect first_quote(signed_in("admin")).shares.map(it => it.request_id) == [before.id]
+  })
+}
+
+test "so has the operator, who is asked in French too" with scenarios, test_tabs {
+  play(() => {
+    start_on(data_with_long_numbers)
+    operator = signed_in("admin")
+    tab = operator.open_tab("/truck")
+    expect tab.value("Your phone number") == two_numbers
+    tab.type("Trip price in francs", "25000")
+    tab.click("Français")
+    tab.click("Enregistrer")
+    expect operator.send(Server.truck.current())?.price == 30_000
+    expect shown(tab, ".field-error") == ["Saisissez un seul numéro, de 15 chiffres au plus."]
+
+    tab.type("Votre numéro de téléphone", "77 123 45 67")
+    tab.click("Enregistrer")
+    expect operator.send(Server.truck.current())?.price == 25_000
   })
 }

@@ -1,0 +1,90 @@
+// One rule holds for a household's number and the operator's, in each form that takes one.
+import test_tabs { BrowserTab, css }
+import server/scenarios { TestClient }
+import ./account { joined }
+import ./confirming { confirm_first }
+import ./main { play, shown }
+import ./requests { asking }
+import ./schedule
+import ./truck { operator_with_truck }
+
+type Form = new_request | changed_request | truck
+
+type Street { form: Form, operator: TestClient, awa: TestClient }
+
+fn Street.new(form: Form) -> Street {
+  operator = operator_with_truck()
+  awa = if form is :new_request { joined("Awa") } else { asking("Awa", 4_000) }
+  Street { form, operator, awa }
+}
+
+fn Street.saved_number(self) -> Text? {
+  if @form is :truck { return @operator.send(Server.truck.current())?.phone }
+  @awa.send(Server.requests.mine())?.details.phone
+}
+
+fn Street.enter(self, number: Str) -> BrowserTab {
+  tab = if @form is :truck { @operator.open_tab("/truck") } else { @awa.open_tab("/") }
+  if @form is :changed_request { tab.click("Change") }
+  if @form is :new_request {
+    tab.type("Neighborhood", "yoff")
+    tab.type("Volume in liters", "4000")
+    tab.type("The most you can pay, in francs", "30000")
+    tab.type("Address or landmark", "Villa Awa")
+  }
+
+  tab.type(css("[type=tel]"), number)
+  tab.click(css("form .primary"))
+  tab
+}
+
+// The text and the address of the link that calls this number.
+fn Street.link(self) -> (Text, Text?) {
+  _ = confirm_first(@operator)
+  trip_id = @operator.send(Server.schedule.upcoming())[0].id
+  tab = if @form is :truck { @awa.open_tab("/") } else { @operator.open_tab("/trips/{trip_id}") }
+  link = css("a[href^=tel]")
+  (tab.texts(link)[0].replace("Call the operator: ", ""), tab.attribute(link, "href"))
+}
+
+test "a number is saved, shown and dialed with plain spaces and hyphens" with scenarios, test_tabs {
+  set_time_limit(3m)
+  (typed, plain, dialed) = each(
+    ("77\u{a0}123\u{a0}45\u{a0}67", "77 123 45 67", "771234567"),
+    ("77\u{202f}123\u{202f}45\u{202f}67", "77 123 45 67", "771234567"),
+    ("\u{202a}+221 77 123 45 67\u{202c}", "+221 77 123 45 67", "+221771234567"),
+    ("77\u{2011}123\u{2011}45\u{2011}67", "77-123-45-67", "771234567"),
+    ("1234567", "1234567", "1234567"),
+    ("00221 77 123 45 67", "00221 77 123 45 67", "00221771234567"),
+    ("123456789012345", "123456789012345", "123456789012345"),
+  )
+  play(() => {
+    street = Street(each(Form.all))
+    expect shown(street.enter(typed), ".field-error").is_empty()
+    expect street.saved_number() == plain
+    expect street.link() == (Text(plain), some(Text("tel:{dialed}")))
+  })
+}
+
+const not_a_number = "Enter a phone number, such as 77 123 45 67."
+pub const one_number_only = "Enter one phone number only, of up to 15 digits."
+
+test "what isn't one number is refused at its field, and nothing is saved"
+    with scenarios, test_tabs {
+  set_time_limit(3m)
+  (typed, message) = each(
+    ("771234567 - 781234567", one_number_only),
+    ("1234567890123456", one_number_only),
+    ("+221 77 123 45 67 / +221 78 123 45 67", one_number_only),
+    ("123456", not_a_number),
+    ("call 77 123 45 67", not_a_number),
+  )
+  play(() => {
+    street = Street(each(Form.all))
+    before = street.saved_number()
+    tab = street.enter(typed)
+    expect street.saved_number() == before
+    expect shown(tab, ".field:has([type=tel]) .field-error") == [Text(message)]
+    expect tab.value(css("[type=tel]")) == typed
+  })
+}
