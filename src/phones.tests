@@ -88,3 +88,44 @@ test "what isn't one number is refused at its field, and nothing is saved"
     expect tab.value(css("[type=tel]")) == typed
   })
 }
+
+// `plain` is what a piece counts as, or none if a number can't have it.
+table Piece     | typed: Str       | plain: Str? {
+  digit         | "7"              | "7"
+  group         | "123"            | "123"
+  long_group    | "890456"         | "890456"
+  brackets      | "(0)"            | "(0)"
+  dot           | "."              | "."
+  gap           | "        "       | "        "
+  no_break      | "\u{a0}"         | " "
+  thin_space    | "\u{2009}"       | " "
+  wide_space    | "\u{3000}"       | " "
+  hyphen        | "\u{2010}"       | "-"
+  en_dash       | "\u{2013}"       | "-"
+  mark          | "\u{200e}"       | ""
+  isolate       | "\u{2066}\u{2069}" | ""
+  slash         | "/"              | none
+  arabic_digit  | "\u{667}"        | none
+}
+
+test "each form saves just what has 7 to 15 digits, as it would be with plain characters" (
+  form: Form,
+  pieces: List<Piece>,
+) with scenarios, test_tabs {
+  set_time_limit(3m)
+  chosen = [Piece.long_group] + pieces[..min(pieces.size, 12)]
+  plain = chosen.filter_map(piece => piece.plain).join("")
+  digits = plain.bytes.count(byte => byte.is_digit())
+  is_number = 7 <= digits <= 15 and plain.size <= 30 and chosen.all(it => it.plain is not none)
+  play(() => {
+    street = Street(form)
+    before = street.saved_number()
+    errors = shown(street.enter(chosen.map(piece => piece.typed).join("")), ".field-error")
+    if is_number {
+      expect street.saved_number() == plain and errors.is_empty()
+    } else {
+      expect street.saved_number() == before
+      expect errors == [Text(if digits > 15 { one_number_only } else { not_a_number })]
+    }
+  })
+}

@@ -91,6 +91,21 @@ pub fn secrets_go_too(before: State, after: State) -> Bool {
   })
 }
 
+// ## Phone numbers
+
+// An earlier release may have saved a longer number, so this is only about rows that change.
+pub fn phones_are_single(before: State, after: State) -> Bool {
+  are_contacts_single = after.contacts.all_changes(before.contacts, (_, _, new_row) => {
+    stored = new_row else return true
+    stored.read(private_rows.read_as(stored.owner)) is some(contact) and is_single(contact.phone)
+  })
+
+  truck = after.truck else return are_contacts_single
+  are_contacts_single and (after.truck == before.truck or is_single(truck.phone))
+}
+
+fn is_single(phone: Str) -> Bool { 7 <= phone.bytes.count(byte => byte.is_digit()) <= 15 }
+
 // ## Confirming
 
 pub fn shares_are_within_limits(before: State, after: State) -> Bool {

@@ -248,6 +248,12 @@ pub State is saved_state.Stored {
     )
     proved require kept_erased
 
+    kept_phones = tx.keeps_rule(
+      "a phone number is saved with 7 to 15 digits",
+      rules.phones_are_single(before, after),
+    )
+    proved require kept_phones
+
     kept_trips = tx.keeps_rule(
       "only an operator changes a trip",
       trips.all_changes(before.trips, (_, _, _) => is_operator),

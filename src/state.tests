@@ -148,6 +148,20 @@ test "a limit and an address go with their request" {
   }) == "a limit and an address go with their request"
 }
 
+test "a phone number is saved with 7 to 15 digits" {
+  (rule, phone) = ("a phone number is saved with 7 to 15 digits", Phone("1234567890123456"))
+  (contact, truck) =
+    (Private("awa", Contact { address: "By the mosque", phone }), Truck { ..sample_truck, phone })
+  var before = two_waiting()
+  expect broken_rule(before, "awa", db => db.contacts.put("awa", contact)) == rule
+  expect broken_rule(before, "moussa", db => { db.truck = truck }) == rule
+
+  // One that an earlier release saved stops nothing else.
+  before.contacts.put("awa", contact)
+  before.truck = truck
+  expect broken_rule(before, "moussa", db => force_trip(edit db)) is none
+}
+
 // Saves a trip for Awa and Binta, with none of the checks that confirming makes. Their shares of
 // 30,000 francs are 12,000 and 18,000.
 fn force_trip(edit db: State, id: Str = "trip", capacity: Liters = 10_000, price: Francs = 30_000) {
