@@ -41,6 +41,8 @@
 - A franc that can't be divided falls to the newer request, so two equal tanks may pay a franc apart.
 - Volumes are whole liters, from 100 to 100,000. Money is whole CFA francs, from 1 to 10,000,000.
 - A space, dot or comma before a group of three digits is dropped as a volume or an amount is typed. So 1,000.500 typed key by key becomes 1000500 in its field.
+- A household's phone number and the operator's follow one rule. Any kind of space, hyphen or dash is saved as a plain one, a tab counts as a space, and direction marks are dropped. What's left has 7 to 15 digits and at most 30 characters, with nothing else but spaces and `+ - . ( )`. More than 15 digits get the message that asks for one number only, whatever else is wrong.
+- A longer number that's already saved stays, and is shown and linked as typed. It has to be corrected when its form is next sent, and stops nothing else.
 - A household has one request at a time. It can ask again once its tank has been emptied.
 - The form for a new request starts from the household's last one that wasn't withdrawn, with its neighborhood and without its limit. An invitation chooses the neighborhood only on a blank form. Either way, the household can pick another.
 - Changing a request keeps its place in line. Its neighborhood can't be changed: withdraw and ask again.

@@ -6,7 +6,7 @@ Households in Dakar pool their septic tank emptying into shared truckloads, and 
 - **The operator** enters the truck's capacity and price, sets aside a request that holds up a load and decides whether it comes back, reviews the shares after a withdrawal, confirms loads, and ticks off payments on each trip's sheet.
 - **When no load in a neighborhood can go,** the operator is offered one suggested load, of households that can afford a truck together. It's chosen from at most 12: the oldest whose tank fits the truck and whose limit covers their part of a full one. A group that needs a thirteenth isn't found.
 
-NOTES.md has the rules.
+A phone number has 7 to 15 digits, so a field takes one number only. NOTES.md has the other rules.
 
 ## What a suggestion gives away
 Nobody is shown a neighbor's limit, but a suggestion depends on limits, so some things can be worked out.
@@ -31,6 +31,7 @@ Sign in with those details and enter the truck. Anyone else can join as a househ
 - A confirmed trip fits the truck until it's done, even if the capacity is changed. That leaves out a trip that an earlier release had already left too large.
 - When a household withdraws from the line and leaves neighbors waiting, nothing there is confirmed until an operator ends the review in a step of its own, or nobody is left there, either waiting or set aside.
 - Only the household itself changes its volume, limit and address. Only an operator sets the truck, sets a request aside or changes a trip.
+- A phone number is only saved with 7 to 15 digits. That leaves out a longer one from an earlier release, until its form is sent again.
 - A request that's set aside returns to the line only by an operator's call, unless it was set aside for its limit and its saved limit covers its share once it's back. Its household can't change the reason. That such a request does then rejoin at once is only tested.
 - An operator's or an admin's account gets no new request, even if it's promoted while that call is on its way.
 - No operator or neighbor can put a disabled account in line or on a trip. That it can't sign in to do so itself, and that disabling it sets its request aside, is only tested.
@@ -62,9 +63,9 @@ Sign in with those details and enter the truck. Anyone else can join as a househ
 Nothing is proved of a tank that is larger than the one shown, or isn't a multiple of 100 L. Although the line says "at least", a larger tank can leave the share a franc over the limit. And where it says that one neighbor wouldn't be enough, a volume between two multiples of 100 L may be.
 
 **Proved of single calls:**
-- A household with no open request can make one that fits the truck, and can change or withdraw it until it's confirmed. That a finished trip frees it to ask again is only tested.
+- A household with no open request can make one that fits the truck and has a valid phone number, and can change or withdraw it until it's confirmed. That a finished trip frees it to ask again is only tested.
 - A withdrawal makes a review fall due just when its request was waiting, and a neighbor still is. Whom the review names is only tested.
-- What a household's form sends is what's saved. So are the truck's capacity and price, unless a confirmed trip would no longer fit. Noticing that a form is out of date is Stet's job, and is only tested.
+- What a household's form sends is what's saved, with its phone number made plain. So is the truck's form, unless its number is refused or a confirmed trip would no longer fit. What making a number plain does to its spaces, hyphens and marks is only tested, as is that it keeps the digits. Noticing that a form is out of date is Stet's job, and is only tested.
 - No household is made an operator or an admin while it has an unfinished request, and there's no other way to change a role (src/people.stet and src/main.stet). That it can be promoted afterward is only tested.
 - Sending a set-aside request again either puts it in line or has it ask to come back, and the reason that the server gives its household is the saved one. Declining works just when it's asking, and keeps the reason. The operator can't choose the reason that an account was disabled. The words for each reason, and the marks on the operator's screens, are only tested.
 - The shares on a household's request, on the operator's board and on a trip's sheet are those of the real loads. The board has the real suggestion, and whom it would pass over. The rest is only tested:

@@ -10,6 +10,7 @@ pub type Francs = Int where 1 <= it <= 10_000_000, "Enter an amount from 1 to 10
 pub type Address = Text
   where not it.is_blank() and it.char_count() <= 200, "Enter an address of up to 200 characters."
 
+// A number as it's saved. What's typed in a form goes through src/phones.stet first.
 pub type Phone = Text where is_phone(it), "Enter a phone number, such as 77 123 45 67."
 
 const phone_characters = ascii_set("0123456789+-.() ")

@@ -90,22 +90,22 @@ test "what isn't one number is refused at its field, and nothing is saved"
 }
 
 // `plain` is what a piece counts as, or none if a number can't have it.
-table Piece     | typed: Str       | plain: Str? {
-  digit         | "7"              | "7"
-  group         | "123"            | "123"
-  long_group    | "890456"         | "890456"
-  brackets      | "(0)"            | "(0)"
-  dot           | "."              | "."
-  gap           | "        "       | "        "
-  no_break      | "\u{a0}"         | " "
-  thin_space    | "\u{2009}"       | " "
-  wide_space    | "\u{3000}"       | " "
-  hyphen        | "\u{2010}"       | "-"
-  en_dash       | "\u{2013}"       | "-"
-  mark          | "\u{200e}"       | ""
-  isolate       | "\u{2066}\u{2069}" | ""
-  slash         | "/"              | none
-  arabic_digit  | "\u{667}"        | none
+table Piece    | typed: Str         | plain: Str? {
+  digit        | "7"                | "7"
+  group        | "123"              | "123"
+  long_group   | "890456"           | "890456"
+  brackets     | "(0)"              | "(0)"
+  dot          | "."                | "."
+  gap          | "        "         | "        "
+  no_break     | "\u{a0}"           | " "
+  thin_space   | "\u{2009}"         | " "
+  wide_space   | "\u{3000}"         | " "
+  hyphen       | "\u{2010}"         | "-"
+  en_dash      | "\u{2013}"         | "-"
+  mark         | "\u{200e}"         | ""
+  isolate      | "\u{2066}\u{2069}" | ""
+  slash        | "/"                | none
+  arabic_digit | "\u{667}"          | none
 }
 
 test "each form saves just what has 7 to 15 digits, as it would be with plain characters" (
@@ -128,4 +128,17 @@ test "each form saves just what has 7 to 15 digits, as it would be with plain ch
       expect errors == [Text(if digits > 15 { one_number_only } else { not_a_number })]
     }
   })
+}
+
+test "a number with too much between its digits is refused, but marks that are dropped don't count" {
+  expect checked("1234567" + "\u{a0}".repeat(23) + "\u{200e}".repeat(9)).size == 30
+  expect checked("1234567" + " ".repeat(24)) fails e and e.message == not_a_number
+}
+
+test "each of Unicode's spaces, dashes and direction marks is made plain" {
+  (property, expected) = each(("Zs", " "), ("Pd", "-"), ("Bidi_Control", ""))
+  ranges = unicode.property_ranges(property) else panic("Unicode has it")
+  for range in ranges.chunks(2) {
+    for code in range[0]..=range[1] { expect plain("{Char.of(code) else never}") == expected }
+  }
 }

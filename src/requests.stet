@@ -9,15 +9,21 @@ import ./access
 import ./agreement
 import ./lines
 import ./needs { Need, need_in }
+import ./phones
 import ./reviews
 import ./roles { Role }
+import ./rules
 import ./standing { Standing, standing_of }
 import ./state { Contact, Request, Stage, State }
 
-// What a household may change about its request.
-pub data Details { liters: Liters, limit: Francs, address: Address, phone: Phone }
+// What a household may change about its request. `phone` is as it was typed, or as it's saved.
+pub data Details { liters: Liters, limit: Francs, address: Address, phone: Text }
 
-fn Details.contact(self) -> Contact { Contact { address: @address, phone: @phone } }
+fn Details.contact(self) -> Contact { Contact { address: @address, phone: phones.checked(@phone) } }
+
+spec fn Details.with_plain_phone(self) -> Details {
+  Details { ..self, phone: phones.plain(@phone) }
+}
 
 // The rules judge a share by the saved limit, so that has to be the one that the household gave.
 spec fn is_saved_with(db: State, user: User, id: Text, details: Details) -> Bool {
@@ -25,9 +31,10 @@ spec fn is_saved_with(db: State, user: User, id: Text, details: Details) -> Bool
     and request.household_id == user.id
     and request.liters == details.liters
     and identical(db.limits.row(id), some(Private(user.id, details.limit)))
+    and Phone.of(details.phone) is some(phone)
     and identical(
       db.contacts.row(id),
-      some(Private(user.id, Contact { address: details.address, phone: details.phone })),
+      some(Private(user.id, Contact { address: details.address, phone })),
     )
 }
 
@@ -91,10 +98,11 @@ export mutation add(
   claim succeeds
     == (((old tx).members.get(user.id)?.role else 0) < Role.operator.rank()
       and access.open_request(old db, user) is none
-      and fits(old db, details.liters))
+      and fits(old db, details.liters)
+      and phones.is_one_number(details.phone))
   claim if succeeds {
     any id: Text {
-      is_saved_with(db, user, id, details)
+      is_saved_with(db, user, id, details.with_plain_phone())
         and db.requests.row(id)?.stage == Stage.waiting
         and db.requests.row(id)?.neighborhood == neighborhood
     }
@@ -104,6 +112,7 @@ export mutation add(
   if access.open_request(db, user) is not none { fail calls.invalid("You already have a request.") }
 
   check_fits(db, details.liters)
+  contact = details.contact()
   id = tx.new_id()
   request = Request {
     household_id: user.id,
@@ -114,7 +123,8 @@ export mutation add(
 
   db.requests.insert(id, request)
   db.limits.insert(id, Private(user.id, details.limit))
-  db.contacts.insert(id, Private(user.id, details.contact()))
+  db.contacts.insert(id, Private(user.id, contact))
+  prove rules.phones_are_single(old db, db)  // The rule's proof needs this step.
 }
 
 // A request that's set aside rejoins if its limit was the trouble and now covers its share.
@@ -129,22 +139,25 @@ export mutation change(user: User, edit db: State, id: Text, change: Edit<Detail
     }
   }
 
-  // A household can change its unconfirmed request to whatever it typed, if the tank fits.
+  // A household can change its unconfirmed request to whatever it typed, if the tank fits and it
+  // gave one phone number.
   claim if (old db).requests.row(id) is some(was)
       and was.household_id == user.id
       and was.trip_id() is none
       and saved_details(old db, user, id, was) returns saved
       and change.over(saved) returns typed
-      and fits(old db, typed.liters) {
-    succeeds and result == typed
+      and fits(old db, typed.liters)
+      and phones.is_one_number(typed.phone) {
+    succeeds and result == typed.with_plain_phone()
   }
 
   request = access.own_request(db, user, id)
   check_is_unconfirmed(request)
   details = change.over(saved_details(db, user, id, request))
   if details.liters != request.liters { check_fits(db, details.liters) }
+  contact = details.contact()
   db.limits.put(id, Private(user.id, details.limit))
-  db.contacts.put(id, Private(user.id, details.contact()))
+  db.contacts.put(id, Private(user.id, contact))
 
   // It goes in its old place first, to find the share that it would have there. The limit is read
   // back from its row, since that's the one that the rules judge.
@@ -159,7 +172,7 @@ export mutation change(user: User, edit db: State, id: Text, change: Edit<Detail
     }
   }
 
-  details
+  Details { ..details, phone: contact.phone }
 }
 
 export mutation withdraw(user: User, edit db: State, id: Text) {
@@ -174,11 +187,12 @@ export mutation withdraw(user: User, edit db: State, id: Text) {
   // if it leaves the line, and a neighbor is still in that.
   claim if succeeds and (old db).requests.row(id) is some(was) {
     place = was.neighborhood.name
-    (db.reviews.row(place) is not none) == if (old db).reviews.row(place) is not none {
-      db.has_anyone_left(place)
-    } else {
-      was.stage is :waiting and db.waiting_count(place) > 0
-    }
+    (db.reviews.row(place) is not none)
+      == if (old db).reviews.row(place) is not none {
+        db.has_anyone_left(place)
+      } else {
+        was.stage is :waiting and db.waiting_count(place) > 0
+      }
   }
 
   request = access.own_request(db, user, id)

@@ -1,10 +1,12 @@
 // The truck's capacity and trip price, which an operator sets.
 import calls { Edit }
 import server/backend { Staff }
-import ../share/units { Francs, Liters, Phone }
+import ../share/units { Francs, Liters }
+import ./phones
 import ./state { State, Truck }
 
-pub data Terms { capacity: Liters, price: Francs, phone: Phone }
+// `phone` is as it was typed, or as it's saved.
+pub data Terms { capacity: Liters, price: Francs, phone: Text }
 
 fn terms(db: State) -> Terms? {
   Truck { capacity, price, phone } = try db.truck
@@ -16,16 +18,19 @@ export query current(_: Staff, db: State) -> Terms? { terms(db) }
 export mutation save(_: Staff, edit db: State, change: Edit<Terms?>) -> Terms? {
   claim if change.over(terms(old db)) returns typed and typed is some(new) {
     if succeeds {
-      db.truck == Truck { capacity: new.capacity, price: new.price, phone: new.phone }
+      db.truck is some(truck)
+        and (truck.capacity, truck.price) == (new.capacity, new.price)
+        and truck.phone == phones.plain(new.phone)
     } else {
-      (old db).upcoming_trips().any(trip => trip.load.liters() > new.capacity)
+      not phones.is_one_number(new.phone)
+        or (old db).upcoming_trips().any(trip => trip.load.liters() > new.capacity)
     }
   }
 
   Terms { capacity, price, phone } =
     change.over(terms(db)) else fail calls.invalid("Enter the truck's capacity and price.")
   if db.truck is some(truck) and capacity < truck.capacity { check_trips_fit(db, capacity) }
-  db.truck = Truck { capacity, price, phone }
+  db.truck = Truck { capacity, price, phone: phones.checked(phone) }
   terms(db)
 }
 

@@ -339,6 +339,7 @@
   "text: Enter a volume from 100 to 100,000 liters. 1 m³ is 1,000 liters.": "Saisissez un volume de 100 à 100 000 litres. 1 m³ fait 1 000 litres.",
   "text: Enter an amount from 1 to 10,000,000 francs.": "Saisissez un montant de 1 à 10 000 000 francs.",
   "text: Enter a phone number, such as 77 123 45 67.": "Saisissez un numéro de téléphone, comme 77 123 45 67.",
+  "text: Enter one phone number only, of up to 15 digits.": "Saisissez un seul numéro, de 15 chiffres au plus.",
   "text: Cancel": "Annuler",
   "text: OK": "OK",
   "text: Notifications": "Notifications",
