@@ -1,6 +1,6 @@
-// The line changes in a generated order while the operator has it open, types days and presses
-// Confirm. A model that only reads the screen says which day each load should have, and which
-// presses should be stopped.
+// The line changes in a generated order while the operator has it open, types days, reloads and
+// presses Confirm. A model that only reads the screen says which day each load should have, and
+// which presses should be stopped.
 import test_tabs { BrowserTab, css, wait }
 import server/scenarios { TestClient }
 import ./confirming { booked_day, confirmed_share, day_field, march }
@@ -21,6 +21,7 @@ type Step =
   | set_price(Units)
   | type_day(load: Who, day: Units)
   | press(load: Who)
+  | reload
 
 // `last_in_it` has everyone who hasn't been shown in another load since they were in this one.
 data Model {
@@ -54,7 +55,13 @@ test "loads that split, merge, or leave the screen and return follow the same ru
     else => [:set_price(1), :set_price(7)]
   }
 
-  play(() => act_out(steps))
+  play(() => act_out(steps + each([], [Step.reload])))
+}
+
+test "a reload after any of those steps changes no load's day" (steps: List<Step>)
+    with scenarios, test_tabs {
+  set_time_limit(3m)
+  play(() => act_out(steps[..min(steps.size, 8)].flat_map(step => [step, Step.reload])))
 }
 
 fn act_out(steps: [Step]) {
@@ -87,6 +94,7 @@ fn Office.act(edit self, step: Step) {
       @tab.type(day_field(at + 1), "{march(day + 2)}")
     }
     :press(at) => if at < @on_screen.size { @press(at) }
+    :reload => @reload()
   }
 
   wait(2s)
@@ -105,6 +113,16 @@ fn Office.press(edit self, at: Int) {
   }
 
   @on_screen[at].has_changed = false
+}
+
+// The new page has each load's day, and knows nothing of what came before it.
+fn Office.reload(edit self) {
+  @tab.reload()
+  @gone = []
+  for at in 0..@on_screen.size {
+    @on_screen[at].last_in_it = @column(at, ".household strong")
+    @on_screen[at].has_changed = false
+  }
 }
 
 fn Office.column(self, at: Int, selector: Str) -> List<Text> {
