@@ -20,6 +20,7 @@
 - A disabled account isn't put in line or on a trip, since it couldn't see that or withdraw.
 - A request that's set aside returns to the line only by an operator's hand, unless it was set aside for its limit and can now afford its share.
 - The operator confirms only the shares that they were shown.
+- A reload never silently changes the typed day of a load that hasn't changed.
 - If a neighbor asks next with the volume that a household is shown, it lands in that household's load, and that household's share is then within its limit.
 - Showing that volume changes no load, share or place in line.
 - After a household withdraws, nothing in its neighborhood is confirmed until the operator has reviewed the new shares. No review falls due if it was set aside, or if nobody is left waiting there.
@@ -50,6 +51,7 @@
 - A confirmed request can't be changed or withdrawn. The household calls the operator, who can cancel the trip.
 - While it types a volume, any household can preview its load in any neighborhood. That gives its browser the others' volumes and shares, without names.
 - A load on the operator's screen counts as the one that its oldest already-shown household was last in, even if that household has been set aside since. It keeps that load's typed day, so both parts of a load that splits have it. A load with nobody already shown is new, and starts at tomorrow.
+- A tab keeps the days of the loads and the suggestion that are on its screen, through a reload or a look at another screen, until it's closed or signs out. It then forgets any load that had left the screen, and any change that would have stopped a press. Each tab has its own days.
 - If a load's households or shares have changed on the screen, the first press of Confirm is stopped. That includes a change that the operator made there, and one that has been undone.
 - The operator may confirm a load that isn't full, and may confirm a neighborhood's loads in any order.
 - A new capacity or price applies at once to waiting requests, and never to confirmed trips. A request that no longer fits the truck stays in line, in no load.

@@ -86,13 +86,13 @@ These are about one call at a time, and say nothing of timing. What other people
 - A request that was set aside for its limit rejoins by itself once that covers its share. The operator sees whether it did, and its neighbors see their shares change.
 - An operator who tries about 20 prices can find a limit exactly.
 
-**Only tested:** which routes a visitor or a household can reach, days and payments, races, crashes, lost replies, that the last release's data opens, and everything on the page, such as which day a load keeps and which press of Confirm is stopped. Each race runs with each head start that its callers could have, which is still only some of the possible orders. With `--thorough`, a search sends generated requests to look for a panic or a broken rule, and gets a change out of every mutation but reset/set_password. A plain `stet test` reaches fewer, and says which.
+**Only tested:** which routes a visitor or a household can reach, days and payments, races, crashes, lost replies, that the last release's data opens, and everything on the page, such as which day a load keeps, even through a reload, which press of Confirm is stopped, which neighborhood a form starts with, and that a name or an address leaves what's around it in order. Each race runs with each head start that its callers could have, which is still only some of the possible orders. With `--thorough`, a search sends generated requests to look for a panic or a broken rule, and gets a change out of every mutation but reset/set_password. A plain `stet test` reaches fewer, and says which.
 
 The proofs are about calls that return, so they don't rule out a panic, and they take Stet's store and accounts on trust. No French speaker has read the French, the account emails are in English, and nobody from Dakar has checked the list of communes.
 
 ## Finding your way
 - src/state.stet has the saved data and names its rules, and src/access.stet says who may see what. Loads aren't saved until they're confirmed: src/lines.stet works them out on each call, as src/suggestions.stet does the suggestion, and src/needs.stet the neighbor that a household needs.
-- site/src/shown_loads.stet follows those loads, and the suggestion, as they change on the operator's screen, in place of Stet's `calls.deciding_on`, which can't follow one that splits or comes back.
+- site/src/shown_loads.stet follows those loads, and the suggestion, as they change on the operator's screen, in place of Stet's `calls.deciding_on`, which can't follow one that splits or comes back. It keeps their days in the tab's session storage.
 - site/src/ has the screens, each with its own words, and site/catalogs/fr.json has the French. `stet build` lists what's untranslated.
 - The page uses Stet's look, data tables, dialogs, menus and toasts. It leaves the combobox, since a phone's own select copes with 52 neighborhoods and groups them by department. The tanker is drawn by hand, as Stet has no part for it.
 

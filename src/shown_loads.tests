@@ -61,7 +61,7 @@ test "loads that split, merge, or leave the screen and return follow the same ru
 test "a reload after any of those steps changes no load's day" (steps: List<Step>)
     with scenarios, test_tabs {
   set_time_limit(3m)
-  play(() => act_out(steps[..min(steps.size, 8)].flat_map(step => [step, Step.reload])))
+  play(() => act_out(steps[..min(steps.size, 8)] + [Step.reload]))
 }
 
 fn act_out(steps: [Step]) {

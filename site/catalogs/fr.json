@@ -398,5 +398,6 @@
   "text: You sign in with your organization's account, so you can't add another way to sign in.": "Vous vous connectez avec le compte de votre organisation, et ne pouvez pas ajouter d’autre moyen.",
   "text: You've already been invited. To choose a password, open the link in your invitation. If that's lost or has expired, ask to be invited again.": "Vous avez déjà une invitation. Pour choisir un mot de passe, ouvrez son lien. S’il est perdu ou a expiré, demandez-en une autre.",
   "text: Your account has been created. Please sign in.": "Votre compte a été créé. Connectez-vous.",
+  "text: Your changes couldn't be saved on this device.": "Vos changements n’ont pas pu être enregistrés sur cet appareil.",
   "text: Your trip has been confirmed. To change anything, call the operator.": "Votre tournée est confirmée. Pour tout changement, appelez le vidangeur."
 }
