@@ -25,8 +25,10 @@ Say is translated
 view LineScreen(neighborhood: Neighborhood) at "/loads/{neighborhood}" in Shell {
   live line = await Server.board.one(neighborhood)
   live shown = shown_loads("loads/{neighborhood.name}", @line.loads.map(load => load.quote))
-  live shown_suggestion =
-    shown_loads("suggestion/{neighborhood.name}", if @line.advice is :suggested(load, _) { [load.quote] } else { [] })
+  live shown_suggestion = shown_loads(
+    "suggestion/{neighborhood.name}",
+    if @line.advice is :suggested(load, _) { [load.quote] } else { [] },
+  )
 
   <title>{neighborhood.label}</title>
   <main class="flow">
