@@ -31,7 +31,7 @@ Sign in with those details and enter the truck. Anyone else can join as a househ
 - A confirmed trip fits the truck until it's done, even if the capacity is changed. That leaves out a trip that an earlier release had already left too large.
 - When a household withdraws from the line and leaves neighbors waiting, nothing there is confirmed until an operator ends the review in a step of its own, or nobody is left there, either waiting or set aside.
 - Only the household itself changes its volume, limit and address. Only an operator sets the truck, sets a request aside or changes a trip.
-- A phone number is only saved with 7 to 15 digits. That leaves out a longer one from an earlier release, until its form is sent again.
+- A phone number is only saved with 7 to 15 digits. That leaves out a longer one that an earlier release saved. That it has to be corrected when its form is next sent is only tested.
 - A request that's set aside returns to the line only by an operator's call, unless it was set aside for its limit and its saved limit covers its share once it's back. Its household can't change the reason. That such a request does then rejoin at once is only tested.
 - An operator's or an admin's account gets no new request, even if it's promoted while that call is on its way.
 - No operator or neighbor can put a disabled account in line or on a trip. That it can't sign in to do so itself, and that disabling it sets its request aside, is only tested.

@@ -125,6 +125,13 @@ pub fn State.waiting_count(self, neighborhood_name: Str) -> Int {
 
 // Whether anyone there is waiting, or is set aside and so may come back.
 pub fn State.has_anyone_left(self, neighborhood_name: Str) -> Bool {
+  // The rules on reviews call this too, so it has to miss nobody.
+  claim every id: Text {
+    if @requests.row(id) is some(request) and request.neighborhood.name == neighborhood_name {
+      result or request.trip_id() is not none
+    }
+  }
+
   @waiting_count(neighborhood_name) > 0 or @requests.count_by(it => it.aside, neighborhood_name) > 0
 }
 
