@@ -394,7 +394,6 @@
   "text: You already have a request.": "Vous avez déjà une demande.",
   "text: You aren't allowed to do that.": "Vous n’avez pas le droit de faire cela.",
   "text: You don't have enough storage left for that.": "Il ne vous reste pas assez d’espace pour cela.",
-  "text: You need an invitation to join.": "Il faut une invitation pour s’inscrire.",
   "text: You sign in with your organization's account, so you can't add another way to sign in.": "Vous vous connectez avec le compte de votre organisation, et ne pouvez pas ajouter d’autre moyen.",
   "text: You've already been invited. To choose a password, open the link in your invitation. If that's lost or has expired, ask to be invited again.": "Vous avez déjà une invitation. Pour choisir un mot de passe, ouvrez son lien. S’il est perdu ou a expiré, demandez-en une autre.",
   "text: Your account has been created. Please sign in.": "Votre compte a été créé. Connectez-vous.",
