@@ -3,20 +3,21 @@ import server/access_test { Customer }
 import server/request_search
 import server/scenarios { TestClient, anonymous, checkpoint, served_routes }
 import server/two_worlds
-import ./account { joined, mailed_code, signed_in }
+import ./board
 import ./confirming { Quote, confirm_first, first_quote, march }
 import ./main { play }
-import ./people { id_of, invited }
-import ./requests {
-  Details, ask, asking, change_request, details_for, request_of, withdraw_request,
-}
+import ./people
+import ./requests { Details }
+import ./reset
 import ./reviews { finish_review }
+import ./setting_aside
+import ./standing
 import ./trips { finish_today, seen_plan }
 import ./truck { Terms, operator_with_truck }
-import ./standing
-import ./reset
-import ./setting_aside
-import ./board
+import ./helpers/accounts { id_of, invited, joined, mailed_code, signed_in }
+import ./helpers/households {
+  ask, asking, change_request, details_for, request_of, withdraw_request,
+}
 
 // This fails if a user can see or change what's another's, or use what's only for staff. It finds
 // each export by itself.

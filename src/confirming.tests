@@ -1,13 +1,16 @@
 import test_tabs { css }
 import server/scenarios { TestClient, becomes_true, wait }
+import ./board
 import ./main { play, shown }
-import ./people { invited }
 import ./races { is_accepted, race }
-import ./requests { asking, change_request, request_of, withdraw_request }
+import ./requests
+import ./setting_aside
 import ./state { disable_binta, two_waiting }
 import ./truck { operator_with_truck, set_truck }
-import ./board
-import ./setting_aside
+import ./helpers/accounts { invited }
+import ./helpers/households {
+  asking, booked_day, change_request, confirmed_share, request_of, withdraw_request,
+}
 
 // Scenes begin on March 1.
 pub fn march(day: Int) -> time.Date { time.Date.of(2027, 3, day) else panic("no such day") }
@@ -23,10 +26,6 @@ pub fn confirm_quote(operator: TestClient, quote: Quote, day: time.Date = march(
 // Confirms Yoff's first load for March 2, and returns the trip's id.
 pub fn confirm_first(operator: TestClient) -> Text {
   confirm_quote(operator, first_quote(operator))
-}
-
-pub fn confirmed_share(household: TestClient) -> Int? {
-  if request_of(household).standing is :confirmed(booking) { booking.load.own_share } else { none }
 }
 
 test "a load is confirmed when a share equals its limit, and not when it's a franc over"
@@ -191,10 +190,6 @@ test "a household isn't told that the truck is coming on a day that has passed"
 }
 
 // ## A load that changes on the screen
-
-pub fn booked_day(household: TestClient) -> time.Date? {
-  if request_of(household).standing is :confirmed(booking) { booking.day } else { none }
-}
 
 test "a load keeps its day when its oldest household is set aside, and the first press is stopped"
     with scenarios, test_tabs {

@@ -3,18 +3,20 @@
 import calls { ExportCall, Seen }
 import server/scenarios { TestClient, stored_rows }
 import ../share/reasons { Reason }
-import ./account { joined }
 import ./board
 import ./confirming { Quote, march }
 import ./main { play }
-import ./requests { ask, asking, change_request, details_for, request_of, withdraw_request }
+import ./requests
 import ./reviews { finish_review }
 import ./schedule
 import ./setting_aside
-import ./suggestions { the_three }
+import ./standing
 import ./trips { finish_today, seen_plan }
 import ./truck { operator_with_truck, set_truck }
-import ./standing
+import ./helpers/accounts { joined }
+import ./helpers/households {
+  ask, asking, change_request, details_for, request_of, the_three, withdraw_request,
+}
 
 type Who = Int where 0 <= it <= 3
 type Units = Int where 1 <= it <= 8

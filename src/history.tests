@@ -2,9 +2,9 @@ import test_tabs { css }
 import server/scenarios { becomes_true }
 import ./confirming { confirm_first }
 import ./main { play, shown }
-import ./requests { ask, asking, request_of }
 import ./trips { finish_today, seen_plan }
 import ./truck { operator_with_truck }
+import ./helpers/households { ask, asking, request_of }
 
 test "a household sees its own earlier trips, and a form that's filled in from the last"
     with scenarios, test_tabs {

@@ -2,13 +2,13 @@
 import test_tabs { BrowserTab }
 import server/scenarios { becomes_true }
 import ../share/neighborhoods { Neighborhood }
-import ./account { joined }
+import ./board
 import ./confirming { confirm_quote }
 import ./main { play }
-import ./requests { ask, request_of, withdraw_request }
 import ./trips { finish_today }
 import ./truck { operator_with_truck }
-import ./board
+import ./helpers/accounts { joined }
+import ./helpers/households { ask, request_of, withdraw_request }
 
 fn join_the_line(tab: BrowserTab) {
   tab.type("The most you can pay, in francs", "30000")

@@ -1,9 +1,9 @@
 import server/scenarios { kill, move_clock, start }
-import ./account { joined }
 import ./confirming { first_quote }
 import ./main { play }
-import ./requests { ask }
 import ./truck { operator_with_truck }
+import ./helpers/accounts { joined }
+import ./helpers/households { ask }
 
 test "the line is in the order of asking, even if the clock goes back and the server restarts"
     with scenarios {

@@ -4,8 +4,8 @@ import test_tabs
 import server/scenarios { wait }
 import ./confirming { confirm_first }
 import ./main { play }
-import ./requests { asking }
 import ./truck { operator_with_truck }
+import ./helpers/households { asking }
 
 test "a screen that's left open past midnight shows what a new one does" with scenarios, test_tabs {
   set_time_limit(2m)

@@ -1,12 +1,12 @@
 // The line that tells a household how large a neighbor it needs.
 import test_tabs { BrowserTab, css }
 import server/scenarios { becomes_true }
+import ./board
 import ./confirming { confirm_first }
 import ./main { play, shown }
-import ./requests { asking, change_request, request_of, withdraw_request }
-import ./truck { operator_with_truck, set_truck }
-import ./board
 import ./setting_aside
+import ./truck { operator_with_truck, set_truck }
+import ./helpers/households { asking, change_request, request_of, withdraw_request }
 
 fn one_more(volume: Str, room: Str) -> List<Text> {
   [

@@ -1,35 +1,16 @@
 import test_tabs { css }
 import server/scenarios { TestClient, anonymous, checkpoint }
-import ./account { mailed_code, signed_in }
+import ./account
 import ./confirming { confirm_first }
 import ./main { play }
 import ./people
-import ./requests { asking, request_of, withdraw_request }
 import ./reset
 import ./roles { Role }
 import ./setting_aside
 import ./trips { finish_today }
 import ./truck { operator_with_truck }
-
-// Returns someone whom the admin has invited, and their account's id.
-pub fn invited(name: Str, role: Role = :household) -> (TestClient, Text) {
-  (admin, since) = (signed_in("admin"), checkpoint())
-  admin.send(Server.people.invite(name, "{name}@example.com", role))
-  anonymous().send(Server.reset.set_password(mailed_code(name, since), "a-password"))
-  (signed_in(name), id_of(admin, name))
-}
-
-pub fn id_of(staff: TestClient, name: Str) -> Text {
-  everyone = staff.send(Server.people.list())
-  copy (everyone.first_where(it => it.email == "{name}@example.com") else panic("not listed")).id
-}
-
-// This also signs them out.
-pub fn disable_and_enable(staff: TestClient, name: Str) {
-  for is_disabled in [true, false] {
-    staff.send(Server.people.set_disabled(id_of(staff, name), is_disabled))
-  }
-}
+import ./helpers/accounts { id_of, invited, mailed_code, signed_in }
+import ./helpers/households { asking, request_of, withdraw_request }
 
 test "an admin invites an operator, demotes them, and disables them" with scenarios, test_tabs {
   play(() => {

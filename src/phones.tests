@@ -1,12 +1,13 @@
 // One rule holds for a household's number and the operator's, in each form that takes one.
 import test_tabs { BrowserTab, css }
 import server/scenarios { TestClient }
-import ./account { joined }
 import ./confirming { confirm_first }
 import ./main { play, shown }
-import ./requests { asking }
+import ./requests
 import ./schedule
 import ./truck { operator_with_truck }
+import ./helpers/accounts { joined }
+import ./helpers/households { asking }
 
 type Form = new_request | changed_request | truck
 

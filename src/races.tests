@@ -3,18 +3,20 @@
 import calls { Edit, Seen }
 import tasks
 import server/scenarios { Call, Reply, TestClient, wait }
+import ./account
 import ./board
-import ./confirming { confirm_first, confirmed_share, first_quote, march }
+import ./confirming { confirm_first, first_quote, march }
 import ./main { play }
-import ./people { invited }
-import ./requests {
-  Details, ask, asking, change_request, details_for, request_of, withdraw_request,
-}
+import ./people
+import ./requests { Details }
 import ./reviews
 import ./setting_aside
 import ./trips { seen_plan }
 import ./truck { operator_with_truck }
-import ./account
+import ./helpers/accounts { invited }
+import ./helpers/households {
+  ask, asking, change_request, confirmed_share, details_for, request_of, withdraw_request,
+}
 
 // Sends the calls together, and returns their replies. None may break a rule or panic.
 pub fn race(calls: [Call]) -> List<Reply> {

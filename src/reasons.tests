@@ -3,14 +3,14 @@
 import test_tabs { BrowserTab, css, wait }
 import server/scenarios
 import ../share/reasons { Reason }
-import ./account { signed_in }
 import ./confirming { confirm_first }
 import ./main { play, shown }
-import ./people { disable_and_enable, id_of }
-import ./requests { asking, change_request, request_of }
+import ./people
 import ./setting_aside
 import ./trips { seen_plan }
 import ./truck { operator_with_truck }
+import ./helpers/accounts { disable_and_enable, id_of, signed_in }
+import ./helpers/households { asking, change_request, request_of }
 
 type Language = english | french
 

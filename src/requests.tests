@@ -1,53 +1,11 @@
 import test_tabs { BrowserTab, css, wait }
-import server/scenarios { TestClient, anonymous, kill, start, stored_rows }
-import ./account { joined }
+import server/scenarios { anonymous, kill, start, stored_rows }
 import ./main { play, shown }
 import ./races { is_accepted, race }
 import ./truck { operator_with_truck, set_truck }
-
-pub fn details_for(name: Str, liters: Int, limit: Int = 30_000) -> Details {
-  Details { liters, limit, address: "Villa {name}", phone: "77 111 11 11" }
-}
-
-pub fn ask(
-  household: TestClient,
-  name: Str,
-  liters: Int,
-  limit: Int = 30_000,
-  neighborhood: Neighborhood = :yoff,
-) {
-  household.send(Server.requests.add(neighborhood, details_for(name, liters, limit: limit)))
-}
-
-// Has a new household join and make a request.
-pub fn asking(
-  name: Str,
-  liters: Int,
-  limit: Int = 30_000,
-  neighborhood: Neighborhood = :yoff,
-) -> TestClient {
-  household = joined(name)
-  ask(household, name, liters, limit: limit, neighborhood: neighborhood)
-  household
-}
-
-pub fn request_of(household: TestClient) -> OwnRequest {
-  household.send(Server.requests.mine()) else panic("they have no request")
-}
-
-pub fn change_request(household: TestClient, liters: Int? = none, limit: Int? = none) {
-  OwnRequest { id, details, .. } = request_of(household)
-  changed = Details {
-    ..details,
-    liters: liters else details.liters,
-    limit: limit else details.limit,
-  }
-
-  _ = household.send(Server.requests.change(id, Edit.of(details, changed)))
-}
-
-pub fn withdraw_request(household: TestClient) {
-  household.send(Server.requests.withdraw(request_of(household).id))
+import ./helpers/accounts { joined }
+import ./helpers/households {
+  ask, asking, change_request, details_for, request_of, withdraw_request,
 }
 
 test "a household makes, changes and withdraws a request, and can then ask again" with scenarios {

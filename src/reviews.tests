@@ -1,11 +1,13 @@
 import test_tabs { css }
 import server/scenarios { TestClient, becomes_true, kill, start }
-import ./confirming { confirm_first, confirmed_share }
-import ./main { play, shown }
-import ./requests { ask, asking, change_request, request_of, withdraw_request }
-import ./truck { operator_with_truck }
 import ./board
+import ./confirming { confirm_first }
+import ./main { play, shown }
 import ./setting_aside
+import ./truck { operator_with_truck }
+import ./helpers/households {
+  ask, asking, change_request, confirmed_share, request_of, withdraw_request,
+}
 
 fn new_shares(operator: TestClient) -> NewShares? { operator.send(Server.board.one(:yoff)).review }
 

@@ -1,11 +1,11 @@
 import test_tabs { css }
 import server/scenarios { wait }
+import ./board
 import ./confirming { confirm_first, confirm_quote, first_quote, march }
 import ./main { play, shown }
-import ./requests { asking, request_of }
 import ./trips { finish_today }
 import ./truck { operator_with_truck }
-import ./board
+import ./helpers/households { asking, request_of }
 
 test "the trips to come are listed soonest first, and an overdue one is marked"
     with scenarios, test_tabs {

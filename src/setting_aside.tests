@@ -1,12 +1,14 @@
 import test_tabs { css }
 import server/scenarios { TestClient, becomes_true, kill, start }
-import ./account { signed_in }
 import ./board
-import ./confirming { confirm_first, confirmed_share, first_quote }
+import ./confirming { confirm_first, first_quote }
 import ./main { play, shown }
-import ./people { invited }
-import ./requests { ask, asking, change_request, request_of, withdraw_request }
+import ./people
 import ./truck { operator_with_truck, set_truck }
+import ./helpers/accounts { invited, signed_in }
+import ./helpers/households {
+  ask, asking, change_request, confirmed_share, request_of, withdraw_request,
+}
 
 test "a household that's set aside makes room, is told why, and gets its place back"
     with scenarios, test_tabs {

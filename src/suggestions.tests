@@ -2,27 +2,17 @@
 import calls { Seen }
 import server/scenarios { TestClient, anonymous, kill, start }
 import ./board
-import ./confirming {
-  Quote, booked_day, confirm_first, confirm_quote, confirmed_share, first_quote, march,
-}
+import ./confirming { Quote, confirm_first, confirm_quote, first_quote, march }
 import ./main { play }
-import ./people { disable_and_enable, invited }
 import ./races { is_accepted, race }
-import ./account { signed_in }
-import ./requests { ask, asking, change_request, request_of, withdraw_request }
 import ./reviews { finish_review }
-import ./setting_aside
 import ./schedule
+import ./setting_aside
 import ./trips { finish_today, seen_plan }
 import ./truck { operator_with_truck, set_truck }
-
-// Awa and Binta would pay 15,000 F each, and Coumba 30,000 F, so neither of their loads can go.
-pub fn the_three() -> (TestClient, TestClient, TestClient) {
-  (
-    asking("Awa", 4_000, limit: 13_000),
-    asking("Binta", 4_000, limit: 10_000),
-    asking("Coumba", 5_500, limit: 18_000),
-  )
+import ./helpers/accounts { disable_and_enable, invited, signed_in }
+import ./helpers/households {
+  ask, asking, booked_day, change_request, confirmed_share, request_of, the_three, withdraw_request,
 }
 
 fn shares_in(load: board.Proposal) -> Text {

@@ -1,14 +1,15 @@
 // A name or an address may be in a script that's written from right to left.
 import test_tabs { BrowserTab, css }
 import server/scenarios { TestClient }
-import ./account { joined }
+import ./board
 import ./confirming { confirm_first, confirm_quote }
 import ./main { play, shown }
-import ./requests { Details, change_request, details_for, request_of, withdraw_request }
+import ./requests { Details }
 import ./reviews { finish_review }
-import ./board
 import ./setting_aside
 import ./truck { operator_with_truck }
+import ./helpers/accounts { joined }
+import ./helpers/households { change_request, details_for, request_of, withdraw_request }
 
 fn living_at(name: Str, address: Str, phone: Str) -> TestClient {
   household = joined(name)

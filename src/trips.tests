@@ -1,11 +1,13 @@
 import test_tabs { BrowserTab, css }
 import server/scenarios { TestClient, anonymous, becomes_true, wait }
-import ./confirming { confirm_first, confirmed_share, first_quote, march }
-import ./main { play, shown }
-import ./people { id_of, invited }
-import ./requests { ask, asking, request_of }
-import ./truck { operator_with_truck }
 import ./account
+import ./confirming { confirm_first, first_quote, march }
+import ./main { play, shown }
+import ./people
+import ./requests
+import ./truck { operator_with_truck }
+import ./helpers/accounts { id_of, invited }
+import ./helpers/households { ask, asking, confirmed_share, request_of }
 
 pub fn seen_plan(operator: TestClient, id: Str) -> Seen<Plan> {
   Seen.of(operator.send(Server.trips.sheet(id)).plan)

@@ -1,10 +1,10 @@
 import test_tabs { css }
 import server/scenarios { TestClient }
-import ./account { joined, signed_in }
 import ./confirming { confirm_first }
 import ./main { play, shown }
-import ./requests { asking }
 import ./trips { finish_today, seen_plan }
+import ./helpers/accounts { joined, signed_in }
+import ./helpers/households { asking }
 
 pub fn set_truck(operator: TestClient, capacity: Int, price: Int) {
   saved = operator.send(Server.truck.current())
