@@ -4,19 +4,21 @@ import server/request_search
 import server/scenarios { TestClient, anonymous, checkpoint, served_routes }
 import server/two_worlds
 import ./board
-import ./confirming { Quote, confirm_first, first_quote, march }
+import ./confirming { Quote }
 import ./main { play }
 import ./people
 import ./requests { Details }
 import ./reset
-import ./reviews { finish_review }
 import ./setting_aside
 import ./standing
-import ./trips { finish_today, seen_plan }
-import ./truck { Terms, operator_with_truck }
+import ./trips
+import ./truck { Terms }
 import ./helpers/accounts { id_of, invited, joined, mailed_code, signed_in }
 import ./helpers/households {
   ask, asking, change_request, details_for, request_of, withdraw_request,
+}
+import ./helpers/operating {
+  confirm_first, finish_review, finish_today, first_quote, march, operator_with_truck, seen_plan,
 }
 
 // This fails if a user can see or change what's another's, or use what's only for staff. It finds

@@ -1,31 +1,16 @@
 import test_tabs { css }
-import server/scenarios { TestClient, becomes_true, wait }
-import ./board
+import server/scenarios { becomes_true, wait }
 import ./main { play, shown }
 import ./races { is_accepted, race }
 import ./requests
 import ./setting_aside
 import ./state { disable_binta, two_waiting }
-import ./truck { operator_with_truck, set_truck }
 import ./helpers/accounts { invited }
 import ./helpers/households {
   asking, booked_day, change_request, confirmed_share, request_of, withdraw_request,
 }
-
-// Scenes begin on March 1.
-pub fn march(day: Int) -> time.Date { time.Date.of(2027, 3, day) else panic("no such day") }
-
-pub fn first_quote(operator: TestClient) -> Quote {
-  operator.send(Server.board.one(:yoff)).loads[0].quote
-}
-
-pub fn confirm_quote(operator: TestClient, quote: Quote, day: time.Date = march(2)) -> Text {
-  operator.send(Server.confirming.confirm(Seen.of(quote), day))
-}
-
-// Confirms Yoff's first load for March 2, and returns the trip's id.
-pub fn confirm_first(operator: TestClient) -> Text {
-  confirm_quote(operator, first_quote(operator))
+import ./helpers/operating {
+  confirm_first, confirm_quote, first_quote, march, operator_with_truck, set_truck,
 }
 
 test "a load is confirmed when a share equals its limit, and not when it's a franc over"

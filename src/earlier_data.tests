@@ -3,14 +3,14 @@ import test_tabs
 import server/scenarios { kill, start_build, wait, write_file }
 import ./account
 import ./board
-import ./confirming { confirm_quote, first_quote, march }
 import ./main { play, shown }
 import ./people
 import ./phones { one_number_only }
-import ./suggestions { advice, awa_and_coumba, confirm_suggestion, counts }
 import ./truck
 import ./helpers/accounts { id_of, signed_in }
 import ./helpers/households { booked_day, change_request, request_of, withdraw_request }
+import ./helpers/operating { confirm_quote, first_quote, march }
+import ./helpers/suggesting { advice, awa_and_coumba, confirm_suggestion, counts }
 
 // This is from before anyone could ask to come back. In it, Awa and Binta wait in Yoff with 4,000
 // liters each, Binta has been made an operator, and Cheikh, with 2,000 liters, is set aside because

@@ -4,19 +4,21 @@ import calls { ExportCall, Seen }
 import server/scenarios { TestClient, stored_rows }
 import ../share/reasons { Reason }
 import ./board
-import ./confirming { Quote, march }
+import ./confirming { Quote }
 import ./main { play }
 import ./requests
-import ./reviews { finish_review }
 import ./schedule
 import ./setting_aside
 import ./standing
-import ./trips { finish_today, seen_plan }
-import ./truck { operator_with_truck, set_truck }
+import ./trips
 import ./helpers/accounts { joined }
 import ./helpers/households {
-  ask, asking, change_request, details_for, request_of, the_three, withdraw_request,
+  ask, asking, change_request, details_for, request_of, withdraw_request,
 }
+import ./helpers/operating {
+  finish_review, finish_today, march, operator_with_truck, seen_plan, set_truck,
+}
+import ./helpers/suggesting { the_three }
 
 type Who = Int where 0 <= it <= 3
 type Units = Int where 1 <= it <= 8

@@ -1,10 +1,9 @@
 import test_tabs { css }
 import server/scenarios { becomes_true }
-import ./confirming { confirm_first }
 import ./main { play, shown }
-import ./trips { finish_today, seen_plan }
-import ./truck { operator_with_truck }
+import ./trips
 import ./helpers/households { ask, asking, request_of }
+import ./helpers/operating { confirm_first, finish_today, operator_with_truck, seen_plan }
 
 test "a household sees its own earlier trips, and a form that's filled in from the last"
     with scenarios, test_tabs {

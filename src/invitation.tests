@@ -3,12 +3,10 @@ import test_tabs { BrowserTab }
 import server/scenarios { becomes_true }
 import ../share/neighborhoods { Neighborhood }
 import ./board
-import ./confirming { confirm_quote }
 import ./main { play }
-import ./trips { finish_today }
-import ./truck { operator_with_truck }
 import ./helpers/accounts { joined }
 import ./helpers/households { ask, request_of, withdraw_request }
+import ./helpers/operating { confirm_quote, finish_today, operator_with_truck }
 
 fn join_the_line(tab: BrowserTab) {
   tab.type("The most you can pay, in francs", "30000")

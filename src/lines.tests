@@ -1,9 +1,8 @@
 import server/scenarios { kill, move_clock, start }
-import ./confirming { first_quote }
 import ./main { play }
-import ./truck { operator_with_truck }
 import ./helpers/accounts { joined }
 import ./helpers/households { ask }
+import ./helpers/operating { first_quote, operator_with_truck }
 
 test "the line is in the order of asking, even if the clock goes back and the server restarts"
     with scenarios {

@@ -2,10 +2,9 @@
 // reload.
 import test_tabs
 import server/scenarios { wait }
-import ./confirming { confirm_first }
 import ./main { play }
-import ./truck { operator_with_truck }
 import ./helpers/households { asking }
+import ./helpers/operating { confirm_first, operator_with_truck }
 
 test "a screen that's left open past midnight shows what a new one does" with scenarios, test_tabs {
   set_time_limit(2m)

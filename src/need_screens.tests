@@ -2,11 +2,10 @@
 import test_tabs { BrowserTab, css }
 import server/scenarios { becomes_true }
 import ./board
-import ./confirming { confirm_first }
 import ./main { play, shown }
 import ./setting_aside
-import ./truck { operator_with_truck, set_truck }
 import ./helpers/households { asking, change_request, request_of, withdraw_request }
+import ./helpers/operating { confirm_first, operator_with_truck, set_truck }
 
 fn one_more(volume: Str, room: Str) -> List<Text> {
   [

@@ -1,16 +1,14 @@
 import test_tabs { css }
 import server/scenarios { TestClient, anonymous, checkpoint }
 import ./account
-import ./confirming { confirm_first }
 import ./main { play }
 import ./people
 import ./reset
 import ./roles { Role }
 import ./setting_aside
-import ./trips { finish_today }
-import ./truck { operator_with_truck }
 import ./helpers/accounts { id_of, invited, mailed_code, signed_in }
 import ./helpers/households { asking, request_of, withdraw_request }
+import ./helpers/operating { confirm_first, finish_today, operator_with_truck }
 
 test "an admin invites an operator, demotes them, and disables them" with scenarios, test_tabs {
   play(() => {

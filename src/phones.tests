@@ -1,13 +1,13 @@
 // One rule holds for a household's number and the operator's, in each form that takes one.
 import test_tabs { BrowserTab, css }
 import server/scenarios { TestClient }
-import ./confirming { confirm_first }
 import ./main { play, shown }
 import ./requests
 import ./schedule
-import ./truck { operator_with_truck }
+import ./truck
 import ./helpers/accounts { joined }
 import ./helpers/households { asking }
+import ./helpers/operating { confirm_first, operator_with_truck }
 
 type Form = new_request | changed_request | truck
 

@@ -5,18 +5,18 @@ import tasks
 import server/scenarios { Call, Reply, TestClient, wait }
 import ./account
 import ./board
-import ./confirming { confirm_first, first_quote, march }
+import ./confirming
 import ./main { play }
 import ./people
 import ./requests { Details }
 import ./reviews
 import ./setting_aside
-import ./trips { seen_plan }
-import ./truck { operator_with_truck }
+import ./trips
 import ./helpers/accounts { invited }
 import ./helpers/households {
   ask, asking, change_request, confirmed_share, details_for, request_of, withdraw_request,
 }
+import ./helpers/operating { confirm_first, first_quote, march, operator_with_truck, seen_plan }
 
 // Sends the calls together, and returns their replies. None may break a rule or panic.
 pub fn race(calls: [Call]) -> List<Reply> {

@@ -3,14 +3,13 @@
 import test_tabs { BrowserTab, css, wait }
 import server/scenarios
 import ../share/reasons { Reason }
-import ./confirming { confirm_first }
 import ./main { play, shown }
 import ./people
 import ./setting_aside
-import ./trips { seen_plan }
-import ./truck { operator_with_truck }
+import ./trips
 import ./helpers/accounts { disable_and_enable, id_of, signed_in }
 import ./helpers/households { asking, change_request, request_of }
+import ./helpers/operating { confirm_first, operator_with_truck, seen_plan }
 
 type Language = english | french
 

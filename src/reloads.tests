@@ -1,13 +1,14 @@
 // A load's day outlasts a reload of the operator's tab. shown_loads.tests has the generated cases.
 import test_tabs { BrowserTab, css, wait }
 import server/scenarios { becomes_true }
-import ./confirming { day_field, march }
+import ./confirming { day_field }
 import ./main { play, shown }
 import ./schedule
 import ./setting_aside
-import ./trips { seen_plan }
-import ./truck { operator_with_truck }
-import ./helpers/households { asking, booked_day, change_request, request_of, the_three }
+import ./trips
+import ./helpers/households { asking, booked_day, change_request, request_of }
+import ./helpers/operating { march, operator_with_truck, seen_plan }
+import ./helpers/suggesting { the_three }
 
 fn comes_to_show(office: BrowserTab, days: [Int]) -> Bool {
   becomes_true(15s, () => office.count(css(".proposal")) == days.size)

@@ -1,19 +1,14 @@
 import test_tabs { css }
 import server/scenarios { TestClient, becomes_true, kill, start }
 import ./board
-import ./confirming { confirm_first }
 import ./main { play, shown }
 import ./setting_aside
-import ./truck { operator_with_truck }
 import ./helpers/households {
   ask, asking, change_request, confirmed_share, request_of, withdraw_request,
 }
+import ./helpers/operating { confirm_first, finish_review, operator_with_truck }
 
 fn new_shares(operator: TestClient) -> NewShares? { operator.send(Server.board.one(:yoff)).review }
-
-pub fn finish_review(operator: TestClient, seen: NewShares?) {
-  operator.send(Server.reviews.finish(Seen.of(seen else panic("there's no review"))))
-}
 
 test "after a withdrawal, nothing is confirmed until an operator reviews it, even after a restart"
     with scenarios {

@@ -1,11 +1,12 @@
 import test_tabs { css }
 import server/scenarios { wait }
 import ./board
-import ./confirming { confirm_first, confirm_quote, first_quote, march }
 import ./main { play, shown }
-import ./trips { finish_today }
-import ./truck { operator_with_truck }
+import ./trips
 import ./helpers/households { asking, request_of }
+import ./helpers/operating {
+  confirm_first, confirm_quote, finish_today, first_quote, march, operator_with_truck,
+}
 
 test "the trips to come are listed soonest first, and an overdue one is marked"
     with scenarios, test_tabs {

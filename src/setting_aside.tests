@@ -1,14 +1,13 @@
 import test_tabs { css }
 import server/scenarios { TestClient, becomes_true, kill, start }
 import ./board
-import ./confirming { confirm_first, first_quote }
 import ./main { play, shown }
 import ./people
-import ./truck { operator_with_truck, set_truck }
 import ./helpers/accounts { invited, signed_in }
 import ./helpers/households {
   ask, asking, change_request, confirmed_share, request_of, withdraw_request,
 }
+import ./helpers/operating { confirm_first, first_quote, operator_with_truck, set_truck }
 
 test "a household that's set aside makes room, is told why, and gets its place back"
     with scenarios, test_tabs {

@@ -1,9 +1,9 @@
 import test_tabs { BrowserTab, css }
 import server/scenarios { becomes_true }
 import ./main { play, shown }
-import ./truck { operator_with_truck, set_truck }
 import ./helpers/accounts { joined, signed_in }
 import ./helpers/households { asking, change_request, request_of, withdraw_request }
+import ./helpers/operating { operator_with_truck, set_truck }
 
 // Checks the drawing of the truck, whose bands' widths are given as percentages.
 pub fn has_bands(tab: BrowserTab, within: Str, widths: [Int]) -> Bool {

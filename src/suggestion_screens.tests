@@ -1,14 +1,14 @@
 // The ticket's cases, as the screens show them.
 import test_tabs { BrowserTab, css, wait }
 import server/scenarios { TestClient, becomes_true }
-import ./confirming { day_field, march }
+import ./confirming { day_field }
 import ./main { play, shown }
 import ./setting_aside
-import ./suggestions { confirm_suggestion }
-import ./truck { operator_with_truck }
 import ./helpers/households {
-  asking, booked_day, change_request, confirmed_share, request_of, the_three, withdraw_request,
+  asking, booked_day, change_request, confirmed_share, request_of, withdraw_request,
 }
+import ./helpers/operating { march, operator_with_truck }
+import ./helpers/suggesting { confirm_suggestion, the_three }
 
 const confirm = "Confirm the suggested load"
 

@@ -1,35 +1,24 @@
 // The ticket's cases, as the server answers them.
 import calls { Seen }
-import server/scenarios { TestClient, anonymous, kill, start }
+import server/scenarios { anonymous, kill, start }
 import ./board
-import ./confirming { Quote, confirm_first, confirm_quote, first_quote, march }
+import ./confirming
 import ./main { play }
 import ./races { is_accepted, race }
-import ./reviews { finish_review }
 import ./schedule
 import ./setting_aside
-import ./trips { finish_today, seen_plan }
-import ./truck { operator_with_truck, set_truck }
+import ./trips
 import ./helpers/accounts { disable_and_enable, invited, signed_in }
 import ./helpers/households {
-  ask, asking, booked_day, change_request, confirmed_share, request_of, the_three, withdraw_request,
+  ask, asking, booked_day, change_request, confirmed_share, request_of, withdraw_request,
 }
-
-fn shares_in(load: board.Proposal) -> Text {
-  load.members.map(it => "{it.household.name} {it.share}").join(", ")
+import ./helpers/operating {
+  confirm_first, confirm_quote, finish_review, finish_today, first_quote, march,
+  operator_with_truck, seen_plan, set_truck,
 }
-
-// What the operator is advised in Yoff, in a few words.
-pub fn advice(operator: TestClient) -> Text {
-  match operator.send(Server.board.one(:yoff)).advice {
-    :not_stuck => "not stuck"
-    :no_group => "no group"
-    :suggested(load, passed_over) =>
-      "{shares_in(load)}, passing over [{passed_over.map(it => it.name).join(", ")}]"
-  }
+import ./helpers/suggesting {
+  advice, awa_and_coumba, confirm_suggestion, counts, shares_in, suggested_quote, the_three,
 }
-
-pub const awa_and_coumba = "Awa 12631, Coumba 17369, passing over [Binta]"
 
 test "when no load can go, a group that can is suggested, and the loads stay as they are"
     with scenarios {
@@ -113,24 +102,6 @@ test "a request that's aside, too large or elsewhere wouldn't be passed over" wi
 }
 
 // ## Confirming
-
-pub fn suggested_quote(operator: TestClient, neighborhood: Neighborhood = :yoff) -> Quote {
-  :suggested(load, _) =
-    operator.send(Server.board.one(neighborhood)).advice else panic("there's none")
-  load.quote
-}
-
-pub fn confirm_suggestion(operator: TestClient) -> Text {
-  confirm_quote(operator, suggested_quote(operator), day: march(5))
-}
-
-// How often each unconfirmed request in Yoff has been passed over.
-pub fn counts(operator: TestClient) -> Text {
-  line = operator.send(Server.board.one(:yoff))
-  in_loads = line.loads.flat_map(load => load.members.map(it => it.household))
-  everyone = in_loads + line.unplaced + line.set_aside.map(it => it.household)
-  everyone.map(it => "{it.name} {it.times_passed_over}").join(", ")
-}
 
 test "a suggestion becomes an ordinary trip, and needs no review" with scenarios {
   play(() => {

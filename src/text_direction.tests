@@ -2,14 +2,12 @@
 import test_tabs { BrowserTab, css }
 import server/scenarios { TestClient }
 import ./board
-import ./confirming { confirm_first, confirm_quote }
 import ./main { play, shown }
 import ./requests { Details }
-import ./reviews { finish_review }
 import ./setting_aside
-import ./truck { operator_with_truck }
 import ./helpers/accounts { joined }
 import ./helpers/households { change_request, details_for, request_of, withdraw_request }
+import ./helpers/operating { confirm_first, confirm_quote, finish_review, operator_with_truck }
 
 fn living_at(name: Str, address: Str, phone: Str) -> TestClient {
   household = joined(name)

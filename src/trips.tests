@@ -1,22 +1,13 @@
 import test_tabs { BrowserTab, css }
-import server/scenarios { TestClient, anonymous, becomes_true, wait }
+import server/scenarios { anonymous, becomes_true, wait }
 import ./account
-import ./confirming { confirm_first, first_quote, march }
 import ./main { play, shown }
 import ./people
 import ./requests
-import ./truck { operator_with_truck }
 import ./helpers/accounts { id_of, invited }
 import ./helpers/households { ask, asking, confirmed_share, request_of }
-
-pub fn seen_plan(operator: TestClient, id: Str) -> Seen<Plan> {
-  Seen.of(operator.send(Server.trips.sheet(id)).plan)
-}
-
-// Moves a trip to today, which is March 1, and marks it as done.
-pub fn finish_today(operator: TestClient, id: Str) {
-  operator.send(Server.trips.move_to(seen_plan(operator, id), march(1)))
-  operator.send(Server.trips.finish(seen_plan(operator, id)))
+import ./helpers/operating {
+  confirm_first, finish_today, first_quote, march, operator_with_truck, seen_plan,
 }
 
 test "a trip can't be done before its day, and then its households can ask again" with scenarios {

@@ -1,22 +1,11 @@
 import test_tabs { css }
-import server/scenarios { TestClient }
-import ./confirming { confirm_first }
+import server/scenarios
 import ./main { play, shown }
-import ./trips { finish_today, seen_plan }
+import ./trips
 import ./helpers/accounts { joined, signed_in }
 import ./helpers/households { asking }
-
-pub fn set_truck(operator: TestClient, capacity: Int, price: Int) {
-  saved = operator.send(Server.truck.current())
-  truck = Terms { capacity, price, phone: "77 000 00 00" }
-  _ = operator.send(Server.truck.save(Edit.of(saved, some(truck))))
-}
-
-// Signs the operator in, with a truck that takes 10,000 liters for 30,000 francs.
-pub fn operator_with_truck() -> TestClient {
-  operator = signed_in("admin")
-  set_truck(operator, 10_000, 30_000)
-  operator
+import ./helpers/operating {
+  confirm_first, finish_today, operator_with_truck, seen_plan, set_truck,
 }
 
 test "the operator enters the truck, and is told of a capacity in the wrong unit"

@@ -32,15 +32,6 @@ pub fn asking(
   household
 }
 
-// Awa and Binta would pay 15,000 F each, and Coumba 30,000 F, so neither of their loads can go.
-pub fn the_three() -> (TestClient, TestClient, TestClient) {
-  (
-    asking("Awa", 4_000, limit: 13_000),
-    asking("Binta", 4_000, limit: 10_000),
-    asking("Coumba", 5_500, limit: 18_000),
-  )
-}
-
 pub fn request_of(household: TestClient) -> OwnRequest {
   household.send(Server.requests.mine()) else panic("they have no request")
 }
