@@ -1,10 +1,10 @@
 import test_tabs { css }
 import server/scenarios { anonymous }
-import ./main { play, shown }
-import ./standing { has_bands }
+import ./main { play }
 import ./helpers/accounts { signed_in }
 import ./helpers/households { asking }
 import ./helpers/operating { operator_with_truck, set_truck }
+import ./helpers/screens { has_bands, shown }
 
 // Yoff has two loads. The first is 8,000 liters, and Binta's share of it is a franc too much.
 fn fill_the_lines() {

@@ -1,10 +1,8 @@
 import test_tabs { css }
 import server/scenarios { becomes_true, wait }
-import ./main { play, shown }
-import ./races { is_accepted, race }
+import ./main { play }
 import ./requests
 import ./setting_aside
-import ./state { disable_binta, two_waiting }
 import ./helpers/accounts { invited }
 import ./helpers/households {
   asking, booked_day, change_request, confirmed_share, request_of, withdraw_request,
@@ -12,6 +10,9 @@ import ./helpers/households {
 import ./helpers/operating {
   confirm_first, confirm_quote, first_quote, march, operator_with_truck, set_truck,
 }
+import ./helpers/racing { is_accepted, race }
+import ./helpers/sample_state { disable_binta, two_waiting }
+import ./helpers/screens { day_field, shown }
 
 test "a load is confirmed when a share equals its limit, and not when it's a franc over"
     with scenarios {
@@ -235,8 +236,6 @@ test "a load that hasn't changed keeps its day when the one above is confirmed, 
     expect booked_day(coumba) == march(8) and confirmed_share(coumba) == 30_000
   })
 }
-
-pub fn day_field(number: Int) -> Text { css("[aria-label='Load {number}'] [name=day]") }
 
 test "a double click on Confirm doesn't get past the stop" with scenarios, test_tabs {
   play(() => {

@@ -3,13 +3,13 @@ import test_tabs
 import server/scenarios { kill, start_build, wait, write_file }
 import ./account
 import ./board
-import ./main { play, shown }
+import ./main { play }
 import ./people
-import ./phones { one_number_only }
 import ./truck
 import ./helpers/accounts { id_of, signed_in }
 import ./helpers/households { booked_day, change_request, request_of, withdraw_request }
 import ./helpers/operating { confirm_quote, first_quote, march }
+import ./helpers/screens { one_number_only, shown }
 import ./helpers/suggesting { advice, awa_and_coumba, confirm_suggestion, counts }
 
 // This is from before anyone could ask to come back. In it, Awa and Binta wait in Yoff with 4,000

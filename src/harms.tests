@@ -18,6 +18,7 @@ import ./helpers/households {
 import ./helpers/operating {
   finish_review, finish_today, march, operator_with_truck, seen_plan, set_truck,
 }
+import ./helpers/racing { is_accepted }
 import ./helpers/suggesting { the_three }
 
 type Who = Int where 0 <= it <= 3
@@ -105,11 +106,12 @@ fn act_out(operator: TestClient, households: List<TestClient>, steps: [Step]) {
   }
 }
 
-// A refusal is fine, but a broken rule or a panic isn't.
-fn is_accepted<T: Owned>(client: TestClient, call: ExportCall<T>) -> Bool {
-  status = client.post_call(call).status()
-  expect status < 500
-  status < 300
+// Makes the call, and returns whether it was accepted. A refusal is fine, but a broken rule or a
+// panic isn't.
+fn attempt<T: Owned>(client: TestClient, call: ExportCall<T>) -> Bool {
+  reply = client.post_call(call)
+  expect reply.status() < 500
+  is_accepted(reply)
 }
 
 fn Street.act(edit self, step: Step) {
@@ -117,9 +119,9 @@ fn Street.act(edit self, step: Step) {
     :ask(who, liters, limit) => @ask(who, liters * 1_000, limit * 4_000)
     :withdraw(who) => @withdraw(who)
     :set_aside(who, reason) =>
-      _ = is_accepted(@operator, Server.setting_aside.set_aside(@id_of(who), reason))
-    :put_back(who) => _ = is_accepted(@operator, Server.setting_aside.put_back(@id_of(who)))
-    :decline(who) => _ = is_accepted(@operator, Server.setting_aside.decline(@id_of(who)))
+      _ = attempt(@operator, Server.setting_aside.set_aside(@id_of(who), reason))
+    :put_back(who) => _ = attempt(@operator, Server.setting_aside.put_back(@id_of(who)))
+    :decline(who) => _ = attempt(@operator, Server.setting_aside.decline(@id_of(who)))
     :set_truck(capacity, price) => @set_truck(capacity * 1_500, price * 5_001)
     :review => @review()
     :look => @look()
@@ -147,7 +149,7 @@ fn Street.id_of(self, who: Who) -> Text {
 fn Street.ask(self, who: Who, liters: Int, limit: Int) {
   household = @households[who]
   if @id_of(who).is_empty() {
-    _ = is_accepted(household, Server.requests.add(:yoff, details_for("x", liters, limit: limit)))
+    _ = attempt(household, Server.requests.add(:yoff, details_for("x", liters, limit: limit)))
     return
   }
 
@@ -167,7 +169,7 @@ fn Street.ask(self, who: Who, liters: Int, limit: Int) {
 fn Street.withdraw(edit self, who: Who) {
   standing = @households[who].send(Server.requests.mine())?.standing
   was_waiting = standing is some(:waiting(_) | :too_large(_))
-  if not is_accepted(@households[who], Server.requests.withdraw(@id_of(who))) { return }
+  if not attempt(@households[who], Server.requests.withdraw(@id_of(who))) { return }
 
   line = @line()
   is_anyone_waiting = not line.loads.is_empty() or not line.unplaced.is_empty()
@@ -201,7 +203,7 @@ fn Street.look(edit self) {
 fn Street.confirm(edit self) {
   quote = copy @last_seen else return
   in_loads = @line().loads.flat_map(load => load.quote.shares.map(it => it.request_id))
-  if not is_accepted(@operator, Server.confirming.confirm(Seen.of(quote), march(2))) { return }
+  if not attempt(@operator, Server.confirming.confirm(Seen.of(quote), march(2))) { return }
 
   expect not @is_review_due
   expect quote.shares.sum(it => it.liters) <= @capacity

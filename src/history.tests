@@ -1,9 +1,10 @@
 import test_tabs { css }
 import server/scenarios { becomes_true }
-import ./main { play, shown }
+import ./main { play }
 import ./trips
 import ./helpers/households { ask, asking, request_of }
 import ./helpers/operating { confirm_first, finish_today, operator_with_truck, seen_plan }
+import ./helpers/screens { shown }
 
 test "a household sees its own earlier trips, and a form that's filled in from the last"
     with scenarios, test_tabs {

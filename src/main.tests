@@ -1,9 +1,9 @@
 // Scenes run the real main on a simulated network, disk and clock.
-import test_tabs { BrowserTab, css }
 import server/scenarios
 import ./helpers/accounts { joined }  // so that stet eval has it
 
 // Starts the server and runs a scene. Put any settings that the server needs here, as in "LIMIT=5".
+// It's the one shared helper that isn't in helpers/, since only this file can see `main`.
 pub fn play(scene: fn()) {
   settings: [Str] = [
     "ADMIN_EMAIL=admin@example.com",
@@ -14,9 +14,4 @@ pub fn play(scene: fn()) {
   ]
 
   scenarios.run(main, settings: settings, scene)
-}
-
-// Returns the text of each element that matches, with plain spaces for those that don't break.
-pub fn shown(tab: BrowserTab, selector: Str) -> List<Text> {
-  tab.texts(css(selector)).map(text => text.replace("\u{a0}", " ").replace("\u{202f}", " "))
 }

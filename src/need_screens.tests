@@ -2,10 +2,11 @@
 import test_tabs { BrowserTab, css }
 import server/scenarios { becomes_true }
 import ./board
-import ./main { play, shown }
+import ./main { play }
 import ./setting_aside
 import ./helpers/households { asking, change_request, request_of, withdraw_request }
 import ./helpers/operating { confirm_first, operator_with_truck, set_truck }
+import ./helpers/screens { shown }
 
 fn one_more(volume: Str, room: Str) -> List<Text> {
   [

@@ -1,13 +1,14 @@
 // One rule holds for a household's number and the operator's, in each form that takes one.
 import test_tabs { BrowserTab, css }
 import server/scenarios { TestClient }
-import ./main { play, shown }
+import ./main { play }
 import ./requests
 import ./schedule
 import ./truck
 import ./helpers/accounts { joined }
 import ./helpers/households { asking }
 import ./helpers/operating { confirm_first, operator_with_truck }
+import ./helpers/screens { not_a_number, one_number_only, shown }
 
 type Form = new_request | changed_request | truck
 
@@ -66,9 +67,6 @@ test "a number is saved, shown and dialed with plain spaces and hyphens" with sc
     expect street.link() == (Text(plain), some(Text("tel:{dialed}")))
   })
 }
-
-const not_a_number = "Enter a phone number, such as 77 123 45 67."
-pub const one_number_only = "Enter one phone number only, of up to 15 digits."
 
 test "what isn't one number is refused at its field, and nothing is saved"
     with scenarios, test_tabs {

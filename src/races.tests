@@ -1,8 +1,6 @@
-// Calls that touch the same rows at the same moment. A simulation of the whole server only tries a
-// few orders of its tasks, so each race is also run with each head start that a caller could have.
+// Calls that touch the same rows at the same moment.
 import calls { Edit, Seen }
-import tasks
-import server/scenarios { Call, Reply, TestClient, wait }
+import server/scenarios { Call, TestClient }
 import ./account
 import ./board
 import ./confirming
@@ -17,20 +15,7 @@ import ./helpers/households {
   ask, asking, change_request, confirmed_share, details_for, request_of, withdraw_request,
 }
 import ./helpers/operating { confirm_first, first_quote, march, operator_with_truck, seen_plan }
-
-// Sends the calls together, and returns their replies. None may break a rule or panic.
-pub fn race(calls: [Call]) -> List<Reply> {
-  delays = calls.map(_ => each(0ms, 1ms, 20ms))
-  replies = simulate(only: [], () => tasks.map_index(calls.size, at => {
-    wait(delays[at])
-    calls[at].send()
-  }))
-
-  expect replies.all(reply => reply.status() < 500)
-  replies
-}
-
-pub fn is_accepted(reply: Reply) -> Bool { reply.status() < 300 }
+import ./helpers/racing { is_accepted, race }
 
 fn confirmation(operator: TestClient) -> Call {
   operator.new_call(Server.confirming.confirm(Seen.of(first_quote(operator)), march(2)))

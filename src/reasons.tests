@@ -3,13 +3,14 @@
 import test_tabs { BrowserTab, css, wait }
 import server/scenarios
 import ../share/reasons { Reason }
-import ./main { play, shown }
+import ./main { play }
 import ./people
 import ./setting_aside
 import ./trips
 import ./helpers/accounts { disable_and_enable, id_of, signed_in }
 import ./helpers/households { asking, change_request, request_of }
 import ./helpers/operating { confirm_first, operator_with_truck, seen_plan }
+import ./helpers/screens { shown }
 
 type Language = english | french
 

@@ -1,13 +1,13 @@
 // A load's day outlasts a reload of the operator's tab. shown_loads.tests has the generated cases.
 import test_tabs { BrowserTab, css, wait }
 import server/scenarios { becomes_true }
-import ./confirming { day_field }
-import ./main { play, shown }
+import ./main { play }
 import ./schedule
 import ./setting_aside
 import ./trips
 import ./helpers/households { asking, booked_day, change_request, request_of }
 import ./helpers/operating { march, operator_with_truck, seen_plan }
+import ./helpers/screens { day_field, shown }
 import ./helpers/suggesting { the_three }
 
 fn comes_to_show(office: BrowserTab, days: [Int]) -> Bool {

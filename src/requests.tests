@@ -1,12 +1,13 @@
 import test_tabs { BrowserTab, css, wait }
 import server/scenarios { anonymous, kill, start, stored_rows }
-import ./main { play, shown }
-import ./races { is_accepted, race }
+import ./main { play }
 import ./helpers/accounts { joined }
 import ./helpers/households {
   ask, asking, change_request, details_for, request_of, withdraw_request,
 }
 import ./helpers/operating { operator_with_truck, set_truck }
+import ./helpers/racing { is_accepted, race }
+import ./helpers/screens { shown }
 
 test "a household makes, changes and withdraws a request, and can then ask again" with scenarios {
   play(() => {

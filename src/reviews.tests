@@ -1,12 +1,13 @@
 import test_tabs { css }
 import server/scenarios { TestClient, becomes_true, kill, start }
 import ./board
-import ./main { play, shown }
+import ./main { play }
 import ./setting_aside
 import ./helpers/households {
   ask, asking, change_request, confirmed_share, request_of, withdraw_request,
 }
 import ./helpers/operating { confirm_first, finish_review, operator_with_truck }
+import ./helpers/screens { shown }
 
 fn new_shares(operator: TestClient) -> NewShares? { operator.send(Server.board.one(:yoff)).review }
 

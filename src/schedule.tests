@@ -1,12 +1,13 @@
 import test_tabs { css }
 import server/scenarios { wait }
 import ./board
-import ./main { play, shown }
+import ./main { play }
 import ./trips
 import ./helpers/households { asking, request_of }
 import ./helpers/operating {
   confirm_first, confirm_quote, finish_today, first_quote, march, operator_with_truck,
 }
+import ./helpers/screens { shown }
 
 test "the trips to come are listed soonest first, and an overdue one is marked"
     with scenarios, test_tabs {

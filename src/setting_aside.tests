@@ -1,13 +1,14 @@
 import test_tabs { css }
 import server/scenarios { TestClient, becomes_true, kill, start }
 import ./board
-import ./main { play, shown }
+import ./main { play }
 import ./people
 import ./helpers/accounts { invited, signed_in }
 import ./helpers/households {
   ask, asking, change_request, confirmed_share, request_of, withdraw_request,
 }
 import ./helpers/operating { confirm_first, first_quote, operator_with_truck, set_truck }
+import ./helpers/screens { shown }
 
 test "a household that's set aside makes room, is told why, and gets its place back"
     with scenarios, test_tabs {

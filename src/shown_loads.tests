@@ -3,11 +3,11 @@
 // which presses should be stopped.
 import test_tabs { BrowserTab, css, wait }
 import server/scenarios { TestClient }
-import ./confirming { day_field }
-import ./main { play, shown }
+import ./main { play }
 import ./setting_aside
 import ./helpers/households { asking, booked_day, change_request, confirmed_share, request_of }
 import ./helpers/operating { march, operator_with_truck, set_truck }
+import ./helpers/screens { day_field, shown }
 
 const names = ["Awa", "Binta", "Coumba", "Diarra"]
 

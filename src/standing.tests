@@ -1,19 +1,10 @@
-import test_tabs { BrowserTab, css }
+import test_tabs
 import server/scenarios { becomes_true }
-import ./main { play, shown }
+import ./main { play }
 import ./helpers/accounts { joined, signed_in }
 import ./helpers/households { asking, change_request, request_of, withdraw_request }
 import ./helpers/operating { operator_with_truck, set_truck }
-
-// Checks the drawing of the truck, whose bands' widths are given as percentages.
-pub fn has_bands(tab: BrowserTab, within: Str, widths: [Int]) -> Bool {
-  for at, width in widths {
-    style = tab.attribute(css("{within} .band:nth-child({at + 1})"), "style") else ""
-    if not style.replace(" ", "").contains("width:{width}%") { return false }
-  }
-
-  tab.count(css("{within} .band")) == widths.size
-}
+import ./helpers/screens { has_bands, shown }
 
 test "a household sees its share of its own neighborhood's load" with scenarios, test_tabs {
   play(() => {

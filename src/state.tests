@@ -4,8 +4,9 @@
 import ./filling
 import ./lines
 import ./shares { Part, Tank }
-
-const sample_truck = Truck { capacity: 10_000, price: 30_000, phone: "77 000 00 00" }
+import ./helpers/sample_state {
+  disable_binta, edit_request, put_request, sample_truck, two_waiting,
+}
 
 // Returns the name of the rule that stops this edit, if any does. "moussa" is the operator.
 fn broken_rule(before: State, user_id: Str, make_edit: fn(edit State)) -> Text? {
@@ -16,38 +17,14 @@ fn broken_rule(before: State, user_id: Str, make_edit: fn(edit State)) -> Text? 
   tx.broken_rule.map(error => "{error.text()}")
 }
 
-// Awa and Binta are waiting in Yoff. Each request's id is its household's.
-pub fn two_waiting() -> State {
-  var db = State { truck: sample_truck }
-  ask(edit db, "awa", 4_000, limit: 20_000)
-  ask(edit db, "binta", 6_000, limit: 18_000)
-  db
-}
-
-fn ask(edit db: State, id: Str, liters: Liters, limit: Francs = 30_000) {
-  db.requests.put(id, Request {
-    household_id: id,
-    neighborhood: :yoff,
-    liters,
-    asked_at: Moment.epoch(),
-  })
-
-  db.limits.put(id, Private(id, limit))
-  db.contacts.put(id, Private(id, Contact { address: "By the mosque", phone: "77 111 11 11" }))
-}
-
 fn erase(edit db: State, id: Str) {
   db.requests.remove(id)
   db.limits.remove(id)
   db.contacts.remove(id)
 }
 
-fn change_request(edit db: State, id: Str, make_edit: fn(edit Request)) {
-  expect db.requests.update(id, make_edit)
-}
-
 fn set_stage(edit db: State, id: Str, stage: Stage) {
-  change_request(edit db, id, request => { request.stage = stage })
+  edit_request(edit db, id, request => { request.stage = stage })
 }
 
 test "only an operator can set someone else's name" {
@@ -65,9 +42,9 @@ test "only an operator sets the truck" {
 test "only its household makes, changes or withdraws a request" {
   (before, other) = (two_waiting(), each("binta", "moussa"))
   rule = "only its household makes, changes or withdraws a request"
-  expect broken_rule(before, "coumba", db => ask(edit db, "coumba", 500)) is none
-  expect broken_rule(before, "awa", db => ask(edit db, "awa", 500)) is none
-  expect broken_rule(before, other, db => ask(edit db, each("awa", "coumba"), 500)) == rule
+  expect broken_rule(before, "coumba", db => put_request(edit db, "coumba", 500)) is none
+  expect broken_rule(before, "awa", db => put_request(edit db, "awa", 500)) is none
+  expect broken_rule(before, other, db => put_request(edit db, each("awa", "coumba"), 500)) == rule
   expect broken_rule(before, other, db => db.requests.remove("awa")) == rule
 }
 
@@ -78,13 +55,13 @@ test "an operator's account doesn't get a new request" {
   members.set_role(edit tx, id, Role.operator.rank(), members.allowed_by_app(), database)
   var after = State {}, own_tx = saved_state.fake_tx(id, Moment.epoch())
   own_tx.members = tx.members
-  ask(edit after, id, 500)
+  put_request(edit after, id, 500)
   saved_state.run_rules(State {}, after, edit own_tx)
   expect own_tx.broken_rule?.text() == "an operator's account doesn't get a new request"
 }
 
 test "a request keeps its household, neighborhood and date" {
-  expect broken_rule(two_waiting(), "awa", db => change_request(edit db, "awa", request => {
+  expect broken_rule(two_waiting(), "awa", db => edit_request(edit db, "awa", request => {
     match each(1, 2, 3) {
       1 => request.household_id = "coumba"
       2 => request.neighborhood = :ngor
@@ -95,7 +72,7 @@ test "a request keeps its household, neighborhood and date" {
 
 test "a new request goes to the back of the line" {
   name = each("aby", "baye")
-  expect broken_rule(two_waiting(), name, db => ask(edit db, name, 500))
+  expect broken_rule(two_waiting(), name, db => put_request(edit db, name, 500))
     == "a new request goes to the back of the line"
 }
 
@@ -127,9 +104,9 @@ test "only an operator puts a request back, unless it was over its limit and no 
   expect broken_rule(before, "moussa", db => set_stage(edit db, "awa", :waiting)) is none
 
   // Her share would be 12,000 francs, and a tank that's larger than the truck has none.
-  expect broken_rule(before, "awa", db => ask(edit db, "awa", 4_000, limit: 11_999)) == rule
-  expect broken_rule(before, "awa", db => ask(edit db, "awa", 10_001)) == rule
-  expect broken_rule(before, "awa", db => ask(edit db, "awa", 4_000, limit: 12_000))
+  expect broken_rule(before, "awa", db => put_request(edit db, "awa", 4_000, limit: 11_999)) == rule
+  expect broken_rule(before, "awa", db => put_request(edit db, "awa", 10_001)) == rule
+  expect broken_rule(before, "awa", db => put_request(edit db, "awa", 4_000, limit: 12_000))
     == if reason is :over_limit { none } else { some(Text(rule)) }
 }
 
@@ -182,15 +159,6 @@ fn one_trip() -> State {
   db
 }
 
-// Gives Binta's request to a new account, disables that, and returns the operator's transaction.
-pub fn disable_binta(edit db: State) -> saved_state.Tx {
-  var tx = saved_state.fake_tx("moussa", Moment.epoch(), Role.operator.rank())
-  id = members.add_account(edit tx, "binta", members.no_password(), database).id
-  members.disable(edit tx, id, members.allowed_by_app(), database)
-  change_request(edit db, "binta", request => { request.household_id = id })
-  tx
-}
-
 test "a disabled account isn't put in line or on a trip" {
   var before = two_waiting()
   var tx = disable_binta(edit before)
@@ -212,7 +180,7 @@ test "only an operator changes a trip" {
 
 test "no confirmed share is over its household's limit" {
   var before = two_waiting()
-  ask(edit before, "binta", 6_000, limit: 17_999)
+  put_request(edit before, "binta", 6_000, limit: 17_999)
   expect broken_rule(before, "moussa", db => force_trip(edit db))
     == "no confirmed share is over its household's limit"
 }
@@ -225,7 +193,7 @@ test "a trip has the truck's capacity and price" {
 
 test "a trip takes waiting requests from one neighborhood" {
   var before = two_waiting()
-  change_request(edit before, "binta", request => {
+  edit_request(edit before, "binta", request => {
     match each(1, 2, 3) {
       1 => request.neighborhood = :ngor
       2 => request.liters = 7_000
@@ -240,7 +208,7 @@ test "a trip takes waiting requests from one neighborhood" {
 test "a trip is one of the loads that its line makes, or its suggestion" {
   // Aby asked first, so she and Awa fill the first load, and Binta has to wait for the second.
   var before = two_waiting()
-  ask(edit before, "aby", 5_000)
+  put_request(edit before, "aby", 5_000)
   expect broken_rule(before, "moussa", db => force_trip(edit db))
     == "a trip is one of the loads that its line makes, or its suggestion"
 }
@@ -257,9 +225,9 @@ fn force_suggestion(edit db: State, ids: [Str], passed_over_ids: List<Text>) {
 test "a trip that's no load of its line's has to be the suggestion, and pass over just whom that does" {
   rule = "a trip is one of the loads that its line makes, or its suggestion"
   var before = State { truck: sample_truck }
-  ask(edit before, "awa", 4_000, limit: 13_000)
-  ask(edit before, "binta", 4_000, limit: 10_000)
-  for id in ["coumba", "dame"] { ask(edit before, id, 5_500, limit: 18_000) }
+  put_request(edit before, "awa", 4_000, limit: 13_000)
+  put_request(edit before, "binta", 4_000, limit: 10_000)
+  for id in ["coumba", "dame"] { put_request(edit before, id, 5_500, limit: 18_000) }
 
   expect broken_rule(
     before,
@@ -278,7 +246,7 @@ test "a trip that's no load of its line's has to be the suggestion, and pass ove
   ) == rule
 
   // Dame's own load is ready, so nothing is suggested, and hers passes nobody over.
-  ask(edit before, "dame", 5_500)
+  put_request(edit before, "dame", 5_500)
   expect broken_rule(
     before,
     "moussa",
@@ -326,7 +294,7 @@ test "a confirmed request and its limit stay as they are" {
   expect broken_rule(one_trip(), "awa", db => {
     match each(1, 2, 3, 4) {
       1 => erase(edit db, "awa")
-      2 => change_request(edit db, "awa", request => { request.liters = 9_000 })
+      2 => edit_request(edit db, "awa", request => { request.liters = 9_000 })
       3 => set_stage(edit db, "awa", :waiting)
       else => db.limits.put("awa", Private("awa", Francs(1)))
     }
@@ -385,7 +353,7 @@ test "each request has its own limit and address, and there are no others" {
 
 test "a booked request is in its trip's load" {
   var before = one_trip()
-  ask(edit before, "coumba", 500)
+  put_request(edit before, "coumba", 500)
   expect broken_rule(before, "moussa", db => match each(1, 2, 3, 4) {
     1 => db.trips.remove("trip")
     2 => set_stage(edit db, "coumba", :confirmed("trip"))
@@ -431,7 +399,7 @@ test "a trip has each request once, and shares its price by volume" {
 test "the rules accept the largest load there can be, of 1,000 households" {
   set_time_limit(2m)
   var before = State { truck: Truck { ..sample_truck, capacity: 100_000 } }
-  for number in 0..1_000 { ask(edit before, number.zero_pad(4), 100) }
+  for number in 0..1_000 { put_request(edit before, number.zero_pad(4), 100) }
 
   load = lines.loads_in(before, :yoff)[0]
   expect load.parts.size == 1_000

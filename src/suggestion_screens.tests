@@ -1,18 +1,16 @@
 // The ticket's cases, as the screens show them.
 import test_tabs { BrowserTab, css, wait }
 import server/scenarios { TestClient, becomes_true }
-import ./confirming { day_field }
-import ./main { play, shown }
+import ./main { play }
 import ./setting_aside
 import ./helpers/households {
   asking, booked_day, change_request, confirmed_share, request_of, withdraw_request,
 }
 import ./helpers/operating { march, operator_with_truck }
+import ./helpers/screens { day_field, shown, suggested_day }
 import ./helpers/suggesting { confirm_suggestion, the_three }
 
 const confirm = "Confirm the suggested load"
-
-fn suggested_day() -> Text { css(".suggestion [name=day]") }
 
 fn comes_to_suggest(office: BrowserTab, shares: List<Text>) -> Bool {
   is_shown = becomes_true(15s, () => shown(office, ".suggestion .share") == shares)

@@ -4,7 +4,6 @@ import server/scenarios { anonymous, kill, start }
 import ./board
 import ./confirming
 import ./main { play }
-import ./races { is_accepted, race }
 import ./schedule
 import ./setting_aside
 import ./trips
@@ -16,6 +15,7 @@ import ./helpers/operating {
   confirm_first, confirm_quote, finish_review, finish_today, first_quote, march,
   operator_with_truck, seen_plan, set_truck,
 }
+import ./helpers/racing { is_accepted, race }
 import ./helpers/suggesting {
   advice, awa_and_coumba, confirm_suggestion, counts, shares_in, suggested_quote, the_three,
 }

@@ -2,12 +2,13 @@
 import test_tabs { BrowserTab, css }
 import server/scenarios { TestClient }
 import ./board
-import ./main { play, shown }
+import ./main { play }
 import ./requests { Details }
 import ./setting_aside
 import ./helpers/accounts { joined }
 import ./helpers/households { change_request, details_for, request_of, withdraw_request }
 import ./helpers/operating { confirm_first, confirm_quote, finish_review, operator_with_truck }
+import ./helpers/screens { shown }
 
 fn living_at(name: Str, address: Str, phone: Str) -> TestClient {
   household = joined(name)

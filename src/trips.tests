@@ -1,7 +1,7 @@
 import test_tabs { BrowserTab, css }
 import server/scenarios { anonymous, becomes_true, wait }
 import ./account
-import ./main { play, shown }
+import ./main { play }
 import ./people
 import ./requests
 import ./helpers/accounts { id_of, invited }
@@ -9,6 +9,7 @@ import ./helpers/households { ask, asking, confirmed_share, request_of }
 import ./helpers/operating {
   confirm_first, finish_today, first_quote, march, operator_with_truck, seen_plan,
 }
+import ./helpers/screens { shown }
 
 test "a trip can't be done before its day, and then its households can ask again" with scenarios {
   play(() => {

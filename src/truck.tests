@@ -1,12 +1,13 @@
 import test_tabs { css }
 import server/scenarios
-import ./main { play, shown }
+import ./main { play }
 import ./trips
 import ./helpers/accounts { joined, signed_in }
 import ./helpers/households { asking }
 import ./helpers/operating {
   confirm_first, finish_today, operator_with_truck, seen_plan, set_truck,
 }
+import ./helpers/screens { shown }
 
 test "the operator enters the truck, and is told of a capacity in the wrong unit"
     with scenarios, test_tabs {
