@@ -3,7 +3,6 @@ import server/access_test { Customer }
 import server/request_search
 import server/scenarios { TestClient, anonymous, checkpoint, served_routes }
 import server/two_worlds
-import ./board
 import ./confirming { Quote }
 import ./main { play }
 import ./people
@@ -18,7 +17,8 @@ import ./helpers/households {
   ask, asking, change_request, details_for, request_of, withdraw_request,
 }
 import ./helpers/operating {
-  confirm_first, finish_review, finish_today, first_quote, march, operator_with_truck, seen_plan,
+  board_page, confirm_first, finish_review, finish_today, first_quote, march, operator_with_truck,
+  seen_plan,
 }
 
 // This fails if a user can see or change what's another's, or use what's only for staff. It finds
@@ -286,7 +286,7 @@ fn ask_and_give_up(admin: TestClient, user: TestClient, name: Str) {
   admin.send(Server.setting_aside.put_back(id))
 
   withdraw_request(asking("next-{name}", 1_000))
-  finish_review(admin, admin.send(Server.board.one(:yoff)).review)
+  finish_review(admin, board_page(admin).review)
   admin.send(Server.trips.cancel(seen_plan(admin, confirm_first(admin))))
   withdraw_request(user)
 }

@@ -3,7 +3,7 @@ import server/scenarios { anonymous }
 import ./main { play }
 import ./helpers/accounts { signed_in }
 import ./helpers/households { asking }
-import ./helpers/operating { operator_with_truck, set_truck }
+import ./helpers/operating { board_page, operator_with_truck, set_truck }
 import ./helpers/screens { has_bands, shown }
 
 // Yoff has two loads. The first is 8,000 liters, and Binta's share of it is a franc too much.
@@ -64,7 +64,7 @@ test "only an operator can see the board" with scenarios {
   play(() => {
     awa = asking("Awa", 6_000)
     expect awa.send(Server.board.all()) fails e and e.kind is :forbidden
-    expect awa.send(Server.board.one(:yoff)) fails e and e.kind is :forbidden
+    expect board_page(awa) fails e and e.kind is :forbidden
     expect anonymous().send(Server.board.all()) fails e and e.kind is :signed_out
   })
 }

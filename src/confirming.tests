@@ -2,13 +2,13 @@ import test_tabs { css }
 import server/scenarios { becomes_true, wait }
 import ./main { play }
 import ./requests
-import ./setting_aside
 import ./helpers/accounts { invited }
 import ./helpers/households {
   asking, booked_day, change_request, confirmed_share, request_of, withdraw_request,
 }
 import ./helpers/operating {
-  confirm_first, confirm_quote, first_quote, march, operator_with_truck, set_truck,
+  confirm_first, confirm_quote, first_quote, march, operator_with_truck, put_household_back,
+  set_household_aside, set_truck,
 }
 import ./helpers/racing { is_accepted, race }
 import ./helpers/sample_state { disable_binta, two_waiting }
@@ -184,7 +184,7 @@ test "a load keeps its day when its oldest household is set aside, and the first
     households = [asking("Awa", 4_000), asking("Binta", 3_000), asking("Coumba", 2_000)]
     office = operator.open_tab("/loads/yoff")
     office.type("Day of the trip", "2027-03-05")
-    other.send(Server.setting_aside.set_aside(request_of(households[0]).id, :unreachable))
+    set_household_aside(other, households[0], :unreachable)
     expect becomes_true(15s, () => shown(office, ".share") == ["18,000 F", "12,000 F"])
     expect office.value("Day of the trip") == "2027-03-05"
     expect not office.has_text(css("body"), "You had typed")
@@ -204,13 +204,12 @@ test "a load keeps its day when an older household is put back, and the first pr
   play(() => {
     operator = operator_with_truck()
     households = [asking("Awa", 4_000), asking("Binta", 3_000), asking("Coumba", 2_000)]
-    awa_id = request_of(households[0]).id
-    operator.send(Server.setting_aside.set_aside(awa_id, :unreachable))
+    set_household_aside(operator, households[0], :unreachable)
     office = operator.open_tab("/loads/yoff")
     office.type("Day of the trip", "2027-03-05")
     match each("on this screen", "elsewhere") {
       "on this screen" => office.click("Put Awa back")
-      else => operator.send(Server.setting_aside.put_back(awa_id))
+      else => put_household_back(operator, households[0])
     }
 
     expect becomes_true(15s, () => shown(office, ".share") == ["13,333 F", "10,000 F", "6,667 F"])

@@ -8,7 +8,7 @@ import ./people
 import ./truck
 import ./helpers/accounts { id_of, signed_in }
 import ./helpers/households { booked_day, change_request, request_of, withdraw_request }
-import ./helpers/operating { confirm_quote, first_quote, march }
+import ./helpers/operating { board_page, confirm_quote, first_quote, march }
 import ./helpers/screens { one_number_only, shown }
 import ./helpers/suggesting { advice, awa_and_coumba, confirm_suggestion, counts }
 
@@ -42,7 +42,7 @@ test "a request that an earlier release set aside keeps its reason, and isn't as
     start_on(earlier_data)
     (operator, cheikh) = (signed_in("admin"), signed_in("Cheikh"))
     expect request_of(cheikh).standing is :set_aside(:out_of_area)
-    expect operator.send(Server.board.one(:yoff)).set_aside is [aside]
+    expect board_page(operator).set_aside is [aside]
       and aside.reason is :out_of_area
       and not aside.is_asking
     expect operator.send(Server.board.with_asking()).is_empty()
@@ -72,7 +72,7 @@ test "someone whom an earlier release promoted keeps role and request, and can b
 test "data from before suggestions opens with the same reasons and trips" with scenarios {
   play(() => {
     start_on(data_before_suggestions)
-    line = signed_in("admin").send(Server.board.one(:yoff))
+    line = board_page(signed_in("admin"))
     expect line.set_aside.map(it => it.reason) == [:unreachable, :over_limit, :out_of_area]
     expect request_of(signed_in("Fatou")).standing is :set_aside(:unreachable)
     expect request_of(signed_in("Cheikh")).standing is :asking_back(:out_of_area)
@@ -98,7 +98,7 @@ test "a long number from an earlier release is shown as typed, and stops nothing
     start_on(data_with_long_numbers)
     (operator, binta) = (signed_in("admin"), signed_in("Binta"))
     expect shown(operator.open_tab("/loads/yoff"), ".phone") == List.filled(2, Text(two_numbers))
-    _ = confirm_quote(operator, operator.send(Server.board.one(:yoff)).loads[1].quote)
+    _ = confirm_quote(operator, board_page(operator).loads[1].quote)
     home = binta.open_tab("/")
     expect shown(home, ".facts dd")[3] == two_numbers
     expect home.is_visible("Call the operator: {two_numbers}")

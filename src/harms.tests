@@ -3,7 +3,6 @@
 import calls { ExportCall, Seen }
 import server/scenarios { TestClient, stored_rows }
 import ../share/reasons { Reason }
-import ./board
 import ./confirming { Quote }
 import ./main { play }
 import ./requests
@@ -16,7 +15,7 @@ import ./helpers/households {
   ask, asking, change_request, details_for, request_of, withdraw_request,
 }
 import ./helpers/operating {
-  finish_review, finish_today, march, operator_with_truck, seen_plan, set_truck,
+  board_page, finish_review, finish_today, march, operator_with_truck, seen_plan, set_truck,
 }
 import ./helpers/racing { is_accepted }
 import ./helpers/suggesting { the_three }
@@ -102,7 +101,7 @@ fn act_out(operator: TestClient, households: List<TestClient>, steps: [Step]) {
     street.act(step)
     street.check_what_households_see()
     street.check_counts()
-    expect (street.line().review is not none) == street.is_review_due
+    expect (board_page(street.operator).review is not none) == street.is_review_due
   }
 }
 
@@ -138,8 +137,6 @@ fn Street.act(edit self, step: Step) {
   }
 }
 
-fn Street.line(self) -> board.Line { @operator.send(Server.board.one(:yoff)) }
-
 fn Street.next_trip(self) -> Text? { @operator.send(Server.schedule.upcoming()).first()?.id }
 
 fn Street.id_of(self, who: Who) -> Text {
@@ -171,7 +168,7 @@ fn Street.withdraw(edit self, who: Who) {
   was_waiting = standing is some(:waiting(_) | :too_large(_))
   if not attempt(@households[who], Server.requests.withdraw(@id_of(who))) { return }
 
-  line = @line()
+  line = board_page(@operator)
   is_anyone_waiting = not line.loads.is_empty() or not line.unplaced.is_empty()
   if was_waiting and is_anyone_waiting { @is_review_due = true }
   if not is_anyone_waiting and line.set_aside.is_empty() { @is_review_due = false }
@@ -187,12 +184,12 @@ fn Street.set_truck(edit self, capacity: Int, price: Int) {
 }
 
 fn Street.review(edit self) {
-  if @line().review is some(seen) { finish_review(@operator, seen) }
+  if board_page(@operator).review is some(seen) { finish_review(@operator, seen) }
   @is_review_due = false
 }
 
 fn Street.look(edit self) {
-  line = @line()
+  line = board_page(@operator)
   @last_seen = if line.advice is :suggested(load, _) {
     some(load.quote)
   } else {
@@ -202,7 +199,8 @@ fn Street.look(edit self) {
 
 fn Street.confirm(edit self) {
   quote = copy @last_seen else return
-  in_loads = @line().loads.flat_map(load => load.quote.shares.map(it => it.request_id))
+  in_loads =
+    board_page(@operator).loads.flat_map(load => load.quote.shares.map(it => it.request_id))
   if not attempt(@operator, Server.confirming.confirm(Seen.of(quote), march(2))) { return }
 
   expect not @is_review_due
@@ -219,7 +217,7 @@ fn Street.confirm(edit self) {
 }
 
 fn Street.check_counts(self) {
-  line = @line()
+  line = board_page(@operator)
   in_loads = line.loads.flat_map(load => load.members.map(it => it.household))
   for listed in in_loads + line.unplaced + line.set_aside.map(it => it.household) {
     expect listed.times_passed_over == @passed_over.count(it => it.1 == listed.request_id)

@@ -2,11 +2,10 @@
 import test_tabs { BrowserTab }
 import server/scenarios { becomes_true }
 import ../share/neighborhoods { Neighborhood }
-import ./board
 import ./main { play }
 import ./helpers/accounts { joined }
 import ./helpers/households { ask, request_of, withdraw_request }
-import ./helpers/operating { confirm_quote, finish_today, operator_with_truck }
+import ./helpers/operating { confirm_quote, finish_today, first_quote, operator_with_truck }
 
 fn join_the_line(tab: BrowserTab) {
   tab.type("The most you can pay, in francs", "30000")
@@ -24,7 +23,7 @@ test "after a trip, the form has the household's own neighborhood, and not an ol
     tab.type("Address or landmark", "Villa Awa")
     tab.type("Phone number", "77 123 45 67")
     join_the_line(tab)
-    quote = operator.send(Server.board.one(:ngor)).loads[0].quote
+    quote = first_quote(operator, neighborhood: :ngor)
     finish_today(operator, confirm_quote(operator, quote))
     expect becomes_true(15s, () => tab.is_visible("Join the line"))
 
@@ -76,7 +75,7 @@ fn act_out(first_link: Place?, steps: [Step], picked: Place?) {
     match step {
       :have_emptied(place) => {
         ask(awa, place.name, 4_000, neighborhood: place.neighborhood)
-        quote = operator.send(Server.board.one(place.neighborhood)).loads[0].quote
+        quote = first_quote(operator, neighborhood: place.neighborhood)
         finish_today(operator, confirm_quote(operator, quote))
         home = place
       }

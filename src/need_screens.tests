@@ -1,11 +1,12 @@
 // The line that tells a household how large a neighbor it needs.
 import test_tabs { BrowserTab, css }
 import server/scenarios { becomes_true }
-import ./board
 import ./main { play }
-import ./setting_aside
-import ./helpers/households { asking, change_request, request_of, withdraw_request }
-import ./helpers/operating { confirm_first, operator_with_truck, set_truck }
+import ./helpers/households { asking, change_request, withdraw_request }
+import ./helpers/operating {
+  board_page, confirm_first, operator_with_truck, put_household_back, set_household_aside,
+  set_truck,
+}
 import ./helpers/screens { shown }
 
 fn one_more(volume: Str, room: Str) -> List<Text> {
@@ -106,9 +107,9 @@ test "the line follows the truck, and a request that's in no load has none"
     set_truck(operator, 10_000, 24_000)
     expect comes_to_read(tab, one_more("2,400", "6,000"))
 
-    operator.send(Server.setting_aside.set_aside(request_of(awa).id, :over_limit))
+    set_household_aside(operator, awa, :over_limit)
     expect comes_to_read(tab, [])
-    operator.send(Server.setting_aside.put_back(request_of(awa).id))
+    put_household_back(operator, awa)
     expect comes_to_read(tab, one_more("2,400", "6,000"))
 
     set_truck(operator, 3_000, 24_000)
@@ -124,7 +125,7 @@ test "a review that's due makes no difference, and a confirmed request has no li
     tab = asking("awa", 4_000, limit: 15_000).open_tab("/")
     _ = (confirm_first(operator), confirm_first(operator))
     withdraw_request(asking("binta", 4_000))
-    expect operator.send(Server.board.one(:yoff)).review is not none
+    expect board_page(operator).review is not none
 
     tab.reload()
     booked.reload()

@@ -5,10 +5,11 @@ import ./main { play }
 import ./people
 import ./reset
 import ./roles { Role }
-import ./setting_aside
 import ./helpers/accounts { id_of, invited, mailed_code, signed_in }
-import ./helpers/households { asking, request_of, withdraw_request }
-import ./helpers/operating { confirm_first, finish_today, operator_with_truck }
+import ./helpers/households { asking, withdraw_request }
+import ./helpers/operating {
+  confirm_first, finish_today, operator_with_truck, put_household_back, set_household_aside,
+}
 
 test "an admin invites an operator, demotes them, and disables them" with scenarios, test_tabs {
   play(() => {
@@ -55,12 +56,12 @@ test "a household isn't made an operator or an admin until its request is withdr
     with scenarios {
   play(() => {
     (admin, binta) = (operator_with_truck(), asking("binta", 2_000))
-    (id, request_id) = (id_of(admin, "binta"), request_of(binta).id)
+    id = id_of(admin, "binta")
     role = each(Role.operator, Role.admin)
     expect_no_promotion(admin, binta, id, role)
-    admin.send(Server.setting_aside.set_aside(request_id, :unreachable))
+    set_household_aside(admin, binta, :unreachable)
     expect_no_promotion(admin, binta, id, role)
-    admin.send(Server.setting_aside.put_back(request_id))
+    put_household_back(admin, binta)
     if each("withdraws", "is emptied") == "withdraws" {
       withdraw_request(binta)
     } else {

@@ -2,7 +2,6 @@
 import calls { Edit, Seen }
 import server/scenarios { Call, TestClient }
 import ./account
-import ./board
 import ./confirming
 import ./main { play }
 import ./people
@@ -14,7 +13,10 @@ import ./helpers/accounts { invited }
 import ./helpers/households {
   ask, asking, change_request, confirmed_share, details_for, request_of, withdraw_request,
 }
-import ./helpers/operating { confirm_first, first_quote, march, operator_with_truck, seen_plan }
+import ./helpers/operating {
+  board_page, confirm_first, first_quote, march, operator_with_truck, seen_plan,
+  set_household_aside,
+}
 import ./helpers/racing { is_accepted, race }
 
 fn confirmation(operator: TestClient) -> Call {
@@ -40,14 +42,14 @@ test "a review that races a second withdrawal doesn't cover it" with scenarios {
   play(() => {
     (operator, _, binta) = (operator_with_truck(), asking("awa", 6_000), asking("binta", 2_000))
     withdraw_request(asking("coumba", 1_000))
-    seen = Seen.of(operator.send(Server.board.one(:yoff)).review else panic("one is due"))
+    seen = Seen.of(board_page(operator).review else panic("one is due"))
     accepted = race([
       binta.new_call(Server.requests.withdraw(request_of(binta).id)),
       operator.new_call(Server.reviews.finish(seen)),
     ]).map(is_accepted)
 
     expect accepted[0]
-    still_due = operator.send(Server.board.one(:yoff)).review?.withdrawn else []
+    still_due = board_page(operator).review?.withdrawn else []
     expect still_due.join(", ") == if accepted[1] { "binta" } else { "coumba, binta" }
   })
 }
@@ -77,7 +79,7 @@ test "an account that's disabled as its request enters the line ends up out of i
     ask(awa, "awa", 6_000, limit: 1)
     request = request_of(awa)
     raised = Edit.of(request.details, details_for("awa", 6_000))
-    operator.send(Server.setting_aside.set_aside(request.id, :over_limit))
+    set_household_aside(operator, awa, :over_limit)
     entering = match each("put back", "rejoins", "asks") {
       "put back" => operator.new_call(Server.setting_aside.put_back(request.id))
       "rejoins" => awa.new_call(Server.requests.change(request.id, raised))
@@ -90,7 +92,7 @@ test "an account that's disabled as its request enters the line ends up out of i
     expect is_accepted(
       race([operator.new_call(Server.people.set_disabled(awa_id, true)), entering])[0]
     )
-    expect operator.send(Server.board.one(:yoff)).loads.is_empty()
+    expect board_page(operator).loads.is_empty()
   })
 }
 
@@ -112,7 +114,7 @@ test "a late decline doesn't undo a return" with scenarios {
   play(() => {
     (operator, awa) = (operator_with_truck(), asking("awa", 6_000, limit: 1))
     request = request_of(awa)
-    operator.send(Server.setting_aside.set_aside(request.id, :over_limit))
+    set_household_aside(operator, awa, :over_limit)
     change_request(awa)
     raised = Edit.of(request.details, details_for("awa", 6_000))
     returning = match each("put back", "rejoins") {

@@ -5,11 +5,10 @@ import server/scenarios
 import ../share/reasons { Reason }
 import ./main { play }
 import ./people
-import ./setting_aside
 import ./trips
 import ./helpers/accounts { disable_and_enable, id_of, signed_in }
 import ./helpers/households { asking, change_request, request_of }
-import ./helpers/operating { confirm_first, operator_with_truck, seen_plan }
+import ./helpers/operating { confirm_first, operator_with_truck, seen_plan, set_household_aside }
 import ./helpers/screens { shown }
 
 type Language = english | french
@@ -96,11 +95,11 @@ test "disabling an account, or canceling its trip, gives a reason that never rej
 test "the operator can't say that an account was disabled, and disabling keeps an earlier reason"
     with scenarios {
   play(() => {
-    (operator, id) = (operator_with_truck(), request_of(asking("awa", 2_000)).id)
-    expect operator.send(Server.setting_aside.set_aside(id, :account_disabled)) fails e
+    (operator, awa) = (operator_with_truck(), asking("awa", 2_000))
+    expect set_household_aside(operator, awa, :account_disabled) fails e
       and e.message == "That reason can't be chosen."
 
-    operator.send(Server.setting_aside.set_aside(id, :out_of_area))
+    set_household_aside(operator, awa, :out_of_area)
     disable_and_enable(operator, "awa")
     expect request_of(signed_in("awa")).standing is :set_aside(:out_of_area)
   })

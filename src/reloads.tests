@@ -3,10 +3,9 @@ import test_tabs { BrowserTab, css, wait }
 import server/scenarios { becomes_true }
 import ./main { play }
 import ./schedule
-import ./setting_aside
 import ./trips
-import ./helpers/households { asking, booked_day, change_request, request_of }
-import ./helpers/operating { march, operator_with_truck, seen_plan }
+import ./helpers/households { asking, booked_day, change_request }
+import ./helpers/operating { march, operator_with_truck, seen_plan, set_household_aside }
 import ./helpers/screens { day_field, shown }
 import ./helpers/suggesting { the_three }
 
@@ -38,7 +37,7 @@ test "so does a load whose oldest household was set aside, and a new load starts
     (operator, awa, _) = (operator_with_truck(), asking("Awa", 4_000), asking("Binta", 4_000))
     office = operator.open_tab("/loads/yoff")
     office.type(day_field(1), "2027-03-05")
-    operator.send(Server.setting_aside.set_aside(request_of(awa).id, :unreachable))
+    set_household_aside(operator, awa, :unreachable)
     wait(2s)
     expect shown(office, ".proposal .household strong") == ["Binta"]
     office.reload()

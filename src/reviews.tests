@@ -1,15 +1,12 @@
 import test_tabs { css }
-import server/scenarios { TestClient, becomes_true, kill, start }
-import ./board
+import server/scenarios { becomes_true, kill, start }
 import ./main { play }
-import ./setting_aside
-import ./helpers/households {
-  ask, asking, change_request, confirmed_share, request_of, withdraw_request,
+import ./helpers/households { ask, asking, change_request, confirmed_share, withdraw_request }
+import ./helpers/operating {
+  board_page, confirm_first, finish_review, operator_with_truck, put_household_back,
+  set_household_aside,
 }
-import ./helpers/operating { confirm_first, finish_review, operator_with_truck }
 import ./helpers/screens { shown }
-
-fn new_shares(operator: TestClient) -> NewShares? { operator.send(Server.board.one(:yoff)).review }
 
 test "after a withdrawal, nothing is confirmed until an operator reviews it, even after a restart"
     with scenarios {
@@ -19,9 +16,9 @@ test "after a withdrawal, nothing is confirmed until an operator reviews it, eve
     kill()
     start([])
     expect confirm_first(operator) fails e and e.message.contains("Review the new shares")
-    expect finish_review(awa, new_shares(operator)) fails e and e.kind is :forbidden
+    expect finish_review(awa, board_page(operator).review) fails e and e.kind is :forbidden
 
-    finish_review(operator, new_shares(operator))
+    finish_review(operator, board_page(operator).review)
     _ = confirm_first(operator)
     expect confirmed_share(awa) == 30_000
   })
@@ -32,10 +29,10 @@ test "a review doesn't cover a withdrawal that the operator hasn't seen" with sc
     (operator, _) = (operator_with_truck(), asking("awa", 6_000))
     (binta, coumba) = (asking("binta", 2_000), asking("coumba", 1_000))
     withdraw_request(binta)
-    seen = new_shares(operator)
+    seen = board_page(operator).review
     withdraw_request(coumba)
     expect finish_review(operator, seen) fails e and e.message.contains("changed again")
-    expect new_shares(operator)?.withdrawn == ["binta", "coumba"]
+    expect board_page(operator).review?.withdrawn == ["binta", "coumba"]
   })
 }
 
@@ -43,7 +40,7 @@ test "a review doesn't let through a share that has gone over its limit" with sc
   play(() => {
     (operator, _) = (operator_with_truck(), asking("awa", 6_000, limit: 22_500))
     withdraw_request(asking("binta", 2_000))
-    finish_review(operator, new_shares(operator))
+    finish_review(operator, board_page(operator).review)
     expect confirm_first(operator) fails e and e.message.contains("can't afford")
   })
 }
@@ -53,12 +50,12 @@ test "there's nothing to review in another neighborhood, or once everyone has le
     (operator, awa, binta) = (operator_with_truck(), asking("awa", 6_000), asking("binta", 2_000))
     _ = asking("omar", 1_000, neighborhood: :ngor)
     withdraw_request(asking("pape", 1_000, neighborhood: :ngor))
-    expect new_shares(operator) is none
+    expect board_page(operator).review is none
 
     withdraw_request(awa)
     withdraw_request(binta)
     ask(awa, "awa", 6_000)
-    expect new_shares(operator) is none
+    expect board_page(operator).review is none
   })
 }
 
@@ -66,27 +63,23 @@ test "a review doesn't outlast the last request, even one that was set aside" wi
   play(() => {
     (operator, awa, binta) = (operator_with_truck(), asking("awa", 6_000), asking("binta", 2_000))
     withdraw_request(awa)
-    set_aside(operator, binta)
+    set_household_aside(operator, binta, :unreachable)
     withdraw_request(binta)
 
     _ = asking("coumba", 1_000)
-    expect new_shares(operator) is none
+    expect board_page(operator).review is none
   })
-}
-
-fn set_aside(operator: TestClient, household: TestClient) {
-  operator.send(Server.setting_aside.set_aside(request_of(household).id, :unreachable))
 }
 
 test "a review stays due while those who were waiting are set aside" with scenarios, test_tabs {
   play(() => {
     (operator, awa) = (operator_with_truck(), asking("Awa", 4_000))
     (binta, coumba) = (asking("Binta", 4_000), asking("Coumba", 1_000))
-    set_aside(operator, coumba)
+    set_household_aside(operator, coumba, :unreachable)
     withdraw_request(binta)
-    set_aside(operator, awa)
+    set_household_aside(operator, awa, :unreachable)
     withdraw_request(coumba)
-    operator.send(Server.setting_aside.put_back(request_of(awa).id))
+    put_household_back(operator, awa)
 
     office = operator.open_tab("/loads/yoff")
     expect shown(office, ".share") == ["30,000 F"]
@@ -102,14 +95,14 @@ test "a review ends by itself only when nobody is waiting or set aside" with sce
   play(() => {
     (operator, awa) = (operator_with_truck(), asking("Awa", 4_000))
     (binta, coumba) = (asking("Binta", 4_000), asking("Coumba", 1_000))
-    set_aside(operator, coumba)
+    set_household_aside(operator, coumba, :unreachable)
     if each(false, true) { change_request(coumba) }  // She's still aside if she asks to come back.
     withdraw_request(binta)
     withdraw_request(awa)
-    expect new_shares(operator)?.withdrawn == ["Binta", "Awa"]
+    expect board_page(operator).review?.withdrawn == ["Binta", "Awa"]
 
     withdraw_request(coumba)
-    expect new_shares(operator) is none
+    expect board_page(operator).review is none
     moussa = asking("Moussa", 5_000)
     _ = confirm_first(operator)
     expect confirmed_share(moussa) == 30_000
@@ -119,9 +112,9 @@ test "a review ends by itself only when nobody is waiting or set aside" with sce
 test "no review falls due when a withdrawal leaves only those who are set aside" with scenarios {
   play(() => {
     (operator, awa, binta) = (operator_with_truck(), asking("Awa", 4_000), asking("Binta", 4_000))
-    set_aside(operator, binta)
+    set_household_aside(operator, binta, :unreachable)
     withdraw_request(awa)
-    expect new_shares(operator) is none
+    expect board_page(operator).review is none
   })
 }
 

@@ -1,6 +1,5 @@
 import test_tabs { css }
 import server/scenarios { wait }
-import ./board
 import ./main { play }
 import ./trips
 import ./helpers/households { asking, request_of }
@@ -46,10 +45,7 @@ test "the finished trips show what's still owed, and can be sorted and searched"
   play(() => {
     (operator, awa, _) = (operator_with_truck(), asking("awa", 6_000), asking("binta", 2_000))
     _ = asking("omar", 3_000, neighborhood: :medina)
-    finish_today(
-      operator,
-      confirm_quote(operator, operator.send(Server.board.one(:medina)).loads[0].quote),
-    )
+    finish_today(operator, confirm_quote(operator, first_quote(operator, neighborhood: :medina)))
     yoff = confirm_first(operator)
     operator.send(Server.trips.set_paid(request_of(awa).id, yoff, true))
     finish_today(operator, yoff)

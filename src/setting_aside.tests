@@ -7,7 +7,9 @@ import ./helpers/accounts { invited, signed_in }
 import ./helpers/households {
   ask, asking, change_request, confirmed_share, request_of, withdraw_request,
 }
-import ./helpers/operating { confirm_first, first_quote, operator_with_truck, set_truck }
+import ./helpers/operating {
+  board_page, confirm_first, first_quote, operator_with_truck, set_household_aside, set_truck,
+}
 import ./helpers/screens { shown }
 
 test "a household that's set aside makes room, is told why, and gets its place back"
@@ -35,7 +37,7 @@ test "a household that's set aside makes room, is told why, and gets its place b
 test "the operator can find a request that's set aside, and put it back" with scenarios, test_tabs {
   play(() => {
     (operator, awa) = (operator_with_truck(), asking("Awa", 6_000))
-    operator.send(Server.setting_aside.set_aside(request_of(awa).id, :out_of_area))
+    set_household_aside(operator, awa, :out_of_area)
     office = operator.open_tab("/loads")
     expect shown(office, ".stats dd") == ["0", "0 L", "0"] and office.count(css(".tile")) == 0
     office.click("Yoff")
@@ -47,7 +49,7 @@ test "the operator can find a request that's set aside, and put it back" with sc
 test "nobody is told that they're over their limit when they aren't" with scenarios {
   play(() => {
     (operator, awa) = (operator_with_truck(), asking("awa", 6_000, limit: 30_000))
-    expect operator.send(Server.setting_aside.set_aside(request_of(awa).id, :over_limit)) fails e
+    expect set_household_aside(operator, awa, :over_limit) fails e
       and e.message.contains("isn't over its limit")
   })
 }
@@ -66,7 +68,7 @@ test "a household can't set a neighbor aside, and nobody can once it's confirmed
 test "withdrawing a request that's set aside changes no share, so needs no review" with scenarios {
   play(() => {
     (operator, awa, binta) = (operator_with_truck(), asking("awa", 6_000), asking("binta", 2_000))
-    operator.send(Server.setting_aside.set_aside(request_of(binta).id, :unreachable))
+    set_household_aside(operator, binta, :unreachable)
     if each(false, true) { change_request(binta) }
     withdraw_request(binta)
     _ = confirm_first(operator)
@@ -91,11 +93,11 @@ test "a disabled account's request can't be put back until the account is enable
     putting_back = Server.setting_aside.put_back(request_of(binta).id)
     operator.send(Server.people.set_disabled(binta_id, true))
     expect operator.send(putting_back) fails e and e.message.contains("account is disabled")
-    expect operator.send(Server.board.one(:yoff)).loads.is_empty()
+    expect board_page(operator).loads.is_empty()
 
     // Enabling the account doesn't put the request back by itself.
     operator.send(Server.people.set_disabled(binta_id, false))
-    expect operator.send(Server.board.one(:yoff)).loads.is_empty()
+    expect board_page(operator).loads.is_empty()
     operator.send(putting_back)
     _ = confirm_first(operator)
     expect confirmed_share(signed_in("binta")) == 30_000
@@ -105,7 +107,7 @@ test "a disabled account's request can't be put back until the account is enable
 test "a household can ask to come back without changing anything" with scenarios, test_tabs {
   play(() => {
     (operator, awa) = (operator_with_truck(), asking("awa", 6_000))
-    operator.send(Server.setting_aside.set_aside(request_of(awa).id, :unreachable))
+    set_household_aside(operator, awa, :unreachable)
     home = awa.open_tab("/")
     expect home.is_visible("To ask to come back, send your request again. It's up to the operator.")
     home.click("Send the request again")
@@ -122,7 +124,7 @@ test "a household can ask to come back without changing anything" with scenarios
 fn cheikh_aside(reason: Reason) -> (TestClient, TestClient) {
   (operator, _, _) = (operator_with_truck(), asking("Awa", 4_000), asking("Binta", 4_000))
   cheikh = asking("Cheikh", 2_000, limit: if reason is :over_limit { 1 } else { 30_000 })
-  operator.send(Server.setting_aside.set_aside(request_of(cheikh).id, reason))
+  set_household_aside(operator, cheikh, reason)
   (operator, cheikh)
 }
 
@@ -150,7 +152,7 @@ test "one that's set aside for its limit rejoins once that covers its share, and
 
     change_request(cheikh, limit: 6_000)
     expect first_shares(operator) == [12_000, 12_000, 6_000]
-    expect operator.send(Server.board.one(:yoff)).set_aside.is_empty()
+    expect board_page(operator).set_aside.is_empty()
   })
 }
 
@@ -165,7 +167,7 @@ test "the share that counts is the one for its new volume, in its old place" wit
     expect request_of(cheikh).standing is :asking_back(:over_limit)
     change_request(cheikh, limit: share)
     expect request_of(cheikh).standing is :waiting(load) and load.own_share == share
-    expect operator.send(Server.board.one(:yoff)).review is none
+    expect board_page(operator).review is none
   })
 }
 
@@ -185,7 +187,7 @@ test "withdrawing and asking again goes to the back of the line" with scenarios 
     _ = asking("Diarra", 2_000)
     withdraw_request(cheikh)
     ask(cheikh, "Cheikh", 2_000)
-    loads = operator.send(Server.board.one(:yoff)).loads
+    loads = board_page(operator).loads
     expect loads[1].members.map(it => it.household.name) == ["Cheikh"]
   })
 }
@@ -211,7 +213,7 @@ test "the operator sees who asks to come back, declines, and later puts them bac
   play(() => {
     (operator, cheikh) = cheikh_aside(:out_of_area)
     omar = asking("Omar", 1_000, neighborhood: :ngor)
-    operator.send(Server.setting_aside.set_aside(request_of(omar).id, :unreachable))
+    set_household_aside(operator, omar, :unreachable)
     home = cheikh.open_tab("/")
     before = shown(home, ".hero p")
     home.click("Send the request again")

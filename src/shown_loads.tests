@@ -4,9 +4,10 @@
 import test_tabs { BrowserTab, css, wait }
 import server/scenarios { TestClient }
 import ./main { play }
-import ./setting_aside
-import ./helpers/households { asking, booked_day, change_request, confirmed_share, request_of }
-import ./helpers/operating { march, operator_with_truck, set_truck }
+import ./helpers/households { asking, booked_day, change_request, confirmed_share }
+import ./helpers/operating {
+  march, operator_with_truck, put_household_back, set_household_aside, set_truck,
+}
 import ./helpers/screens { day_field, shown }
 
 const names = ["Awa", "Binta", "Coumba", "Diarra"]
@@ -83,11 +84,9 @@ fn Office.act(edit self, step: Step) {
       change_request(@households[who], liters: liters * 1_000)
     }
     :set_aside(who) => if @is_open(who) {
-      @operator.send(Server.setting_aside.set_aside(request_of(@households[who]).id, :unreachable))
+      set_household_aside(@operator, @households[who], :unreachable)
     }
-    :put_back(who) => if @is_open(who) {
-      @operator.send(Server.setting_aside.put_back(request_of(@households[who]).id))
-    }
+    :put_back(who) => if @is_open(who) { put_household_back(@operator, @households[who]) }
     :set_price(units) => set_truck(@operator, 10_000, units * 4_000 + 2_000)
     :type_day(at, day) => if at < @on_screen.size {
       @on_screen[at].day = day + 2

@@ -2,11 +2,10 @@
 import test_tabs { BrowserTab, css, wait }
 import server/scenarios { TestClient, becomes_true }
 import ./main { play }
-import ./setting_aside
 import ./helpers/households {
-  asking, booked_day, change_request, confirmed_share, request_of, withdraw_request,
+  asking, booked_day, change_request, confirmed_share, withdraw_request,
 }
-import ./helpers/operating { march, operator_with_truck }
+import ./helpers/operating { march, operator_with_truck, set_household_aside }
 import ./helpers/screens { day_field, shown, suggested_day }
 import ./helpers/suggesting { confirm_suggestion, the_three }
 
@@ -72,7 +71,7 @@ test "a count is beside its name in a load, in a suggestion and when it's set as
     expect shown(office, ".passes-over .household-name > *") == ["Binta", "Passed over once"]
     office.click(confirm)
     expect shown(office, ".proposal .passed-over") == ["Passed over twice"]
-    operator.send(Server.setting_aside.set_aside(request_of(binta).id, :unreachable))
+    set_household_aside(operator, binta, :unreachable)
     expect becomes_true(
       15s,
       () => shown(office, ".set-aside .passed-over") == ["Passed over twice"],

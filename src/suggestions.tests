@@ -1,19 +1,17 @@
 // The ticket's cases, as the server answers them.
 import calls { Seen }
 import server/scenarios { anonymous, kill, start }
-import ./board
 import ./confirming
 import ./main { play }
 import ./schedule
-import ./setting_aside
 import ./trips
 import ./helpers/accounts { disable_and_enable, invited, signed_in }
 import ./helpers/households {
   ask, asking, booked_day, change_request, confirmed_share, request_of, withdraw_request,
 }
 import ./helpers/operating {
-  confirm_first, confirm_quote, finish_review, finish_today, first_quote, march,
-  operator_with_truck, seen_plan, set_truck,
+  board_page, confirm_first, confirm_quote, finish_review, finish_today, first_quote, march,
+  operator_with_truck, put_household_back, seen_plan, set_household_aside, set_truck,
 }
 import ./helpers/racing { is_accepted, race }
 import ./helpers/suggesting {
@@ -25,8 +23,7 @@ test "when no load can go, a group that can is suggested, and the loads stay as 
   play(() => {
     (operator, _) = (operator_with_truck(), the_three())
     expect advice(operator) == awa_and_coumba
-    expect operator.send(Server.board.one(:yoff)).loads.map(shares_in)
-      == ["Awa 15000, Binta 15000", "Coumba 30000"]
+    expect board_page(operator).loads.map(shares_in) == ["Awa 15000, Binta 15000", "Coumba 30000"]
   })
 }
 
@@ -73,7 +70,7 @@ test "a review holds the suggestion back until it's done" with scenarios {
     expect advice(operator) == "not stuck"
       and confirm_quote(operator, seen) fails e
       and e.kind is :invalid
-    finish_review(operator, operator.send(Server.board.one(:yoff)).review)
+    finish_review(operator, board_page(operator).review)
     expect advice(operator) == awa_and_coumba
     _ = confirm_quote(operator, seen)
   })
@@ -87,7 +84,7 @@ test "a disabled account is no candidate until it's put back" with scenarios {
     change_request(coumba)
     expect request_of(coumba).standing is :asking_back(:account_disabled)
     expect advice(operator) == "no group"
-    operator.send(Server.setting_aside.put_back(request_of(coumba).id))
+    put_household_back(operator, coumba)
     expect advice(operator) == awa_and_coumba
   })
 }
@@ -96,7 +93,7 @@ test "a request that's aside, too large or elsewhere wouldn't be passed over" wi
   play(() => {
     _ = (asking("Omar", 10_001), asking("Penda", 4_000, limit: 1, neighborhood: :ngor))
     (operator, cheikh, _) = (operator_with_truck(), asking("Cheikh", 500), the_three())
-    operator.send(Server.setting_aside.set_aside(request_of(cheikh).id, :unreachable))
+    set_household_aside(operator, cheikh, :unreachable)
     expect advice(operator) == awa_and_coumba
   })
 }
@@ -111,7 +108,7 @@ test "a suggestion becomes an ordinary trip, and needs no review" with scenarios
     expect confirmed_share(awa) == 12_631 and confirmed_share(coumba) == 17_369
     expect booked_day(awa) == march(5) and not request_of(awa).was_passed_over
 
-    line = operator.send(Server.board.one(:yoff))
+    line = board_page(operator)
     expect line.loads.map(shares_in) == ["Binta 30000"] and line.review is none
     expect counts(operator) == "Binta 1" and request_of(binta).was_passed_over
   })
@@ -128,9 +125,9 @@ test "a count survives changes, setting aside and a restart, but not its trip's 
     expect advice(operator) == dame_and_fatou
     second = confirm_suggestion(operator)
     change_request(binta, liters: 4_100)
-    operator.send(Server.setting_aside.set_aside(request_of(binta).id, :unreachable))
+    set_household_aside(operator, binta, :unreachable)
     expect counts(operator) == "Binta 2" and request_of(binta).was_passed_over
-    operator.send(Server.setting_aside.put_back(request_of(binta).id))
+    put_household_back(operator, binta)
     kill()
     start([])
     expect counts(operator) == "Binta 2"
@@ -198,7 +195,7 @@ test "a suggestion is only confirmed while it's still the suggestion" with scena
       "a better group" => _ = asking("Dame", 500, limit: 1_500)
       "a lower limit" => change_request(awa, limit: 12_630)
       "price" => set_truck(operator, 10_000, 29_999)
-      else => operator.send(Server.setting_aside.set_aside(request_of(binta).id, :over_limit))
+      else => set_household_aside(operator, binta, :over_limit)
     }
 
     expect confirm_quote(operator, seen) fails e and e.code == "changed_elsewhere"
@@ -209,9 +206,9 @@ test "an ordinary load that has become the suggestion doesn't pass anyone over u
     with scenarios {
   play(() => {
     (operator, (_, binta, _)) = (operator_with_truck(), the_three())
-    operator.send(Server.setting_aside.set_aside(request_of(binta).id, :over_limit))
+    set_household_aside(operator, binta, :over_limit)
     seen = first_quote(operator)
-    operator.send(Server.setting_aside.put_back(request_of(binta).id))
+    put_household_back(operator, binta)
     expect seen.shares == suggested_quote(operator).shares
     expect confirm_quote(operator, seen) fails e and e.code == "changed_elsewhere"
   })
@@ -223,7 +220,7 @@ test "a suggestion's day is checked, and no household reads or confirms it" with
     seen = suggested_quote(operator)
     expect confirm_quote(operator, seen, day: march(1).plus_days(each(-1, 91)) else never) fails e
       and e.field == "day"
-    expect awa.send(Server.board.one(:yoff)) fails e and e.kind is :forbidden
+    expect board_page(awa) fails e and e.kind is :forbidden
     expect confirm_quote(awa, seen) fails e and e.kind is :forbidden
     expect confirm_quote(anonymous(), seen) fails e and e.kind is :signed_out
   })

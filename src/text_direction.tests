@@ -1,13 +1,14 @@
 // A name or an address may be in a script that's written from right to left.
 import test_tabs { BrowserTab, css }
 import server/scenarios { TestClient }
-import ./board
 import ./main { play }
 import ./requests { Details }
-import ./setting_aside
 import ./helpers/accounts { joined }
-import ./helpers/households { change_request, details_for, request_of, withdraw_request }
-import ./helpers/operating { confirm_first, confirm_quote, finish_review, operator_with_truck }
+import ./helpers/households { change_request, details_for, withdraw_request }
+import ./helpers/operating {
+  board_page, confirm_first, confirm_quote, finish_review, operator_with_truck, put_household_back,
+  set_household_aside,
+}
 import ./helpers/screens { shown }
 
 fn living_at(name: Str, address: Str, phone: Str) -> TestClient {
@@ -38,12 +39,12 @@ test "a phone number comes after the whole of an address that has Arabic in it"
     if each(false, true) { tab.click("Français") }
     expect_twins_match(tab, phone)
 
-    operator.send(Server.setting_aside.set_aside(request_of(awa).id, :unreachable))
+    set_household_aside(operator, awa, :unreachable)
     tab.reload()
     expect tab.count(css(".set-aside .phone")) == 1
     expect_twins_match(tab, phone)
 
-    operator.send(Server.setting_aside.put_back(request_of(awa).id))
+    put_household_back(operator, awa)
     tab.visit("/trips/{confirm_first(operator)}")
     expect_twins_match(tab, phone)
   })
@@ -97,20 +98,20 @@ fn visit_screens(pieces: [Piece]) {
     clients[number].send(Server.requests.add(:yoff, details))
   }
 
-  operator.send(Server.setting_aside.set_aside(request_of(clients[3]).id, :unreachable))
+  set_household_aside(operator, clients[3], :unreachable)
   change_request(clients[3])
   for client in clients[4..] { withdraw_request(client) }
 
   office = operator.open_tab("/loads/yoff")
   expect_kept_apart(office, ".review", written)
-  finish_review(operator, operator.send(Server.board.one(:yoff)).review)
+  finish_review(operator, board_page(operator).review)
   office.reload()
   expect_kept_apart(office, ".passes-over strong", written)
   office.click(css("[aria-label='Load 2'] tbody button"))
   expect_kept_apart(office, "dialog h2", written)
 
   change_request(clients[2], limit: 30_000)
-  quote = operator.send(Server.board.one(:yoff)).loads[1].quote
+  quote = board_page(operator).loads[1].quote
   for address in ["/loads", "/trips", "/trips/{confirm_quote(operator, quote)}", "/people"] {
     office.visit(address)
     expect_kept_apart(office, "h1", written)

@@ -2,12 +2,16 @@
 import calls { Edit, Seen }
 import time
 import server/scenarios { TestClient }
-import ../board
+import ../../share/neighborhoods { Neighborhood }
+import ../../share/reasons { Reason }
+import ../board { Line }
 import ../confirming { Quote }
 import ../reviews { NewShares }
+import ../setting_aside
 import ../trips { Plan }
 import ../truck { Terms }
 import ./accounts { signed_in }
+import ./households { request_of }
 
 // Scenes begin on March 1.
 pub fn march(day: Int) -> time.Date { time.Date.of(2027, 3, day) else panic("no such day") }
@@ -29,12 +33,25 @@ pub fn operator_with_truck() -> TestClient {
 
 // ## Loads
 
+// A neighborhood's page on the board.
+pub fn board_page(operator: TestClient, neighborhood: Neighborhood = :yoff) -> Line {
+  operator.send(Server.board.one(neighborhood))
+}
+
+pub fn set_household_aside(operator: TestClient, household: TestClient, reason: Reason) {
+  operator.send(Server.setting_aside.set_aside(request_of(household).id, reason))
+}
+
+pub fn put_household_back(operator: TestClient, household: TestClient) {
+  operator.send(Server.setting_aside.put_back(request_of(household).id))
+}
+
 pub fn finish_review(operator: TestClient, seen: NewShares?) {
   operator.send(Server.reviews.finish(Seen.of(seen else panic("there's no review"))))
 }
 
-pub fn first_quote(operator: TestClient) -> Quote {
-  operator.send(Server.board.one(:yoff)).loads[0].quote
+pub fn first_quote(operator: TestClient, neighborhood: Neighborhood = :yoff) -> Quote {
+  board_page(operator, neighborhood: neighborhood).loads[0].quote
 }
 
 pub fn confirm_quote(operator: TestClient, quote: Quote, day: time.Date = march(2)) -> Text {

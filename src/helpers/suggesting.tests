@@ -1,10 +1,9 @@
 // A neighborhood that's stuck, and the load that's suggested for it.
 import server/scenarios { TestClient }
-import ../../share/neighborhoods { Neighborhood }
 import ../board
 import ../confirming { Quote }
 import ./households { asking }
-import ./operating { confirm_quote, march }
+import ./operating { board_page, confirm_quote, march }
 
 // Awa and Binta would pay 15,000 F each, and Coumba 30,000 F, so neither of their loads can go.
 pub fn the_three() -> (TestClient, TestClient, TestClient) {
@@ -24,7 +23,7 @@ pub fn shares_in(load: board.Proposal) -> Text {
 
 // What the operator is advised in Yoff, in a few words.
 pub fn advice(operator: TestClient) -> Text {
-  match operator.send(Server.board.one(:yoff)).advice {
+  match board_page(operator).advice {
     :not_stuck => "not stuck"
     :no_group => "no group"
     :suggested(load, passed_over) =>
@@ -32,9 +31,8 @@ pub fn advice(operator: TestClient) -> Text {
   }
 }
 
-pub fn suggested_quote(operator: TestClient, neighborhood: Neighborhood = :yoff) -> Quote {
-  :suggested(load, _) =
-    operator.send(Server.board.one(neighborhood)).advice else panic("there's none")
+pub fn suggested_quote(operator: TestClient) -> Quote {
+  :suggested(load, _) = board_page(operator).advice else panic("there's none")
   load.quote
 }
 
@@ -44,7 +42,7 @@ pub fn confirm_suggestion(operator: TestClient) -> Text {
 
 // How often each unconfirmed request in Yoff has been passed over.
 pub fn counts(operator: TestClient) -> Text {
-  line = operator.send(Server.board.one(:yoff))
+  line = board_page(operator)
   in_loads = line.loads.flat_map(load => load.members.map(it => it.household))
   everyone = in_loads + line.unplaced + line.set_aside.map(it => it.household)
   everyone.map(it => "{it.name} {it.times_passed_over}").join(", ")
