@@ -1,18 +1,16 @@
-import test_tabs { css }
+import test_tabs
 import server/scenarios { becomes_true, wait }
 import ./main { play }
 import ./requests
-import ./helpers/accounts { invited }
 import ./helpers/households {
-  asking, booked_day, change_request, confirmed_share, request_of, withdraw_request,
+  asking, change_request, confirmed_share, request_of, withdraw_request,
 }
 import ./helpers/operating {
-  confirm_first, confirm_quote, first_quote, march, operator_with_truck, put_household_back,
-  set_household_aside, set_truck,
+  confirm_first, confirm_quote, first_quote, march, operator_with_truck, set_truck,
 }
 import ./helpers/racing { is_accepted, race }
 import ./helpers/sample_state { disable_binta, two_waiting }
-import ./helpers/screens { day_field, shown }
+import ./helpers/screens { shown }
 
 test "a load is confirmed when a share equals its limit, and not when it's a franc over"
     with scenarios {
@@ -152,19 +150,6 @@ test "the operator confirms once everyone can afford it, and a household sees th
   })
 }
 
-test "Confirm is stopped once if the shares changed on the screen" with scenarios, test_tabs {
-  play(() => {
-    (operator, awa, binta) = (operator_with_truck(), asking("awa", 6_000), asking("binta", 2_000))
-    office = operator.open_tab("/loads/yoff")
-    change_request(binta, liters: 4_000)
-    expect becomes_true(15s, () => shown(office, ".share") == ["18,000 F", "12,000 F"])
-    office.click("Confirm load 1")
-    expect office.has_text(css("form"), "has changed since") and confirmed_share(awa) is none
-    office.click("Confirm load 1")
-    expect confirmed_share(awa) == 18_000
-  })
-}
-
 test "a household isn't told that the truck is coming on a day that has passed"
     with scenarios, test_tabs {
   play(() => {
@@ -172,124 +157,5 @@ test "a household isn't told that the truck is coming on a day that has passed"
     _ = confirm_first(operator)
     wait(48h)
     expect shown(awa.open_tab("/"), "h1") == ["The truck was due on Tuesday, March 2, 2027"]
-  })
-}
-
-// ## A load that changes on the screen
-
-test "a load keeps its day when its oldest household is set aside, and the first press is stopped"
-    with scenarios, test_tabs {
-  play(() => {
-    (operator, (other, _)) = (operator_with_truck(), invited("moussa", :operator))
-    households = [asking("Awa", 4_000), asking("Binta", 3_000), asking("Coumba", 2_000)]
-    office = operator.open_tab("/loads/yoff")
-    office.type("Day of the trip", "2027-03-05")
-    set_household_aside(other, households[0], :unreachable)
-    expect becomes_true(15s, () => shown(office, ".share") == ["18,000 F", "12,000 F"])
-    expect office.value("Day of the trip") == "2027-03-05"
-    expect not office.has_text(css("body"), "You had typed")
-
-    test_tabs.wait(1s)
-    office.click("Confirm load 1")
-    expect office.has_text(css("form"), "has changed since")
-    expect households.all(it => booked_day(it) is none)
-    office.click("Confirm load 1")
-    expect households.map(booked_day) == [none, march(5), march(5)]
-    expect households.map(confirmed_share) == [none, 18_000, 12_000]
-  })
-}
-
-test "a load keeps its day when an older household is put back, and the first press is stopped"
-    with scenarios, test_tabs {
-  play(() => {
-    operator = operator_with_truck()
-    households = [asking("Awa", 4_000), asking("Binta", 3_000), asking("Coumba", 2_000)]
-    set_household_aside(operator, households[0], :unreachable)
-    office = operator.open_tab("/loads/yoff")
-    office.type("Day of the trip", "2027-03-05")
-    match each("on this screen", "elsewhere") {
-      "on this screen" => office.click("Put Awa back")
-      else => put_household_back(operator, households[0])
-    }
-
-    expect becomes_true(15s, () => shown(office, ".share") == ["13,333 F", "10,000 F", "6,667 F"])
-    test_tabs.wait(1s)
-    office.click("Confirm load 1")
-    expect households.all(it => booked_day(it) is none)
-    office.click("Confirm load 1")
-    expect households.all(it => booked_day(it) == march(5))
-  })
-}
-
-test "a load that hasn't changed keeps its day when the one above is confirmed, and takes one press"
-    with scenarios, test_tabs {
-  play(() => {
-    (operator, awa, _) = (operator_with_truck(), asking("Awa", 6_000), asking("Binta", 4_000))
-    (coumba, office) = (asking("Coumba", 7_000), operator.open_tab("/loads/yoff"))
-    office.type(day_field(2), "2027-03-08")
-    office.click("Confirm load 1")
-    expect booked_day(awa) == march(2) and booked_day(coumba) is none
-
-    test_tabs.wait(1s)
-    office.click("Confirm load 1")
-    expect booked_day(coumba) == march(8) and confirmed_share(coumba) == 30_000
-  })
-}
-
-test "a double click on Confirm doesn't get past the stop" with scenarios, test_tabs {
-  play(() => {
-    (operator, awa, binta) = (operator_with_truck(), asking("awa", 6_000), asking("binta", 2_000))
-    office = operator.open_tab("/loads/yoff")
-    change_request(binta, liters: 4_000)
-    expect becomes_true(15s, () => shown(office, ".share") == ["18,000 F", "12,000 F"])
-    test_tabs.wait(1s)
-    office.double_click("Confirm load 1")
-    expect office.has_text(css("form"), "has changed since") and confirmed_share(awa) is none
-  })
-}
-
-test "a change that only comes with the server's refusal doesn't stop a second press"
-    with scenarios, test_tabs {
-  play(() => {
-    (operator, awa, binta) = (operator_with_truck(), asking("awa", 6_000), asking("binta", 2_000))
-    office = operator.open_tab("/loads/yoff")
-    office.set_network(:late_request(2s), only: "confirming/confirm")
-    office.click("Confirm load 1")
-    change_request(binta, liters: 4_000)
-    test_tabs.wait(3s)
-    expect office.has_text(css("form"), "has changed since") and confirmed_share(awa) is none
-    expect shown(office, ".share") == ["18,000 F", "12,000 F"]
-    office.click("Confirm load 1")
-    expect confirmed_share(awa) == 18_000
-  })
-}
-
-test "a load with nobody who was already shown starts at tomorrow, and takes one press"
-    with scenarios, test_tabs {
-  play(() => {
-    (operator, _) = (operator_with_truck(), asking("awa", 6_000))
-    office = operator.open_tab("/loads/yoff")
-    office.type("Day of the trip", "2027-03-05")
-
-    // The screen sees one load take the other's place.
-    office.hide()
-    _ = confirm_first(operator)
-    binta = asking("binta", 2_000)
-    office.show()
-    expect becomes_true(15s, () => shown(office, ".household strong") == ["binta"])
-    test_tabs.wait(1s)
-    office.click("Confirm load 1")
-    expect booked_day(binta) == march(2)
-  })
-}
-
-test "a typed day is still there after a reload" with scenarios, test_tabs {
-  play(() => {
-    (operator, _, _) = (operator_with_truck(), asking("awa", 6_000), asking("binta", 7_000))
-    office = operator.open_tab("/loads/yoff")
-    office.type(day_field(2), "2027-03-08")
-    _ = confirm_first(operator)
-    office.reload()
-    expect office.value("Day of the trip") == "2027-03-08"
   })
 }

@@ -1,14 +1,246 @@
+// Which day each load has on the operator's screen, and which press of Confirm is stopped.
+// suggestion_screens.tests has the same for the suggestion.
+import test_tabs { BrowserTab, css, wait }
+import server/scenarios { TestClient, becomes_true }
+import ./main { play }
+import ./schedule
+import ./trips
+import ./helpers/accounts { invited }
+import ./helpers/households { asking, booked_day, change_request, confirmed_share }
+import ./helpers/operating {
+  confirm_first, march, operator_with_truck, put_household_back, seen_plan, set_household_aside,
+  set_truck,
+}
+import ./helpers/screens { day_field, shown }
+import ./helpers/suggesting { the_three }
+
+fn comes_to_show(office: BrowserTab, days: [Int]) -> Bool {
+  becomes_true(15s, () => office.count(css(".proposal")) == days.size)
+    and List.filled_by(days.size, at => office.value(day_field(at + 1)))
+      == days.map(day => "{march(day)}")
+}
+
+// ## A load that changes on the screen
+
+test "Confirm is stopped once if the shares changed on the screen" with scenarios, test_tabs {
+  play(() => {
+    (operator, awa, binta) = (operator_with_truck(), asking("awa", 6_000), asking("binta", 2_000))
+    office = operator.open_tab("/loads/yoff")
+    change_request(binta, liters: 4_000)
+    expect becomes_true(15s, () => shown(office, ".share") == ["18,000 F", "12,000 F"])
+    office.click("Confirm load 1")
+    expect office.has_text(css("form"), "has changed since") and confirmed_share(awa) is none
+    office.click("Confirm load 1")
+    expect confirmed_share(awa) == 18_000
+  })
+}
+
+test "a load keeps its day when its oldest household is set aside, and the first press is stopped"
+    with scenarios, test_tabs {
+  play(() => {
+    (operator, (other, _)) = (operator_with_truck(), invited("moussa", :operator))
+    households = [asking("Awa", 4_000), asking("Binta", 3_000), asking("Coumba", 2_000)]
+    office = operator.open_tab("/loads/yoff")
+    office.type("Day of the trip", "2027-03-05")
+    set_household_aside(other, households[0], :unreachable)
+    expect becomes_true(15s, () => shown(office, ".share") == ["18,000 F", "12,000 F"])
+    expect office.value("Day of the trip") == "2027-03-05"
+    expect not office.has_text(css("body"), "You had typed")
+
+    wait(1s)
+    office.click("Confirm load 1")
+    expect office.has_text(css("form"), "has changed since")
+    expect households.all(it => booked_day(it) is none)
+    office.click("Confirm load 1")
+    expect households.map(booked_day) == [none, march(5), march(5)]
+    expect households.map(confirmed_share) == [none, 18_000, 12_000]
+  })
+}
+
+test "a load keeps its day when an older household is put back, and the first press is stopped"
+    with scenarios, test_tabs {
+  play(() => {
+    operator = operator_with_truck()
+    households = [asking("Awa", 4_000), asking("Binta", 3_000), asking("Coumba", 2_000)]
+    set_household_aside(operator, households[0], :unreachable)
+    office = operator.open_tab("/loads/yoff")
+    office.type("Day of the trip", "2027-03-05")
+    match each("on this screen", "elsewhere") {
+      "on this screen" => office.click("Put Awa back")
+      else => put_household_back(operator, households[0])
+    }
+
+    expect becomes_true(15s, () => shown(office, ".share") == ["13,333 F", "10,000 F", "6,667 F"])
+    wait(1s)
+    office.click("Confirm load 1")
+    expect households.all(it => booked_day(it) is none)
+    office.click("Confirm load 1")
+    expect households.all(it => booked_day(it) == march(5))
+  })
+}
+
+test "a load that hasn't changed keeps its day when the one above is confirmed, and takes one press"
+    with scenarios, test_tabs {
+  play(() => {
+    (operator, awa, _) = (operator_with_truck(), asking("Awa", 6_000), asking("Binta", 4_000))
+    (coumba, office) = (asking("Coumba", 7_000), operator.open_tab("/loads/yoff"))
+    office.type(day_field(2), "2027-03-08")
+    office.click("Confirm load 1")
+    expect booked_day(awa) == march(2) and booked_day(coumba) is none
+
+    wait(1s)
+    office.click("Confirm load 1")
+    expect booked_day(coumba) == march(8) and confirmed_share(coumba) == 30_000
+  })
+}
+
+test "a double click on Confirm doesn't get past the stop" with scenarios, test_tabs {
+  play(() => {
+    (operator, awa, binta) = (operator_with_truck(), asking("awa", 6_000), asking("binta", 2_000))
+    office = operator.open_tab("/loads/yoff")
+    change_request(binta, liters: 4_000)
+    expect becomes_true(15s, () => shown(office, ".share") == ["18,000 F", "12,000 F"])
+    wait(1s)
+    office.double_click("Confirm load 1")
+    expect office.has_text(css("form"), "has changed since") and confirmed_share(awa) is none
+  })
+}
+
+test "a change that only comes with the server's refusal doesn't stop a second press"
+    with scenarios, test_tabs {
+  play(() => {
+    (operator, awa, binta) = (operator_with_truck(), asking("awa", 6_000), asking("binta", 2_000))
+    office = operator.open_tab("/loads/yoff")
+    office.set_network(:late_request(2s), only: "confirming/confirm")
+    office.click("Confirm load 1")
+    change_request(binta, liters: 4_000)
+    wait(3s)
+    expect office.has_text(css("form"), "has changed since") and confirmed_share(awa) is none
+    expect shown(office, ".share") == ["18,000 F", "12,000 F"]
+    office.click("Confirm load 1")
+    expect confirmed_share(awa) == 18_000
+  })
+}
+
+test "a load with nobody who was already shown starts at tomorrow, and takes one press"
+    with scenarios, test_tabs {
+  play(() => {
+    (operator, _) = (operator_with_truck(), asking("awa", 6_000))
+    office = operator.open_tab("/loads/yoff")
+    office.type("Day of the trip", "2027-03-05")
+
+    // The screen sees one load take the other's place.
+    office.hide()
+    _ = confirm_first(operator)
+    binta = asking("binta", 2_000)
+    office.show()
+    expect becomes_true(15s, () => shown(office, ".household strong") == ["binta"])
+    wait(1s)
+    office.click("Confirm load 1")
+    expect booked_day(binta) == march(2)
+  })
+}
+
+// ## Reloads and other screens
+
+test "a typed day is still there after a reload" with scenarios, test_tabs {
+  play(() => {
+    (operator, _, _) = (operator_with_truck(), asking("awa", 6_000), asking("binta", 7_000))
+    office = operator.open_tab("/loads/yoff")
+    office.type(day_field(2), "2027-03-08")
+    _ = confirm_first(operator)
+    office.reload()
+    expect office.value("Day of the trip") == "2027-03-08"
+  })
+}
+
+test "both parts of a load that has split keep its day through a reload" with scenarios, test_tabs {
+  play(() => {
+    (operator, _, binta) = (operator_with_truck(), asking("Awa", 4_000), asking("Binta", 4_000))
+    office = operator.open_tab("/loads/yoff")
+    office.type(day_field(1), "2027-03-05")
+    change_request(binta, liters: 7_000)
+    expect comes_to_show(office, [5, 5])
+    for _ in 0..each(1, 2) { office.reload() }
+
+    expect comes_to_show(office, [5, 5])
+    expect not office.has_text(css("body"), "You had typed")
+    office.click("Confirm load 2")
+    expect booked_day(binta) == march(5)
+  })
+}
+
+test "so does a load whose oldest household was set aside, and a new load starts at tomorrow"
+    with scenarios, test_tabs {
+  play(() => {
+    (operator, awa, _) = (operator_with_truck(), asking("Awa", 4_000), asking("Binta", 4_000))
+    office = operator.open_tab("/loads/yoff")
+    office.type(day_field(1), "2027-03-05")
+    set_household_aside(operator, awa, :unreachable)
+    wait(2s)
+    expect shown(office, ".proposal .household strong") == ["Binta"]
+    office.reload()
+    expect comes_to_show(office, [5])
+    _ = asking("Coumba", 7_000)
+    expect comes_to_show(office, [5, 2])
+  })
+}
+
+test "a day belongs to its own tab and neighborhood, and is there after a look at another screen"
+    with scenarios, test_tabs {
+  play(() => {
+    (operator, _) = (operator_with_truck(), asking("Awa", 4_000))
+    _ = asking("Omar", 4_000, neighborhood: :ngor)
+    (office, other) = (operator.open_tab("/loads/yoff"), operator.open_tab("/loads/yoff"))
+    office.type(day_field(1), "2027-03-05")
+    other.type(day_field(1), "2027-03-06")
+    office.click("All loads")
+    office.click("Ngor")
+    expect comes_to_show(office, [2])
+    office.type(day_field(1), "2027-03-08")
+    office.click("All loads")
+    office.click("Yoff")
+    expect comes_to_show(office, [5])
+    for tab in [office, other] { tab.reload() }
+
+    expect comes_to_show(office, [5]) and comes_to_show(other, [6])
+  })
+}
+
+test "a load that was confirmed leaves no day for when its trip is canceled"
+    with scenarios, test_tabs {
+  play(() => {
+    (operator, _) = (operator_with_truck(), the_three())
+    office = operator.open_tab("/loads/yoff")
+    office.type(css(".suggestion [name=day]"), "2027-03-05")
+    office.type(day_field(2), "2027-03-08")
+    office.click("Confirm the suggested load")
+    office.click("Trips")
+    trip_id = operator.send(Server.schedule.upcoming())[0].id
+    operator.send(Server.trips.cancel(seen_plan(operator, trip_id)))
+    office.visit("/loads/yoff")
+    expect comes_to_show(office, [2, 2])
+    expect office.value(css(".suggestion [name=day]")) == "2027-03-02"
+  })
+}
+
+test "the operator is told if the tab can't store a day, and can still book it"
+    with scenarios, test_tabs {
+  play(() => {
+    (operator, awa) = (operator_with_truck(), asking("Awa", 4_000))
+    office = operator.open_tab("/loads/yoff")
+    office.set_storage_full(true)
+    office.type(day_field(1), "2027-03-05")
+    expect office.is_visible("Your changes couldn't be saved on this device.")
+    office.click("Confirm load 1")
+    expect booked_day(awa) == march(5)
+  })
+}
+
+// ## Generated steps
 // The line changes in a generated order while the operator has it open, types days, reloads and
 // presses Confirm. A model that only reads the screen says which day each load should have, and
 // which presses should be stopped.
-import test_tabs { BrowserTab, css, wait }
-import server/scenarios { TestClient }
-import ./main { play }
-import ./helpers/households { asking, booked_day, change_request, confirmed_share }
-import ./helpers/operating {
-  march, operator_with_truck, put_household_back, set_household_aside, set_truck,
-}
-import ./helpers/screens { day_field, shown }
 
 const names = ["Awa", "Binta", "Coumba", "Diarra"]
 
