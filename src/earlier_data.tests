@@ -124,7 +124,8 @@ test "a household has to correct a long number when it next changes anything, an
   })
 }
 
-test "so has the operator, who is asked in French too" with scenarios, test_tabs {
+test "the operator has to correct a long number when they next save the truck, in French too"
+    with scenarios, test_tabs {
   play(() => {
     start_on(data_with_long_numbers)
     operator = signed_in("admin")

@@ -150,7 +150,7 @@ spec fn volume_among(candidates: [Candidate], group: Int, count: Int) -> Int {
     .sum(at => if is_in(candidates, group, at) { candidates[at].tank.liters } else { 0 })
 }
 
-// ## What the ticket asks of a suggestion
+// ## What a suggestion has to be
 
 spec fn works(members: [Candidate], capacity: Liters, price: Francs) -> Bool {
   members.size >= 2

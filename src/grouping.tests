@@ -44,7 +44,7 @@ test "only the 12 oldest candidates count, and those who aren't candidates take 
   expect suggested(large + [each((9_500, 28_499), (10_001, 90_000))] + pair).size == 2
 }
 
-// ## A slow model, from the ticket's words
+// ## A slow model, which shares no code with the search
 
 fn model(requests: [(Int, Int)], price: Francs) -> List<(Int, Int)> {
   var groups: List<List<Int>> = [[]], candidates = List<Int>()

@@ -60,7 +60,7 @@ test "in any order of events, nobody is overcharged and no truck is overfilled" 
   })
 }
 
-test "nor in a neighborhood that begins stuck, where each passing over is counted" (
+test "from a stuck neighborhood, no order of events overcharges, overfills or miscounts passing over" (
   steps: List<Step>,
 ) with scenarios {
   set_time_limit(3m)

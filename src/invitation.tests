@@ -58,7 +58,8 @@ test "the form has the neighborhood of the address in it, or if it's blank, the 
   play(() => act_out(first_link, steps[..min(steps.size, 8)], picked))
 }
 
-test "so does one that's filled in while it's open" with scenarios, test_tabs {
+test "a form that takes a newer request's address while it's open takes its neighborhood too"
+    with scenarios, test_tabs {
   steps = [Step.hide, :have_emptied(:ngor), :show, :hide, :have_emptied(:ouakam)]
   play(() => act_out(each(none, some(:yoff)), steps, each(none, some(:yoff))))
 }

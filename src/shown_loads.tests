@@ -170,7 +170,7 @@ test "both parts of a load that has split keep its day through a reload" with sc
   })
 }
 
-test "so does a load whose oldest household was set aside, and a new load starts at tomorrow"
+test "a load whose oldest household was set aside keeps its day through a reload, and a new one doesn't get it"
     with scenarios, test_tabs {
   play(() => {
     (operator, awa, _) = (operator_with_truck(), asking("Awa", 4_000), asking("Binta", 4_000))
@@ -279,7 +279,7 @@ test "however loads change on the screen, each keeps its day, and a changed one 
   play(() => act_out(steps[..min(steps.size, 15)]))
 }
 
-test "loads that split, merge, or leave the screen and return follow the same rule"
+test "loads that split, merge, or leave and return keep their days, and a changed one takes two presses"
     with scenarios, test_tabs {
   steps: List<Step> = match each("split", "merge", "return", "there and back") {
     "split" => [:change(1, 7), :change(3, 7), :type_day(2, 7)]
@@ -291,7 +291,7 @@ test "loads that split, merge, or leave the screen and return follow the same ru
   play(() => act_out(steps + each([], [Step.reload])))
 }
 
-test "a reload after any of those steps changes no load's day" (steps: List<Step>)
+test "whatever came before it, a reload changes no load's day" (steps: List<Step>)
     with scenarios, test_tabs {
   set_time_limit(3m)
   play(() => act_out(steps[..min(steps.size, 8)] + [Step.reload]))

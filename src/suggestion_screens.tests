@@ -1,4 +1,4 @@
-// The ticket's cases, as the screens show them.
+// How a suggestion looks to the operator, and how little a household sees of one.
 import test_tabs { BrowserTab, css, wait }
 import server/scenarios { TestClient, becomes_true }
 import ./main { play }

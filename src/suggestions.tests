@@ -1,4 +1,4 @@
-// The ticket's cases, as the server answers them.
+// Which load the server suggests when none can go, and what confirming it does.
 import calls { Seen }
 import server/scenarios { anonymous, kill, start }
 import ./confirming

@@ -80,7 +80,8 @@ test "on every screen, a name or an address leaves what's around it in its order
   play(() => visit_screens(pieces[..min(pieces.size, 12)]))
 }
 
-test "so does one that has each piece between two Arabic words" with scenarios, test_tabs {
+test "no character between two Arabic words lets a name or an address reorder what's around it"
+    with scenarios, test_tabs {
   set_time_limit(3m)
   piece = each(Piece.all)
   play(() => visit_screens([:arabic, piece, :arabic]))
