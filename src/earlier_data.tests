@@ -1,4 +1,4 @@
-// Each of these folders was saved by an earlier release's own server.
+// Each folder in earlier_data/ was saved by an earlier release's own server.
 import test_tabs
 import server/scenarios { kill, start_build, wait, write_file }
 import ./account
@@ -15,15 +15,15 @@ import ./helpers/suggesting { advice, awa_and_coumba, confirm_suggestion, counts
 // This is from before anyone could ask to come back. In it, Awa and Binta wait in Yoff with 4,000
 // liters each, Binta has been made an operator, and Cheikh, with 2,000 liters, is set aside because
 // the truck can't get there.
-const earlier_data = embed "earlier_data/"
+const data_before_asking_back = embed "earlier_data/before_asking_back/"
 
 // In this, Awa, Binta and Coumba are stuck in Yoff, and Dame, who asked after them, is booked for
 // March 5. Fatou's account was disabled and then enabled. Omar and Cheikh are set aside too.
-const data_before_suggestions = embed "data_before_suggestions/"
+const data_before_suggestions = embed "earlier_data/before_suggestions/"
 
 // In this, Awa and Binta wait in Yoff with 4,000 and 7,000 liters. Both of them, and the truck,
 // have `two_numbers` as their phone number.
-const data_with_long_numbers = embed "data_with_long_numbers/"
+const data_with_long_numbers = embed "earlier_data/with_long_numbers/"
 const two_numbers = "771234567 - 781234567"
 
 fn start_on(folder: [(Str, [u8])]) {
@@ -39,7 +39,7 @@ fn start_on(folder: [(Str, [u8])]) {
 test "a request that an earlier release set aside keeps its reason, and isn't asking to come back"
     with scenarios {
   play(() => {
-    start_on(earlier_data)
+    start_on(data_before_asking_back)
     (operator, cheikh) = (signed_in("admin"), signed_in("Cheikh"))
     expect request_of(cheikh).standing is :set_aside(:out_of_area)
     expect board_page(operator).set_aside is [aside]
@@ -55,7 +55,7 @@ test "a request that an earlier release set aside keeps its reason, and isn't as
 test "someone whom an earlier release promoted keeps role and request, and can be given any role"
     with scenarios {
   play(() => {
-    start_on(earlier_data)
+    start_on(data_before_asking_back)
     (admin, binta) = (signed_in("admin"), signed_in("Binta"))
     expect binta.send(Server.account.me()).role is :operator
     change_request(binta, liters: 6_000)
