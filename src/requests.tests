@@ -1,13 +1,14 @@
 import test_tabs { BrowserTab, css, wait }
 import server/scenarios { anonymous, kill, start, stored_rows }
 import ./main { play }
-import ./helpers/accounts { joined }
+import ./truck
+import ./helpers/accounts { joined, signed_in }
 import ./helpers/households {
   ask, asking, change_request, details_for, request_of, withdraw_request,
 }
 import ./helpers/operating { operator_with_truck, set_truck }
 import ./helpers/racing { is_accepted, race }
-import ./helpers/screens { shown }
+import ./helpers/screens { not_a_number, shown }
 
 test "a household makes, changes and withdraws a request, and can then ask again" with scenarios {
   play(() => {
@@ -160,6 +161,55 @@ test "a mistake is explained, and what was typed stays" with scenarios, test_tab
     tab.click("Join the line")
     expect tab.has_text(css("form"), "The truck holds only 10000 liters.")
     expect tab.value("Neighborhood") == "ngor" and tab.value("Volume in liters") == "12000"
+  })
+}
+
+test "each volume and amount can be pasted with its digits in groups" with scenarios, test_tabs {
+  play(() => {
+    (operator, awa) = (signed_in("admin"), joined("Awa"))
+    office = operator.open_tab("/truck")
+    office.paste("Capacity in liters", "8 000")
+    office.paste("Trip price in francs", "28.000")
+    office.type("Your phone number", "77 123 45 67")
+    office.click("Save")
+    expect operator.send(Server.truck.current()) is some(saved)
+      and (saved.capacity, saved.price) == (8_000, 28_000)
+
+    home = awa.open_tab("/?neighborhood=yoff")
+    fill_in(home, "", "")
+    home.paste("Volume in liters", "2.500")
+    home.paste("The most you can pay, in francs", "28,000")
+    home.click("Join the line")
+    expect shown(home, ".facts dd")[..2] == ["2,500 L", "28,000 F"]
+    expect shown(home, ".amount") == ["28,000 F"]
+  })
+}
+
+test "a tank that's too large is refused before a bad phone number, and neither saves anything"
+    with scenarios, test_tabs {
+  play(() => {
+    (_, awa) = (operator_with_truck(), joined("Awa"))
+    tab = awa.open_tab("/?neighborhood=yoff")
+    fill_in(tab, "12000", "30000")
+    tab.type("Phone number", "123456")
+    tab.click("Join the line")
+    expect shown(tab, ".field-error") == ["The truck holds only 10000 liters."]
+
+    tab.type("Volume in liters", "4000")
+    tab.click("Join the line")
+    expect shown(tab, ".field-error") == [Text(not_a_number)]
+    expect awa.send(Server.requests.mine()) is none and tables_with("Behind the bakery").is_empty()
+  })
+}
+
+test "after a reload, a half-filled request is quoted back without its limit"
+    with scenarios, test_tabs {
+  play(() => {
+    tab = joined("Awa").open_tab("/?neighborhood=yoff")
+    fill_in(tab, "2 500", "9000")
+    tab.reload()
+    expect tab.screen().contains("You had typed: “2500 Behind the bakery 77 555 01 02”")
+    expect tab.value("The most you can pay, in francs") == ""
   })
 }
 

@@ -118,6 +118,23 @@ test "no review falls due when a withdrawal leaves only those who are set aside"
   })
 }
 
+test "a review names a household once, and not one that was set aside, and keeps its first shares"
+    with scenarios, test_tabs {
+  play(() => {
+    (operator, _) = (operator_with_truck(), asking("Awa", 4_000))
+    (binta, coumba) = (asking("Binta", 4_000), asking("Coumba", 1_000))
+    set_household_aside(operator, coumba, :unreachable)
+    withdraw_request(binta)
+    ask(binta, "Binta", 2_000)
+    withdraw_request(binta)
+    withdraw_request(coumba)
+
+    office = operator.open_tab("/loads/yoff")
+    expect shown(office, ".review strong") == ["Binta has withdrawn."]
+    expect shown(office, ".share, .earlier") == ["30,000 F", "was 15,000 F"]
+  })
+}
+
 test "the operator is shown who withdrew, and each share before and after"
     with scenarios, test_tabs {
   play(() => {

@@ -3,7 +3,7 @@ import server/scenarios { TestClient, becomes_true, kill, start }
 import ./board
 import ./main { play }
 import ./people
-import ./helpers/accounts { invited, signed_in }
+import ./helpers/accounts { id_of, invited, signed_in }
 import ./helpers/households {
   ask, asking, change_request, confirmed_share, request_of, withdraw_request,
 }
@@ -51,6 +51,19 @@ test "nobody is told that they're over their limit when they aren't" with scenar
     (operator, awa) = (operator_with_truck(), asking("awa", 6_000, limit: 30_000))
     expect set_household_aside(operator, awa, :over_limit) fails e
       and e.message.contains("isn't over its limit")
+  })
+}
+
+test "a tank that no longer fits the truck has no share, so isn't set aside for its limit"
+    with scenarios, test_tabs {
+  play(() => {
+    (operator, awa) = (operator_with_truck(), asking("Awa", 9_000, limit: 1))
+    set_truck(operator, 8_000, 30_000)
+    office = operator.open_tab("/loads/yoff")
+    office.click("Set Awa aside")
+    expect shown(office, "dialog label") == ["They can't be reached", "The truck can't get there"]
+    expect set_household_aside(operator, awa, :over_limit) fails e
+      and e.message == "This household's share isn't over its limit."
   })
 }
 
@@ -241,6 +254,24 @@ test "the operator sees who asks to come back, declines, and later puts them bac
     office.click("Put Cheikh back")
     expect shown(office, ".share") == ["12,000 F", "12,000 F", "6,000 F"]
     expect operator.send(Server.board.with_asking()).is_empty()
+  })
+}
+
+test "a disabled account that asks to come back can be declined, but not put back"
+    with scenarios, test_tabs {
+  play(() => {
+    (operator, awa) = (operator_with_truck(), asking("Awa", 4_000))
+    set_household_aside(operator, awa, :unreachable)
+    change_request(awa)
+    operator.send(Server.people.set_disabled(id_of(operator, "Awa"), true))
+    office = operator.open_tab("/loads/yoff")
+    expect shown(office, ".set-aside .badge") == ["They can't be reached", "Asks to come back"]
+
+    office.click("Put Awa back")
+    expect office.has_text(css("body"), "This household's account is disabled.")
+    expect shown(office, ".set-aside .badge") == ["They can't be reached", "Asks to come back"]
+    office.click("Decline to put Awa back")
+    expect shown(office, ".set-aside .badge") == ["They can't be reached"]
   })
 }
 

@@ -5,7 +5,7 @@ import server/scenarios { TestClient, becomes_true }
 import ./main { play }
 import ./schedule
 import ./trips
-import ./helpers/accounts { invited }
+import ./helpers/accounts { invited, sign_in_by_form }
 import ./helpers/households { asking, booked_day, change_request, confirmed_share }
 import ./helpers/operating {
   confirm_first, march, operator_with_truck, put_household_back, seen_plan, set_household_aside,
@@ -204,6 +204,21 @@ test "a day belongs to its own tab and neighborhood, and is there after a look a
     for tab in [office, other] { tab.reload() }
 
     expect comes_to_show(office, [5]) and comes_to_show(other, [6])
+  })
+}
+
+test "a day outlasts a reload, but not signing out" with scenarios, test_tabs {
+  play(() => {
+    (operator, _) = (operator_with_truck(), asking("Awa", 4_000))
+    office = operator.open_tab("/loads/yoff")
+    office.type(day_field(1), "2027-03-05")
+    office.reload()
+    expect comes_to_show(office, [5])
+
+    office.click("Sign out")
+    sign_in_by_form(office, "admin", "a-password")
+    office.visit("/loads/yoff")
+    expect comes_to_show(office, [2])
   })
 }
 

@@ -7,7 +7,7 @@ import ./helpers/households {
 }
 import ./helpers/operating { march, operator_with_truck, set_household_aside }
 import ./helpers/screens { day_field, shown, suggested_day }
-import ./helpers/suggesting { confirm_suggestion, the_three }
+import ./helpers/suggesting { confirm_suggestion, counts, the_three }
 
 const confirm = "Confirm the suggested load"
 
@@ -124,6 +124,25 @@ test "a suggestion with wholly other households keeps the day, and its first pre
     expect booked_day(dame) is none
     office.click(confirm)
     expect booked_day(dame) == march(5)
+  })
+}
+
+test "a change only in whom a suggestion would pass over keeps its day, and stops no press"
+    with scenarios, test_tabs {
+  play(() => {
+    (operator, omar) = (operator_with_truck(), asking("Omar", 9_000, limit: 1))
+    (awa, _, coumba) = the_three()
+    office = operator.open_tab("/loads/yoff")
+    expect shown(office, ".suggestion .share") == ["12,631 F", "17,369 F"]
+    expect shown(office, ".passes-over strong") == ["Omar", "Binta"]
+    office.type(suggested_day(), "2027-03-05")
+
+    set_household_aside(operator, omar, :over_limit)
+    expect becomes_true(15s, () => shown(office, ".passes-over strong") == ["Binta"])
+    wait(1s)
+    office.click(confirm)
+    expect booked_day(awa) == march(5) and booked_day(coumba) == march(5)
+    expect counts(operator) == "Binta 1, Omar 0"
   })
 }
 
