@@ -6,12 +6,12 @@ import ./main { play }
 import ./schedule
 import ./trips
 import ./helpers/accounts { invited, sign_in_by_form }
-import ./helpers/households { asking, booked_day, change_request, confirmed_share }
+import ./helpers/households { asking, booked_day, change_request, confirmed_share, request_of }
 import ./helpers/operating {
   confirm_first, march, operator_with_truck, put_household_back, seen_plan, set_household_aside,
   set_truck,
 }
-import ./helpers/screens { day_field, shown }
+import ./helpers/screens { day_field, shown, suggested_day }
 import ./helpers/suggesting { the_three }
 
 fn comes_to_show(office: BrowserTab, days: [Int]) -> Bool {
@@ -141,6 +141,29 @@ test "a load with nobody who was already shown starts at tomorrow, and takes one
   })
 }
 
+test "a card that's left with part of a confirmed load keeps that load's day"
+    with scenarios, test_tabs {
+  play(() => {
+    (operator, awa, binta) = (operator_with_truck(), asking("Awa", 6_000), asking("Binta", 4_000))
+    office = operator.open_tab("/loads/yoff")
+    office.type(day_field(1), "2027-03-05")
+    set_household_aside(operator, binta, :unreachable)
+    change_request(binta, liters: 7_000)
+    expect becomes_true(15s, () => office.is_visible("Asks to come back"))
+    wait(1s)
+    office.click("Confirm load 1")  // This press is stopped, since the load has changed.
+
+    // The screen first sees Binta back in the reply that books Awa.
+    office.set_network(:late_request(2s), only: "confirming/confirm")
+    office.click("Confirm load 1")
+    office.hide()
+    put_household_back(operator, binta)
+    wait(3s)
+    office.show()
+    expect booked_day(awa) == march(5) and comes_to_show(office, [5])
+  })
+}
+
 // ## Reloads and other screens
 
 test "a typed day is still there after a reload" with scenarios, test_tabs {
@@ -219,6 +242,37 @@ test "a day outlasts a reload, but not signing out" with scenarios, test_tabs {
     sign_in_by_form(office, "admin", "a-password")
     office.visit("/loads/yoff")
     expect comes_to_show(office, [2])
+  })
+}
+
+test "the days that an earlier release stored in a tab are read back" with scenarios, test_tabs {
+  play(() => {
+    (operator, (_, binta, _)) = (operator_with_truck(), the_three())
+    (office, id) = (operator.open_tab("/loads"), request_of(binta).id)
+    for (key, known_by, day) in [
+      ("loads", id, "2027-03-08"),
+      ("suggestion", "suggestion", "2027-03-05"),
+    ] {
+      stored = `[{"id":["ID",0],"known_by":["ID"],"typed_day":"DAY"}]`
+      office.store(:session, "days/{key}/yoff", stored.replace("ID", known_by).replace("DAY", day))
+    }
+
+    office.visit("/loads/yoff")
+    expect comes_to_show(office, [8, 2]) and office.value(suggested_day()) == "2027-03-05"
+  })
+}
+
+test "a day that was typed in a tab that's been closed is put back in the next, with a notice"
+    with scenarios, test_tabs {
+  play(() => {
+    (operator, _) = (operator_with_truck(), the_three())
+    (closed, field) = (operator.open_tab("/loads/yoff"), each(day_field(2), suggested_day()))
+    closed.type(field, "2027-03-05")
+    wait(2s)
+    closed.close()
+    office = operator.open_tab("/loads/yoff")
+    expect office.value(field) == "2027-03-05"
+    expect office.is_visible("What you had typed here has been put back.")
   })
 }
 

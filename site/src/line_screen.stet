@@ -11,6 +11,7 @@ import ./proposal_card { ProposalCard, SuggestionCard }
 import ./review_banner { ReviewBanner }
 import ./set_aside { SetAsideButton, SetAsideList }
 import ./shown_loads { shown_loads }
+import ./shown_suggestion { shown_suggestion }
 
 table Say             | text: Literal? {
   back                | `All loads`
@@ -24,10 +25,10 @@ Say is translated
 
 view LineScreen(neighborhood: Neighborhood) at "/loads/{neighborhood}" in Shell {
   live line = await Server.board.one(neighborhood)
-  live shown = shown_loads("loads/{neighborhood.name}", @line.loads.map(load => load.quote))
-  live shown_suggestion = shown_loads(
-    "suggestion/{neighborhood.name}",
-    if @line.advice is :suggested(load, _) { [load.quote] } else { [] },
+  live shown = shown_loads(neighborhood, @line.loads.map(load => load.quote))
+  live suggestion = shown_suggestion(
+    neighborhood,
+    if @line.advice is :suggested(load, _) { some(load.quote) } else { none },
   )
 
   <title>{neighborhood.label}</title>
@@ -41,11 +42,12 @@ view LineScreen(neighborhood: Neighborhood) at "/loads/{neighborhood}" in Shell 
       <p class="alert warning no-group">{say(:no_group(most_candidates))}</p>
     }
     if @line.advice is :suggested(load, passed_over) {
-      <SuggestionCard load={load} passed_over={passed_over} shown={@shown_suggestion}/>
+      <SuggestionCard load={load} passed_over={passed_over} shown={@suggestion}/>
     }
 
     // A card stays with its load, so that another can't slide in under a press.
     for i, load in @line.loads key @shown.get(load.quote).id {
+      // allow(old-index): `number` is only a label, and the card's handlers go by its quote.
       <ProposalCard
         load={load}
         shown={@shown}

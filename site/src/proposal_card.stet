@@ -5,13 +5,14 @@ import messages
 import extra/data_table
 import widgets/toasts
 import ../../src/board { Household, Member, Proposal }
+import ../../src/confirming { Quote }
 import ./amounts { francs, liters }
 import ./day_field { DayField }
 import ./household_label { HouseholdLabel, HouseholdName, whole_load }
 import ./load_status { LoadBadge, LoadDrawing, is_ready }
 import ./set_aside { SetAsideButton }
 import ./shown_loads { shown_loads }
-import ../../src/confirming { Quote }
+import ./shown_suggestion { shown_suggestion }
 
 table Say              | text: Literal? {
   load(number: Int)    | `Load {number}`
@@ -37,21 +38,29 @@ table Say              | text: Literal? {
 Say is translated
 
 pub view ProposalCard(load: Proposal, shown: shown_loads, number: Int, needs_review: Bool) {
+  live memory = shown.get(load.quote).memory
+  var typed_day = @memory.day
+
   <article class="card stack proposal" aria-label={say(:load(number))}>
     <div class="row">
       <h2>{say(:load(number))}</h2><LoadBadge load={load} needs_review={needs_review}/>
     </div>
     <LoadBody load={load} label={say(:load(number))}/>
     <ConfirmForm
-      load={load}
-      shown={shown}
+      quote={load.quote}
+      has_changed={@memory.has_changed}
+      typed_day={edit @typed_day}
       label={say(:confirm(number))}
       is_enabled={is_ready(load, needs_review)}
+      on.day={shown.note_day(load.quote, value)}
+      on.stop={await shown.note_stopped(load.quote)}
     />
   </article>
 }
 
-pub view SuggestionCard(load: Proposal, passed_over: List<Household>, shown: shown_loads) {
+pub view SuggestionCard(load: Proposal, passed_over: List<Household>, shown: shown_suggestion) {
+  var typed_day = shown.memory.day
+
   <article class="card stack suggestion" aria-label={say(:suggested)}>
     <div class="row">
       <h2>{say(:suggested)}</h2><LoadBadge load={load} needs_review={false}/>
@@ -64,7 +73,20 @@ pub view SuggestionCard(load: Proposal, passed_over: List<Household>, shown: sho
       </span>
       for household in passed_over { <HouseholdName household={household}/> }
     </div>
-    <ConfirmForm load={load} shown={shown} label={say(:confirm_suggested)} is_enabled={true}/>
+    <ConfirmForm
+      quote={load.quote}
+      has_changed={shown.memory.has_changed}
+      typed_day={edit @typed_day}
+      label={say(:confirm_suggested)}
+      is_enabled={true}
+      on.day={shown.note_day(value)}
+      on.stop={await shown.note_stopped()}
+      on.confirm={
+        // The next suggestion takes this one's card, but not its day.
+        @typed_day = none
+        await shown.note_confirmed()
+      }
+    />
   </article>
 }
 
@@ -78,38 +100,42 @@ view LoadBody(load: Proposal, label: Str) {
   </div>
 }
 
-view ConfirmForm(load: Proposal, shown: shown_loads, label: Str, is_enabled: Bool) {
-  live memory = shown.get(load.quote)
-  var typed_day = @memory.typed_day
-
+// `on.day` hears each day that's typed, `on.stop` a press that was stopped because the load had
+// changed, and `on.confirm` one that booked it.
+view ConfirmForm(
+  quote: Quote,
+  has_changed: Bool,
+  edit typed_day: Text?,
+  label: Str,
+  is_enabled: Bool,
+  on.day: Text,
+  on.stop,
+  on.confirm,
+) {
   // After a change, a press agrees to no shares, so the server stops it. If the page stopped it,
   // the second half of a double click would get through.
-  live agreed = if @memory.has_changed { Quote { ..load.quote, shares: [] } } else { load.quote }
+  live agreed = if has_changed { Quote { ..quote, shares: [] } } else { quote }
 
-  // If the field's own handler did this, Stet wouldn't put the day back after a reload.
-  task keep_day {
+  // Stet also puts back what was typed, as when a closed tab is opened again. It would only quote
+  // the day in a notice if the field's own handler changed anything more than `typed_day`.
+  task report_day {
     run while @typed_day is some(day)
 
-    shown.keep_day(load.quote, day)
+    on.day(day)
   }
 
   <form
     class="decision"
     on.submit={
-      // allow(unchecked-edit): `shown` notices a change, even in a load that has split or come back.
+      // allow(unchecked-edit): `has_changed` covers even a load that has split or come back.
       _ = await Server.confirming.confirm(Seen.of(@agreed), form) catch e {
-        if e.code == "changed_elsewhere" { await shown.note_stopped(load.quote) }
+        if e.code == "changed_elsewhere" { await on.stop() }
         fail e
       }
 
       toasts.show(say(:confirmed), kind: :success)
-
-      // The next suggestion takes this one's card, but not its day.
-      if load.quote.is_suggestion {
-        @typed_day = none
-        await shown.start_afresh()
-        form.reset()
-      }
+      await on.confirm()
+      form.reset()  // so that a card that stays shows `typed_day` as it is now
     }
   >
     <DayField typed={@typed_day} on.type={@typed_day = value}/>
