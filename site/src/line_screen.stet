@@ -46,7 +46,7 @@ view LineScreen(neighborhood: Neighborhood) at "/loads/{neighborhood}" in Shell 
     }
 
     // A card stays with its load, so that another can't slide in under a press.
-    for i, load in @line.loads key @shown.get(load.quote).id {
+    for i, load in @line.loads key @shown.card_for(load.quote).id {
       // allow(old-index): `number` is only a label, and the card's handlers go by its quote.
       <ProposalCard
         load={load}

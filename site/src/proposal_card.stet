@@ -38,7 +38,7 @@ table Say              | text: Literal? {
 Say is translated
 
 pub view ProposalCard(load: Proposal, shown: shown_loads, number: Int, needs_review: Bool) {
-  live memory = shown.get(load.quote).memory
+  live memory = shown.card_for(load.quote).memory
   var typed_day = @memory.day
 
   <article class="card stack proposal" aria-label={say(:load(number))}>
