@@ -200,9 +200,11 @@ export mutation withdraw(user: User, edit db: State, id: Text) {
 
   // Reading the secret rows shows that they're this household's to erase.
   _ = saved_details(db, user, id, request)
-  reviews.leave_line(edit db, id, request)
+  reviews.note_withdrawal(edit db, request)
+  db.requests.remove(id)
   db.limits.remove(id)
   db.contacts.remove(id)
+  reviews.end_if_nobody_is_left(edit db, request.neighborhood)
 }
 
 fn check_is_unconfirmed(request: Request) {

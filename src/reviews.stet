@@ -11,23 +11,29 @@ import ./state { Request, Review, State }
 // What the operator agrees that they've looked at.
 pub data NewShares { neighborhood: Neighborhood, withdrawn: List<Text>, quotes: List<Quote> }
 
-// Removes an unconfirmed request. If anyone is left waiting there, that calls for a review. One
-// that's already due stays while anyone is left, since those who are set aside may come back.
-pub fn leave_line(edit db: State, id: Str, request: Request) {
-  place = request.neighborhood
-  var review = db.reviews.get(place.name) else Review { earlier_shares: shares_in(db, place) }
-  db.requests.remove(id)
-  if not db.has_anyone_left(place.name) { return db.reviews.remove(place.name) }
-  if db.waiting_count(place.name) == 0 and not db.reviews.has(place.name) { return }
+// A review starts when a household leaves a neighbor waiting, and then names each that leaves the
+// line. Call this while the request is still there, so that the shares are the earlier ones.
+pub fn note_withdrawal(edit db: State, request: Request) {
+  // One that's set aside was in no load, so no share changes.
+  if request.stage is not :waiting { return }
 
-  // It was in no load, so no share has changed.
-  if request.aside_reason() is not none { return }
-
-  if not review.withdrawn_ids.has(request.household_id) {
-    review.withdrawn_ids.push(request.household_id)
+  (place, household_id) = (request.neighborhood, request.household_id)
+  if db.reviews.get(place.name) is some(due) {
+    if not due.withdrawn_ids.has(household_id) {
+      db.reviews.put(place.name, Review {
+        ..due,
+        withdrawn_ids: due.withdrawn_ids + [household_id],
+      })
+    }
+  } else if db.waiting_count(place.name) > 1 {
+    earlier_shares = shares_in(db, place)
+    db.reviews.put(place.name, Review { withdrawn_ids: [household_id], earlier_shares })
   }
+}
 
-  db.reviews.put(place.name, review)
+// While anyone is left, only `finish` ends a review, since those who are set aside may come back.
+pub fn end_if_nobody_is_left(edit db: State, neighborhood: Neighborhood) {
+  if not db.has_anyone_left(neighborhood.name) { db.reviews.remove(neighborhood.name) }
 }
 
 fn shares_in(db: State, neighborhood: Neighborhood) -> Map<Text, Int> {
