@@ -127,8 +127,7 @@ export mutation add(
   prove rules.phones_are_single(old db, db)  // The rule's proof needs this step.
 }
 
-// A request that's set aside rejoins if its limit was the trouble and now covers its share.
-// Otherwise it asks to come back.
+// This is also how a request that's set aside is sent again.
 export mutation change(user: User, edit db: State, id: Text, change: Edit<Details>) -> Details {
   claim if succeeds { is_saved_with(db, user, id, result) }
   claim if succeeds {
@@ -156,23 +155,32 @@ export mutation change(user: User, edit db: State, id: Text, change: Edit<Detail
   details = change.over(saved_details(db, user, id, request))
   if details.liters != request.liters { check_fits(db, details.liters) }
   contact = details.contact()
+
   db.limits.put(id, Private(user.id, details.limit))
   db.contacts.put(id, Private(user.id, contact))
-
-  // It goes in its old place first, to find the share that it would have there. The limit is read
-  // back from its row, since that's the one that the rules judge.
-  changed = Request { ..request, liters: details.liters, stage: :waiting }
-  db.requests.put(id, changed)
-  if request.aside_reason() is some(reason) {
-    may_rejoin = reason is :over_limit
-      and lines.share_of(db, request.neighborhood, id) is some(share)
-      and share <= access.own(user, db.limits.get(id))
-    if not may_rejoin {
-      db.requests.put(id, Request { ..changed, stage: :asking_back(reason) })
-    }
-  }
-
+  changed = Request { ..request, liters: details.liters }
+  stage = stage_once_sent(db, user, id, changed)
+  db.requests.put(id, Request { ..changed, stage })
   Details { ..details, phone: contact.phone }
+}
+
+// A request that's set aside rejoins if its limit was the trouble and now covers its share.
+// Otherwise it asks to come back. This goes by the saved limit, which is the one the rules judge.
+fn stage_once_sent(db: State, user: User, id: Str, request: Request) -> Stage {
+  reason = request.aside_reason() else return :waiting
+  may_rejoin = reason is :over_limit
+    and share_if_back(db, id, request) is some(share)
+    and share <= access.own(user, db.limits.get(id))
+  if may_rejoin { :waiting } else { :asking_back(reason) }
+}
+
+// The share that it would have in its old place, or none if its tank doesn't fit the truck.
+fn share_if_back(db: State, id: Str, request: Request) -> Int? {
+  var trial = copy db
+
+  // allow(lost-edit): this only tries the request in line, and mustn't save it.
+  trial.requests.put(id, Request { ..request, stage: :waiting })
+  lines.share_of(trial, request.neighborhood, id)
 }
 
 export mutation withdraw(user: User, edit db: State, id: Text) {
