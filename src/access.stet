@@ -1,10 +1,13 @@
 // Who may see and do what. Queries and mutations get private rows from these functions, and don't
-// test the user themselves. An export that takes `Staff` is for operators.
+// test the user themselves. Only the store's rules open one for themselves, and main.stet says who
+// may call which of these. An export that takes `Staff` is for operators.
 import calls
 import server/backend { Staff, Tx, User }
+import server/members { Members }
 import server/private_rows { Private }
+import ../share/units { Francs }
 import ./roles { Role }
-import ./shares { Part }
+import ./shares { Part, Tank }
 import ./state { Contact, Request, State }
 
 // `user.role` is from when the call began, and an admin may have promoted them since.
@@ -19,8 +22,8 @@ pub fn is_household(tx: Tx, account_id: Str) -> Bool {
 }
 
 // Someone who can't sign in can't withdraw either, and would be booked on a trip unawares.
-pub fn is_disabled(tx: Tx, request: Request) -> Bool {
-  tx.members.get(request.household_id)?.disabled == true
+pub fn is_disabled(accounts: Members, request: Request) -> Bool {
+  accounts.get(request.household_id)?.disabled == true
 }
 
 // The user's unfinished request, with its id.
@@ -47,11 +50,19 @@ pub fn own<T: Copy + Owned>(user: User, stored: Private<T>?) -> T {
   row.read(private_rows.read_as(user.id)) else fail calls.not_found()
 }
 
-// This is all that an operator learns of a limit.
-pub fn can_afford(db: State, _: Staff, part: Part) -> Bool {
-  stored = db.limits.get(part.tank.request_id) else return false
-  stored.read(private_rows.read_as(stored.owner)) is some(limit) and part.share <= limit
+// Opens anyone's limit, so it's only for `can_afford` and the search for a suggestion. An operator
+// learns of a limit from those two answers, and is never given the amount.
+pub fn limit_of(db: State, tank: Tank) -> Francs? {
+  stored = try db.limits.get(tank.request_id)
+  try stored.read(private_rows.read_as(stored.owner))
 }
+
+pub fn is_within_limit(db: State, part: Part) -> Bool {
+  limit_of(db, part.tank) is some(limit) and part.share <= limit
+}
+
+// An export asks by this, which takes an operator. The search can't, since the rules run it too.
+pub fn can_afford(db: State, _: Staff, part: Part) -> Bool { is_within_limit(db, part) }
 
 // An operator has to be able to find each house, and to call ahead.
 pub fn contact_for(db: State, _: Staff, request_id: Str) -> Contact {

@@ -119,7 +119,8 @@ fn load_as_seen(db: State, seen: Seen<Quote>) -> (Load, List<Text>) {
 // An earlier release let the operator put such a request back, so one may still be in line.
 fn check_nobody_is_disabled(db: State, tx: Tx, load: Load) {
   has_disabled = load.parts.any(part => {
-    db.requests.get(part.tank.request_id) is some(request) and access.is_disabled(tx, request)
+    db.requests.get(part.tank.request_id) is some(request)
+      and access.is_disabled(tx.members, request)
   })
 
   if has_disabled {

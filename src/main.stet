@@ -28,11 +28,13 @@ import ./trips
 // Only these can look inside a saved limit or address.
 claim never uses private_rows.read_as except [
   access.own,
-  access.can_afford,
+  access.limit_of,
   access.contact_for,
   state.State.rules,
-  suggestions.search,
 ]
+
+// Someone else's limit only goes into these two answers.
+claim never uses access.limit_of except [access.can_afford, suggestions.search]
 
 // A suggestion depends on everyone's limits, so nothing that a household can call looks for one.
 claim never uses suggestions.search except [

@@ -5,6 +5,7 @@ import server/backend { Staff, Tx }
 import ../share/reasons { Reason, reasons_to_choose }
 import ./access
 import ./lines
+import ./shares { Part, Tank }
 import ./state { Request, Stage, State }
 
 export mutation set_aside(staff: Staff, edit db: State, id: Text, reason: Reason) {
@@ -22,7 +23,7 @@ export mutation set_aside(staff: Staff, edit db: State, id: Text, reason: Reason
 
 export mutation put_back(_: Staff, edit db: State, edit tx: Tx, id: Text) {
   request = unconfirmed_request(db, id)
-  if access.is_disabled(tx, request) {
+  if access.is_disabled(tx.members, request) {
     fail calls.invalid("This household's account is disabled. Enable it first, under People.")
   }
 
@@ -57,8 +58,9 @@ fn unconfirmed_request(db: State, id: Str) -> Request {
   request
 }
 
+// A request that's in no load has no share to be over its limit.
 fn is_over_limit(db: State, staff: Staff, id: Str, request: Request) -> Bool {
-  lines.loads_in(db, request.neighborhood).any(load => {
-    load.part_for(id) is some(part) and not access.can_afford(db, staff, part)
-  })
+  share = lines.share_of(db, request.neighborhood, id) else return false
+  tank = Tank { request_id: id, liters: request.liters }
+  not access.can_afford(db, staff, Part { tank, share })
 }

@@ -1,14 +1,13 @@
 // The load that's suggested when none of a neighborhood's own can go. Like those, it's worked out
 // on every call. It depends on limits, so main.stet keeps it from households.
-import server/private_rows
 import ../share/neighborhoods { Neighborhood }
-import ../share/units { Francs }
+import ./access { is_within_limit, limit_of }
 import ./fairness { is_oldest_first, is_shared_by_volume }
 import ./filling { Load }
 import ./grouping
 import ./grouping { Candidate }
 import ./lines
-import ./shares { Part, Tank }
+import ./shares { Tank }
 import ./state { State }
 
 pub type Search = not_stuck | no_group | found(load: Load, passed_over_ids: List<Text>)
@@ -62,10 +61,6 @@ pub fn search(db: State, neighborhood: Neighborhood, line: [Tank], loads: [Load]
   :found(load, passed_over(line, load))
 }
 
-fn is_within_limit(db: State, part: Part) -> Bool {
-  limit_of(db, part.tank) is some(limit) and part.share <= limit
-}
-
 fn with_limits(db: State, line: [Tank]) -> List<Candidate> {
   claim every it in result { line.has(it.tank) and limit_of(db, it.tank) == it.limit }
   claim if every tank in line { db.limits.row(tank.request_id) is not none } {
@@ -95,9 +90,4 @@ fn passed_over(line: [Tank], load: Load) -> List<Text> {
   })
 
   left_behind.map(tank => tank.request_id)
-}
-
-fn limit_of(db: State, tank: Tank) -> Francs? {
-  stored = try db.limits.get(tank.request_id)
-  try stored.read(private_rows.read_as(stored.owner))
 }

@@ -56,8 +56,7 @@ export query disabled_on(_: Staff, id: Text) -> List<Text> {
   trip = saved_trip(db, id)
   if trip.is_done { return [] }
   trip.load.parts.map(part => part.tank.request_id).filter(request_id => {
-    db.requests.get(request_id) is some(request)
-      and accounts.get(request.household_id)?.disabled == true
+    db.requests.get(request_id) is some(request) and access.is_disabled(accounts, request)
   })
 }
 
@@ -115,7 +114,7 @@ export mutation cancel(staff: Staff, edit db: State, edit tx: Tx, seen: Seen<Pla
     }
 
     var request = db.requests.get(part.tank.request_id) else panic("a trip's requests are kept")
-    request.stage = if access.is_disabled(tx, request) {
+    request.stage = if access.is_disabled(tx.members, request) {
       :set_aside(:account_disabled)
     } else {
       :waiting
