@@ -1,5 +1,5 @@
-// The conditions behind `State.rules`, which gives each of them its name. Each compares the State
-// before a change with the State after it, and reads only the rows that changed.
+// The conditions behind `State.rules`, in the groups that state.stet has them in. Each compares the
+// State before a change with the State after it, and reads only the rows that changed.
 import server/members { Members }
 import server/private_rows { Private }
 import server/store
@@ -76,6 +76,8 @@ pub fn disabled_stay_out(before: State, after: State, accounts: Members, user_id
   })
 }
 
+// ## Limits, addresses and phone numbers
+
 pub fn rows_are_own<T: store.Row + Equal + Copy + Owned>(
   before: store.Table<Text, Private<T>>,
   after: store.Table<Text, Private<T>>,
@@ -90,8 +92,6 @@ pub fn secrets_go_too(before: State, after: State) -> Bool {
     request is not none or not (after.limits.has(id) or after.contacts.has(id))
   })
 }
-
-// ## Phone numbers
 
 // An earlier release may have saved a longer number, so this is only about rows that change.
 pub fn phones_are_single(before: State, after: State) -> Bool {

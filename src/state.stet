@@ -188,150 +188,17 @@ pub State is saved_state.Stored {
   keeps_jobs = true
   staff_role = Role.operator.rank()  // The lowest rank for an export that takes `Staff`.
 
-  // This runs after every change, and nothing is saved if a rule is broken. `stet prove` shows that
-  // no mutation breaks a rule that's followed by `proved require`.
+  // This runs after every change, and nothing is saved if a rule is broken.
   fn rules(before: State, after: State, edit tx: saved_state.Tx) {
-    State { names, truck, requests: _, limits, contacts, reviews: _, trips } = after
-    is_operator = tx.role >= Role.operator.rank()
+    // A new table won't compile until it's listed here, so give it its rules then.
+    State { names: _, truck: _, requests: _, limits: _, contacts: _, reviews: _, trips: _ } = after
 
-    only_own_name = names.all_changes(before.names, (member_id, _, _) => member_id == tx.user_id)
-    tx.guard_rule("only an operator can set someone else's name", only_own_name or is_operator)
-
-    kept_truck =
-      tx.keeps_rule("only an operator sets the truck", truck == before.truck or is_operator)
-    proved require kept_truck
-
-    kept_requests = tx.keeps_rule(
-      "only its household makes, changes or withdraws a request",
-      rules.requests_are_own(before, after, tx.user_id),
-    )
-    proved require kept_requests
-
-    kept_roles = tx.keeps_rule(
-      "an operator's account doesn't get a new request",
-      rules.only_households_ask(before, after, tx.members),
-    )
-    proved require kept_roles
-
-    kept_places = tx.keeps_rule(
-      "a request keeps its household, neighborhood and date",
-      rules.places_are_fixed(before, after),
-    )
-    proved require kept_places
-
-    // A proof doesn't know that `tx.new_id()` sorts after the earlier ids.
-    tx.guard_rule(
-      "a new request goes to the back of the line",
-      rules.newcomers_go_last(before, after),
-    )
-
-    kept_stages = tx.keeps_rule(
-      "only an operator takes a request out of the line",
-      is_operator or rules.only_rejoins(before, after, tx.user_id),
-    )
-    proved require kept_stages
-
-    kept_aside = tx.keeps_rule(
-      "only an operator puts a request back, unless it was over its limit and no longer is",
-      rules.returns_are_allowed(before, after, is_operator),
-    )
-    proved require kept_aside
-
-    kept_disabled = tx.keeps_rule(
-      "a disabled account isn't put in line or on a trip",
-      rules.disabled_stay_out(before, after, tx.members, tx.user_id),
-    )
-    proved require kept_disabled
-
-    secrets_are_own = rules.rows_are_own(before.limits, limits, tx.user_id)
-      and rules.rows_are_own(before.contacts, contacts, tx.user_id)
-    kept_secrets =
-      tx.keeps_rule("only its household changes a limit or an address", secrets_are_own)
-    proved require kept_secrets
-
-    kept_erased = tx.keeps_rule(
-      "a limit and an address go with their request",
-      rules.secrets_go_too(before, after),
-    )
-    proved require kept_erased
-
-    kept_phones = tx.keeps_rule(
-      "a phone number is saved with 7 to 15 digits",
-      rules.phones_are_single(before, after),
-    )
-    proved require kept_phones
-
-    kept_trips = tx.keeps_rule(
-      "only an operator changes a trip",
-      trips.all_changes(before.trips, (_, _, _) => is_operator),
-    )
-    proved require kept_trips
-
-    kept_limits = tx.keeps_rule(
-      "no confirmed share is over its household's limit",
-      rules.shares_are_within_limits(before, after),
-    )
-    proved require kept_limits
-
-    kept_terms = tx.keeps_rule(
-      "a trip has the truck's capacity and price",
-      rules.trips_match_the_truck(before, after),
-    )
-    proved require kept_terms
-
-    kept_neighbors = tx.keeps_rule(
-      "a trip takes waiting requests from one neighborhood",
-      rules.trips_take_waiting_neighbors(before, after),
-    )
-    proved require kept_neighbors
-
-    kept_order = tx.keeps_rule(
-      "a trip is one of the loads that its line makes, or its suggestion",
-      rules.trips_come_from_the_line(before, after),
-    )
-    proved require kept_order
-
-    is_reviewed = rules.withdrawals_call_for_review(before, after)
-      and rules.only_operators_review(before, after, is_operator)
-      and rules.trips_wait_for_review(before, after)
-    kept_reviews = tx.keeps_rule(
-      "after a withdrawal, an operator reviews the shares before confirming",
-      is_reviewed,
-    )
-    proved require kept_reviews
-
-    kept_ends = tx.keeps_rule(
-      "a withdrawal that leaves nobody waiting or set aside leaves no review",
-      rules.reviews_end_with_the_line(before, after),
-    )
-    proved require kept_ends
-
-    kept_loads =
-      tx.keeps_rule("a confirmed share never changes", rules.loads_are_fixed(before, after))
-    proved require kept_loads
-
-    kept_done = tx.keeps_rule(
-      "a trip that's done or paid for isn't canceled",
-      rules.only_unused_trips_go(before, after),
-    )
-    proved require kept_done
-
-    kept_counts = tx.keeps_rule(
-      "a trip keeps its list of those that it passed over",
-      rules.passing_over_is_fixed(before, after),
-    )
-    proved require kept_counts
-
-    is_fixed = rules.confirmed_requests_are_fixed(before, after)
-      and rules.confirmed_limits_are_fixed(before, after)
-    kept_confirmed = tx.keeps_rule("a confirmed request and its limit stay as they are", is_fixed)
-    proved require kept_confirmed
-
-    kept_room = tx.keeps_rule(
-      "the truck isn't made too small for a confirmed trip",
-      rules.truck_keeps_room(before, after),
-    )
-    proved require kept_room
+    keep_rules_of_names_and_truck(before, after, edit tx)
+    keep_rules_of_requests(before, after, edit tx)
+    keep_rules_of_secrets(before, after, edit tx)
+    keep_rules_of_confirming(before, after, edit tx)
+    keep_rules_of_reviews(before, after, edit tx)
+    keep_rules_after_confirming(before, after, edit tx)
 
     // No mutation makes the rows disagree, or leaves a trip that the truck can't take.
     if not tx.skips_proof {
@@ -370,4 +237,169 @@ pub State is saved_state.Stored {
       agreement.is_valid(after)
     }
   }
+}
+
+// ## The rules, in groups
+// `stet prove` shows that no mutation breaks one that's followed by `proved require`. The longer
+// conditions are in rules.stet, in the same order.
+
+fn keep_rules_of_names_and_truck(before: State, after: State, edit tx: saved_state.Tx) {
+  is_operator = tx.role >= Role.operator.rank()
+
+  only_own_name = after.names.all_changes(before.names, (id, _, _) => id == tx.user_id)
+  tx.guard_rule("only an operator can set someone else's name", only_own_name or is_operator)
+
+  only_operators_set_the_truck =
+    tx.keeps_rule("only an operator sets the truck", after.truck == before.truck or is_operator)
+  proved require only_operators_set_the_truck
+}
+
+fn keep_rules_of_requests(before: State, after: State, edit tx: saved_state.Tx) {
+  is_operator = tx.role >= Role.operator.rank()
+
+  requests_are_own = tx.keeps_rule(
+    "only its household makes, changes or withdraws a request",
+    rules.requests_are_own(before, after, tx.user_id),
+  )
+  proved require requests_are_own
+
+  only_households_ask = tx.keeps_rule(
+    "an operator's account doesn't get a new request",
+    rules.only_households_ask(before, after, tx.members),
+  )
+  proved require only_households_ask
+
+  places_are_fixed = tx.keeps_rule(
+    "a request keeps its household, neighborhood and date",
+    rules.places_are_fixed(before, after),
+  )
+  proved require places_are_fixed
+
+  // A proof doesn't know that `tx.new_id()` sorts after the earlier ids.
+  tx.guard_rule(
+    "a new request goes to the back of the line",
+    rules.newcomers_go_last(before, after),
+  )
+
+  households_only_rejoin = tx.keeps_rule(
+    "only an operator takes a request out of the line",
+    is_operator or rules.only_rejoins(before, after, tx.user_id),
+  )
+  proved require households_only_rejoin
+
+  returns_are_allowed = tx.keeps_rule(
+    "only an operator puts a request back, unless it was over its limit and no longer is",
+    rules.returns_are_allowed(before, after, is_operator),
+  )
+  proved require returns_are_allowed
+
+  disabled_stay_out = tx.keeps_rule(
+    "a disabled account isn't put in line or on a trip",
+    rules.disabled_stay_out(before, after, tx.members, tx.user_id),
+  )
+  proved require disabled_stay_out
+}
+
+fn keep_rules_of_secrets(before: State, after: State, edit tx: saved_state.Tx) {
+  secrets_are_own = tx.keeps_rule(
+    "only its household changes a limit or an address",
+    rules.rows_are_own(before.limits, after.limits, tx.user_id)
+      and rules.rows_are_own(before.contacts, after.contacts, tx.user_id),
+  )
+  proved require secrets_are_own
+
+  secrets_go_too = tx.keeps_rule(
+    "a limit and an address go with their request",
+    rules.secrets_go_too(before, after),
+  )
+  proved require secrets_go_too
+
+  phones_are_single = tx.keeps_rule(
+    "a phone number is saved with 7 to 15 digits",
+    rules.phones_are_single(before, after),
+  )
+  proved require phones_are_single
+}
+
+fn keep_rules_of_confirming(before: State, after: State, edit tx: saved_state.Tx) {
+  is_operator = tx.role >= Role.operator.rank()
+
+  only_operators_change_trips = tx.keeps_rule(
+    "only an operator changes a trip",
+    after.trips.all_changes(before.trips, (_, _, _) => is_operator),
+  )
+  proved require only_operators_change_trips
+
+  shares_are_within_limits = tx.keeps_rule(
+    "no confirmed share is over its household's limit",
+    rules.shares_are_within_limits(before, after),
+  )
+  proved require shares_are_within_limits
+
+  trips_match_the_truck = tx.keeps_rule(
+    "a trip has the truck's capacity and price",
+    rules.trips_match_the_truck(before, after),
+  )
+  proved require trips_match_the_truck
+
+  trips_take_waiting_neighbors = tx.keeps_rule(
+    "a trip takes waiting requests from one neighborhood",
+    rules.trips_take_waiting_neighbors(before, after),
+  )
+  proved require trips_take_waiting_neighbors
+
+  trips_come_from_the_line = tx.keeps_rule(
+    "a trip is one of the loads that its line makes, or its suggestion",
+    rules.trips_come_from_the_line(before, after),
+  )
+  proved require trips_come_from_the_line
+}
+
+fn keep_rules_of_reviews(before: State, after: State, edit tx: saved_state.Tx) {
+  is_operator = tx.role >= Role.operator.rank()
+
+  withdrawals_are_reviewed = tx.keeps_rule(
+    "after a withdrawal, an operator reviews the shares before confirming",
+    rules.withdrawals_call_for_review(before, after)
+      and rules.only_operators_review(before, after, is_operator)
+      and rules.trips_wait_for_review(before, after),
+  )
+  proved require withdrawals_are_reviewed
+
+  reviews_end_with_the_line = tx.keeps_rule(
+    "a withdrawal that leaves nobody waiting or set aside leaves no review",
+    rules.reviews_end_with_the_line(before, after),
+  )
+  proved require reviews_end_with_the_line
+}
+
+fn keep_rules_after_confirming(before: State, after: State, edit tx: saved_state.Tx) {
+  loads_are_fixed =
+    tx.keeps_rule("a confirmed share never changes", rules.loads_are_fixed(before, after))
+  proved require loads_are_fixed
+
+  only_unused_trips_go = tx.keeps_rule(
+    "a trip that's done or paid for isn't canceled",
+    rules.only_unused_trips_go(before, after),
+  )
+  proved require only_unused_trips_go
+
+  passing_over_is_fixed = tx.keeps_rule(
+    "a trip keeps its list of those that it passed over",
+    rules.passing_over_is_fixed(before, after),
+  )
+  proved require passing_over_is_fixed
+
+  confirmed_requests_are_fixed = tx.keeps_rule(
+    "a confirmed request and its limit stay as they are",
+    rules.confirmed_requests_are_fixed(before, after)
+      and rules.confirmed_limits_are_fixed(before, after),
+  )
+  proved require confirmed_requests_are_fixed
+
+  truck_keeps_room = tx.keeps_rule(
+    "the truck isn't made too small for a confirmed trip",
+    rules.truck_keeps_room(before, after),
+  )
+  proved require truck_keeps_room
 }
