@@ -11,15 +11,19 @@ pub type Address = Text
   where not it.is_blank() and it.char_count() <= 200, "Enter an address of up to 200 characters."
 
 // A number as it's saved. What's typed in a form goes through src/phones.stet first.
-pub type Phone = Text where is_phone(it), "Enter a phone number, such as 77 123 45 67."
+pub type Phone = Text
+  where has_one_or_more_numbers(it), "Enter a phone number, such as 77 123 45 67."
 
 const phone_characters = ascii_set("0123456789+-.() ")
 
-pub fn is_phone(text: Str) -> Bool {
+// This sets no limit on the digits, since earlier releases saved two numbers in one field. A form
+// now takes only one (`phones.reads_as_one_number`).
+pub fn has_one_or_more_numbers(text: Str) -> Bool {
   text.size <= 30
     and text.bytes.all(byte => phone_characters.has(byte))
     and text.bytes.count(byte => byte.is_digit()) >= 7
 }
 
-expect is_phone("77 123 45 67") and is_phone("+221 33-820-00-00")
-expect not is_phone(each("", "77 12", "call 77 123 45 67"))
+expect has_one_or_more_numbers("77 123 45 67") and has_one_or_more_numbers("+221 33-820-00-00")
+expect has_one_or_more_numbers("771234567 - 781234567")
+expect not has_one_or_more_numbers(each("", "77 12", "call 77 123 45 67"))

@@ -30,7 +30,7 @@ pub spec fn has_nobody_twice(loads: [Load]) -> Bool {
 }
 
 // A tank only misses a load if older ones have left it no room there.
-pub spec fn passes_nobody_over(loads: [Load]) -> Bool {
+pub spec fn skips_no_load_with_room(loads: [Load]) -> Bool {
   every number, load in loads {
     every part in load.parts {
       every missed in 0..number {

@@ -4,7 +4,7 @@ part proofs/filling
 
 import ../share/units { Francs, Liters }
 import ./fairness {
-  has_nobody_twice, is_oldest_first, is_shared_by_volume, older_volume, passes_nobody_over,
+  has_nobody_twice, is_oldest_first, is_shared_by_volume, older_volume, skips_no_load_with_room,
 }
 import ./shares { Part, Tank }
 
@@ -32,16 +32,16 @@ pub fn fill(line: [Tank], capacity: Liters, price: Francs) -> List<Load> {
   }
 
   claim every load in result { is_shared_by_volume(load) }
-  claim if is_oldest_first(line) { has_nobody_twice(result) and passes_nobody_over(result) }
+  claim if is_oldest_first(line) { has_nobody_twice(result) and skips_no_load_with_room(result) }
 
   placed = place(line.filter(tank => tank.liters <= capacity), capacity)
   load_count = placed.map(it => it.load + 1).max() else 0
   loads = List.filled_by(load_count, number => gather(placed, number, capacity, price))
   prove every it in placed { it.load < loads.size and loads[it.load].holds(it.tank) }
-  prove if is_oldest_first(line) { has_nobody_twice(loads) and passes_nobody_over(loads) } by {
+  prove if is_oldest_first(line) { has_nobody_twice(loads) and skips_no_load_with_room(loads) } by {
     prove is_oldest_first(placed.map(it => it.tank))
     gathering_repeats_nobody(placed, loads)
-    first_fit_passes_nobody_over(placed, loads, capacity)
+    first_fit_skips_no_room(placed, loads, capacity)
   }
 
   loads

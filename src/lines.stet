@@ -1,7 +1,9 @@
 // Each neighborhood's line of waiting requests, and the loads that it makes. These loads aren't
 // saved, but worked out on every call, so they can't fall behind the requests or the truck.
 import ../share/neighborhoods { Neighborhood }
-import ./fairness { has_nobody_twice, is_oldest_first, is_shared_by_volume, passes_nobody_over }
+import ./fairness {
+  has_nobody_twice, is_oldest_first, is_shared_by_volume, skips_no_load_with_room,
+}
 import ./filling
 import ./filling { Load }
 import ./shares { Tank }
@@ -49,7 +51,7 @@ pub fn loads_in(db: State, neighborhood: Neighborhood) -> List<Load> {
       and is_shared_by_volume(load)
   }
 
-  claim has_nobody_twice(result) and passes_nobody_over(result)
+  claim has_nobody_twice(result) and skips_no_load_with_room(result)
 
   // Nobody who is waiting is left out, unless their tank doesn't fit the truck.
   claim every tank: Tank {

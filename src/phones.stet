@@ -8,7 +8,7 @@ const most_digits = 15
 
 // The limit isn't part of `Phone`, since an earlier release may have saved a longer number.
 pub fn checked(typed: Str) -> Phone {
-  claim succeeds == is_one_number(typed)
+  claim succeeds == reads_as_one_number(typed)
   claim if succeeds { result == plain(typed) }
 
   number = plain(typed)
@@ -20,8 +20,10 @@ pub fn checked(typed: Str) -> Phone {
     else fail calls.invalid("Enter a phone number, such as 77 123 45 67.", field: "phone")
 }
 
-pub spec fn is_one_number(typed: Str) -> Bool {
-  units.is_phone(plain(typed)) and 7 <= plain(typed).bytes.count(byte => byte.is_digit()) <= 15
+// What a form accepts, said of the text as it was typed.
+pub spec fn reads_as_one_number(typed: Str) -> Bool {
+  units.has_one_or_more_numbers(plain(typed))
+    and 7 <= plain(typed).bytes.count(byte => byte.is_digit()) <= 15
 }
 
 // A number that's pasted from a message or an address book often has characters that look like

@@ -99,7 +99,7 @@ export mutation add(
     == (((old tx).members.get(user.id)?.role else 0) < Role.operator.rank()
       and access.open_request(old db, user) is none
       and fits(old db, details.liters)
-      and phones.is_one_number(details.phone))
+      and phones.reads_as_one_number(details.phone))
   claim if succeeds {
     any id: Text {
       is_saved_with(db, user, id, details.with_plain_phone())
@@ -124,7 +124,7 @@ export mutation add(
   db.requests.insert(id, request)
   db.limits.insert(id, Private(user.id, details.limit))
   db.contacts.insert(id, Private(user.id, contact))
-  prove rules.phones_are_single(old db, db)  // The rule's proof needs this step.
+  prove rules.new_phones_have_7_to_15_digits(old db, db)  // The rule's proof needs this step.
 }
 
 // This is also how a request that's set aside is sent again.
@@ -146,7 +146,7 @@ export mutation change(user: User, edit db: State, id: Text, change: Edit<Detail
       and saved_details(old db, user, id, was) returns saved
       and change.over(saved) returns typed
       and fits(old db, typed.liters)
-      and phones.is_one_number(typed.phone) {
+      and phones.reads_as_one_number(typed.phone) {
     succeeds and result == typed.with_plain_phone()
   }
 

@@ -94,17 +94,19 @@ pub fn secrets_go_too(before: State, after: State) -> Bool {
 }
 
 // An earlier release may have saved a longer number, so this is only about rows that change.
-pub fn phones_are_single(before: State, after: State) -> Bool {
-  are_contacts_single = after.contacts.all_changes(before.contacts, (_, _, new_row) => {
+pub fn new_phones_have_7_to_15_digits(before: State, after: State) -> Bool {
+  do_contacts_pass = after.contacts.all_changes(before.contacts, (_, _, new_row) => {
     stored = new_row else return true
-    stored.read(private_rows.read_as(stored.owner)) is some(contact) and is_single(contact.phone)
+    stored.read(private_rows.read_as(stored.owner)) is some(contact)
+      and has_7_to_15_digits(contact.phone)
   })
 
-  truck = after.truck else return are_contacts_single
-  are_contacts_single and (after.truck == before.truck or is_single(truck.phone))
+  truck = after.truck else return do_contacts_pass
+  do_contacts_pass and (after.truck == before.truck or has_7_to_15_digits(truck.phone))
 }
 
-fn is_single(phone: Str) -> Bool { 7 <= phone.bytes.count(byte => byte.is_digit()) <= 15 }
+// This only counts, since the type `Phone` sees to the other characters.
+fn has_7_to_15_digits(phone: Str) -> Bool { 7 <= phone.bytes.count(byte => byte.is_digit()) <= 15 }
 
 // ## Confirming
 
@@ -170,7 +172,7 @@ pub fn withdrawals_call_for_review(before: State, after: State) -> Bool {
   })
 }
 
-pub fn reviews_end_with_the_line(before: State, after: State) -> Bool {
+pub fn reviews_end_when_nobody_is_left(before: State, after: State) -> Bool {
   after.requests.all_changes(before.requests, (_, old_request, new_request) => {
     (some(was), none) = (old_request, new_request) else return true
     place = was.neighborhood.name

@@ -314,11 +314,11 @@ fn keep_rules_of_secrets(before: State, after: State, edit tx: saved_state.Tx) {
   )
   proved require secrets_go_too
 
-  phones_are_single = tx.keeps_rule(
+  new_phones_have_7_to_15_digits = tx.keeps_rule(
     "a phone number is saved with 7 to 15 digits",
-    rules.phones_are_single(before, after),
+    rules.new_phones_have_7_to_15_digits(before, after),
   )
-  proved require phones_are_single
+  proved require new_phones_have_7_to_15_digits
 }
 
 fn keep_rules_of_confirming(before: State, after: State, edit tx: saved_state.Tx) {
@@ -366,11 +366,11 @@ fn keep_rules_of_reviews(before: State, after: State, edit tx: saved_state.Tx) {
   )
   proved require withdrawals_are_reviewed
 
-  reviews_end_with_the_line = tx.keeps_rule(
+  reviews_end_when_nobody_is_left = tx.keeps_rule(
     "a withdrawal that leaves nobody waiting or set aside leaves no review",
-    rules.reviews_end_with_the_line(before, after),
+    rules.reviews_end_when_nobody_is_left(before, after),
   )
-  proved require reviews_end_with_the_line
+  proved require reviews_end_when_nobody_is_left
 }
 
 fn keep_rules_after_confirming(before: State, after: State, edit tx: saved_state.Tx) {

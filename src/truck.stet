@@ -22,7 +22,7 @@ export mutation save(_: Staff, edit db: State, change: Edit<Terms?>) -> Terms? {
         and (truck.capacity, truck.price) == (new.capacity, new.price)
         and truck.phone == phones.plain(new.phone)
     } else {
-      not phones.is_one_number(new.phone)
+      not phones.reads_as_one_number(new.phone)
         or (old db).upcoming_trips().any(trip => trip.load.liters() > new.capacity)
     }
   }

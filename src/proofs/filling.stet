@@ -29,7 +29,7 @@ proof fn older_are_ahead(placed: [Placed], at: Int, number: Int) {
   prove every it in placed[..at] { it.tank.request_id < tank.request_id }
 }
 
-proof fn first_fit_passes_nobody_over(placed: [Placed], loads: [Load], capacity: Int) {
+proof fn first_fit_skips_no_room(placed: [Placed], loads: [Load], capacity: Int) {
   require is_oldest_first(placed.map(it => it.tank))
   require every number, load in loads {
     is_gathered(placed, number, load) and load.capacity == capacity
@@ -43,7 +43,7 @@ proof fn first_fit_passes_nobody_over(placed: [Placed], loads: [Load], capacity:
     every missed in 0..it.load { volume_in(placed[..at], missed) + it.tank.liters > capacity }
   }
 
-  claim passes_nobody_over(loads)
+  claim skips_no_load_with_room(loads)
 
   prove every at, it in placed {
     every missed in 0..it.load {
