@@ -5,8 +5,9 @@ import ../../share/neighborhoods { Department, Neighborhood }
 import ../../share/units { Liters }
 import ../../src/requests { Details, OwnRequest }
 import ../../src/standing
-import ./amounts { francs, ungrouped }
+import ./amounts { francs }
 import ./layout { Field }
+import ./number_fields { FrancsField, LitersField }
 import ./tank_measurer { TankMeasurer }
 
 table Say      | text: Literal? {
@@ -42,7 +43,7 @@ pub view NewRequestForm(first_choice: Neighborhood?, last: Details?) {
   <form
     class="card"
     edits={edit @draft}
-    key={1}
+    key={1}  // A form that edits needs a key, and a household has one new request at a time.
     on.submit={
       await Server.requests.add(form)
       form.reset()
@@ -102,14 +103,7 @@ view SharePreview(neighborhood: Neighborhood, volume: Liters) {
 }
 
 view DetailFields(edit details: Draft<Details>, neighborhood: Neighborhood?) {
-  <Field
-    label={say(:liters)}
-    hint={say(:liters_hint)}
-    inputmode="numeric"
-    value={edit @details.liters}
-    on.input={editing.enter(edit @details.liters, ungrouped(@details.liters.text()))}
-    required
-  />
+  <LitersField label={say(:liters)} hint={say(:liters_hint)} liters={edit @details.liters}/>
   <TankMeasurer on.measure={@details.liters.set(value)}/>
 
   if neighborhood is some(place) and @details.liters.value() is some(volume) {
@@ -117,13 +111,10 @@ view DetailFields(edit details: Draft<Details>, neighborhood: Neighborhood?) {
   }
 
   // Neighbors may share a phone, so the limit isn't left on it.
-  <Field
+  <FrancsField
     label={say(:limit)}
     hint={say(:limit_hint)}
-    inputmode="numeric"
-    value={edit @details.limit}
-    on.input={editing.enter(edit @details.limit, ungrouped(@details.limit.text()))}
-    required
+    francs={edit @details.limit}
     autocomplete="off"
     data-never-store=""
   />

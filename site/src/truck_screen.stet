@@ -3,8 +3,9 @@ import editing { Draft }
 import messages
 import widgets/toasts
 import ../../src/truck
-import ./amounts { francs, liters, ungrouped }
+import ./amounts { francs, liters }
 import ./layout { Field, Shell }
+import ./number_fields { FrancsField, LitersField }
 
 table Say                          | text: Literal? {
   title                            | `Your truck`
@@ -32,28 +33,14 @@ view TruckScreen() at "/truck" in Shell {
     <form
       class="card"
       edits={edit @draft}
-      key={1}
+      key={1}  // A form that edits needs a key, and there's only one truck.
       on.submit={
         await Server.truck.save(form)
         toasts.show(say(:saved), kind: :success)
       }
     >
-      <Field
-        label={say(:capacity)}
-        hint={say(:capacity_hint)}
-        inputmode="numeric"
-        value={edit @draft.capacity}
-        on.input={editing.enter(edit @draft.capacity, ungrouped(@draft.capacity.text()))}
-        required
-      />
-      <Field
-        label={say(:price)}
-        hint={say(:price_hint)}
-        inputmode="numeric"
-        value={edit @draft.price}
-        on.input={editing.enter(edit @draft.price, ungrouped(@draft.price.text()))}
-        required
-      />
+      <LitersField label={say(:capacity)} hint={say(:capacity_hint)} liters={edit @draft.capacity}/>
+      <FrancsField label={say(:price)} hint={say(:price_hint)} francs={edit @draft.price}/>
       if @draft.capacity.value() is some(capacity) and @draft.price.value() is some(price) {
         <output class="alert">{say(:rate(liters(1_000), francs(price * 1_000 / capacity)))}</output>
       }
