@@ -159,6 +159,10 @@ pub fn withdrawing_keeps_secrets(
 
   // allow(lost-edit): the other world is only there to be compared.
   there = outcome(() => requests.withdraw(user, edit other, id))
+
+  // The proof has to take the two tables that hold no secrets one at a time.
+  prove identical(db.requests, other.requests)
+  prove identical(db.reviews, other.reviews)
   proof_only(identical(here, there) and differ_only_in_secrets(db, other, user, swap))
 }
 
