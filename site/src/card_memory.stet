@@ -5,6 +5,9 @@
 // 2. `CardMemory.day` is a copy of that, for when the card leaves the screen or its load splits.
 // 3. The tab's session storage has a copy of that in turn, for after a reload.
 // A copy is read only to start something new: a card from its memory, and the memory from storage.
+//
+// A task makes the first copy, and not the field's handler. Stet also puts back what was typed, as
+// when a closed tab is opened again, but only if that handler changes no list or record.
 import ../../src/confirming { Quote }
 
 // `quote` is none until this page has shown it. `has_changed` lasts until a press is stopped.

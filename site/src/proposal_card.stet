@@ -41,6 +41,12 @@ pub view ProposalCard(load: Proposal, shown: shown_loads, number: Int, needs_rev
   live memory = shown.card_for(load.quote).memory
   var typed_day = @memory.day
 
+  task copy_day {
+    run while @typed_day is some(day)
+
+    shown.note_day(load.quote, day)
+  }
+
   <article class="card stack proposal" aria-label={say(:load(number))}>
     <div class="row">
       <h2>{say(:load(number))}</h2><LoadBadge load={load} needs_review={needs_review}/>
@@ -49,10 +55,10 @@ pub view ProposalCard(load: Proposal, shown: shown_loads, number: Int, needs_rev
     <ConfirmForm
       quote={load.quote}
       has_changed={@memory.has_changed}
-      typed_day={edit @typed_day}
+      typed_day={@typed_day}
       label={say(:confirm(number))}
       is_enabled={is_ready(load, needs_review)}
-      on.day={shown.note_day(load.quote, value)}
+      on.type={@typed_day = value}
       on.stop={await shown.note_stopped(load.quote)}
     />
   </article>
@@ -60,6 +66,12 @@ pub view ProposalCard(load: Proposal, shown: shown_loads, number: Int, needs_rev
 
 pub view SuggestionCard(load: Proposal, passed_over: List<Household>, shown: shown_suggestion) {
   var typed_day = shown.memory.day
+
+  task copy_day {
+    run while @typed_day is some(day)
+
+    shown.note_day(day)
+  }
 
   <article class="card stack suggestion" aria-label={say(:suggested)}>
     <div class="row">
@@ -76,10 +88,10 @@ pub view SuggestionCard(load: Proposal, passed_over: List<Household>, shown: sho
     <ConfirmForm
       quote={load.quote}
       has_changed={shown.memory.has_changed}
-      typed_day={edit @typed_day}
+      typed_day={@typed_day}
       label={say(:confirm_suggested)}
       is_enabled={true}
-      on.day={shown.note_day(value)}
+      on.type={@typed_day = value}
       on.stop={await shown.note_stopped()}
       on.confirm={
         // The next suggestion takes this one's card, but not its day.
@@ -100,29 +112,21 @@ view LoadBody(load: Proposal, label: Str) {
   </div>
 }
 
-// `on.day` hears each day that's typed, `on.stop` a press that was stopped because the load had
+// `on.type` hears each day that's typed, `on.stop` a press that was stopped because the load had
 // changed, and `on.confirm` one that booked it.
 view ConfirmForm(
   quote: Quote,
   has_changed: Bool,
-  edit typed_day: Text?,
+  typed_day: Text?,
   label: Str,
   is_enabled: Bool,
-  on.day: Text,
+  on.type: Text,
   on.stop,
   on.confirm,
 ) {
   // After a change, a press agrees to no shares, so the server stops it. If the page stopped it,
   // the second half of a double click would get through.
   live agreed = if has_changed { Quote { ..quote, shares: [] } } else { quote }
-
-  // Stet also puts back what was typed, as when a closed tab is opened again. It would only quote
-  // the day in a notice if the field's own handler changed anything more than `typed_day`.
-  task report_day {
-    run while @typed_day is some(day)
-
-    on.day(day)
-  }
 
   <form
     class="decision"
@@ -138,7 +142,7 @@ view ConfirmForm(
       form.reset()  // so that a card that stays shows `typed_day` as it is now
     }
   >
-    <DayField typed={@typed_day} on.type={@typed_day = value}/>
+    <DayField typed={typed_day} on.type={on.type(value)}/>
     <button class="primary" disabled={not is_enabled}>{label}</button>
   </form>
 }
