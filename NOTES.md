@@ -4,9 +4,9 @@
 **Who may see and do what**
 - A visitor can only join, sign in or reset a password.
 - A household makes, changes and withdraws its own request, and nobody else's. It sees its own share, and the volumes and shares of the others in its load, without their names.
-- Only an operator sets the truck, confirms loads and runs the trips. An admin is an operator who also gives out roles.
+- Only an operator sets the truck, confirms loads and runs the trips. An admin is an operator who also gives out roles, even to someone whom an earlier release promoted with a request.
 - An operator's account can't make a request, and no household becomes an operator or an admin while its request is waiting, set aside or confirmed.
-- Only a household and the operators see its address and phone number. On every screen, a name or an address in any script leaves that number, and the other figures and words around it, in their order.
+- Only a household and the operators see its name, address and phone number. On every screen, a name or an address in any script leaves that number, and the other figures and words around it, in their order.
 - Nobody is shown another household's limit. An operator sees whether each share is within its limit, and a household isn't told that of a neighbor.
 - Until the operator acts, a neighbor's limit makes no difference to anything that a household sees, except when that neighbor rejoins the line. So a household never sees a suggestion, or whether there is one.
 
@@ -29,7 +29,7 @@
 - **A typed day** stays with its load, and a reload never silently changes it.
   - A load counts as the one that its oldest already-shown household was last in, even if that household has been set aside since. So both parts of a load that splits have its day. A load with nobody already shown is new, and starts at tomorrow.
   - The suggestion has a day of its own, even if all its households change, or it leaves the screen and returns. Once it's confirmed on that screen, the next is new.
-  - Each tab keeps its own days until it's closed or signs out. At a reload or a look at another screen, it forgets whatever had left the screen, and any change that would have stopped a press.
+  - Each tab keeps its own days until it's closed or signs out. At a reload or a look at another screen, it forgets whatever had left the screen, and any change that would have stopped a press. A day that was on the screen of a closed tab may be put back in the next one, with a notice.
 
 ## Other rules that a user would notice
 **Requests**
@@ -62,4 +62,4 @@
 - Confirming it passes over each request there that was in a load, isn't on the trip, and is older than someone who is. While such a request is unconfirmed, the operator sees how often, and its household reads only that a load was booked without it and that it keeps its place. The count survives changes and setting aside, canceling that trip takes one back, and a new request starts at none.
 
 **The line about one more neighbor**
-- The volume is the smallest multiple of 100 L for which a new request would land in the reader's load, and bring the reader's share within the reader's limit. So it's more than any earlier load has room for, and two households in one load may read different volumes. The line also says how much room the load has left, and is shown even while a review is due.
+- The volume is the smallest multiple of 100 L for which a new request would land in the reader's load, and bring the reader's share within the reader's limit. So it's more than any earlier load has room for, and two households in one load may read different volumes. The line also says how much room the load has left.
