@@ -241,7 +241,7 @@ pub State is saved_state.Stored {
 
 // ## The rules, in groups
 // `stet prove` shows that no mutation breaks one that's followed by `proved require`. The longer
-// conditions are in rules.stet, in the same order.
+// conditions are in rules.stet, in the same groups.
 
 fn keep_rules_of_names_and_truck(before: State, after: State, edit tx: saved_state.Tx) {
   is_operator = tx.role >= Role.operator.rank()
